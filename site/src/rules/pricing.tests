@@ -1,0 +1,49 @@
+import ./samples { bulky, dense, lot, mixed, near_break, sample_card, small }
+import ./units { dollars, kg }
+
+fn summary(card: Card, lots: [Lot]) -> Text {
+  Quote { weighing, pricing } = quote(card, lots)
+  "{kg(weighing.chargeable)} as {kg(pricing.billed.weight)}, {dollars(pricing.total)}"
+}
+
+test "bulk is charged when it's the greater" {
+  // 61.5 × 5.37 is 330.255, which rounds to 330.26. Fuel on that is 56.14.
+  expect summary(sample_card, bulky()) == "61.5 kg as 61.5 kg, $386.40"
+}
+
+test "the scale weight is charged when it's the greater" {
+  expect summary(sample_card, dense()) == "57.5 kg as 57.5 kg, $361.27"
+}
+
+test "lots are added up before they're compared or rounded" {
+  expect summary(sample_card, mixed()) == "45.5 kg as 45.5 kg, $285.88"
+}
+
+test "the card's own divisor and increment are used" {
+  express = Card { ..sample_card, divisor: :express, increment: :whole_kg }
+  expect summary(express, bulky()) == "74.0 kg as 74.0 kg, $464.93"
+}
+
+test "a heavier break is claimed when it's cheaper" {
+  expect summary(sample_card, near_break()) == "88.5 kg as 100.0 kg, $520.65"
+}
+
+test "on a steep card, the cheapest break isn't the next one" {
+  steep = Card { ..sample_card, rates: [900, 800, 300, 290, 280], fuel_percent: 0 }
+  expect summary(steep, [lot(1, (10, 10, 10), 42_000)]) == "42.0 kg as 100.0 kg, $300.00"
+}
+
+test "a tie leaves the weight alone" {
+  even = Card { ..sample_card, rates: [600, 500, 400, 390, 380], fuel_percent: 0 }
+  expect summary(even, [lot(1, (10, 10, 10), 80_000)]) == "80.0 kg as 80.0 kg, $400.00"
+}
+
+test "fuel is charged on top of the minimum" {
+  expect summary(sample_card, small()) == "8.5 kg as 8.5 kg, $87.75"
+}
+
+test "a weight on an increment stays, and a cubic centimeter more goes up" {
+  exact = [lot(1, (100, 60, 45), 1000)]
+  expect summary(sample_card, exact) == "45.0 kg as 45.0 kg, $282.73"
+  expect summary(sample_card, exact + [lot(1, (1, 1, 1), 1)]) == "45.5 kg as 45.5 kg, $285.88"
+}

@@ -1,0 +1,40 @@
+// Weights and money are whole numbers, so nothing is rounded until the rate card says so.
+
+// A weight is counted in 30,000ths of a kilogram. Both divisors go into that exactly, and so does a
+// gram.
+pub const kilogram = 30_000
+pub const gram = kilogram / 1000
+
+pub type Weight = Int where it >= 0
+pub type Cents = Int where it >= 0
+
+// Divides to the nearest whole number. An exact half goes up.
+pub fn divide_to_nearest(amount: Int, divisor: Int) -> Int {
+  require amount >= 0 and divisor > 0
+
+  (amount + divisor / 2) / divisor
+}
+
+// Gives at least one decimal place and at most `places`, as in "45.0" and "92.33".
+pub fn kg_number(weight: Weight, places: Int = 2) -> Text {
+  scale = 10.pow(places)
+  rounded = divide_to_nearest(weight * scale, kilogram)
+  var decimals = (rounded % scale).zero_pad(places)
+  while decimals.size > 1 and decimals.ends_with("0") { decimals.truncate(decimals.size - 1) }
+
+  "{(rounded / scale).with_commas()}.{decimals}"
+}
+
+pub fn kg(weight: Weight, places: Int = 2) -> Text { "{kg_number(weight, places)} kg" }
+
+pub fn dollars(amount: Cents) -> Text {
+  "${(amount / 100).with_commas()}.{(amount % 100).zero_pad(2)}"
+}
+
+expect kg(45 * kilogram) == "45.0 kg"
+expect kg(277 * kilogram / 3) == "92.33 kg"
+expect kg(99_996 * gram) == "100.0 kg"
+expect kg(1_200_050 * gram) == "1,200.05 kg"
+expect kg(92_333 * gram, places: 3) == "92.333 kg"
+expect dollars(5) == "$0.05"
+expect dollars(123_450) == "$1,234.50"
