@@ -1,0 +1,123 @@
+// Works a quote as a trainee might, with some steps left out or altered.
+import ./card { Card, Divisor, Increment, band_of }
+import ./pricing { Pricing, Quote, Rating, Weighing }
+import ./shipment { Lot }
+import ./steps { Slip }
+import ./units { Cents, Weight, divide_to_nearest, kilogram }
+
+pub fn rework(card: Card, lots: [Lot], slips: [Slip]) -> Quote {
+  // Any difference from the right quote comes from the slips, and not from the reworking.
+  claim if slips.is_empty() { result == pricing.quote(card, lots) }
+
+  weighing = reweigh(card, lots, slips)
+  Quote { weighing, pricing: reprice(card, weighing, slips) }
+}
+
+pub fn changes_price(card: Card, lots: [Lot], slip: Slip) -> Bool {
+  rework(card, lots, [slip]).pricing.total != pricing.quote(card, lots).pricing.total
+}
+
+fn reweigh(card: Card, lots: [Lot], slips: [Slip]) -> Weighing {
+  whole = weigh_together(card, lots, slips)
+  if not slips.has(:compared_by_lot) and not slips.has(:rounded_by_lot) { return whole }
+
+  is_bulky = whole.greater > whole.actual
+  parts = lots.map(lot => {
+    part = weigh_together(card, [lot], slips)
+    if slips.has(:compared_by_lot) { return part.greater }
+    if is_bulky { part.volumetric } else { part.actual }
+  })
+
+  greater = parts.sum()
+  chargeable = if slips.has(:rounded_by_lot) {
+    parts.sum(part => round(card, part, slips))
+  } else {
+    round(card, greater, slips)
+  }
+
+  Weighing { ..whole, greater, chargeable }
+}
+
+fn weigh_together(card: Card, lots: [Lot], slips: [Slip]) -> Weighing {
+  actual = actual_weight(lots, slips)
+  volume = total_volume(lots, slips)
+  volumetric = if slips.has(:no_bulk) {
+    0
+  } else {
+    pricing.volumetric_weight(volume, divisor_used(card, slips))
+  }
+
+  greater = if slips.has(:no_scale) { volumetric } else { max(actual, volumetric) }
+  Weighing { actual, volume, volumetric, greater, chargeable: round(card, greater, slips) }
+}
+
+fn actual_weight(lots: [Lot], slips: [Slip]) -> Weight {
+  if slips.has(:no_count) { return lots.sum(lot => lot.stated_weight()) }
+  if slips.has(:total_multiplied) { return lots.sum(lot => lot.count * lot.stated_weight()) }
+  lots.sum(lot => lot.weight())
+}
+
+fn total_volume(lots: [Lot], slips: [Slip]) -> Int {
+  if slips.has(:no_count) or slips.has(:one_volume) { return lots.sum(lot => lot.piece_volume()) }
+  lots.sum(lot => lot.volume())
+}
+
+pub fn divisor_used(card: Card, slips: [Slip]) -> Divisor {
+  if not slips.has(:other_divisor) { return card.divisor }
+  if card.divisor == :standard { :express } else { :standard }
+}
+
+fn round(card: Card, weight: Weight, slips: [Slip]) -> Weight {
+  if slips.has(:no_rounding) { return weight }
+  if slips.has(:rounded_down) { return weight - weight % card.increment.weight }
+
+  other: Increment = if card.increment == :half_kg { :whole_kg } else { :half_kg }
+  pricing.round_up(weight, if slips.has(:other_increment) { other } else { card.increment })
+}
+
+pub fn reprice(card: Card, weighing: Weighing, slips: [Slip]) -> Pricing {
+  own = own_rating(card, weighing, slips)
+  billed = billed_rating(card, own, slips)
+  freight: Cents = if slips.has(:no_minimum) {
+    billed.amount
+  } else if slips.has(:flat_minimum) {
+    card.minimum
+  } else if slips.has(:fuel_under_minimum) {
+    billed.amount
+  } else {
+    max(billed.amount, card.minimum)
+  }
+
+  fuel = fuel_added(card, billed, freight, slips)
+  lowest = if slips.has(:fuel_under_minimum) { card.minimum } else { 0 }
+  Pricing { own, billed, freight, fuel, total: max(freight + fuel, lowest) }
+}
+
+fn own_rating(card: Card, weighing: Weighing, slips: [Slip]) -> Rating {
+  looked_up = if slips.has(:band_by_scale) { weighing.actual } else { weighing.chargeable }
+  band = if slips.has(:no_band) { band_of(0) } else { band_of(looked_up) }
+  rating = pricing.rate(card, band, weighing.chargeable)
+  if not slips.has(:freight_chopped) { return rating }
+  Rating { ..rating, amount: rating.weight * card.rate(band) / kilogram }
+}
+
+fn billed_rating(card: Card, own: Rating, slips: [Slip]) -> Rating {
+  if slips.has(:no_break) { return own }
+  if band_of(own.weight).next() is some(next) {
+    if slips.has(:unpaid_break) { return pricing.rate(card, next, own.weight) }
+    if slips.has(:dearer_break) { return pricing.claim_band(card, next) }
+  }
+
+  pricing.cheapest(card, own)
+}
+
+fn fuel_added(card: Card, billed: Rating, freight: Cents, slips: [Slip]) -> Cents {
+  if slips.has(:no_fuel) { return 0 }
+  if slips.has(:fuel_chopped) { return freight * card.fuel_percent / 100 }
+  if slips.has(:rounded_at_end) and freight == billed.amount {
+    unrounded = billed.weight * card.rate(billed.band) * (100 + card.fuel_percent)
+    return divide_to_nearest(unrounded, kilogram * 100) - freight
+  }
+
+  pricing.fuel_on(card, freight)
+}

@@ -1,0 +1,61 @@
+import ./samples { bulky, dense, lot, mixed, near_break, sample_card, small }
+import ./shipment { Shipment }
+import ./units { dollars, kg }
+
+fn with_slips(lots: [Lot], slips: [Slip]) -> Text {
+  reworked = rework(sample_card, lots, slips)
+  "{kg(reworked.weighing.chargeable)}, {dollars(reworked.pricing.total)}"
+}
+
+test "each step can be left out" {
+  expect with_slips(bulky(), [:no_count]) == "20.5 kg, $156.15"
+  expect with_slips(bulky(), [:no_bulk]) == "55.0 kg, $345.56"
+  expect with_slips(dense(), [:no_scale]) == "48.0 kg, $301.58"
+  expect with_slips(bulky(), [:no_rounding]) == "61.25 kg, $384.82"
+  expect with_slips(bulky(), [:no_band]) == "61.5 kg, $468.43"
+  expect with_slips(near_break(), [:no_break]) == "88.5 kg, $556.04"
+  expect with_slips(small(), [:no_minimum]) == "8.5 kg, $64.75"
+  expect with_slips(bulky(), [:no_fuel]) == "61.5 kg, $330.26"
+}
+
+test "the weighing can be altered" {
+  expect with_slips(bulky(), [:one_volume]) == "55.0 kg, $345.56"
+  expect with_slips(dense(), [:total_multiplied]) == "229.0 kg, $1,192.29"
+  expect with_slips(bulky(), [:other_divisor]) == "73.5 kg, $461.80"
+  expect with_slips(mixed(), [:compared_by_lot]) == "57.5 kg, $361.27"
+  expect with_slips(bulky(), [:rounded_down]) == "61.0 kg, $383.26"
+  expect with_slips(bulky(), [:other_increment]) == "62.0 kg, $389.54"
+  expect with_slips(mixed(), [:rounded_by_lot]) == "46.0 kg, $289.01"
+}
+
+test "the pricing can be altered" {
+  light = [lot(1, (100, 60, 46), 40_000)]
+  expect with_slips(light, [:band_by_scale]) == "46.0 kg, $350.37"
+  expect with_slips(near_break(), [:unpaid_break]) == "88.5 kg, $460.78"
+  expect with_slips(bulky(), [:dearer_break]) == "61.5 kg, $520.65"
+  expect with_slips(bulky(), [:flat_minimum]) == "61.5 kg, $87.75"
+  expect with_slips(small(), [:fuel_under_minimum]) == "8.5 kg, $75.00"
+}
+
+test "the cents can be rounded wrongly" {
+  expect with_slips(bulky(), [:freight_chopped]) == "61.5 kg, $386.39"
+
+  // The freight is 303.405, which rounds to 303.41, and fuel on that is 51.5797.
+  heavier = [lot(1, (10, 10, 10), 56_500)]
+  expect with_slips(heavier, []) == "56.5 kg, $354.99"
+  expect with_slips(heavier, [:fuel_chopped]) == "56.5 kg, $354.98"
+  expect with_slips(heavier, [:rounded_at_end]) == "56.5 kg, $354.98"
+}
+
+test "two slips add up" {
+  expect with_slips(bulky(), [:no_bulk, :no_fuel]) == "55.0 kg, $295.35"
+}
+
+test "any slips can be made on any shipment" (card: Card, lots: Shipment, slips: List<Slip>) {
+  expect rework(card, lots, slips).pricing.total >= 0
+}
+
+test "a slip in the pricing leaves the weight alone" (card: Card, lots: Shipment, slip: Slip) {
+  if slip.step.is_weighing() { return }
+  expect rework(card, lots, [slip]).weighing == pricing.weigh(card, lots)
+}
