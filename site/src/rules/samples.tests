@@ -1,6 +1,8 @@
 // A card and some shipments whose quotes have been worked out by hand.
 import ./card { Card }
+import ./marking { Answer }
 import ./shipment { Centimeters, Count, Grams, Lot }
+import ./units { gram }
 
 // The minimum is worth 11.5 kg. Claiming 45 kg costs $241.65, and claiming 100 kg costs $445.00.
 pub const sample_card = Card {
@@ -31,3 +33,5 @@ pub fn small() -> List<Lot> { [lot(1, (40, 30, 30), 8200)] }
 
 // One lot is bulky (20.2 kg, counting as 32) and the other is dense (25.1 kg, counting as 8).
 pub fn mixed() -> List<Lot> { [lot(2, (60, 40, 40), 10_100), lot(1, (40, 40, 30), 25_100)] }
+
+pub fn answer(grams: Int, cents: Int) -> Answer { Answer { weight: grams * gram, price: cents } }
