@@ -1,0 +1,54 @@
+import ./samples { answer, bulky, dense, lot, near_break, sample_card, small }
+
+fn traced(lots: [Lot], grams: Int, cents: Int) -> List<List<Slip>> {
+  :traced(found) = diagnose(sample_card, lots, answer(grams, cents)) else return []
+  found.map(reworking => reworking.slips)
+}
+
+test "a right answer has no slip" {
+  expect diagnose(sample_card, bulky(), answer(61_500, 386_40)) is :right
+  expect diagnose(sample_card, near_break(), answer(100_000, 520_65)) is :right
+}
+
+test "one slip is found from the figures that it gives" {
+  expect traced(near_break(), 88_500, 556_04) == [[:no_break]]
+  expect traced(dense(), 229_000, 1192_29) == [[:total_multiplied]]
+}
+
+test "slips that give the same figures are all named, with the likeliest first" {
+  expect traced(bulky(), 55_000, 345_56) == [[:no_bulk], [:one_volume]]
+  expect traced(small(), 8500, 75_00) == [[:no_fuel], [:fuel_under_minimum]]
+}
+
+test "a slip in the weight is found even when the minimum hides it from the price" {
+  expect traced(small(), 6000, 87_75) == [[:no_scale]]
+}
+
+test "two slips at once are found" {
+  expect traced(near_break(), 88_500, 475_25) == [[:no_break, :no_fuel]]
+}
+
+test "an unrounded weight is found, however many of its digits were kept" {
+  // Its bulk counts as 58.3333 kg.
+  thirds = [lot(1, (100, 70, 50), 40_000)]
+  expect traced(thirds, 58_333, 366_50) == [[:no_rounding]]
+  expect traced(thirds, 58_300, 366_50) == [[:no_rounding]]
+  expect traced(thirds, 58_300, 366_29) == [[:no_rounding]]
+}
+
+test "a weight that was rounded down isn't taken for one that was cut short" {
+  expect traced([lot(1, (10, 10, 10), 61_050)], 61_000, 383_26) == [[:rounded_down]]
+}
+
+test "a weight can be traced when its price can't" {
+  finding = diagnose(sample_card, bulky(), answer(73_500, 500_00))
+  expect finding is :weight_traced([Reworking { slips: [:other_divisor], .. }])
+}
+
+test "when no slip fits, the half that went wrong is named" {
+  expect diagnose(sample_card, bulky(), answer(61_500, 368_40)) is :in_price
+  expect diagnose(sample_card, bulky(), answer(70_000, 439_80)) is :in_weight
+  expect diagnose(sample_card, bulky(), answer(16_500, 386_40)) is :in_weight
+  expect diagnose(sample_card, bulky(), answer(70_000, 400_00)) is :untraced
+  expect diagnose(sample_card, bulky(), answer(0, 0)) is :untraced
+}
