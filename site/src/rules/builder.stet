@@ -1,0 +1,114 @@
+// Builds a card and a shipment on which one slip changes the price. Random code proposes them near
+// a point where one rule takes over from another, and a small check decides.
+import random { Rng }
+import ./card { Band, Card, Rate, band_of }
+import ./packing
+import ./pricing { quote }
+import ./rework { changes_price }
+import ./shipment { Shipment }
+import ./steps { Slip }
+import ./units { Weight, gram, kilogram }
+
+pub data Job { card: Card, lots: Shipment }
+
+// A gentle job has one lot and no fuel, unless its slip needs more.
+pub type Level = gentle | full
+
+// Each row is one side of a point on the card. Its columns are percentages of that point's weight.
+table Side       | low: Int | high: Int {
+  under_minimum  | 65       | 96
+  over_minimum   | 103      | 135
+  short_of_claim | 86       | 99
+  worth_claiming | 101      | 112
+  past_break     | 100      | 115
+}
+
+// These two slips apply a rule where it doesn't belong, so they show only on the side where leaving
+// the rule out would be harmless.
+pub fn is_overdone(slip: Slip) -> Bool { slip is :dearer_break | :flat_minimum }
+
+// Even the rarest slip suits one proposal in a hundred, so this is never reached in practice.
+const most_proposals = 20_000
+
+pub fn build(aim: Slip, level: Level, seed: Int) -> Job {
+  claim changes_price(result.card, result.lots, aim)
+  claim is_overdone(aim) or changes_price(result.card, result.lots, aim.step.skipped())
+
+  var rng = random.new(seed)
+  for _ in 0..most_proposals {
+    job = propose(edit rng, aim, level)
+    if shows(job, aim) and is_clear_cut(job) { return job }
+  }
+
+  panic("no shipment was found for {aim.name}")
+}
+
+fn shows(job: Job, aim: Slip) -> Bool {
+  changes_price(job.card, job.lots, aim)
+    and (is_overdone(aim) or changes_price(job.card, job.lots, aim.step.skipped()))
+}
+
+// Rules out ties, which have two right answers, and weights so near an increment that they'd seem
+// to be on it when shown to two places.
+fn is_clear_cut(job: Job) -> Bool {
+  right = quote(job.card, job.lots)
+  (weighing, billed) = (right.weighing, right.pricing.billed)
+  past = weighing.greater % job.card.increment.weight
+  is_tied = Band.all.any(band => {
+    claimed = pricing.claim_band(job.card, band)
+    claimed.weight > billed.weight and claimed.amount == billed.amount
+  })
+
+  (past == 0 or 50 * gram <= past <= job.card.increment.weight - 50 * gram)
+    and (weighing.actual - weighing.volumetric).abs() >= 200 * gram
+    and billed.amount != job.card.minimum
+    and not is_tied
+}
+
+fn propose(edit rng: Rng, aim: Slip, level: Level) -> Job {
+  card = draw_card(edit rng, has_fuel: aim.step == :fuel or (level == :full and rng.chance(0.7)))
+  side = draw_side(edit rng, aim)
+  greater = draw_point(edit rng, card, side) * rng.between(side.low, side.high) / 100
+
+  // The other weight is never far behind, so a glance won't tell which is the greater.
+  lesser = greater * rng.between(76, 97) / 100
+  (actual, volumetric) = if rng.chance(0.55) { (lesser, greater) } else { (greater, lesser) }
+  volume = volumetric * card.divisor.cm3_per_kg / kilogram
+
+  is_mixed = aim is :compared_by_lot | :rounded_by_lot or (level == :full and rng.chance(0.4))
+  Job { card, lots: packing.pack(edit rng, actual, volume, is_mixed) }
+}
+
+fn draw_card(edit rng: Rng, has_fuel: Bool) -> Card {
+  var rates: [Rate; 5] = [rng.between(540, 920); 5]
+  for band in 1..5 { rates[band] = rates[band - 1] * rng.between(78, 88) / 100 }
+
+  Card {
+    divisor: if rng.chance(0.7) { :standard } else { :express },
+    increment: if rng.chance(0.7) { :half_kg } else { :whole_kg },
+    minimum: 500 * rng.between(15, 28),
+    rates,
+    fuel_percent: if has_fuel { rng.between(8, 24) } else { 0 },
+  }
+}
+
+fn draw_side(edit rng: Rng, aim: Slip) -> Side {
+  match aim {
+    :flat_minimum => :over_minimum
+    :dearer_break => :short_of_claim
+    else => Side.all[rng.below(Side.all.size)]
+  }
+}
+
+// Gives the weight at which the minimum stops applying, a break becomes worth claiming, or a band
+// starts.
+fn draw_point(edit rng: Rng, card: Card, side: Side) -> Weight {
+  heavier = Band.all[rng.between(1, Band.all.size - 1)]
+  lighter = band_of(heavier.start() - 1)
+
+  match side {
+    :under_minimum | :over_minimum => card.minimum * kilogram / card.rate(:normal)
+    :short_of_claim | :worth_claiming => heavier.start() * card.rate(heavier) / card.rate(lighter)
+    :past_break => heavier.start()
+  }
+}

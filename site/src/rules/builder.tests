@@ -1,0 +1,66 @@
+import ./diagnosis { diagnose }
+import ./marking { Answer }
+import ./rework { rework }
+
+fn many_jobs(aim: Slip, level: Level) -> List<Job> {
+  List.filled_by(40, seed => build(aim, level, seed))
+}
+
+test "a job is found for every slip, and that slip is then caught" (seed: Int, level: Level) {
+  for aim in Slip.all {
+    Job { card, lots } = build(aim, level, seed)
+    slipped = rework(card, lots, [aim])
+    answer = Answer { weight: slipped.weighing.chargeable, price: slipped.pricing.total }
+    expect diagnose(card, lots, answer).reworkings().any(found => found.slips == [aim])
+  }
+}
+
+test "every slip suits enough proposals that the search can't run out" {
+  aim = each(Slip.all)
+  level = each(Level.all)
+  var rng = random.new(1)
+  proposals = List.filled_by(1000, _ => propose(edit rng, aim, level))
+  expect proposals.count(job => shows(job, aim) and is_clear_cut(job)) >= 10
+}
+
+test "the two weights are close, and either may be the greater" {
+  weighings = many_jobs(:no_fuel, :full).map(job => pricing.weigh(job.card, job.lots))
+  expect weighings.all(it => 10 * min(it.actual, it.volumetric) >= 7 * it.greater)
+  expect weighings.count(it => it.actual > it.volumetric) >= 10
+  expect weighings.count(it => it.actual < it.volumetric) >= 10
+}
+
+test "shipments fall near the minimum, on both sides" {
+  for job in many_jobs(:no_minimum, :full) {
+    rated = quote(job.card, job.lots).pricing.billed.amount
+    expect job.card.minimum * 6 / 10 < rated < job.card.minimum
+  }
+
+  for job in many_jobs(:flat_minimum, :full) {
+    rated = quote(job.card, job.lots).pricing.billed.amount
+    expect job.card.minimum < rated < job.card.minimum * 15 / 10
+  }
+}
+
+test "shipments fall near the point where a break is worth claiming, on both sides" {
+  for job in many_jobs(:no_break, :full) {
+    priced = quote(job.card, job.lots).pricing
+    expect priced.billed.amount < priced.own.amount < priced.billed.amount * 13 / 10
+  }
+
+  for job in many_jobs(:dearer_break, :full) {
+    own = quote(job.card, job.lots).pricing.own
+    claimed = pricing.claim_band(job.card, own.band.next() else panic("there's a heavier band"))
+    expect claimed.amount * 8 / 10 < own.amount < claimed.amount
+  }
+}
+
+test "a gentle job has one lot and no fuel" {
+  expect many_jobs(:no_bulk, :gentle).all(job => job.lots.size == 1 and job.card.fuel_percent == 0)
+}
+
+test "every piece could be lifted into an aircraft" {
+  for job in many_jobs(:no_count, :full) + many_jobs(:no_minimum, :full) {
+    expect job.lots.all(lot => 8 <= lot.height <= 200 and lot.grams >= 500)
+  }
+}
