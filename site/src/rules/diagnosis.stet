@@ -25,6 +25,20 @@ pub fn Finding.reworkings(self) -> [Reworking] {
   }
 }
 
+pub fn Finding.likeliest(self) -> List<Slip> { @reworkings().first()?.slips else [] }
+
+// Every slip that she may have made, each once, starting with the likeliest.
+pub fn Finding.suspects(self) -> List<Slip> {
+  claim if self is :right { result.is_empty() }
+
+  var suspects = List<Slip>()
+  for slip in @reworkings().flat_map(reworking => reworking.slips) {
+    if not suspects.has(slip) { suspects.push(slip) }
+  }
+
+  suspects
+}
+
 pub fn diagnose(card: Card, lots: [Lot], answer: Answer) -> Finding {
   claim (result is :right) == answer.matches(quote(card, lots))
 

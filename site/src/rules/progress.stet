@@ -1,0 +1,120 @@
+// What a trainee has shown that she can do, and what she should be asked next.
+import random { Rng }
+import ./builder { Job }
+import ./diagnosis { diagnose }
+import ./marking { Answer, credited_steps }
+import ./pricing
+import ./rework { changes_price }
+import ./steps { Slip, Step }
+
+pub const credits_to_sign_off = 3
+
+// `run` counts the credits since the step's last slip.
+pub data Standing { run: Size = 0, slips: Size = 0 }
+
+pub fn Standing.is_signed_off(self) -> Bool { @run >= credits_to_sign_off }
+
+// `owed` has the slips that she has made and not yet put right, starting with the latest.
+pub type Progress { standings: Map<Step, Standing> = Map(), pub readonly owed: List<Slip> = [] }
+
+pub fn Progress.new() -> Progress { Progress {} }
+
+pub fn Progress.standing(self, step: Step) -> Standing { @standings.get(step) else Standing {} }
+
+pub fn Progress.signed_off(self) -> Int { Step.all.count(step => @standing(step).is_signed_off()) }
+
+pub fn Progress.record(edit self, job: Job, answer: Answer) {
+  // A step moves toward being signed off only when it has earned credit, and then by one.
+  claim every step: Step {
+    if credited_steps(job.card, job.lots, answer).has(step) {
+      @standing(step).run == old @standing(step).run + 1
+    } else {
+      @standing(step).run <= old @standing(step).run
+    }
+  }
+
+  // A slip is put right only by a right answer, on a shipment where it would have changed the
+  // price.
+  claim every slip in old @owed {
+    @owed.has(slip)
+      or answer.matches(pricing.quote(job.card, job.lots))
+        and changes_price(job.card, job.lots, slip)
+  }
+
+  // The likeliest slip behind a wrong answer is the next to be tested.
+  spec suspects = diagnose(job.card, job.lots, answer).suspects()
+  claim suspects.is_empty() or @owed.first() == suspects.first()
+
+  finding = diagnose(job.card, job.lots, answer)
+  if finding is :right {
+    @credit(credited_steps(job.card, job.lots, answer))
+    @put_right(job)
+  } else {
+    @blame(finding.likeliest())
+    @owe(finding.suspects())
+  }
+}
+
+fn Progress.credit(edit self, steps: [Step]) {
+  claim @owed == old @owed
+  claim every step: Step {
+    @standing(step).run == old @standing(step).run + (if steps.has(step) { 1 } else { 0 })
+  }
+
+  for position, step in Step.all {
+    invariant every other: Step {
+      is_credited = steps.has(other) and Int(other) < position
+      @standing(other).run == old @standing(other).run + (if is_credited { 1 } else { 0 })
+    }
+
+    if steps.has(step) { @standings.get_or_insert(step, Standing {}).run += 1 }
+  }
+}
+
+fn Progress.put_right(edit self, job: Job) {
+  claim identical(@standings, old @standings)
+  claim every slip in old @owed { @owed.has(slip) != changes_price(job.card, job.lots, slip) }
+
+  var untested = List<Slip>()
+  for slip in @owed {
+    if not changes_price(job.card, job.lots, slip) { untested.push(slip) }
+  }
+
+  @owed = untested
+}
+
+fn Progress.blame(edit self, slips: [Slip]) {
+  claim @owed == old @owed
+  claim every step: Step { @standing(step).run <= old @standing(step).run }
+
+  for slip in slips {
+    @standings[slip.step] = Standing { run: 0, slips: @standing(slip.step).slips + 1 }
+  }
+}
+
+// Her figures can't say which of several slips was hers, so all of them are tested again.
+fn Progress.owe(edit self, suspects: [Slip]) {
+  claim identical(@standings, old @standings)
+  claim every slip in old @owed { @owed.has(slip) }
+  claim suspects.is_empty() or @owed.first() == suspects.first()
+
+  @owed = suspects + @owed.filter(slip => not suspects.has(slip))
+}
+
+// Chooses the slip that the next shipment will be sized for. One that's owed comes before `focus`.
+pub fn Progress.next_aim(self, focus: Step?, edit rng: Rng) -> Slip {
+  claim if @owed.first() is some(latest) { result == latest }
+
+  if @owed.first() is some(latest) { return latest }
+  step = focus else @weakest_step(edit rng)
+
+  // Altered slips put some shipments on the other side of the point, where the rule doesn't apply.
+  altered = step.slips().filter(slip => slip != step.skipped())
+  if rng.chance(0.55) { step.skipped() } else { altered[rng.below(altered.size)] }
+}
+
+fn Progress.weakest_step(self, edit rng: Rng) -> Step {
+  var steps: List<Step> = Step.all
+  rng.shuffle(edit steps)
+  steps.min_by(step => min(@standing(step).run, credits_to_sign_off)) else panic("there are steps")
+}

@@ -1,0 +1,67 @@
+import random
+import ./samples { answer, bulky, dense, near_break, sample_card }
+import ./shipment { Shipment }
+
+fn job(lots: Shipment) -> Job { Job { card: sample_card, lots } }
+
+fn runs(progress: Progress) -> List<Int> { Step.all.map(step => Int(progress.standing(step).run)) }
+
+fn some_aims(progress: Progress, focus: Step?) -> List<Slip> {
+  var rng = random.new(1)
+  List.filled_by(60, _ => progress.next_aim(focus, edit rng))
+}
+
+test "three credits sign a step off, and a slip starts it again" {
+  var progress = Progress()
+  for _ in 0..3 {
+    expect progress.signed_off() == 0
+    progress.record(job(bulky()), answer(61_500, 386_40))
+  }
+
+  expect runs(progress) == [3, 3, 0, 3, 3, 0, 0, 3] and progress.signed_off() == 5
+
+  progress.record(job(bulky()), answer(61_500, 330_26))
+  expect runs(progress) == [3, 3, 0, 3, 3, 0, 0, 0] and progress.standing(:fuel).slips == 1
+}
+
+test "a slip stays owed until it's put right where it matters" {
+  var progress = Progress()
+  progress.record(job(near_break()), answer(88_500, 556_04))
+  progress.record(job(near_break()), answer(88_500, 556_04))
+  progress.record(job(dense()), answer(57_500, 361_27))
+  expect progress.owed == [:no_break]
+
+  progress.record(job(near_break()), answer(88_500, 520_65))
+  expect progress.owed.is_empty()
+}
+
+test "every slip that fits is owed, but only the likeliest is counted against her" {
+  var progress = Progress()
+  progress.record(job(near_break()), answer(88_500, 556_04))
+  progress.record(job(bulky()), answer(55_000, 345_56))
+  expect progress.owed == [:no_bulk, :one_volume, :no_break]
+  expect (progress.standing(:bulk).slips, progress.standing(:pieces).slips) == (1, 0)
+}
+
+test "an answer that can't be traced blames no step" {
+  var progress = Progress()
+  progress.record(job(bulky()), answer(70_000, 400_00))
+  expect progress == Progress()
+}
+
+test "the weakest steps are asked next, on both sides of their points" {
+  var progress = Progress()
+  progress.record(job(bulky()), answer(61_500, 386_40))
+  progress.record(job(dense()), answer(57_500, 361_27))
+  aims = some_aims(progress, none)
+  expect aims.all(aim => aim.step is :breaks | :minimum)
+  expect [Slip.no_break, :dearer_break, :no_minimum, :flat_minimum].all(aim => aims.has(aim))
+}
+
+test "a chosen step is asked only once nothing is owed" {
+  var progress = Progress()
+  expect some_aims(progress, :rounding).all(aim => aim.step == :rounding)
+
+  progress.record(job(near_break()), answer(88_500, 556_04))
+  expect some_aims(progress, :rounding).all(aim => aim == :no_break)
+}
