@@ -1,4 +1,5 @@
 // What a trainee has shown that she can do, and what she should be asked next.
+import json { Json }
 import random { Rng }
 import ./builder { Job }
 import ./diagnosis { diagnose }
@@ -16,6 +17,8 @@ pub fn Standing.is_signed_off(self) -> Bool { @run >= credits_to_sign_off }
 
 // `owed` has the slips that she has made and not yet put right, starting with the latest.
 pub type Progress { standings: Map<Step, Standing> = Map(), pub readonly owed: List<Slip> = [] }
+
+pub Progress is Json
 
 pub fn Progress.new() -> Progress { Progress {} }
 
