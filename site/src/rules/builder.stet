@@ -1,5 +1,6 @@
 // Builds a card and a shipment on which one slip changes the price. Random code proposes them near
 // a point where one rule takes over from another, and a small check decides.
+import json { Json }
 import random { Rng }
 import ./card { Band, Card, Rate, band_of }
 import ./packing
@@ -10,6 +11,7 @@ import ./steps { Slip }
 import ./units { Weight, gram, kilogram }
 
 pub data Job { card: Card, lots: Shipment }
+pub Job is Json
 
 // A gentle job has one lot and no fuel, unless its slip needs more.
 pub type Level = gentle | full

@@ -1,0 +1,19 @@
+import ./samples { bulky, dense, lot, mixed, near_break }
+
+test "every wording says whether the weight is of each piece or of them all" {
+  expect descriptions(bulky()[0]) == [
+    "3 cartons, each 70 × 50 × 35 cm and 18.2 kg",
+    "3 cartons of 18.2 kg apiece, each 70 × 50 × 35 cm",
+  ]
+  expect descriptions(dense()[0]) == [
+    "4 cartons, each 60 × 40 × 30 cm, 57.2 kg in total",
+    "4 cartons weighing 57.2 kg together, each 60 × 40 × 30 cm",
+  ]
+  expect descriptions(lot(1, (120, 80, 95), 140_000))
+    == ["1 pallet, 120 × 80 × 95 cm, 140.0 kg", "1 pallet of 140.0 kg, measuring 120 × 80 × 95 cm"]
+}
+
+test "the message has a line for each lot" (seed: Int) {
+  expect tell(seed, near_break()).lines.size == 1
+  for i, line in tell(seed, mixed()).lines { expect descriptions(mixed()[i]).has(line) }
+}

@@ -1,0 +1,19 @@
+// Helpers for page tests.
+import json
+import test_tabs { BrowserTab, open_blank_tab }
+import ./rules/builder { Job }
+import ./rules/card { Card }
+import ./rules/drill { Drill }
+import ./rules/samples { sample_card }
+import ./rules/shipment { Shipment }
+
+// Opens the page on a first shipment whose quote has been worked out by hand.
+pub fn open_with(lots: Shipment, card: Card = sample_card) -> BrowserTab {
+  fresh = Drill(1)
+  saved =
+    json.encode(fresh).replace(json.encode(fresh.current.job), json.encode(Job { card, lots }))
+  tab = open_blank_tab()
+  tab.store(:local, "drill", saved)
+  tab.visit("/")
+  tab
+}

@@ -1,0 +1,74 @@
+import fields
+import icons { Icon }
+import extra/data_table
+import ../rules/card { Band, Card }
+import ../rules/drill { Case }
+import ../rules/story { tell }
+import ../rules/units { dollars }
+
+data RateRow { band: Text, weights: Text, charge: Text }
+RateRow is fields.Fields
+
+const columns: List<data_table.Column> = [
+  data_table.column("band", "Band", sortable: false),
+  data_table.column("weights", "Weight", sortable: false),
+  data_table.column("charge", "Rate", sortable: false, numeric: true),
+]
+
+pub view RateCard(case: Case) {
+  story = tell(case.seed, case.job.lots)
+  (origin, destination) = (story.customer.origin, story.customer.destination)
+
+  <article class="paper rate-card" aria-label="Rate card">
+    <header>
+      <h2>{story.carrier}</h2>
+      <p class="lane" aria-label="{origin.city} to {destination.city}">
+        {origin.code()}<Icon name={icons.plane}/>{destination.code()}
+      </p>
+    </header>
+    <Rates card={case.job.card}/>
+    <Terms card={case.job.card}/>
+  </article>
+}
+
+pub view Rates(card: Card) {
+  live table = data_table.table(rate_rows(card), row => row.band, columns)
+
+  <data_table.Table table={@table} label="Rates" cards={false} class="rates"/>
+}
+
+fn rate_rows(card: Card) -> List<RateRow> {
+  var rows =
+    [RateRow { band: "M", weights: "Minimum charge", charge: dollars(card.minimum) }].list()
+  for band in Band.all {
+    weights = if band == :normal { "Under 45 kg" } else { "{band.from_kg} kg and over" }
+    rows.push(RateRow { band: band.label, weights, charge: "{dollars(card.rate(band))}/kg" })
+  }
+
+  rows
+}
+
+view Terms(card: Card) {
+  <h3 class="eyebrow">"Work in this order"</h3>
+  <ol class="terms">
+    <li>
+      "Divide the total volume by " <b>"{card.divisor.cm3_per_kg.with_commas()} cm³/kg"</b> "."
+    </li>
+    <li>
+      "Take that or the total actual weight, whichever is greater, and round it "
+      <b>"up to the next {card.increment.label}"</b>
+      " unless it's on one."
+    </li>
+    <li>
+      "Charge all of it at its band's rate, to the nearest cent. "
+      "If it's cheaper, pay for a heavier band's starting weight instead."
+    </li>
+    <li>"Raise the freight to the minimum if it's below."</li>
+    if card.fuel_percent == 0 {
+      <li>"Add " <b>"no fuel"</b> ", as these rates include it."</li>
+    } else {
+      <li>"Add " <b>"{card.fuel_percent}% fuel"</b> " on that, to the nearest cent."</li>
+    }
+  </ol>
+  <small>"Prices are in US dollars. Half a cent rounds up."</small>
+}
