@@ -1,7 +1,9 @@
-import test_tabs { css }
+import test_tabs { css, open_tab, role }
+import ./rules/builder { Job }
 import ./rules/card { Card }
-import ./rules/samples { mixed, sample_card }
-import ./trainee { open_with }
+import ./rules/pricing { quote }
+import ./rules/samples { bulky, mixed, near_break, sample_card, small }
+import ./trainee { open_with, saved_job, send }
 
 with test_tabs
 
@@ -26,4 +28,83 @@ test "another card has other terms" {
   card = Card { ..sample_card, divisor: :express, increment: :whole_kg, fuel_percent: 0 }
   expect open_with(mixed(), card).texts(css(".terms b"))
     == ["5,000 cm³/kg", "up to the next whole kg", "no fuel"]
+}
+
+test "a right quote earns credit for just the steps that mattered" {
+  tab = open_with(bulky())
+  send(tab, "61.5 kg", "$386.40")
+  expect tab.texts(css(".stamp")) == ["Right to the cent"] and tab.is_focused(css(".stamp"))
+  expect tab.texts(css(".verdict dd")) == ["61.5 kg", "$386.40"]
+  expect tab.texts(css(".earned li"))
+    == ["Total the pieces", "Convert the bulk", "Round up", "Rate the band", "Add the fuel"]
+  expect tab.texts(css(".idle li"))
+    == ["Take the greater", "Try the next break", "Check the minimum"]
+}
+
+test "a missed break is named, and the next shipment has a break to claim" {
+  tab = open_with(near_break())
+  send(tab, "88.5", "556.04")
+  expect tab.texts(css(".stamp")) == ["Over by $35.39"]
+  expect tab.texts(css(".verdict dd"))
+    == ["88.5 kg", "billed as 100.0 kg", "$520.65", "You gave $556.04"]
+  expect tab.texts(css(".slip h4, .follow-up b"))
+    == ["Missed a cheaper break", "Missed a cheaper break"]
+
+  tab.click("Next shipment")
+  expect tab.is_visible("No. 2") and tab.value("Total price") == ""
+  Job { card, lots } = saved_job(tab)
+  priced = quote(card, lots).pricing
+  expect priced.billed.amount < priced.own.amount
+}
+
+test "a second slip that fits is named too" {
+  tab = open_with(bulky())
+  send(tab, "55", "345.56")
+  expect tab.texts(css(".stamp, .wrong"))
+    == ["Short by $40.84", "You gave 55.0 kg", "You gave $345.56"]
+  expect tab.texts(css(".slip h4, .others"))
+    == ["Left out the bulk", "It could also be: Took the volume of one piece."]
+}
+
+test "the right price with a wrong weight isn't right" {
+  tab = open_with(small())
+  send(tab, "6", "87.75")
+  expect tab.texts(css(".stamp, .slip h4")) == ["Wrong weight", "Charged bulk on a dense shipment"]
+}
+
+test "figures that fit no slip say which half to check" {
+  (weight, price, words) = each(
+    ("61.5", "368.40", "Your weight is right"),
+    ("70", "439.80", "The slip is in your weight"),
+    ("73.5", "500", "Your weight fits this"),
+    ("70", "400", "No usual slip gives these figures"),
+  )
+  tab = open_with(bulky())
+  send(tab, weight, price)
+  expect tab.has_text(css(".verdict"), words)
+}
+
+test "a half-filled or mistyped quote isn't marked" {
+  tab = open_with(bulky())
+  tab.click("Send quote")
+  expect tab.has_text(role(:alert), "Give the weight") and tab.is_focused("Chargeable weight")
+  send(tab, "61.5", "386.404")
+  expect tab.has_text(role(:alert), "Give the price") and tab.is_focused("Total price")
+  tab.type("Total price", "386.4")
+  expect tab.count(role(:alert)) == 0
+  tab.press_in("Total price", "enter")
+  tab.press("enter")
+  expect tab.is_visible("Right to the cent")
+}
+
+test "once the working is shown, neither a reload nor another tab can quote it" {
+  tab = open_with(bulky())
+  other = open_tab("/")
+  other.type("Total price", "386.40")
+  tab.click("Show the working, for no credit")
+  tab.reload()
+  expect tab.is_visible("Not quoted") and other.is_visible("Not quoted")
+
+  tab.click("Next shipment")
+  expect other.is_visible("No. 2") and other.value("Total price") == ""
 }

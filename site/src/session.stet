@@ -1,6 +1,6 @@
 // The drill that's saved in this browser. Every open tab shows the same one.
 import storage
-import ./rules/drill { Drill }
+import ./rules/drill { Drill, Reply }
 
 // Everyone starts with the same shipment, so that it stays put until there's something to save.
 const first_seed = 1
@@ -8,3 +8,13 @@ const first_seed = 1
 live saved = storage.slot("drill", Drill(first_seed))
 
 pub live current = @saved.value.current
+pub live progress = @saved.value.progress
+
+pub fn reply(number: Int, given: Reply) { @saved.change(drill => drill.reply(number, given)) }
+
+pub fn advance() {
+  seed = new_seed()
+  @saved.change(drill => drill.advance(seed))
+}
+
+fn new_seed() -> Int { Random.below(1_000_000_000) }

@@ -17,3 +17,14 @@ pub fn open_with(lots: Shipment, card: Card = sample_card) -> BrowserTab {
   tab.visit("/")
   tab
 }
+
+pub fn send(tab: BrowserTab, weight: Str, price: Str) {
+  tab.type("Chargeable weight", weight)
+  tab.type("Total price", price)
+  tab.click("Send quote")
+}
+
+pub fn saved_job(tab: BrowserTab) -> Job {
+  saved = tab.stored(:local, "drill") else panic("nothing is saved")
+  (json.try_decode<Drill>(saved) else panic("the drill can't be read")).current.job
+}

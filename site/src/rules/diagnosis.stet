@@ -9,6 +9,8 @@ import ./units { gram }
 
 pub data Reworking { slips: List<Slip>, quote: Quote }
 
+pub fn Reworking.title(self) -> Text { @slips.map(slip => slip.title).join(" + ") }
+
 // A list of reworkings has the likeliest first, and is never empty.
 pub type Finding =
   | right

@@ -15,6 +15,10 @@ pub type Reply = waiting | quoted(Answer) | gave_up
 // `seed` picks the customer and the wording of their message.
 pub data Case { number: Int, job: Job, seed: Int, reply: Reply = :waiting }
 
+pub fn Case.answer(self) -> Answer? {
+  if @reply is :quoted(answer) { answer } else { none }
+}
+
 pub type Drill {
   pub readonly progress: Progress,
   pub readonly current: Case,

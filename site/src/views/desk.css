@@ -1,0 +1,5 @@
+.desk { outline: none; scroll-margin-top: 6rem; }
+.primary { min-height: 2.75rem; font-size: 1rem; }
+
+.follow-up { display: flex; gap: 0.5rem; color: var(--ochre); font-size: 0.88rem; }
+.follow-up :global(svg) { flex: none; margin-top: 0.15rem; }

@@ -1,0 +1,61 @@
+import ../rules/drill { Reply }
+import ../rules/entry { read_price, read_weight }
+import ../rules/marking { Answer }
+
+pub view QuoteForm(on.reply: Reply) {
+  var weight = ""
+  var price = ""
+
+  // Nothing is called a mistake until she has tried to send it.
+  var has_tried = false
+  live is_weight_bad = @has_tried and read_weight(@weight) is none
+  live is_price_bad = @has_tried and read_price(@price) is none
+
+  fn send() {
+    @has_tried = true
+    given_weight = read_weight(@weight) else return Window.focus("weight")
+    given_price = read_price(@price) else return Window.focus("price")
+    on.reply(:quoted(Answer { weight: given_weight, price: given_price }))
+  }
+
+  <form class="paper quote-form" aria-label="Your quote" on.submit={send()}>
+    <h2>"Your quote"</h2>
+    <p class="muted">"Give the cheapest price that the card permits, to the cent."</p>
+    <div class="figures">
+      <Figure
+        id="weight"
+        label="Chargeable weight"
+        unit="kg"
+        is_bad={@is_weight_bad}
+        text={edit @weight}
+      />
+      <Figure id="price" label="Total price" unit="USD" is_bad={@is_price_bad} text={edit @price}/>
+    </div>
+    if @is_weight_bad {
+      <p role="alert">"Give the weight as a number such as 92.5, with up to three decimals."</p>
+    } else if @is_price_bad {
+      <p role="alert">"Give the price in dollars and cents, such as 412.50."</p>
+    }
+    <button class="primary">"Send quote"</button>
+    <button type="button" class="ghost small" on.click={on.reply(:gave_up)}>
+      "Show the working, for no credit"
+    </button>
+  </form>
+}
+
+view Figure(id: HtmlName, label: Str, unit: Str, is_bad: Bool, edit text: Text) {
+  <label>
+    {label}
+    <span class="input">
+      <input
+        id={id}
+        aria-label={label}
+        inputmode="decimal"
+        autocomplete="off"
+        aria-invalid={is_bad}
+        value={edit @text}
+      />
+      <span>{unit}</span>
+    </span>
+  </label>
+}
