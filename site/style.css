@@ -37,6 +37,13 @@ main { max-width: 82.5rem; margin-inline: auto; padding: 1.25rem 1.25rem 3rem; }
 
 .desk { display: grid; grid-template-columns: repeat(3, minmax(0, 1fr)); gap: 1.25rem; }
 
+.review {
+  display: grid;
+  grid-template-columns: repeat(2, minmax(0, 1fr));
+  gap: 1.25rem;
+  margin-top: 1.25rem;
+}
+
 .paper {
   display: flex;
   flex-direction: column;

@@ -5,6 +5,7 @@ import ./message { Message }
 import ./quote_form { QuoteForm }
 import ./rate_card { RateCard }
 import ./verdict { Verdict }
+import ./working { Working }
 
 pub view Desk() {
   case = session.current
@@ -18,6 +19,9 @@ pub view Desk() {
       <Verdict case={case}><WhatNext/></Verdict>
     }
   </div>
+  if case.reply is not :waiting {
+    <div class="review"><Working job={case.job} answer={case.answer()}/></div>
+  }
 }
 
 view WhatNext() {

@@ -1,0 +1,101 @@
+// Writes a quote out a step at a time.
+import ./builder { Job }
+import ./card { Card }
+import ./diagnosis { Finding }
+import ./pricing { Pricing, Quote, Rating, quote }
+import ./rework { rework }
+import ./shipment { Lot }
+import ./steps { Step }
+import ./units { dollars, kg }
+
+// Where a quote stands once this step has been worked.
+pub fn figure(step: Step, worked: Quote) -> Text {
+  Quote { weighing, pricing } = worked
+  match step {
+    :pieces => "{kg(weighing.actual)}, {weighing.volume.with_commas()} cm³"
+    :bulk => if weighing.volumetric == 0 { "Left out" } else { kg(weighing.volumetric) }
+    :greater => kg(weighing.greater)
+    :rounding => kg(weighing.chargeable)
+    :band => dollars(pricing.own.amount)
+    :breaks => dollars(pricing.billed.amount)
+    :minimum => dollars(pricing.freight)
+    :fuel => dollars(pricing.total)
+  }
+}
+
+// How the right quote reaches this step's figure.
+pub fn method(step: Step, job: Job) -> Text {
+  card = job.card
+  Quote { weighing, pricing } = quote(card, job.lots)
+  match step {
+    :pieces => "{job.lots.map(weight_sum).join(" + ")}, and {job.lots.map(volume_sum).join(" + ")}"
+    :bulk => "{weighing.volume.with_commas()} ÷ {card.divisor.cm3_per_kg.with_commas()}"
+    :greater => if weighing.volumetric > weighing.actual {
+      "The bulk is more than the {kg(weighing.actual)} on the scale"
+    } else {
+      "The scale weight isn't less than the bulk"
+    }
+    :rounding => if weighing.chargeable == weighing.greater {
+      "It needs no rounding"
+    } else {
+      "Up to the next {card.increment.label}"
+    }
+    :band => "Band {pricing.own.band.label}: {product(card, pricing.own)}"
+    :breaks => break_method(card, pricing)
+    :minimum => if pricing.freight > pricing.billed.amount {
+      "Raised to the minimum"
+    } else {
+      "Not below the minimum of {dollars(card.minimum)}"
+    }
+    :fuel => if card.fuel_percent == 0 {
+      "These rates include fuel"
+    } else {
+      "{card.fuel_percent}% of {dollars(pricing.freight)} is {dollars(pricing.fuel)}"
+    }
+  }
+}
+
+fn weight_sum(lot: Lot) -> Text {
+  stated = kg(lot.stated_weight())
+  if lot.count == 1 or lot.is_weight_total { stated } else { "{lot.count} × {stated}" }
+}
+
+fn volume_sum(lot: Lot) -> Text {
+  size = "{lot.length}×{lot.width}×{lot.height} cm"
+  if lot.count == 1 { size } else { "{lot.count} × {size}" }
+}
+
+fn product(card: Card, rating: Rating) -> Text {
+  "{kg(rating.weight)} × {dollars(card.rate(rating.band))}"
+}
+
+fn break_method(card: Card, priced: Pricing) -> Text {
+  if priced.billed != priced.own {
+    return "{product(card, priced.billed)} is cheaper, so claim it"
+  }
+
+  next = priced.own.band.next() else return "There's no heavier band"
+  claimed = pricing.claim_band(card, next)
+  "{product(card, claimed)} is {dollars(claimed.amount)}, so it's no cheaper"
+}
+
+// What leaving this step out would have done.
+pub fn if_skipped(step: Step, job: Job) -> Text {
+  right = quote(job.card, job.lots)
+  skipped = rework(job.card, job.lots, [step.skipped()])
+  excess = skipped.pricing.total - right.pricing.total
+  if excess > 0 { return "{dollars(excess)} over" }
+  if excess < 0 { return "{dollars(-excess)} short" }
+  if skipped.weighing.chargeable != right.weighing.chargeable {
+    "Wrong weight"
+  } else {
+    "No change"
+  }
+}
+
+// Her own figure at this step, as far as her answer could be traced.
+pub fn traced_figure(step: Step, finding: Finding) -> Text? {
+  likeliest = try finding.reworkings().first()
+  if finding is :weight_traced(_) and not step.is_weighing() { return none }
+  figure(step, likeliest.quote)
+}
