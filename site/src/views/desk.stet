@@ -5,6 +5,7 @@ import ./message { Message }
 import ./quote_form { QuoteForm }
 import ./rate_card { RateCard }
 import ./verdict { Verdict }
+import ./what_if { WhatIf }
 import ./working { Working }
 
 pub view Desk() {
@@ -20,7 +21,10 @@ pub view Desk() {
     }
   </div>
   if case.reply is not :waiting {
-    <div class="review"><Working job={case.job} answer={case.answer()}/></div>
+    <div class="review">
+      <Working job={case.job} answer={case.answer()}/>
+      <WhatIf key={case.seed} job={case.job} answer={case.answer()}/>
+    </div>
   }
 }
 
