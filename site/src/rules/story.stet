@@ -86,7 +86,7 @@ fn requests(customer: Customer) -> List<Text> {
 
 // The ways in which a customer might put the same facts.
 fn descriptions(lot: Lot) -> List<Text> {
-  pieces = lot.count.with_noun(packaging(lot), "{packaging(lot)}s")
+  pieces = lot.count.with_noun(packaging(lot).name, "{packaging(lot).name}s")
   size = "{lot.length} × {lot.width} × {lot.height} cm"
   weight = kg(lot.stated_weight())
 
@@ -99,6 +99,8 @@ fn descriptions(lot: Lot) -> List<Text> {
   }
 }
 
-pub fn packaging(lot: Lot) -> Str {
-  if lot.length >= 120 { "pallet" } else if lot.length >= 80 { "crate" } else { "carton" }
+pub type Packaging = carton | crate | pallet
+
+pub fn packaging(lot: Lot) -> Packaging {
+  if lot.length >= 120 { :pallet } else if lot.length >= 80 { :crate } else { :carton }
 }

@@ -1,6 +1,7 @@
 import avatar { Avatar }
 import ../rules/drill { Case }
 import ../rules/story { tell }
+import ./cargo { Cargo }
 
 pub view Message(case: Case) {
   story = tell(case.seed, case.job.lots)
@@ -18,5 +19,6 @@ pub view Message(case: Case) {
       for i, line in story.lines key i { <li>{line}</li> }
     </ul>
     <p>{story.closing}</p>
+    <Cargo lots={case.job.lots}/>
   </article>
 }
