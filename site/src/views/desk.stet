@@ -1,9 +1,11 @@
 // The screen on which shipments are quoted.
 import icons { Icon }
+import ../rules/drill { Case, Reply }
 import ../session
 import ./message { Message }
 import ./quote_form { QuoteForm }
 import ./rate_card { RateCard }
+import ./scratchpad { Scratchpad }
 import ./verdict { Verdict }
 import ./what_if { WhatIf }
 import ./working { Working }
@@ -14,17 +16,35 @@ pub view Desk() {
   <div class="desk" id="desk" tabindex="-1">
     <Message case={case}/>
     <RateCard case={case}/>
-    if case.reply is :waiting {
-      <QuoteForm key={case.seed} on.reply={session.reply(case.number, value)}/>
-    } else {
-      <Verdict case={case}><WhatNext/></Verdict>
-    }
+    <ReplyPanel key={case.seed} case={case}/>
   </div>
   if case.reply is not :waiting {
     <div class="review">
       <Working job={case.job} answer={case.answer()}/>
       <WhatIf key={case.seed} job={case.job} answer={case.answer()}/>
     </div>
+  }
+}
+
+// Her sums stay beside the verdict, so that she can see where they went wrong.
+view ReplyPanel(case: Case) {
+  var notes = ""
+  var has_notes = false
+
+  fn reply(given: Reply) {
+    @has_notes = not @notes.is_blank()
+    session.reply(case.number, given)
+  }
+
+  if case.reply is :waiting {
+    <QuoteForm notes={edit @notes} on.reply={reply(value)}/>
+  } else {
+    <Verdict case={case}>
+      if @has_notes {
+        <details><summary>"Your scratchpad"</summary><Scratchpad notes={edit @notes}/></details>
+      }
+      <WhatNext/>
+    </Verdict>
   }
 }
 

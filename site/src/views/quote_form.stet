@@ -1,8 +1,9 @@
 import ../rules/drill { Reply }
 import ../rules/entry { read_price, read_weight }
 import ../rules/marking { Answer }
+import ./scratchpad { Scratchpad }
 
-pub view QuoteForm(on.reply: Reply) {
+pub view QuoteForm(edit notes: Text, on.reply: Reply) {
   var weight = ""
   var price = ""
 
@@ -21,6 +22,8 @@ pub view QuoteForm(on.reply: Reply) {
   <form class="paper quote-form" aria-label="Your quote" on.submit={send()}>
     <h2>"Your quote"</h2>
     <p class="muted">"Give the cheapest price that the card permits, to the cent."</p>
+    <h3 class="eyebrow">"Scratchpad: a sum on each line"</h3>
+    <Scratchpad notes={edit @notes}/>
     <div class="figures">
       <Figure
         id="weight"

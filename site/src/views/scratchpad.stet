@@ -1,0 +1,28 @@
+import ../rules/calculator
+
+// The hint is a sum too, so that its results show how the pad works.
+const hint = "2 x 60 x 40 x 30\n/ 6000"
+
+pub view Scratchpad(edit notes: Text) {
+  live results = calculator.results(if @notes.is_empty() { hint } else { @notes })
+
+  <div class="scratchpad">
+    <textarea
+      aria-label="Scratchpad"
+      placeholder={hint}
+      rows={max(6, @results.size)}
+      wrap="off"
+      spellcheck="false"
+      autocapitalize="off"
+      value={edit @notes}
+    ></textarea>
+    <ol
+      class="results"
+      class.hinted={@notes.is_empty()}
+      aria-label="Results"
+      aria-hidden={@notes.is_empty()}
+    >
+      for i, result in @results key i { <li>{result}</li> }
+    </ol>
+  </div>
+}
