@@ -1,6 +1,7 @@
 // The drill that's saved in this browser. Every open tab shows the same one.
 import storage
 import ./rules/drill { Drill, Reply }
+import ./rules/steps { Step }
 
 // Everyone starts with the same shipment, so that it stays put until there's something to save.
 const first_seed = 1
@@ -9,6 +10,7 @@ live saved = storage.slot("drill", Drill(first_seed))
 
 pub live current = @saved.value.current
 pub live progress = @saved.value.progress
+pub live focus = @saved.value.focus
 
 pub fn reply(number: Int, given: Reply) { @saved.change(drill => drill.reply(number, given)) }
 
@@ -16,5 +18,7 @@ pub fn advance() {
   seed = new_seed()
   @saved.change(drill => drill.advance(seed))
 }
+
+pub fn choose_focus(step: Step?) { @saved.change(drill => drill.focus = step) }
 
 fn new_seed() -> Int { Random.below(1_000_000_000) }

@@ -4,8 +4,11 @@ import test_tabs { BrowserTab, open_blank_tab }
 import ./rules/builder { Job }
 import ./rules/card { Card }
 import ./rules/drill { Drill }
+import ./rules/rework { rework }
 import ./rules/samples { sample_card }
 import ./rules/shipment { Shipment }
+import ./rules/steps { Slip }
+import ./rules/units { dollars, kg }
 
 // Opens the page on a first shipment whose quote has been worked out by hand.
 pub fn open_with(lots: Shipment, card: Card = sample_card) -> BrowserTab {
@@ -27,4 +30,11 @@ pub fn send(tab: BrowserTab, weight: Str, price: Str) {
 pub fn saved_job(tab: BrowserTab) -> Job {
   saved = tab.stored(:local, "drill") else panic("nothing is saved")
   (json.try_decode<Drill>(saved) else panic("the drill can't be read")).current.job
+}
+
+// Answers the saved shipment as someone who makes these slips would.
+pub fn send_with(tab: BrowserTab, slips: [Slip]) {
+  Job { card, lots } = saved_job(tab)
+  worked = rework(card, lots, slips)
+  send(tab, kg(worked.weighing.chargeable), dollars(worked.pricing.total))
 }

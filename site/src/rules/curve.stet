@@ -1,5 +1,5 @@
 // How a card's price changes with the weight, and which of its rules sets the price where.
-import ./card { Band, Card }
+import ./card { Band, Card, band_of }
 import ./pricing { Pricing, Quote, price }
 import ./units { Cents, Weight, kilogram }
 
@@ -31,10 +31,11 @@ pub fn point_at(card: Card, weight: Weight) -> Point {
 }
 
 // A point for each chargeable weight, from below the shipment's lesser weight to beyond any break
-// that it's near.
+// that it's near. A small shipment's start at 1 kg, so that the minimum is in view.
 pub fn points_around(card: Card, right: Quote) -> List<Point> {
   lesser = min(right.weighing.actual, right.weighing.volumetric)
-  first_kg = max(1, lesser * 7 / 10 / kilogram)
+  is_small = band_of(right.weighing.chargeable) == :normal
+  first_kg = if is_small { 1 } else { max(1, lesser * 7 / 10 / kilogram) }
   last_kg = right.weighing.chargeable * 3 / 2 / kilogram + 6
 
   var points = List<Point>()

@@ -9,7 +9,7 @@ fn described(lots: [Lot]) -> List<Text> {
 
 test "the minimum gives way where the rate first passes it" {
   // 11.5 kg is $74.87, and 12 kg is $78.12.
-  expect described(small()) == ["Minimum: 4.0 kg to 11.5 kg", "N rate: 12.0 kg to 18.0 kg"]
+  expect described(small()) == ["Minimum: 1.0 kg to 11.5 kg", "N rate: 12.0 kg to 18.0 kg"]
 }
 
 test "a break is claimed from where it's first cheaper, until it's reached" {

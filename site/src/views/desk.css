@@ -1,5 +1,8 @@
-.desk { outline: none; scroll-margin-top: 6rem; }
+.desk { outline: none; scroll-margin-top: 9rem; }
 .primary { min-height: 2.75rem; font-size: 1rem; }
 
 .follow-up { display: flex; gap: 0.5rem; color: var(--ochre); font-size: 0.88rem; }
 .follow-up :global(svg) { flex: none; margin-top: 0.15rem; }
+
+.focus { display: flex; align-items: center; gap: 0.6rem; font-size: 0.88rem; white-space: nowrap; }
+.focus select { flex: 1; min-width: 0; }

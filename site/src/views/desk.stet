@@ -1,10 +1,12 @@
 // The screen on which shipments are quoted.
 import icons { Icon }
 import ../rules/drill { Case, Reply }
+import ../rules/steps { Step }
 import ../session
 import ./message { Message }
 import ./quote_form { QuoteForm }
 import ./rate_card { RateCard }
+import ./route { Route }
 import ./scratchpad { Scratchpad }
 import ./verdict { Verdict }
 import ./what_if { WhatIf }
@@ -13,6 +15,7 @@ import ./working { Working }
 pub view Desk() {
   case = session.current
 
+  <Route progress={session.progress}/>
   <div class="desk" id="desk" tabindex="-1">
     <Message case={case}/>
     <RateCard case={case}/>
@@ -59,6 +62,14 @@ view WhatNext() {
       <Icon name={icons.crosshair}/>
       <span>"The next one is sized so that this would change its price: " <b>{slip.title}</b></span>
     </p>
+  } else {
+    <label class="focus">
+      "Next, practice"
+      <select value={session.focus} on.change={session.choose_focus(value)}>
+        <option value="">"Whatever I need most"</option>
+        for step in Step.all { <option value={step.name}>{step.title}</option> }
+      </select>
+    </label>
   }
   <button class="primary" on.click={advance()}>
     "Next shipment"<Icon name={icons.arrow_right}/>

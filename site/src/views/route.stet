@@ -1,0 +1,38 @@
+// The eight steps as stops on a route, each with the credits that it has toward being signed off.
+import icons { Icon }
+import ../rules/progress { Progress, credits_to_sign_off }
+import ../rules/steps { Step }
+
+pub view Route(progress: Progress) {
+  <ol class="route" aria-label="Your progress">
+    for step in Step.all { <Stop step={step} progress={progress}/> }
+  </ol>
+  if progress.signed_off() == Step.all.size {
+    <p class="cleared" role="status">
+      <Icon name={icons.award}/>
+      <span><b>"All eight steps are signed off."</b> " Keep going for as long as you like."</span>
+    </p>
+  }
+}
+
+view Stop(step: Step, progress: Progress) {
+  standing = progress.standing(step)
+  credits = min(standing.run, credits_to_sign_off)
+  is_owed = progress.owed.any(slip => slip.step == step)
+
+  <li class.signed={standing.is_signed_off()} class.owed={is_owed}>
+    <span class="pips" aria-hidden="true">
+      for pip in 0..credits_to_sign_off { <i class.lit={pip < credits}></i> }
+    </span>
+    <span class="name">{step.title}</span>
+    <small>
+      if is_owed {
+        "To be retested"
+      } else if standing.is_signed_off() {
+        "Signed off"
+      } else {
+        "{credits} of {credits_to_sign_off} credits"
+      }
+    </small>
+  </li>
+}

@@ -1,0 +1,55 @@
+import test_tabs { BrowserTab, css }
+import ../rules/samples { bulky, near_break }
+import ../trainee { open_with, send, send_with }
+
+with test_tabs
+
+fn standing(tab: BrowserTab, step: Step) -> Text { tab.texts(css(".route small"))[Int(step)] }
+
+test "credits show on the route, and outlast a reload" {
+  tab = open_with(bulky())
+  send(tab, "61.5", "386.40")
+  tab.reload()
+  expect tab.texts(css(".route small")).map(text => text.cut(' ').0).join("") == "11011001"
+  expect tab.count(css(".lit")) == 5
+}
+
+test "a neglected step comes back until it's put right" {
+  tab = open_with(near_break())
+  for _ in 0..3 {
+    send_with(tab, [:no_break])
+    expect tab.has_text(css(".stamp"), "Over by") and standing(tab, :breaks) == "To be retested"
+    tab.click("Next shipment")
+  }
+
+  send_with(tab, [])
+  expect standing(tab, :breaks) == "1 of 3 credits" and tab.count(css(".follow-up")) == 0
+}
+
+test "she can choose what to practice" {
+  tab = open_with(bulky())
+  send_with(tab, [])
+  tab.type("Next, practice", "minimum")
+  for _ in 0..6 {
+    tab.click("Next shipment")
+    send_with(tab, [])
+    expect tab.texts(css(".zone-name")).has("Minimum")
+  }
+
+  tab.type("Next, practice", "")
+  tab.reload()
+  expect tab.value("Next, practice") == ""
+}
+
+test "careful quoting signs off every step" {
+  tab = open_with(bulky())
+  for _ in 0..30 {
+    if tab.is_visible("All eight steps are signed off.") { break }
+    expect tab.count(css(".signed")) < 8
+    send_with(tab, [])
+    tab.click("Next shipment")
+  }
+
+  expect tab.is_visible("All eight steps are signed off.")
+  expect tab.texts(css(".route small")) == List.filled(8, "Signed off")
+}
