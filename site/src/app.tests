@@ -38,7 +38,7 @@ test "a right quote earns credit for just the steps that mattered" {
   expect tab.texts(css(".earned li"))
     == ["Total the pieces", "Convert the bulk", "Round up", "Rate the band", "Add the fuel"]
   expect tab.texts(css(".idle li"))
-    == ["Take the greater", "Try the next break", "Check the minimum"]
+    == ["Check the scale", "Try the next break", "Check the minimum"]
 }
 
 test "a missed break is named, and the next shipment has a break to claim" {
@@ -101,10 +101,25 @@ test "once the working is shown, neither a reload nor another tab can quote it" 
   tab = open_with(bulky())
   other = open_tab("/")
   other.type("Total price", "386.40")
-  tab.click("Show the working, for no credit")
+  tab.click("Give up and show me")
   tab.reload()
   expect tab.is_visible("Not quoted") and other.is_visible("Not quoted")
 
   tab.click("Next shipment")
   expect other.is_visible("No. 2") and other.value("Total price") == ""
+}
+
+test "a double click neither skips the verdict nor sends an empty quote" {
+  tab = open_with(bulky())
+  tab.resize(1360, 850)
+  tab.type("Chargeable weight", "61.5")
+  tab.type("Total price", "386.40")
+  place = tab.bounding_box("Send quote")
+  tab.double_click("Send quote")
+  expect tab.is_visible("Right to the cent")
+
+  // The second click of each lands on the other button.
+  expect (tab.bounding_box("Next shipment").y - place.y).abs() < place.height / 2.0
+  tab.double_click("Next shipment")
+  expect tab.is_visible("No. 2") and tab.count(role(:alert)) == 0
 }

@@ -13,8 +13,6 @@ pub const credits_to_sign_off = 3
 // `run` counts the credits since the step's last slip.
 pub data Standing { run: Size = 0, slips: Size = 0 }
 
-pub fn Standing.is_signed_off(self) -> Bool { @run >= credits_to_sign_off }
-
 // `owed` has the slips that she has made and not yet put right, starting with the latest.
 pub type Progress { standings: Map<Step, Standing> = Map(), pub readonly owed: List<Slip> = [] }
 
@@ -24,7 +22,13 @@ pub fn Progress.new() -> Progress { Progress {} }
 
 pub fn Progress.standing(self, step: Step) -> Standing { @standings.get(step) else Standing {} }
 
-pub fn Progress.signed_off(self) -> Int { Step.all.count(step => @standing(step).is_signed_off()) }
+pub fn Progress.owes(self, step: Step) -> Bool { @owed.any(slip => slip.step == step) }
+
+pub fn Progress.is_signed_off(self, step: Step) -> Bool {
+  @standing(step).run >= credits_to_sign_off and not @owes(step)
+}
+
+pub fn Progress.signed_off(self) -> Int { Step.all.count(step => @is_signed_off(step)) }
 
 pub fn Progress.record(edit self, job: Job, answer: Answer) {
   // A step moves toward being signed off only when it has earned credit, and then by one.

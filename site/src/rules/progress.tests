@@ -24,6 +24,13 @@ test "three credits sign a step off, and a slip starts it again" {
   expect runs(progress) == [3, 3, 0, 3, 3, 0, 0, 0] and progress.standing(:fuel).slips == 1
 }
 
+test "a step that's under suspicion isn't signed off, though it keeps its credits" {
+  var progress = Progress()
+  for _ in 0..3 { progress.record(job(bulky()), answer(61_500, 386_40)) }
+  progress.record(job(bulky()), answer(55_000, 345_56))
+  expect progress.standing(:pieces).run == 3 and not progress.is_signed_off(:pieces)
+}
+
 test "a slip stays owed until it's put right where it matters" {
   var progress = Progress()
   progress.record(job(near_break()), answer(88_500, 556_04))

@@ -4,7 +4,7 @@
 pub table Step | title: Str {
   pieces       | "Total the pieces"
   bulk         | "Convert the bulk"
-  greater      | "Take the greater"
+  greater      | "Check the scale"
   rounding     | "Round up"
   band         | "Rate the band"
   breaks       | "Try the next break"

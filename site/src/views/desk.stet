@@ -71,6 +71,7 @@ view WhatNext() {
       </select>
     </label>
   }
+
   <button class="primary" on.click={advance()}>
     "Next shipment"<Icon name={icons.arrow_right}/>
   </button>

@@ -1,4 +1,7 @@
 .quote-form { max-width: none; align-items: stretch; }
+header { display: flex; align-items: baseline; justify-content: space-between; }
+header .link { font-size: 0.88rem; }
+
 .quote-form > button { align-self: stretch; }
 .quote-form > .primary { min-height: 2.75rem; font-size: 1rem; }
 

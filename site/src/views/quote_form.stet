@@ -20,8 +20,13 @@ pub view QuoteForm(edit notes: Text, on.reply: Reply) {
   }
 
   <form class="paper quote-form" aria-label="Your quote" on.submit={send()}>
-    <h2>"Your quote"</h2>
-    <p class="muted">"Give the cheapest price that the card permits, to the cent."</p>
+    <header>
+      <h2>"Your quote"</h2>
+      <button type="button" class="link" on.click={on.reply(:gave_up)}>
+        "Give up and show me"
+      </button>
+    </header>
+    <p class="muted">"Find the cheapest price that the card permits."</p>
     <h3 class="eyebrow">"Scratchpad: a sum on each line"</h3>
     <Scratchpad notes={edit @notes}/>
     <div class="figures">
@@ -40,9 +45,6 @@ pub view QuoteForm(edit notes: Text, on.reply: Reply) {
       <p role="alert">"Give the price in dollars and cents, such as 412.50."</p>
     }
     <button class="primary">"Send quote"</button>
-    <button type="button" class="ghost small" on.click={on.reply(:gave_up)}>
-      "Show the working, for no credit"
-    </button>
   </form>
 }
 

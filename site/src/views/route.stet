@@ -16,11 +16,10 @@ pub view Route(progress: Progress) {
 }
 
 view Stop(step: Step, progress: Progress) {
-  standing = progress.standing(step)
-  credits = min(standing.run, credits_to_sign_off)
-  is_owed = progress.owed.any(slip => slip.step == step)
+  credits = min(progress.standing(step).run, credits_to_sign_off)
+  is_owed = progress.owes(step)
 
-  <li class.signed={standing.is_signed_off()} class.owed={is_owed}>
+  <li class.signed={progress.is_signed_off(step)} class.owed={is_owed}>
     <span class="pips" aria-hidden="true">
       for pip in 0..credits_to_sign_off { <i class.lit={pip < credits}></i> }
     </span>
@@ -28,7 +27,7 @@ view Stop(step: Step, progress: Progress) {
     <small>
       if is_owed {
         "To be retested"
-      } else if standing.is_signed_off() {
+      } else if progress.is_signed_off(step) {
         "Signed off"
       } else {
         "{credits} of {credits_to_sign_off} credits"

@@ -48,7 +48,7 @@ test "a right answer, or one that's off the chart, has no cross" {
 
 test "the slider prices the weights on either side of the point where a break takes over" {
   tab = open_with(near_break())
-  tab.click("Show the working, for no credit")
+  tab.click("Give up and show me")
   expect tab.texts(css(".reading")) == ["88.5 kg costs $520.65, since it's cheaper as 100 kg."]
   tab.type(slider, "165")
   expect tab.texts(css(".reading")) == ["82.5 kg costs $518.35, at the +45 rate."]

@@ -5,7 +5,7 @@
 
   :global(th), :global(td) { height: auto; padding: 0.35rem 0.5rem; white-space: normal; }
   :global(th) { background: none; }
-  :global(td:first-child) { width: 52%; }
+  :global(td:first-child) { width: 48%; }
   :global(tr:has(.slipped)) { --row-background: color-mix(in srgb, var(--red) 11%, var(--paper)); }
 }
 

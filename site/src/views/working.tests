@@ -39,7 +39,7 @@ test "each step says what it did on this shipment" {
     (small(), Step.minimum, "Raised to the minimum"),
   )
   tab = open_with(lots)
-  tab.click("Show the working, for no credit")
+  tab.click("Give up and show me")
   expect methods(tab)[Int(step)] == words
 }
 
