@@ -31,7 +31,15 @@ html, body { background: var(--desk); }
 
   h1 { display: flex; align-items: center; gap: 0.6rem; margin: 0.9rem 0; font-size: 1.1rem; }
   h1 svg { color: var(--amber); }
+
+  [role="tablist"] { align-self: stretch; margin-inline-start: auto; border: 0; box-shadow: none; }
+  [role="tab"] { height: auto; min-height: 2.6rem; color: #c3cee3; }
+  [role="tab"]:hover { color: white; }
+  [role="tab"]:focus-visible { outline-color: var(--amber); }
+  [role="tab"][aria-selected="true"] { border: 0; box-shadow: inset 0 -3px var(--amber); color: white; }
 }
+
+[role="tabpanel"] { padding: 0; }
 
 main { max-width: 82.5rem; margin-inline: auto; padding: 1.25rem 1.25rem 3rem; }
 
@@ -68,9 +76,15 @@ main { max-width: 82.5rem; margin-inline: auto; padding: 1.25rem 1.25rem 3rem; }
 
 @media (width < 64rem) {
   .desk { grid-template-columns: repeat(2, minmax(0, 1fr)); }
+  .desk > :last-child { grid-column: 1 / -1; }
+  .review { grid-template-columns: minmax(0, 1fr); }
 }
 
 @media (width < 44rem) {
   main { padding-inline: 0.75rem; }
-  .desk { grid-template-columns: minmax(0, 1fr); gap: 0.75rem; }
+  .desk { grid-template-columns: minmax(0, 1fr); }
+  .desk, .review { gap: 0.75rem; }
+  .review { margin-top: 0.75rem; }
+  .masthead h1 { margin-bottom: 0.2rem; }
+  .masthead [role="tablist"] { margin-inline-start: 0; }
 }

@@ -11,6 +11,7 @@ live saved = storage.slot("drill", Drill(first_seed))
 pub live current = @saved.value.current
 pub live progress = @saved.value.progress
 pub live focus = @saved.value.focus
+pub live finished = @saved.value.finished()
 
 pub fn reply(number: Int, given: Reply) { @saved.change(drill => drill.reply(number, given)) }
 
@@ -20,5 +21,7 @@ pub fn advance() {
 }
 
 pub fn choose_focus(step: Step?) { @saved.change(drill => drill.focus = step) }
+
+pub fn start_over() { @saved.set(Drill(new_seed())) }
 
 fn new_seed() -> Int { Random.below(1_000_000_000) }

@@ -6,11 +6,10 @@ import ../session
 import ./message { Message }
 import ./quote_form { QuoteForm }
 import ./rate_card { RateCard }
+import ./review { Review }
 import ./route { Route }
 import ./scratchpad { Scratchpad }
 import ./verdict { Verdict }
-import ./what_if { WhatIf }
-import ./working { Working }
 
 pub view Desk() {
   case = session.current
@@ -22,10 +21,7 @@ pub view Desk() {
     <ReplyPanel key={case.seed} case={case}/>
   </div>
   if case.reply is not :waiting {
-    <div class="review">
-      <Working job={case.job} answer={case.answer()}/>
-      <WhatIf key={case.seed} job={case.job} answer={case.answer()}/>
-    </div>
+    <Review case={case}/>
   }
 }
 

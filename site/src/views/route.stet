@@ -16,22 +16,17 @@ pub view Route(progress: Progress) {
 }
 
 view Stop(step: Step, progress: Progress) {
-  credits = min(progress.standing(step).run, credits_to_sign_off)
-  is_owed = progress.owes(step)
-
-  <li class.signed={progress.is_signed_off(step)} class.owed={is_owed}>
+  <li class.signed={progress.is_signed_off(step)} class.owed={progress.owes(step)}>
     <span class="pips" aria-hidden="true">
-      for pip in 0..credits_to_sign_off { <i class.lit={pip < credits}></i> }
+      for pip in 0..credits_to_sign_off { <i class.lit={pip < progress.standing(step).run}></i> }
     </span>
     <span class="name">{step.title}</span>
-    <small>
-      if is_owed {
-        "To be retested"
-      } else if progress.is_signed_off(step) {
-        "Signed off"
-      } else {
-        "{credits} of {credits_to_sign_off} credits"
-      }
-    </small>
+    <small>{status(progress, step)}</small>
   </li>
+}
+
+pub fn status(progress: Progress, step: Step) -> Text {
+  if progress.owes(step) { return "To be retested" }
+  if progress.is_signed_off(step) { return "Signed off" }
+  "{progress.standing(step).run} of {credits_to_sign_off} credits"
 }

@@ -1,0 +1,76 @@
+import test_tabs { BrowserTab, css, open_tab, role }
+import ../rules/pricing { quote }
+import ../rules/samples { bulky, near_break }
+import ../trainee { open_with, saved_job, send, send_with }
+
+with test_tabs
+
+fn right_price(tab: BrowserTab) -> Int {
+  job = saved_job(tab)
+  quote(job.card, job.lots).pricing.total
+}
+
+fn column(tab: BrowserTab, position: Int) -> List<Text> {
+  tab.texts(css(".past tbody td")).chunks(5).map(row => row[position])
+}
+
+test "the logbook starts empty" {
+  tab = open_tab("/")
+  tab.click("Logbook")
+  expect tab.texts(css(".stats dd")) == ["0 of 0", "0 of 8", "$0.00", "$0.00"]
+  expect tab.is_visible("Send a quote, and it will be listed here.")
+    and tab.is_disabled("Start over")
+}
+
+test "the logbook adds up and lists what she quoted, latest first" {
+  tab = open_with(near_break())
+  send(tab, "88.5", "556.04")
+  tab.click("Next shipment")
+  second = right_price(tab)
+  send_with(tab, [])
+  tab.click("Next shipment")
+  third = right_price(tab)
+  send(tab, "9000", dollars(third - 12_34))
+  tab.click("Next shipment")
+  fourth = right_price(tab)
+  tab.click("Give up and show me")
+
+  tab.click("Logbook")
+  expect tab.texts(css(".stats dd")) == ["1 of 3", "0 of 8", "$12.34", "$35.39"]
+  expect column(tab, 0) == ["No. 4", "No. 3", "No. 2", "No. 1"]
+  expect column(tab, 2) == ["None", dollars(third - 12_34), dollars(second), "$556.04"]
+  expect column(tab, 3) == [dollars(fourth), dollars(third), dollars(second), "$520.65"]
+  expect column(tab, 4)
+    == ["Not quoted", "Wrong, with no usual slip", "Right", "Missed a cheaper break"]
+  expect tab.texts(css(".standings small"))[5..7] == ["1 slip", "0 slips"]
+  expect tab.texts(css(".standings .badge"))[5] == "1 of 3 credits"
+}
+
+test "an old shipment opens with its own working, and leaves a half-worked quote alone" {
+  tab = open_with(near_break())
+  send(tab, "88.5", "556.04")
+  tab.click("Next shipment")
+  tab.type("Chargeable weight", "12")
+
+  tab.click("Logbook")
+  tab.click(role(:button, "No. 1"))
+  expect tab.texts(css("dialog .stamp, dialog .slipped")) == ["Over by $35.39", "$475.25"]
+  tab.click("Back to the logbook")
+  tab.click("Quote desk")
+  expect tab.value("Chargeable weight") == "12"
+}
+
+test "starting over clears everything, but only once she has agreed" {
+  tab = open_with(bulky())
+  send(tab, "61.5", "386.40")
+  tab.click("Logbook")
+  tab.click("Start over")
+  tab.press("escape")
+  expect tab.texts(css(".stats dd"))[0] == "1 of 1"
+
+  tab.click("Start over")
+  tab.click("Clear it all")
+  expect tab.texts(css(".stats dd"))[0] == "0 of 0"
+  tab.click("Quote desk")
+  expect tab.count(css(".lit")) == 0 and tab.value("Total price") == ""
+}

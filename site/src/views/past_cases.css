@@ -1,0 +1,8 @@
+.reopened {
+  width: 82rem;
+  max-width: calc(100vw - 1rem);
+  padding: clamp(0.5rem, 2vw, 1.25rem);
+  background: var(--desk);
+}
+
+.past { --row-background: var(--paper); }
