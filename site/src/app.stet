@@ -3,12 +3,14 @@ import site
 import widgets/dialog { ConfirmDialog }
 import widgets/tabs { Panel, Tabs }
 import ./views/desk { Desk }
+import ./views/learn { Learn }
 import ./views/logbook { Logbook }
 
 const config = site.Config { base: "./" }
 
 table Screen | title: Str {
   desk       | "Quote desk"
+  learn      | "Learn"
   logbook    | "Logbook"
 }
 
@@ -31,6 +33,7 @@ view Page() {
     <Panel id="screens">
       // The desk is only hidden, so that a half-worked quote is still there when she comes back.
       <div hidden={@screen != :desk}><Desk/></div>
+      if @screen == :learn { <Learn/> }
       if @screen == :logbook { <Logbook/> }
     </Panel>
   </main>

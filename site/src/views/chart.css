@@ -1,7 +1,7 @@
 .chart { width: 100%; height: auto; overflow: visible; font-size: 12.5px; }
 
 text { fill: var(--muted-foreground); }
-.price-tick, .pin:not(.greater) text { text-anchor: end; }
+.price-tick, .before { text-anchor: end; }
 .weight-tick, .zone-name { text-anchor: middle; }
 .zone-name { fill: var(--foreground); font-weight: 600; }
 

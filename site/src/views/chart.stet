@@ -103,10 +103,13 @@ view Weights(x: Axis, weighing: Weighing) {
   for row, (name, weight) in pins key row {
     is_greater = weight == weighing.greater
     (at, y) = (max(left, x.place(weight)), bottom + 38.0 + 16.0 * F64(row))
+
+    // The two names point away from each other, if there's room.
+    is_before = not is_greater and at > left + 50.0
     <g class="pin" class.greater={is_greater}>
       <line x1={at} x2={at} y1={y} y2={top}/>
       <circle cx={at} cy={y} r="4"/>
-      <text x={if is_greater { at + 9.0 } else { at - 9.0 }} y={y + 4.0}>
+      <text class.before={is_before} x={if is_before { at - 9.0 } else { at + 9.0 }} y={y + 4.0}>
         "{name} {kg(weight)}"
       </text>
     </g>

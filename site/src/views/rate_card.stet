@@ -19,19 +19,23 @@ pub view RateCard(case: Case) {
   story = tell(case.seed, case.job.lots)
   (origin, destination) = (story.customer.origin, story.customer.destination)
 
+  <Tariff carrier={story.carrier} card={case.job.card}>
+    <p class="lane">
+      {origin.code()}<Icon name={icons.plane} aria-label="to"/>{destination.code()}
+    </p>
+  </Tariff>
+}
+
+// `children` go beside the carrier's name.
+pub view Tariff(carrier: Str, card: Card, children: view()) {
   <article class="paper rate-card" aria-label="Rate card">
-    <header>
-      <h2>{story.carrier}</h2>
-      <p class="lane" aria-label="{origin.city} to {destination.city}">
-        {origin.code()}<Icon name={icons.plane}/>{destination.code()}
-      </p>
-    </header>
-    <Rates card={case.job.card}/>
-    <Terms card={case.job.card}/>
+    <header><h2>{carrier}</h2> children()</header>
+    <Rates card={card}/>
+    <Terms card={card}/>
   </article>
 }
 
-pub view Rates(card: Card) {
+view Rates(card: Card) {
   live table = data_table.table(rate_rows(card), row => row.band, columns)
 
   <data_table.Table table={@table} label="Rates" cards={false} class="rates"/>

@@ -1,0 +1,95 @@
+// The screen that teaches the rules, on a shipment that she can resize. Nothing here is marked.
+import ../rules/builder { Job }
+import ../rules/curve { points_around }
+import ../rules/lessons { Lesson, lesson_card, summary }
+import ../rules/pricing { quote }
+import ../rules/shipment { Centimeters, Lot }
+import ../rules/units { dollars, kg }
+import ./cargo { Cargo }
+import ./chart { Chart }
+import ./rate_card { Tariff }
+import ./working { Working }
+
+pub view Learn() {
+  var lot = Lesson.bulk.lot()
+  live right = quote(lesson_card, [@lot])
+
+  <div class="lessons">
+    for lesson in Lesson.all {
+      <section class="paper" class.shown={@lot == lesson.lot()}>
+        <h2>{lesson.title}</h2>
+        <p>{lesson.text()}</p>
+        <button
+          class="link"
+          aria-label="Show an example: {lesson.title}"
+          on.click={@lot = lesson.lot()}
+        >
+          "Show an example"
+        </button>
+      </section>
+    }
+  </div>
+  <div class="review">
+    <section class="paper">
+      <h2>"Resize it, and watch the price"</h2>
+      <div class="bench"><Sliders lot={edit @lot}/><Cargo lots={[@lot]}/></div>
+      <p class="outcome"><b>{dollars(@right.pricing.total)}</b><span>{summary(@right)}</span></p>
+    </section>
+    <section class="paper">
+      <h2>"Where it falls on the card"</h2>
+      <Chart points={points_around(lesson_card, @right)} quote={@right}/>
+    </section>
+    <Working job={Job { card: lesson_card, lots: [@lot] }} answer={none}/>
+    <Tariff carrier="The card for these examples" card={lesson_card}/>
+  </div>
+}
+
+view Sliders(edit lot: Lot) {
+  <div class="sliders">
+    <Slider
+      name="Pieces"
+      shown="{@lot.count}"
+      min="1"
+      max="6"
+      amount={@lot.count}
+      on.slide={@lot.count = value}
+    />
+    <Side name="Length" side={edit @lot.length}/>
+    <Side name="Width" side={edit @lot.width}/>
+    <Side name="Height" side={edit @lot.height}/>
+    <Slider
+      name="Weight of each"
+      shown={kg(@lot.stated_weight())}
+      min="1000"
+      max="100000"
+      step="200"
+      amount={@lot.grams}
+      on.slide={@lot.grams = value}
+    />
+  </div>
+}
+
+view Side(name: Str, edit side: Centimeters) {
+  <Slider
+    name={name}
+    shown="{@side} cm"
+    min="20"
+    max="120"
+    amount={@side}
+    on.slide={@side = value}
+  />
+}
+
+view Slider(name: Str, shown: Str, amount: Int, on.slide: Int, ...input) {
+  <label>
+    <span>{name}<b>{shown}</b></span>
+    <input
+      type="range"
+      aria-label={name}
+      aria-valuetext={shown}
+      ...
+      value={amount}
+      on.input={on.slide(value)}
+    />
+  </label>
+}
