@@ -1,6 +1,6 @@
 @import "stet/look";
 
-@palette { color: #1f4e8c; gray: warm }
+@palette { color: #1f4e8c; gray: neutral }
 
 :root {
   --radius: 8px;

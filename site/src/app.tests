@@ -123,3 +123,15 @@ test "a double click neither skips the verdict nor sends an empty quote" {
   tab.double_click("Next shipment")
   expect tab.is_visible("No. 2") and tab.count(role(:alert)) == 0
 }
+
+test "every screen fits a phone, where the form repeats the shipment" {
+  tab = open_with(mixed())
+  tab.resize(360, 740)
+  expect tab.texts(css(".reminder li")) == tab.texts(css(".lots li"))
+  send(tab, "57.5", "308.78")
+  expect not tab.overflows_horizontally(css(".working"))
+  for screen in ["Quote desk", "Learn", "Logbook"] {
+    tab.click(screen)
+    expect not tab.overflows_horizontally(css("html"))
+  }
+}

@@ -12,7 +12,7 @@ import ./units { dollars, kg }
 pub fn figure(step: Step, worked: Quote) -> Text {
   Quote { weighing, pricing } = worked
   match step {
-    :pieces => "{kg(weighing.actual)}, {weighing.volume.with_commas()} cm³"
+    :pieces => "{kg(weighing.actual)}\n{weighing.volume.with_commas()} cm³"
     :bulk => if weighing.volumetric == 0 { "Left out" } else { kg(weighing.volumetric) }
     :greater => kg(weighing.greater)
     :rounding => kg(weighing.chargeable)
@@ -28,12 +28,12 @@ pub fn method(step: Step, job: Job) -> Text {
   card = job.card
   Quote { weighing, pricing } = quote(card, job.lots)
   match step {
-    :pieces => "{job.lots.map(weight_sum).join(" + ")}, and {job.lots.map(volume_sum).join(" + ")}"
+    :pieces => "{job.lots.map(weight_sum).join(" + ")}\n{job.lots.map(volume_sum).join(" + ")}"
     :bulk => "{weighing.volume.with_commas()} ÷ {card.divisor.cm3_per_kg.with_commas()}"
     :greater => if weighing.volumetric > weighing.actual {
-      "The bulk is more than the {kg(weighing.actual)} on the scale"
+      "It says {kg(weighing.actual)}, so the bulk is charged"
     } else {
-      "The scale weight isn't less than the bulk"
+      "It says {kg(weighing.actual)}, which covers the bulk"
     }
     :rounding => if weighing.chargeable == weighing.greater {
       "It needs no rounding"
@@ -76,7 +76,7 @@ fn break_method(card: Card, priced: Pricing) -> Text {
 
   next = priced.own.band.next() else return "There's no heavier band"
   claimed = pricing.claim_band(card, next)
-  "{product(card, claimed)} is {dollars(claimed.amount)}, so it's no cheaper"
+  "{product(card, claimed)} is {dollars(claimed.amount)}, no cheaper"
 }
 
 // What leaving this step out would have done.

@@ -2,6 +2,7 @@
 import icons { Icon }
 import ../rules/drill { Case, Reply }
 import ../rules/steps { Step }
+import ../rules/story { tell }
 import ../session
 import ./message { Message }
 import ./quote_form { QuoteForm }
@@ -36,7 +37,11 @@ view ReplyPanel(case: Case) {
   }
 
   if case.reply is :waiting {
-    <QuoteForm notes={edit @notes} on.reply={reply(value)}/>
+    <QuoteForm
+      lots={tell(case.seed, case.job.lots).lines}
+      notes={edit @notes}
+      on.reply={reply(value)}
+    />
   } else {
     <Verdict case={case}>
       if @has_notes {

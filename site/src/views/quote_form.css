@@ -10,3 +10,9 @@ header .link { font-size: 0.88rem; }
 .figures input { min-width: 0; font: 700 1.15rem var(--font-mono); text-align: right; }
 
 [role="alert"] { color: var(--red); font-size: 0.9rem; }
+
+.reminder { padding: 0; font-weight: 600; list-style: none; }
+
+@media (width >= 64rem) {
+  .reminder { display: none; }
+}

@@ -3,7 +3,8 @@ import ../rules/entry { read_price, read_weight }
 import ../rules/marking { Answer }
 import ./scratchpad { Scratchpad }
 
-pub view QuoteForm(edit notes: Text, on.reply: Reply) {
+// `lots` repeats the message's figures on a phone, where the message is a long scroll away.
+pub view QuoteForm(lots: [Text], edit notes: Text, on.reply: Reply) {
   var weight = ""
   var price = ""
 
@@ -27,6 +28,9 @@ pub view QuoteForm(edit notes: Text, on.reply: Reply) {
       </button>
     </header>
     <p class="muted">"Find the cheapest price that the card permits."</p>
+    <ul class="reminder">
+      for i, line in lots key i { <li>{line}</li> }
+    </ul>
     <h3 class="eyebrow">"Scratchpad: a sum on each line"</h3>
     <Scratchpad notes={edit @notes}/>
     <div class="figures">

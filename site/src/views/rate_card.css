@@ -17,7 +17,7 @@ header {
   background: none;
   --row-background: var(--paper);
 
-  :global(th), :global(td) { height: auto; padding: 0.3rem 0.25rem; background: none; }
+  :global(th), :global(td) { height: auto; padding: 0.3rem 0.25rem; background: none; vertical-align: baseline; }
   :global(td:first-child), :global(td:last-child) { font: 700 0.92rem var(--font-mono); }
 }
 

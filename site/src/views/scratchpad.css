@@ -35,5 +35,11 @@ textarea {
   list-style: none;
 
   li { height: var(--line); margin: 0; }
-  &.hinted { color: var(--muted-foreground); font-weight: 400; }
+}
+
+textarea::placeholder, .results.hinted {
+  color: var(--muted-foreground);
+  font-style: italic;
+  font-weight: 400;
+  opacity: 0.75;
 }

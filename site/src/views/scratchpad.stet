@@ -1,7 +1,7 @@
 import ../rules/calculator
 
 // The hint is a sum too, so that its results show how the pad works.
-const hint = "2 x 60 x 40 x 30\n/ 6000"
+const hint = "12 x 4.5\n+ 10%"
 
 pub view Scratchpad(edit notes: Text) {
   live results = calculator.results(if @notes.is_empty() { hint } else { @notes })

@@ -5,14 +5,21 @@
 
   :global(th), :global(td) { height: auto; padding: 0.35rem 0.5rem; white-space: normal; }
   :global(th) { background: none; }
-  :global(td:first-child) { width: 48%; }
+  :global(td:first-child) { width: 55%; }
   :global(tr:has(.slipped)) { --row-background: color-mix(in srgb, var(--red) 11%, var(--paper)); }
 }
 
-small { display: block; color: var(--muted-foreground); }
+small { display: block; white-space: pre-line; color: var(--muted-foreground); }
 
-.figure, .beside { font: 0.9rem var(--font-mono); }
+.figure, .beside { font: 0.9rem var(--font-mono); white-space: pre; }
 .figure, .slipped { font-weight: 700; }
 .same { color: var(--muted-foreground); }
 .slipped, .carried { color: var(--red); }
 .slipped::before { content: "✗ " / "Slip: "; }
+
+@media (width < 44rem) {
+  .working :global(th), .working :global(td) { padding-inline: 0.2rem; }
+  .working :global(td:first-child) { overflow-wrap: anywhere; }
+  .figure, .beside { font-size: 0.74rem; }
+  small { font-size: 0.76rem; }
+}

@@ -14,26 +14,26 @@ test "the working is hidden until there's a reply, and then gives every step" {
 
   send(tab, "61.5", "386.40")
   expect methods(tab) == [
-    "3 × 18.2 kg, and 3 × 70×50×35 cm",
+    "3 × 18.2 kg 3 × 70×50×35 cm",
     "367,500 ÷ 6,000",
-    "The bulk is more than the 54.6 kg on the scale",
+    "It says 54.6 kg, so the bulk is charged",
     "Up to the next 0.5 kg",
     "Band +45: 61.5 kg × $5.37",
-    "100.0 kg × $4.45 is $445.00, so it's no cheaper",
+    "100.0 kg × $4.45 is $445.00, no cheaper",
     "Not below the minimum of $75.00",
     "17% of $330.26 is $56.14",
   ]
   expect tab.texts(css(".working .figure")).join(" | ")
-    == "54.6 kg, 367,500 cm³ | 61.25 kg | 61.25 kg | 61.5 kg | $330.26 | $330.26 | $330.26 | $386.40"
+    == "54.6 kg 367,500 cm³ | 61.25 kg | 61.25 kg | 61.5 kg | $330.26 | $330.26 | $330.26 | $386.40"
   expect beside(tab).join(" | ")
     == "$230.25 short | $40.84 short | No change | $1.58 short | $82.03 over | No change | No change | $56.14 short"
 }
 
 test "each step says what it did on this shipment" {
   (lots, step, words) = each(
-    (mixed(), Step.pieces, "2 × 10.1 kg + 25.1 kg, and 2 × 60×40×40 cm + 40×40×30 cm"),
-    (dense(), Step.pieces, "57.2 kg, and 4 × 60×40×30 cm"),
-    (dense(), Step.greater, "The scale weight isn't less than the bulk"),
+    (mixed(), Step.pieces, "2 × 10.1 kg + 25.1 kg 2 × 60×40×40 cm + 40×40×30 cm"),
+    (dense(), Step.pieces, "57.2 kg 4 × 60×40×30 cm"),
+    (dense(), Step.greater, "It says 57.2 kg, which covers the bulk"),
     (near_break(), Step.breaks, "100.0 kg × $4.45 is cheaper, so claim it"),
     ([lot(5, (50, 50, 50), 110_000)].list(), Step.breaks, "There's no heavier band"),
     (small(), Step.minimum, "Raised to the minimum"),
@@ -47,7 +47,7 @@ test "a slip is marked on its own line, and followed down to her price" {
   tab = open_with(bulky())
   send(tab, "55", "345.56")
   expect beside(tab).join(" | ")
-    == "54.6 kg, 367,500 cm³ | Left out | 54.6 kg | 55.0 kg | $295.35 | $295.35 | $295.35 | $345.56"
+    == "54.6 kg 367,500 cm³ | Left out | 54.6 kg | 55.0 kg | $295.35 | $295.35 | $295.35 | $345.56"
   expect tab.texts(css(".slipped")) == ["Left out"] and tab.count(css(".carried")) == 6
 }
 
