@@ -37,7 +37,7 @@ pub fn Drill.new(seed: Int) -> Drill {
 pub fn Drill.reply(edit self, number: Int, reply: Reply) {
   // A case is marked once, so an answer can't be sent again after its working has been seen.
   spec is_open = number == old @current.number and old @current.reply is :waiting
-  claim if not is_open { identical(self, old self) }
+  claim if is_open { @current.reply == reply } else { identical(self, old self) }
   claim if reply is not :quoted(_) { identical(@progress, old @progress) }
 
   if number != @current.number or @current.reply is not :waiting { return }
@@ -48,6 +48,7 @@ pub fn Drill.reply(edit self, number: Int, reply: Reply) {
 // Moves on to a new case, if this one has had its reply.
 pub fn Drill.advance(edit self, seed: Int) {
   claim identical(@progress, old @progress)
+  claim @current.reply is :waiting
   claim if old @current.reply is :waiting { identical(self, old self) }
 
   // While a slip is owed, every new shipment is one on which the latest would change the price.

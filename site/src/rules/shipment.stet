@@ -20,10 +20,16 @@ pub type Shipment = List<Lot> where 1 <= it.size <= 3
 pub fn Lot.stated_weight(self) -> Weight { @grams * gram }
 
 pub fn Lot.weight(self) -> Weight {
+  claim result == 30 * @grams * (if @is_weight_total { 1 } else { @count })
+
   if @is_weight_total { @stated_weight() } else { @count * @stated_weight() }
 }
 
 // Volumes are in cubic centimeters.
 pub fn Lot.piece_volume(self) -> Int { Int(@length) * @width * @height }
 
-pub fn Lot.volume(self) -> Int { @count * @piece_volume() }
+pub fn Lot.volume(self) -> Int {
+  claim result == @length * @width * @height * @count
+
+  @count * @piece_volume()
+}

@@ -1,0 +1,90 @@
+// A trainee who knows only what's on the screen. Her sums share no code with the page's.
+import test_tabs { BrowserTab, css, open_blank_tab, open_tab }
+import ../rules/samples { bulky }
+import ../trainee { open_with, send }
+
+with test_tabs
+
+// The digits in a text, so that "$6.51/kg" is 651 and "18.2" is 182.
+fn digits(text: Str) -> Int {
+  var number = 0
+  for byte in text.bytes {
+    if byte.is_digit() { number = number * 10 + Int(byte - '0') }
+  }
+
+  number
+}
+
+// Gives a line's weight in tenths of a kilogram, and its volume.
+fn read_line(line: Str) -> (Int, Int) {
+  words = line.replace(",", "").split(' ').map(word => "{word}")
+  (count, cm, kg) = (digits(words[0]), words.find("cm") else 0, words.find("kg") else 0)
+  is_total = line.contains("in total") or line.contains("together")
+  volume = count * digits(words[cm - 5]) * digits(words[cm - 3]) * digits(words[cm - 1])
+  (digits(words[kg - 1]) * (if is_total { 1 } else { count }), volume)
+}
+
+fn chargeable_tenths(tab: BrowserTab) -> Int {
+  lines = tab.texts(css(".lots li")).map(line => read_line(line))
+  terms = tab.texts(css(".terms b"))
+  step = if terms[1].contains("whole") { 10 } else { 5 }
+
+  var tenths = 0
+  while tenths < lines.sum(it => it.0) or tenths * digits(terms[0]) < 10 * lines.sum(it => it.1) {
+    tenths += step
+  }
+
+  tenths
+}
+
+// Tries every weight that could be billed.
+fn cheapest_cents(tab: BrowserTab, chargeable: Int) -> Int {
+  rows = tab.texts(css(".rates td")).chunks(3).map(row => (10 * digits(row[0]), digits(row[2])))
+  (minimum, fuel) = (rows[0].1, digits(tab.texts(css(".terms b"))[2]))
+
+  var best = Int.max_value()
+  for tenths in chargeable..=chargeable + 5000 {
+    rate = rows.last_where(row => row.0 <= tenths)?.1 else 0
+    freight = max(minimum, (tenths * rate + 5) / 10)
+    best = min(best, freight + (freight * fuel + 50) / 100)
+  }
+
+  best
+}
+
+test "a quote that's worked from the screen alone is always marked right" {
+  set_time_limit(2m)
+  tab = open_tab("/")
+  for _ in 0..40 {
+    tenths = chargeable_tenths(tab)
+    cents = cheapest_cents(tab, tenths)
+    send(tab, "{tenths / 10}.{tenths % 10}", "{cents / 100}.{(cents % 100).zero_pad(2)}")
+    expect tab.texts(css(".stamp")) == ["Right to the cent"]
+    tab.click("Next shipment")
+  }
+}
+
+test "a damaged save gives a fresh start" {
+  tab = open_blank_tab()
+  tab.store(:local, "drill", `{"current": {"number": "seven"`)
+  tab.visit("/")
+  tab.click("Give up and show me")
+  tab.click("Next shipment")
+  expect tab.is_visible("No. 2")
+}
+
+test "the drill goes on when nothing can be saved" {
+  tab = open_with(bulky())
+  tab.set_storage_full(true)
+  send(tab, "61.5", "386.40")
+  expect tab.is_visible("Right to the cent")
+  tab.click("Next shipment")
+  expect tab.is_visible("No. 2") and tab.count(css(".lit")) == 5
+}
+
+test "random use never breaks the page" {
+  set_time_limit(3m)
+  tab = open_tab("/")
+  tab.run_random_steps(150)
+  expect tab.is_visible("Chargeable Weight Practice")
+}
