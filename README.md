@@ -25,7 +25,8 @@ has only been tried in Chromium.
    is raised to the minimum, and then has fuel added to the nearest cent. Half a cent rounds up.
 2. **The right quote is the cheapest that the card permits,** including any heavier break.
 3. **A step earns credit only where skipping it would have changed the answer.**
-4. **After a slip, new shipments are sized so that it changes the price,** until it's put right.
+4. **After a slip, new shipments are sized so that it changes the price,** until it's put right. If
+   several are owed, the latest comes first.
 
 The brief left these open.
 

@@ -24,6 +24,12 @@ test "the message gives every lot, and the card gives every rate and term" {
   expect tab.texts(css(".terms b")) == ["6,000 cm³/kg", "up to the next 0.5 kg", "17% fuel"]
 }
 
+test "the card is for the lane that the customer asks about" {
+  tab = open_tab("/")
+  expect tab.has_text(css(".message"), "Frankfurt will have to get this lot by air")
+  expect tab.texts(css(".lane")) == ["LIM FRA"]
+}
+
 test "another card has other terms" {
   card = Card { ..sample_card, divisor: :express, increment: :whole_kg, fuel_percent: 0 }
   expect open_with(mixed(), card).texts(css(".terms b"))

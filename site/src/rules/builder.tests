@@ -1,6 +1,7 @@
 import ./diagnosis { diagnose }
 import ./marking { Answer }
 import ./rework { rework }
+import ./samples { lot, sample_card }
 
 fn many_jobs(aim: Slip, level: Level) -> List<Job> {
   List.filled_by(40, seed => build(aim, level, seed))
@@ -63,4 +64,17 @@ test "every piece could be lifted into an aircraft" {
   for job in many_jobs(:no_count, :full) + many_jobs(:no_minimum, :full) {
     expect job.lots.all(lot => 8 <= lot.height <= 200 and lot.grams >= 500)
   }
+}
+
+test "ties and weights that are a hair from an increment are turned down" {
+  even = Card { ..sample_card, rates: [600, 500, 400, 390, 380] }
+  (grams, is_kept) = each(
+    (79_500, true),
+    (80_000, false),  // It costs the same as 100 kg.
+    (12_500, false),  // It costs exactly the minimum.
+    (60_020, false),
+    (60_480, false),
+    (60_100, true),
+  )
+  expect is_clear_cut(Job { card: even, lots: [lot(1, (10, 10, 10), grams)] }) == is_kept
 }

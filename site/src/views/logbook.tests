@@ -1,6 +1,6 @@
 import test_tabs { BrowserTab, css, open_tab, role }
 import ../rules/pricing { quote }
-import ../rules/samples { bulky, near_break }
+import ../rules/samples { bulky, near_break, small }
 import ../trainee { open_with, saved_job, send, send_with }
 
 with test_tabs
@@ -44,6 +44,13 @@ test "the logbook adds up and lists what she quoted, latest first" {
     == ["Not quoted", "Wrong, with no usual slip", "Right", "Missed a cheaper break"]
   expect tab.texts(css(".standings small"))[5..7] == ["1 slip", "0 slips"]
   expect tab.texts(css(".standings .badge"))[5] == "1 of 3 credits"
+}
+
+test "the right price with a wrong weight isn't counted as right" {
+  tab = open_with(small())
+  send(tab, "6", "87.75")
+  tab.click("Logbook")
+  expect tab.texts(css(".stats dd")) == ["0 of 1", "0 of 8", "$0.00", "$0.00"]
 }
 
 test "an old shipment opens with its own working, and leaves a half-worked quote alone" {

@@ -39,6 +39,17 @@ test "the marks agree with the axes" {
   expect number_in(tab, css(".pin:not(.greater) line"), "x1") == x
 }
 
+test "the shading covers just the weights at which the break is claimed" {
+  tab = open_with(near_break())
+  tab.click("Give up and show me")
+  from = number_in(tab, css(".zone"), "x")
+  to = from + number_in(tab, css(".zone"), "width")
+  for (increments, edge) in [("166", from), ("199", to)] {
+    tab.type(slider, increments)
+    expect spot(tab, ".probe").starts_with("{edge.to_fixed(1)},")
+  }
+}
+
 test "a right answer, or one that's off the chart, has no cross" {
   (weight, price) = each(("61.5", "386.40"), ("6150", "386.40"))
   tab = open_with(bulky())

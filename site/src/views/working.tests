@@ -43,6 +43,13 @@ test "each step says what it did on this shipment" {
   expect methods(tab)[Int(step)] == words
 }
 
+test "under the minimum, skipping a step can spoil just the weight" {
+  tab = open_with(small())
+  tab.click("Give up and show me")
+  expect beside(tab)[..4] == ["No change", "No change", "Wrong weight", "Wrong weight"]
+  expect beside(tab)[6] == "$23.00 short"
+}
+
 test "a slip is marked on its own line, and followed down to her price" {
   tab = open_with(bulky())
   send(tab, "55", "345.56")
