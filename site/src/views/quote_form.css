@@ -8,6 +8,7 @@ header .link { font-size: 0.88rem; }
 .figures { display: grid; grid-template-columns: repeat(2, minmax(0, 1fr)); gap: 0.75rem; }
 .figures .input { min-height: 2.75rem; }
 .figures input { min-width: 0; font: 700 1.15rem var(--font-mono); text-align: right; }
+.figures .input:has([aria-invalid="true"]) { border-color: var(--red); }
 
 [role="alert"] { color: var(--red); font-size: 0.9rem; }
 
