@@ -1,11 +1,15 @@
 // Works a quote as a trainee might, with some steps left out or altered.
-import ./card { Card, Divisor, Increment, band_of }
+import ./card { Band, Card, Divisor, Increment, band_of }
+import ./meanings { is_priced_with, is_weighed_with }
 import ./pricing { Pricing, Quote, Rating, Weighing }
 import ./shipment { Lot }
 import ./steps { Slip }
 import ./units { Cents, Weight, divide_to_nearest, kilogram }
 
 pub fn rework(card: Card, lots: [Lot], slips: [Slip]) -> Quote {
+  claim is_weighed_with(card, lots, slips, result.weighing)
+  claim is_priced_with(card, result.weighing, slips, result.pricing)
+
   // Any difference from the right quote comes from the slips, and not from the reworking.
   claim if slips.is_empty() { result == pricing.quote(card, lots) }
 
@@ -18,17 +22,13 @@ pub fn changes_price(card: Card, lots: [Lot], slip: Slip) -> Bool {
 }
 
 fn reweigh(card: Card, lots: [Lot], slips: [Slip]) -> Weighing {
+  claim is_weighed_with(card, lots, slips, result)
+
   whole = weigh_together(card, lots, slips)
   if not slips.has(:compared_by_lot) and not slips.has(:rounded_by_lot) { return whole }
 
-  is_bulky = whole.greater > whole.actual
-  parts = lots.map(lot => {
-    part = weigh_together(card, [lot], slips)
-    if slips.has(:compared_by_lot) { return part.greater }
-    if is_bulky { part.volumetric } else { part.actual }
-  })
-
-  greater = parts.sum()
+  parts = lots.map(lot => share(card, lot, slips, whole))
+  greater = if slips.has(:compared_by_lot) { parts.sum() } else { whole.greater }
   chargeable = if slips.has(:rounded_by_lot) {
     parts.sum(part => round(card, part, slips))
   } else {
@@ -38,7 +38,20 @@ fn reweigh(card: Card, lots: [Lot], slips: [Slip]) -> Weighing {
   Weighing { ..whole, greater, chargeable }
 }
 
+// What one lot adds to the weight, for someone who works line by line.
+fn share(card: Card, lot: Lot, slips: [Slip], whole: Weighing) -> Weight {
+  claim result == meanings.share(card, lot, slips, whole)
+
+  part = weigh_together(card, [lot], slips)
+  if slips.has(:compared_by_lot) or slips.has(:no_scale) { return part.greater }
+  if whole.volumetric > whole.actual { part.volumetric } else { part.actual }
+}
+
 fn weigh_together(card: Card, lots: [Lot], slips: [Slip]) -> Weighing {
+  claim result.actual == lots.sum(lot => meanings.scale_weight(lot, slips))
+  claim result.volume == lots.sum(lot => meanings.volume(lot, slips))
+  claim result.volumetric == meanings.bulk_weight(card, result.volume, slips)
+
   actual = actual_weight(lots, slips)
   volume = total_volume(lots, slips)
   volumetric = if slips.has(:no_bulk) {
@@ -52,12 +65,16 @@ fn weigh_together(card: Card, lots: [Lot], slips: [Slip]) -> Weighing {
 }
 
 fn actual_weight(lots: [Lot], slips: [Slip]) -> Weight {
+  claim result == lots.sum(lot => meanings.scale_weight(lot, slips))
+
   if slips.has(:no_count) { return lots.sum(lot => lot.stated_weight()) }
   if slips.has(:total_multiplied) { return lots.sum(lot => lot.count * lot.stated_weight()) }
   lots.sum(lot => lot.weight())
 }
 
 fn total_volume(lots: [Lot], slips: [Slip]) -> Int {
+  claim result == lots.sum(lot => meanings.volume(lot, slips))
+
   if slips.has(:no_count) or slips.has(:one_volume) { return lots.sum(lot => lot.piece_volume()) }
   lots.sum(lot => lot.volume())
 }
@@ -68,14 +85,19 @@ pub fn divisor_used(card: Card, slips: [Slip]) -> Divisor {
 }
 
 fn round(card: Card, weight: Weight, slips: [Slip]) -> Weight {
+  claim result == meanings.rounded(card, weight, slips)
+
   if slips.has(:no_rounding) { return weight }
-  if slips.has(:rounded_down) { return weight - weight % card.increment.weight }
 
   other: Increment = if card.increment == :half_kg { :whole_kg } else { :half_kg }
-  pricing.round_up(weight, if slips.has(:other_increment) { other } else { card.increment })
+  increment = if slips.has(:other_increment) { other } else { card.increment }
+  if slips.has(:rounded_down) { return weight - weight % increment.weight }
+  pricing.round_up(weight, increment)
 }
 
 pub fn reprice(card: Card, weighing: Weighing, slips: [Slip]) -> Pricing {
+  claim is_priced_with(card, weighing, slips, result)
+
   own = own_rating(card, weighing, slips)
   billed = billed_rating(card, own, slips)
   freight: Cents = if slips.has(:no_minimum) {
@@ -96,15 +118,19 @@ pub fn reprice(card: Card, weighing: Weighing, slips: [Slip]) -> Pricing {
 fn own_rating(card: Card, weighing: Weighing, slips: [Slip]) -> Rating {
   looked_up = if slips.has(:band_by_scale) { weighing.actual } else { weighing.chargeable }
   band = if slips.has(:no_band) { band_of(0) } else { band_of(looked_up) }
-  rating = pricing.rate(card, band, weighing.chargeable)
+  rate(card, band, weighing.chargeable, slips)
+}
+
+fn rate(card: Card, band: Band, weight: Weight, slips: [Slip]) -> Rating {
+  rating = pricing.rate(card, band, weight)
   if not slips.has(:freight_chopped) { return rating }
-  Rating { ..rating, amount: rating.weight * card.rate(band) / kilogram }
+  Rating { ..rating, amount: weight * card.rate(band) / kilogram }
 }
 
 fn billed_rating(card: Card, own: Rating, slips: [Slip]) -> Rating {
   if slips.has(:no_break) { return own }
   if band_of(own.weight).next() is some(next) {
-    if slips.has(:unpaid_break) { return pricing.rate(card, next, own.weight) }
+    if slips.has(:unpaid_break) { return rate(card, next, own.weight, slips) }
     if slips.has(:dearer_break) { return pricing.claim_band(card, next) }
   }
 

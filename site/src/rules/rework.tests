@@ -59,3 +59,16 @@ test "a slip in the pricing leaves the weight alone" (card: Card, lots: Shipment
   if slip.step.is_weighing() { return }
   expect rework(card, lots, [slip]).weighing == pricing.weigh(card, lots)
 }
+
+test "neither of two slips is lost when they meet in one figure" {
+  // The lots weigh 30.2 and 25.1 kg, and their bulks count as 8 and 7.5 kg. 15.5 kg is $100.91.
+  dense_pair = [lot(1, (40, 40, 30), 30_200), lot(1, (50, 30, 30), 25_100)]
+  expect with_slips(dense_pair, [:no_scale, :rounded_by_lot]) == "15.5 kg, $118.06"
+
+  // It weighs 88.7 kg, and 88 kg is still cheaper as 100 kg.
+  expect with_slips([lot(1, (10, 10, 10), 88_700)], [:rounded_down, :other_increment])
+    == "88.0 kg, $520.65"
+
+  // 88.5 × 4.45 is 393.825, and fuel on 393.82 is 66.9494.
+  expect with_slips(near_break(), [:unpaid_break, :freight_chopped]) == "88.5 kg, $460.77"
+}

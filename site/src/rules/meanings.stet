@@ -1,0 +1,131 @@
+// What each slip means, on every card and shipment. rework.stet is proved against this, so nothing
+// here may call it or the pricing. Where two slips contradict each other, the first named here
+// wins.
+import ./card { Card }
+import ./pricing { Pricing, Rating, Weighing }
+import ./shipment { Lot }
+import ./steps { Slip }
+
+// Whether every figure up to the chargeable weight is what these slips would make it.
+pub spec fn is_weighed_with(card: Card, lots: [Lot], slips: [Slip], weighing: Weighing) -> Bool {
+  weighing.actual == lots.sum(lot => scale_weight(lot, slips))
+    and weighing.volume == lots.sum(lot => volume(lot, slips))
+    and weighing.volumetric == bulk_weight(card, weighing.volume, slips)
+    and weighing.greater == greater(card, lots, slips, weighing)
+    and weighing.chargeable == chargeable(card, lots, slips, weighing)
+}
+
+pub spec fn scale_weight(lot: Lot, slips: [Slip]) -> Int {
+  is_multiplied = not lot.is_weight_total or slips.has(:total_multiplied)
+  30 * lot.grams * (if slips.has(:no_count) or not is_multiplied { 1 } else { lot.count })
+}
+
+pub spec fn volume(lot: Lot, slips: [Slip]) -> Int {
+  pieces = if slips.has(:no_count) or slips.has(:one_volume) { 1 } else { lot.count }
+  lot.length * lot.width * lot.height * pieces
+}
+
+// A cubic centimeter is 5 units of weight at 6,000 to the kilogram, and 6 units at 5,000.
+pub spec fn bulk_weight(card: Card, cm3: Int, slips: [Slip]) -> Int {
+  if slips.has(:no_bulk) { return 0 }
+  if (card.divisor == :standard) != slips.has(:other_divisor) { 5 * cm3 } else { 6 * cm3 }
+}
+
+// One lot's share of the weight that's charged, given the totals of the whole shipment.
+pub spec fn share(card: Card, lot: Lot, slips: [Slip], totals: Weighing) -> Int {
+  (scale, bulk) = (scale_weight(lot, slips), bulk_weight(card, volume(lot, slips), slips))
+  if slips.has(:no_scale) { return bulk }
+  if slips.has(:compared_by_lot) { return max(scale, bulk) }
+  if totals.volumetric > totals.actual { bulk } else { scale }
+}
+
+spec fn greater(card: Card, lots: [Lot], slips: [Slip], totals: Weighing) -> Int {
+  if slips.has(:compared_by_lot) { return lots.sum(lot => share(card, lot, slips, totals)) }
+  if slips.has(:no_scale) { totals.volumetric } else { max(totals.actual, totals.volumetric) }
+}
+
+spec fn chargeable(card: Card, lots: [Lot], slips: [Slip], totals: Weighing) -> Int {
+  if not slips.has(:rounded_by_lot) { return rounded(card, totals.greater, slips) }
+  lots.sum(lot => rounded(card, share(card, lot, slips, totals), slips))
+}
+
+pub spec fn rounded(card: Card, weight: Int, slips: [Slip]) -> Int {
+  if slips.has(:no_rounding) { return weight }
+  is_by_halves = (card.increment == :half_kg) != slips.has(:other_increment)
+  below = if is_by_halves { weight / 15_000 * 15_000 } else { weight / 30_000 * 30_000 }
+  if slips.has(:rounded_down) or below == weight { return below }
+  below + (if is_by_halves { 15_000 } else { 30_000 })
+}
+
+// Whether every figure from the band to the total is what these slips would make it.
+pub spec fn is_priced_with(card: Card, weighing: Weighing, slips: [Slip], priced: Pricing) -> Bool {
+  is_rated(card, priced.own, own_band(weighing, slips), weighing.chargeable, slips)
+    and is_billed(card, priced.own, priced.billed, slips)
+    and priced.freight == freight(card, priced.billed, slips)
+    and priced.fuel == fuel(card, priced, slips)
+    and priced.total == total(card, priced, slips)
+}
+
+// Bands are counted from 0, which is N.
+spec fn start_of(band: Int) -> Int {
+  require 0 <= band <= 4
+
+  30_000 * [0, 45, 100, 300, 500][band]
+}
+
+spec fn band_at(weight: Int) -> Int {
+  [45, 100, 300, 500].count(break_kg => weight >= break_kg * 30_000)
+}
+
+pub spec fn own_band(weighing: Weighing, slips: [Slip]) -> Int {
+  if slips.has(:no_band) { return 0 }
+  band_at(if slips.has(:band_by_scale) { weighing.actual } else { weighing.chargeable })
+}
+
+pub spec fn is_rated(card: Card, rating: Rating, band: Int, weight: Int, slips: [Slip]) -> Bool {
+  half_cent = if slips.has(:freight_chopped) { 0 } else { 15_000 }
+  Int(rating.band) == band
+    and rating.weight == weight
+    and rating.amount == (weight * card.rates[band] + half_cent) / 30_000
+}
+
+pub spec fn is_billed(card: Card, own: Rating, billed: Rating, slips: [Slip]) -> Bool {
+  next = band_at(own.weight) + 1
+  if slips.has(:no_break) or next > 4 { return billed == own }
+  if slips.has(:unpaid_break) { return is_rated(card, billed, next, own.weight, slips) }
+  if slips.has(:dearer_break) { return is_rated(card, billed, next, start_of(next), []) }
+
+  // Otherwise it's the cheapest of her own rating and the heavier breaks, and the lightest of
+  // those.
+  is_claimed = Int(billed.band) >= next
+    and is_rated(card, billed, Int(billed.band), start_of(Int(billed.band)), [])
+    and billed.amount < own.amount
+  (billed == own or is_claimed) and every band in next..=4 {
+    cost = start_of(band) / 30_000 * card.rates[band]
+    billed.amount < cost or billed.amount == cost and billed.weight <= start_of(band)
+  }
+}
+
+spec fn freight(card: Card, billed: Rating, slips: [Slip]) -> Int {
+  if slips.has(:no_minimum) { return billed.amount }
+  if slips.has(:flat_minimum) { return card.minimum }
+  if slips.has(:fuel_under_minimum) { billed.amount } else { max(billed.amount, card.minimum) }
+}
+
+spec fn fuel(card: Card, priced: Pricing, slips: [Slip]) -> Int {
+  if slips.has(:no_fuel) { return 0 }
+  if slips.has(:fuel_chopped) { return priced.freight * card.fuel_percent / 100 }
+
+  // A minimum is in whole cents already, so there's nothing to leave unrounded.
+  if slips.has(:rounded_at_end) and priced.freight == priced.billed.amount {
+    exact = priced.billed.weight * card.rates[Int(priced.billed.band)] * (100 + card.fuel_percent)
+    return (exact + 1_500_000) / 3_000_000 - priced.freight
+  }
+
+  (priced.freight * card.fuel_percent + 50) / 100
+}
+
+spec fn total(card: Card, priced: Pricing, slips: [Slip]) -> Int {
+  sum = priced.freight + priced.fuel
+  if slips.has(:fuel_under_minimum) { max(sum, card.minimum) } else { sum }
+}
