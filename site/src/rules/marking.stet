@@ -14,6 +14,8 @@ pub data Answer { weight: AnswerWeight, price: AnswerPrice }
 // Where a break is claimed, an air waybill shows the break as the chargeable weight and a quote
 // often shows the shipment's own. Either will do.
 pub fn Answer.has_weight_of(self, worked: Quote) -> Bool {
+  claim result == [worked.weighing.chargeable, worked.pricing.billed.weight].has(@weight)
+
   @weight == worked.weighing.chargeable or @weight == worked.pricing.billed.weight
 }
 
@@ -24,6 +26,7 @@ pub fn Answer.matches(self, worked: Quote) -> Bool {
   }
 
   claim if (@weight, @price) == (worked.weighing.chargeable, worked.pricing.total) { result }
+  claim if (@weight, @price) == (worked.pricing.billed.weight, worked.pricing.total) { result }
 
   @has_weight_of(worked) and @price == worked.pricing.total
 }
@@ -45,6 +48,12 @@ pub fn credited_steps(card: Card, lots: [Lot], answer: Answer) -> List<Step> {
   // Credit that's due is never held back.
   claim every step: Step {
     if answer.matches(right) and changes_price(card, lots, step.skipped()) { result.has(step) }
+  }
+
+  // That goes for a step that changes just the weight, too.
+  claim every step: Step {
+    skipped = rework(card, lots, [step.skipped()])
+    if answer.matches(right) and not answer.has_weight_of(skipped) { result.has(step) }
   }
 
   if not answer.matches(quote(card, lots)) { return [] }

@@ -18,6 +18,10 @@ pub fn rework(card: Card, lots: [Lot], slips: [Slip]) -> Quote {
 }
 
 pub fn changes_price(card: Card, lots: [Lot], slip: Slip) -> Bool {
+  // The claims about follow-ups call this, so it needs one of its own.
+  spec slipped = rework(card, lots, [slip])
+  claim result == (slipped.pricing.total != pricing.quote(card, lots).pricing.total)
+
   rework(card, lots, [slip]).pricing.total != pricing.quote(card, lots).pricing.total
 }
 
