@@ -1,6 +1,7 @@
 // Finds the slip behind a wrong answer, by reworking the quote until it comes out the same.
 import ./card { Card, Increment }
 import ./marking { Answer }
+import ./meanings { is_priced_with }
 import ./pricing { Quote, Weighing, quote }
 import ./rework { reprice, rework }
 import ./shipment { Lot }
@@ -21,24 +22,75 @@ pub type Finding =
   | untraced
 
 pub fn Finding.reworkings(self) -> [Reworking] {
+  claim if self is :traced(found) | :weight_traced(found) { result == found } else { result == [] }
+
   match self {
     :traced(found) | :weight_traced(found) => found
     else => []
   }
 }
 
-pub fn Finding.likeliest(self) -> List<Slip> { @reworkings().first()?.slips else [] }
+pub fn Finding.likeliest(self) -> List<Slip> {
+  claim result == (if @reworkings().first() is some(first) { first.slips } else { [] })
+
+  @reworkings().first()?.slips else []
+}
 
 // Every slip that she may have made, each once, starting with the likeliest.
 pub fn Finding.suspects(self) -> List<Slip> {
   claim if self is :right { result.is_empty() }
+  claim every slip: Slip {
+    result.has(slip) == @reworkings().any(it => it.slips.has(slip))
+  }
+
+  claim @likeliest().is_empty() or result.first() == @likeliest().first()
+
+  named = @reworkings().flat_map(reworking => reworking.slips)
+  prove every slip: Slip {
+    named.has(slip) == @reworkings().any(it => it.slips.has(slip))
+  }
+
+  prove if not @likeliest().is_empty() { named.first() == @likeliest().first() } by {
+    spec all = @reworkings()
+    prove all == all[..1] + all[1..]
+    proof flat_map_join(all[..1], all[1..], reworking => reworking.slips)
+    prove all[..1].flat_map(reworking => reworking.slips) == all[0].slips
+  }
 
   var suspects = List<Slip>()
-  for slip in @reworkings().flat_map(reworking => reworking.slips) {
+  for position, slip in named {
+    invariant every other: Slip { suspects.has(other) == named[..position].has(other) }
+    invariant suspects.first() == named[..position].first()
+
     if not suspects.has(slip) { suspects.push(slip) }
   }
 
   suspects
+}
+
+// An unrounded weight may be written with fewer digits than it has, as 92.3 is of 92.3333.
+spec fn is_cut_short(answer: Answer, reworked: Quote, slips: [Slip]) -> Bool {
+  slips.has(:no_rounding)
+    and (answer.weight - reworked.weighing.chargeable).abs() < 3000
+    and answer.weight % 15_000 != 0
+    and reworked.weighing.chargeable % 15_000 != 0
+}
+
+// Whether a reworking is what its slips give, and comes to both of her figures.
+spec fn gives_answer(card: Card, lots: [Lot], answer: Answer, it: Reworking) -> Bool {
+  reworked = rework(card, lots, it.slips)
+  if answer.matches(reworked) { return it.quote == reworked }
+
+  is_as_written = it.quote.weighing == Weighing { ..reworked.weighing, chargeable: answer.weight }
+    and is_priced_with(card, it.quote.weighing, it.slips, it.quote.pricing)
+  is_cut_short(answer, reworked, it.slips)
+    and it.quote.pricing.total == answer.price
+    and (it.quote == reworked or is_as_written)
+}
+
+spec fn gives_weight(card: Card, lots: [Lot], answer: Answer, it: Reworking) -> Bool {
+  it.quote == rework(card, lots, it.slips)
+    and (it.quote.weighing.chargeable == answer.weight or is_cut_short(answer, it.quote, it.slips))
 }
 
 pub fn diagnose(card: Card, lots: [Lot], answer: Answer) -> Finding {
@@ -55,6 +107,39 @@ pub fn diagnose(card: Card, lots: [Lot], answer: Answer) -> Finding {
   claim if result is :traced(found) {
     every it in found { it.quote.pricing.total == answer.price }
   }
+
+  // If two slips together give it, they're found too, unless one slip is enough.
+  claim every first: Slip {
+    every second: Slip {
+      is_pair = Int(first) < Int(second) and answer.matches(rework(card, lots, [first, second]))
+      if result is not :right and is_pair {
+        result is :traced(found)
+          and found.any(it => it.slips == [first, second] or it.slips.size == 1)
+      }
+    }
+  }
+
+  // The one that's counted against her is alone if it can be, and then is the highest in the table.
+  claim every slip: Slip {
+    if result is not :right and answer.matches(rework(card, lots, [slip])) {
+      result.likeliest() is [counted] and Int(counted) <= Int(slip)
+    }
+  }
+
+  // Each finding means what the page says of it.
+  claim match result {
+    :right => true
+    :traced(found) => not found.is_empty() and every it in found {
+      1 <= it.slips.size <= 2 and gives_answer(card, lots, answer, it)
+    }
+    :weight_traced(found) => not found.is_empty()
+      and every it in found { it.slips.size == 1 and gives_weight(card, lots, answer, it) }
+    :in_price => answer.has_weight_of(quote(card, lots))
+    :in_weight | :untraced => not answer.has_weight_of(quote(card, lots))
+  }
+
+  // She's never blamed for slips that would have done no harm on this shipment.
+  claim every it in result.reworkings() { rework(card, lots, it.slips) != quote(card, lots) }
 
   right = quote(card, lots)
   if answer.matches(right) { return :right }
@@ -75,13 +160,27 @@ pub fn diagnose(card: Card, lots: [Lot], answer: Answer) -> Finding {
 }
 
 fn trace_one_slip(card: Card, lots: [Lot], answer: Answer) -> List<Reworking> {
-  claim every it in result { it.quote.pricing.total == answer.price }
+  claim every it in result { it.slips.size == 1 and gives_answer(card, lots, answer, it) }
+  claim every slip: Slip {
+    if answer.matches(rework(card, lots, [slip])) {
+      not result.is_empty() and Int(result[0].slips[0]) <= Int(slip)
+    }
+  }
+
   claim every slip: Slip {
     if answer.matches(rework(card, lots, [slip])) { result.any(it => it.slips == [slip]) }
   }
 
   var found = List<Reworking>()
   for position, slip in Slip.all {
+    invariant every it in found { it.slips.size == 1 and gives_answer(card, lots, answer, it) }
+    invariant found.is_empty() or Int(found[0].slips[0]) < position
+    invariant every tried in Slip.all[..position] {
+      if answer.matches(rework(card, lots, [tried])) {
+        not found.is_empty() and Int(found[0].slips[0]) <= Int(tried)
+      }
+    }
+
     invariant every tried in Slip.all[..position] {
       if answer.matches(rework(card, lots, [tried])) { found.any(it => it.slips == [tried]) }
     }
@@ -93,11 +192,34 @@ fn trace_one_slip(card: Card, lots: [Lot], answer: Answer) -> List<Reworking> {
 }
 
 fn trace_two_slips(card: Card, lots: [Lot], answer: Answer) -> List<Reworking> {
-  claim every it in result { it.quote.pricing.total == answer.price }
+  claim every it in result { it.slips.size == 2 and gives_answer(card, lots, answer, it) }
+  claim every second: Slip {
+    every first: Slip {
+      if Int(first) < Int(second) { is_listed(card, lots, answer, [first, second], result) }
+    }
+  }
 
   var found = List<Reworking>()
   for position, later in Slip.all {
-    for earlier in Slip.all[..position] {
+    invariant every it in found { it.slips.size == 2 and gives_answer(card, lots, answer, it) }
+    invariant every second: Slip {
+      every first: Slip {
+        if Int(first) < Int(second) < position {
+          is_listed(card, lots, answer, [first, second], found)
+        }
+      }
+    }
+
+    for at, earlier in Slip.all[..position] {
+      invariant every it in found { it.slips.size == 2 and gives_answer(card, lots, answer, it) }
+      invariant every second: Slip {
+        every first: Slip {
+          if Int(first) < Int(second) < position or (second == later and Int(first) < at) {
+            is_listed(card, lots, answer, [first, second], found)
+          }
+        }
+      }
+
       if reproduce(card, lots, [earlier, later], answer) is some(both) { found.push(both) }
     }
   }
@@ -105,9 +227,20 @@ fn trace_two_slips(card: Card, lots: [Lot], answer: Answer) -> List<Reworking> {
   found
 }
 
+// Whether these slips are among those found, if they give the answer.
+spec fn is_listed(
+  card: Card,
+  lots: [Lot],
+  answer: Answer,
+  slips: [Slip],
+  found: [Reworking],
+) -> Bool {
+  if answer.matches(rework(card, lots, slips)) { found.any(it => it.slips == slips) }
+}
+
 fn reproduce(card: Card, lots: [Lot], slips: [Slip], answer: Answer) -> Reworking? {
   claim if answer.matches(rework(card, lots, slips)) { result is not none }
-  claim if result is some(it) { it.slips == slips and it.quote.pricing.total == answer.price }
+  claim if result is some(it) { it.slips == slips and gives_answer(card, lots, answer, it) }
 
   reworked = rework(card, lots, slips)
   if answer.matches(reworked) { return Reworking { slips, quote: reworked } }
@@ -121,6 +254,9 @@ fn reproduce(card: Card, lots: [Lot], slips: [Slip], answer: Answer) -> Reworkin
 }
 
 fn reproduce_weight(card: Card, lots: [Lot], slip: Slip, answer: Answer) -> Reworking? {
+  claim if result is some(it) { it.slips == [slip] and gives_weight(card, lots, answer, it) }
+  claim if answer.weight == rework(card, lots, [slip]).weighing.chargeable { result is not none }
+
   reworked = rework(card, lots, [slip])
   if answer.weight != reworked.weighing.chargeable and not is_shortened(answer, reworked, [slip]) {
     return none
@@ -130,9 +266,10 @@ fn reproduce_weight(card: Card, lots: [Lot], slip: Slip, answer: Answer) -> Rewo
 }
 
 // Whether the answer is an unrounded weight cut short, as 92.3 is of 92.3333. One that's on a half
-// kilogram was probably rounded.
+// kilogram was probably rounded, and one that was on a half kilogram already had no digits to cut.
 fn is_shortened(answer: Answer, reworked: Quote, slips: [Slip]) -> Bool {
   slips.has(:no_rounding)
     and (answer.weight - reworked.weighing.chargeable).abs() < 100 * gram
     and answer.weight % Increment.half_kg.weight != 0
+    and reworked.weighing.chargeable % Increment.half_kg.weight != 0
 }

@@ -52,3 +52,10 @@ test "when no slip fits, the half that went wrong is named" {
   expect diagnose(sample_card, bulky(), answer(70_000, 400_00)) is :untraced
   expect diagnose(sample_card, bulky(), answer(0, 0)) is :untraced
 }
+
+test "a weight that needed no rounding isn't blamed on leaving it unrounded" {
+  // It weighs exactly 60 kg, and costs $376.97.
+  exact = [lot(1, (10, 10, 10), 60_000)]
+  expect diagnose(sample_card, exact, answer(60_050, 376_97)) is :in_weight
+  expect diagnose(sample_card, exact, answer(59_950, 400_00)) is :untraced
+}
