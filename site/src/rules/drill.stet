@@ -3,9 +3,9 @@ import json { Json }
 import random
 import ./builder { Job, Level, build }
 import ./marking { Answer }
-import ./progress { Progress }
+import ./progress { Progress, is_recorded }
 import ./rework { changes_price }
-import ./steps { Step }
+import ./steps { Slip, Step }
 
 pub const cases_kept = 200
 const gentle_cases = 3
@@ -16,6 +16,8 @@ pub type Reply = waiting | quoted(Answer) | gave_up
 pub data Case { number: Int, job: Job, seed: Int, reply: Reply = :waiting }
 
 pub fn Case.answer(self) -> Answer? {
+  claim if @reply is :quoted(answer) { result == answer } else { result is none }
+
   if @reply is :quoted(answer) { answer } else { none }
 }
 
@@ -25,10 +27,29 @@ pub type Drill {
   pub readonly past: List<Case>,
   pub focus: Step?,
 }
+  // Whatever is done to a drill, progress changes only as its open case is quoted, and then by
+  // recording that answer once.
+  claim every method {
+    if old @current.reply is :waiting and @current.reply is :quoted(answer) {
+      is_recorded(old @progress, @progress, old @current.job, answer)
+    } else {
+      identical(@progress, old @progress)
+    }
+  }
+  // An open case can't be swapped for another, and one that has had its reply can't be reopened.
+  claim every method {
+    if old @current.reply is :waiting {
+      @current == Case { ..old @current, reply: @current.reply }
+    } else {
+      @current == old @current or @current.number == old @current.number + 1
+    }
+  }
 
 pub Drill is Json
 
 pub fn Drill.new(seed: Int) -> Drill {
+  claim result.progress.is_blank() and result.past.is_empty() and result.current.reply is :waiting
+
   first = Case { number: 1, job: build(:no_bulk, :gentle, seed), seed }
   Drill { progress: Progress(), current: first, past: [], focus: none }
 }
@@ -39,6 +60,7 @@ pub fn Drill.reply(edit self, number: Int, reply: Reply) {
   spec is_open = number == old @current.number and old @current.reply is :waiting
   claim if is_open { @current.reply == reply } else { identical(self, old self) }
   claim if reply is not :quoted(_) { identical(@progress, old @progress) }
+  claim identical(@past, old @past) and @focus == old @focus
 
   if number != @current.number or @current.reply is not :waiting { return }
   @current.reply = reply
@@ -56,6 +78,23 @@ pub fn Drill.advance(edit self, seed: Int) {
     changes_price(@current.job.card, @current.job.lots, latest)
   }
 
+  // Otherwise it's one on which a slip in the step that she chose would.
+  claim if old @current.reply is not :waiting
+      and @progress.owed.is_empty()
+      and @focus is some(step) {
+    any slip: Slip {
+      slip.step == step and changes_price(@current.job.card, @current.job.lots, slip)
+    }
+  }
+
+  // The case that she leaves joins the logbook, which drops only its oldest, and only when full.
+  spec dropped = if old @past.size >= 200 { 1 } else { 0 }
+  claim if old @current.reply is not :waiting {
+    @current.number == old @current.number + 1 and @past == (old @past)[dropped..] + [old @current]
+  }
+
+  claim @focus == old @focus
+
   if @current.reply is :waiting { return }
 
   var rng = random.stream(seed, 1)
@@ -70,5 +109,7 @@ pub fn Drill.advance(edit self, seed: Int) {
 
 // The cases that have had a reply, oldest first.
 pub fn Drill.finished(self) -> List<Case> {
+  claim result == @past + [@current].filter(case => case.reply is not :waiting)
+
   if @current.reply is :waiting { @past } else { @past + [@current] }
 }

@@ -1,10 +1,15 @@
+import random { Rng }
+import ./diagnosis { diagnose }
+import ./pricing
 import ./rework { rework }
-import ./steps { Slip }
+
+fn answer_with(job: Job, slips: [Slip]) -> Answer {
+  worked = rework(job.card, job.lots, slips)
+  Answer { weight: worked.weighing.chargeable, price: worked.pricing.total }
+}
 
 fn Drill.quote_with(edit self, slips: [Slip]) {
-  worked = rework(@current.job.card, @current.job.lots, slips)
-  answer = Answer { weight: worked.weighing.chargeable, price: worked.pricing.total }
-  @reply(@current.number, :quoted(answer))
+  @reply(@current.number, :quoted(answer_with(@current.job, slips)))
 }
 
 test "a careful trainee has every step signed off within 30 shipments" {
@@ -56,5 +61,74 @@ test "a drill reads back as it was saved" {
   drill.quote_with([])
   drill.advance(1)
   drill.quote_with([:no_count, :no_scale])
+  expect json.try_decode<Drill>(json.encode(drill)) == drill
+}
+
+// What a trainee might do with a case. One who's late is looking at the case before.
+type Move = right | slip(Slip) | slips(Slip, Slip) | give_up | late | next | choose(Step?)
+
+// The rules of README.md, kept with plain lists.
+data Model { runs: List<Int> = List.filled(8, 0), owed: List<Slip> = [] }
+
+fn Model.mark(edit self, job: Job, answer: Answer) {
+  Job { card, lots } = job
+  right = pricing.quote(card, lots)
+  if answer.matches(right) {
+    for step in Step.all {
+      if not answer.matches(rework(card, lots, [step.skipped()])) { @runs[Int(step)] += 1 }
+    }
+
+    @owed.retain(slip => rework(card, lots, [slip]).pricing.total == right.pricing.total)
+    return
+  }
+
+  found = diagnose(card, lots, answer).reworkings().map(it => it.slips)
+  for slip in found.first() else [] { @runs[Int(slip.step)] = 0 }
+  for slip in reverse found.flat_map(slips => slips) {
+    @owed.retain(other => other != slip)
+    @owed.insert(0, slip)
+  }
+}
+
+fn draw_move(edit rng: Rng) -> Move {
+  (first, second) = (Slip.all[rng.below(Slip.all.size)], Slip.all[rng.below(Slip.all.size)])
+  match rng.below(12) {
+    0..=2 => :right
+    3 => :slip(first)
+    4 => :slips(first, second)
+    5 => :give_up
+    6 => :late
+    7 => :choose(if rng.chance(0.5) { first.step } else { none })
+    else => :next
+  }
+}
+
+test "a drill that outgrows its logbook agrees with a plain model" {
+  var rng = random.new(each(0..3))
+  var drill = Drill(rng.below(1000)), model = Model {}
+  while drill.current.number <= 220 {
+    (case, move) = (copy drill.current, draw_move(edit rng))
+    slips: List<Slip> = match move {
+      :slip(one) => [one]
+      :slips(first, second) => [first, second]
+      else => []
+    }
+
+    answer = answer_with(case.job, slips)
+    match move {
+      :right | :slip(_) | :slips(_, _) => {
+        drill.reply(case.number, :quoted(answer))
+        if case.reply is :waiting { model.mark(case.job, answer) }
+      }
+      :give_up => drill.reply(case.number, :gave_up)
+      :late => drill.reply(case.number - 1, :quoted(answer))
+      :next => drill.advance(rng.below(1_000_000_000))
+      :choose(step) => drill.focus = step
+    }
+
+    expect Step.all.map(step => Int(drill.progress.standing(step).run)) == model.runs
+    expect drill.progress.owed == model.owed
+  }
+
   expect json.try_decode<Drill>(json.encode(drill)) == drill
 }

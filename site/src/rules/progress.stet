@@ -18,19 +18,64 @@ pub type Progress { standings: Map<Step, Standing> = Map(), pub readonly owed: L
 
 pub Progress is Json
 
-pub fn Progress.new() -> Progress { Progress {} }
+pub fn Progress.new() -> Progress {
+  claim result.is_blank()
 
-pub fn Progress.standing(self, step: Step) -> Standing { @standings.get(step) else Standing {} }
+  Progress {}
+}
+
+pub spec fn Progress.is_blank(self) -> Bool {
+  @owed.is_empty() and every step: Step { @standing(step) == Standing { run: 0, slips: 0 } }
+}
+
+pub fn Progress.standing(self, step: Step) -> Standing {
+  claim result == (@standings.get(step) else Standing { run: 0, slips: 0 })
+
+  @standings.get(step) else Standing {}
+}
 
 pub fn Progress.owes(self, step: Step) -> Bool { @owed.any(slip => slip.step == step) }
 
 pub fn Progress.is_signed_off(self, step: Step) -> Bool {
+  claim result == (@standing(step).run >= 3 and every slip in @owed { slip.step != step })
+
   @standing(step).run >= credits_to_sign_off and not @owes(step)
 }
 
 pub fn Progress.signed_off(self) -> Int { Step.all.count(step => @is_signed_off(step)) }
 
+// Whether `after` is `before` with this answer recorded exactly once.
+pub spec fn is_recorded(before: Progress, after: Progress, job: Job, answer: Answer) -> Bool {
+  if answer.matches(pricing.quote(job.card, job.lots)) {
+    return is_credited(before, after, credited_steps(job.card, job.lots, answer))
+      and after.owed == before.owed.filter(slip => not changes_price(job.card, job.lots, slip))
+  }
+
+  finding = diagnose(job.card, job.lots, answer)
+  suspects = finding.suspects()
+  is_blamed(before, after, finding.likeliest())
+    and after.owed == suspects + before.owed.filter(slip => not suspects.has(slip))
+}
+
+spec fn is_credited(before: Progress, after: Progress, steps: [Step]) -> Bool {
+  every step: Step {
+    (was, now) = (before.standing(step), after.standing(step))
+    now.run == was.run + (if steps.has(step) { 1 } else { 0 }) and now.slips == was.slips
+  }
+}
+
+// A slip starts its own step again, and no other.
+spec fn is_blamed(before: Progress, after: Progress, slips: [Slip]) -> Bool {
+  every step: Step {
+    (was, now) = (before.standing(step), after.standing(step))
+    made = slips.count(slip => slip.step == step)
+    now.run == (if made == 0 { was.run } else { 0 }) and now.slips == was.slips + made
+  }
+}
+
 pub fn Progress.record(edit self, job: Job, answer: Answer) {
+  claim is_recorded(old self, self, job, answer)
+
   // A step moves toward being signed off only when it has earned credit, and then by one.
   claim every step: Step {
     if credited_steps(job.card, job.lots, answer).has(step) {
@@ -64,14 +109,13 @@ pub fn Progress.record(edit self, job: Job, answer: Answer) {
 
 fn Progress.credit(edit self, steps: [Step]) {
   claim @owed == old @owed
-  claim every step: Step {
-    @standing(step).run == old @standing(step).run + (if steps.has(step) { 1 } else { 0 })
-  }
+  claim is_credited(old self, self, steps)
 
   for position, step in Step.all {
     invariant every other: Step {
-      is_credited = steps.has(other) and Int(other) < position
-      @standing(other).run == old @standing(other).run + (if is_credited { 1 } else { 0 })
+      is_done = steps.has(other) and Int(other) < position
+      @standing(other).run == old @standing(other).run + (if is_done { 1 } else { 0 })
+        and @standing(other).slips == old @standing(other).slips
     }
 
     if steps.has(step) { @standings.get_or_insert(step, Standing {}).run += 1 }
@@ -81,6 +125,7 @@ fn Progress.credit(edit self, steps: [Step]) {
 fn Progress.put_right(edit self, job: Job) {
   claim identical(@standings, old @standings)
   claim every slip in old @owed { @owed.has(slip) != changes_price(job.card, job.lots, slip) }
+  claim @owed == (old @owed).filter(slip => not changes_price(job.card, job.lots, slip))
 
   var untested = List<Slip>()
   for slip in @owed {
@@ -92,9 +137,11 @@ fn Progress.put_right(edit self, job: Job) {
 
 fn Progress.blame(edit self, slips: [Slip]) {
   claim @owed == old @owed
-  claim every step: Step { @standing(step).run <= old @standing(step).run }
+  claim is_blamed(old self, self, slips)
 
-  for slip in slips {
+  for position, slip in slips {
+    invariant is_blamed(old self, self, slips[..position])
+
     @standings[slip.step] = Standing { run: 0, slips: @standing(slip.step).slips + 1 }
   }
 }
@@ -104,6 +151,7 @@ fn Progress.owe(edit self, suspects: [Slip]) {
   claim identical(@standings, old @standings)
   claim every slip in old @owed { @owed.has(slip) }
   claim suspects.is_empty() or @owed.first() == suspects.first()
+  claim @owed == suspects + (old @owed).filter(slip => not suspects.has(slip))
 
   @owed = suspects + @owed.filter(slip => not suspects.has(slip))
 }
@@ -111,6 +159,7 @@ fn Progress.owe(edit self, suspects: [Slip]) {
 // Chooses the slip that the next shipment will be sized for. One that's owed comes before `focus`.
 pub fn Progress.next_aim(self, focus: Step?, edit rng: Rng) -> Slip {
   claim if @owed.first() is some(latest) { result == latest }
+  claim if @owed.is_empty() and focus is some(chosen) { result.step == chosen }
 
   if @owed.first() is some(latest) { return latest }
   step = focus else @weakest_step(edit rng)
