@@ -2,11 +2,20 @@ import icons { Icon }
 import site
 import widgets/dialog { ConfirmDialog }
 import widgets/tabs { Panel, Tabs }
+import ./rules/drill { Drill }
+import ./session
 import ./views/desk { Desk }
 import ./views/learn { Learn }
 import ./views/logbook { Logbook }
 
 const config = site.Config { base: "./" }
+
+// Her credits and her logbook are cleared only once she has agreed.
+claim before session.start_over() { dialog.confirm returned true }
+
+// Sending a reply and moving on are separate acts, and nothing else on the page does either.
+claim never uses Drill.reply except [session.reply]
+claim never uses Drill.advance except [session.advance]
 
 table Screen | title: Str {
   desk       | "Quote desk"

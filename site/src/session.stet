@@ -1,6 +1,6 @@
 // The drill that's saved in this browser. Every open tab shows the same one.
 import storage
-import ./rules/drill { Drill, Reply }
+import ./rules/drill { Case, Drill, Reply }
 import ./rules/steps { Step }
 
 // Everyone starts with the same shipment, so that it stays put until there's something to save.
@@ -13,7 +13,7 @@ pub live progress = @saved.value.progress
 pub live focus = @saved.value.focus
 pub live finished = @saved.value.finished()
 
-pub fn reply(number: Int, given: Reply) { @saved.change(drill => drill.reply(number, given)) }
+pub fn reply(seen: Case, given: Reply) { @saved.change(drill => drill.reply(seen, given)) }
 
 pub fn advance() {
   seed = new_seed()

@@ -27,10 +27,12 @@ pub fn send(tab: BrowserTab, weight: Str, price: Str) {
   tab.click("Send quote")
 }
 
-pub fn saved_job(tab: BrowserTab) -> Job {
+pub fn saved_drill(tab: BrowserTab) -> Drill {
   saved = tab.stored(:local, "drill") else panic("nothing is saved")
-  (json.try_decode<Drill>(saved) else panic("the drill can't be read")).current.job
+  json.try_decode<Drill>(saved) else panic("the drill can't be read")
 }
+
+pub fn saved_job(tab: BrowserTab) -> Job { saved_drill(tab).current.job }
 
 // Answers the saved shipment as someone who makes these slips would.
 pub fn send_with(tab: BrowserTab, slips: [Slip]) {

@@ -54,15 +54,16 @@ pub fn Drill.new(seed: Int) -> Drill {
   Drill { progress: Progress(), current: first, past: [], focus: none }
 }
 
-// `number` says which case she was looking at, since another tab may have moved on.
-pub fn Drill.reply(edit self, number: Int, reply: Reply) {
+// `seen` is the case that she was looking at, since another tab may have moved on. Its number alone
+// wouldn't do, as starting over uses the numbers again.
+pub fn Drill.reply(edit self, seen: Case, reply: Reply) {
   // A case is marked once, so an answer can't be sent again after its working has been seen.
-  spec is_open = number == old @current.number and old @current.reply is :waiting
+  spec is_open = seen == old @current and old @current.reply is :waiting
   claim if is_open { @current.reply == reply } else { identical(self, old self) }
   claim if reply is not :quoted(_) { identical(@progress, old @progress) }
   claim identical(@past, old @past) and @focus == old @focus
 
-  if number != @current.number or @current.reply is not :waiting { return }
+  if seen != @current or @current.reply is not :waiting { return }
   @current.reply = reply
   if reply is :quoted(answer) { @progress.record(@current.job, answer) }
 }

@@ -9,7 +9,7 @@ fn answer_with(job: Job, slips: [Slip]) -> Answer {
 }
 
 fn Drill.quote_with(edit self, slips: [Slip]) {
-  @reply(@current.number, :quoted(answer_with(@current.job, slips)))
+  @reply(copy @current, :quoted(answer_with(@current.job, slips)))
 }
 
 test "a careful trainee has every step signed off within 30 shipments" {
@@ -38,10 +38,11 @@ test "a trainee who always skips one step is caught, and never gets credit for i
 test "a case takes one reply, and only from someone who was looking at it" {
   var drill = Drill(7)
   drill.advance(1)
-  drill.reply(2, :gave_up)
+  drill.reply(Case { ..drill.current, number: 2 }, :gave_up)
+  drill.reply(Drill(8).current, :gave_up)
   expect drill == Drill(7)
 
-  drill.reply(1, :gave_up)
+  drill.reply(Drill(7).current, :gave_up)
   drill.quote_with([])
   expect drill.current.reply is :gave_up and drill.progress == Progress()
 }
@@ -49,7 +50,7 @@ test "a case takes one reply, and only from someone who was looking at it" {
 test "only the latest cases are kept" {
   var drill = Drill(7)
   for seed in 1..=205 {
-    drill.reply(seed, :gave_up)
+    drill.reply(copy drill.current, :gave_up)
     drill.advance(seed)
   }
 
@@ -117,11 +118,11 @@ test "a drill that outgrows its logbook agrees with a plain model" {
     answer = answer_with(case.job, slips)
     match move {
       :right | :slip(_) | :slips(_, _) => {
-        drill.reply(case.number, :quoted(answer))
+        drill.reply(case, :quoted(answer))
         if case.reply is :waiting { model.mark(case.job, answer) }
       }
-      :give_up => drill.reply(case.number, :gave_up)
-      :late => drill.reply(case.number - 1, :quoted(answer))
+      :give_up => drill.reply(case, :gave_up)
+      :late => drill.reply(Case { ..case, number: case.number - 1 }, :quoted(answer))
       :next => drill.advance(rng.below(1_000_000_000))
       :choose(step) => drill.focus = step
     }

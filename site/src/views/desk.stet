@@ -33,7 +33,7 @@ view ReplyPanel(case: Case) {
 
   fn reply(given: Reply) {
     @has_notes = not @notes.is_blank()
-    session.reply(case.number, given)
+    session.reply(case, given)
   }
 
   if case.reply is :waiting {

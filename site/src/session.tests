@@ -1,0 +1,71 @@
+import json
+import test_tabs { BrowserTab, css, open_tab }
+import ./rules/marking { Answer }
+import ./rules/rework { rework }
+import ./rules/samples { bulky }
+import ./rules/steps { Slip }
+import ./rules/units { dollars, gram, kg }
+import ./trainee { open_with, saved_drill, send }
+
+with test_tabs
+
+// Gives up on every seventh shipment, and slips on every third.
+fn reply_to(tab: BrowserTab, drill: Drill) -> Reply {
+  (number, job) = (drill.current.number, drill.current.job)
+  if number % 7 == 0 {
+    tab.click("Give up and show me")
+    return :gave_up
+  }
+
+  slips: List<Slip> = if number % 3 == 0 { [Slip.all[number / 3 % Slip.all.size]] } else { [] }
+  worked = rework(job.card, job.lots, slips)
+  answer = Answer { weight: worked.weighing.chargeable / gram * gram, price: worked.pricing.total }
+  send(tab, kg(answer.weight, places: 3), dollars(answer.price))
+  :quoted(answer)
+}
+
+test "however long she goes on, the page does to the drill just what she asked, once" {
+  set_time_limit(3m)
+  tab = open_with(bulky())
+  var expected = saved_drill(tab)
+  for number in 1..=205 {
+    expect tab.is_visible("No. {number}")
+    expected.reply(copy expected.current, reply_to(tab, expected))
+    expect saved_drill(tab) == expected
+    expect tab.count(css(".lit"))
+      == Step.all.sum(step => min(3, expected.progress.standing(step).run))
+
+    tab.click("Next shipment")
+    expected.advance(saved_drill(tab).current.seed)
+  }
+
+  tab.click("Logbook")
+  expect tab.is_visible("Your last 200 shipments") and saved_drill(tab) == expected
+}
+
+test "two tabs that both send the right quote earn its credit once" {
+  tab = open_with(bulky())
+  before = tab.stored(:local, "drill")
+  other = open_tab("/", browser: "other")
+  other.store(:local, "drill", before)
+  send(other, "61.5", "386.40")
+
+  // This tab hasn't heard yet that the other has sent its quote.
+  tab.store(:local, "drill", other.stored(:local, "drill"), is_heard: false)
+  send(tab, "61.5", "386.40")
+  expect saved_drill(tab) == saved_drill(other) and tab.count(css(".lit")) == 5
+}
+
+test "a quote isn't marked against a shipment that she hasn't seen" {
+  tab = open_with(bulky())
+  var moved_on = saved_drill(tab)
+  moved_on.reply(copy moved_on.current, :gave_up)
+  moved_on.advance(5)
+
+  // Another tab has moved on, or has started over and so is at No. 1 again.
+  elsewhere = each(moved_on, Drill(5))
+  tab.store(:local, "drill", json.encode(elsewhere), is_heard: false)
+  send(tab, "61.5", "386.40")
+  expect saved_drill(tab) == elsewhere
+  expect tab.count(css(".verdict")) == 0 and tab.value("Total price") == ""
+}
