@@ -40,3 +40,22 @@ pub fn send_with(tab: BrowserTab, slips: [Slip]) {
   worked = rework(card, lots, slips)
   send(tab, kg(worked.weighing.chargeable), dollars(worked.pricing.total))
 }
+
+// The digits in a text, so that "$6.51/kg" is 651 and "18.2" is 182.
+pub fn digits(text: Str) -> Int {
+  var number = 0
+  for byte in text.bytes {
+    if byte.is_digit() { number = number * 10 + Int(byte - '0') }
+  }
+
+  number
+}
+
+// Reads a line of the customer's message, and gives its weight in tenths of a kilogram, and its volume.
+pub fn read_line(line: Str) -> (Int, Int) {
+  words = line.replace(",", "").split(' ').map(word => "{word}")
+  (count, cm, kg) = (digits(words[0]), words.find("cm") else 0, words.find("kg") else 0)
+  is_total = line.contains("in total") or line.contains("together")
+  volume = count * digits(words[cm - 5]) * digits(words[cm - 3]) * digits(words[cm - 1])
+  (digits(words[kg - 1]) * (if is_total { 1 } else { count }), volume)
+}

@@ -1,28 +1,9 @@
 // A trainee who knows only what's on the screen. Her sums share no code with the page's.
 import test_tabs { BrowserTab, css, open_blank_tab, open_tab }
 import ../rules/samples { bulky }
-import ../trainee { open_with, send }
+import ../trainee { digits, open_with, read_line, send }
 
 with test_tabs
-
-// The digits in a text, so that "$6.51/kg" is 651 and "18.2" is 182.
-fn digits(text: Str) -> Int {
-  var number = 0
-  for byte in text.bytes {
-    if byte.is_digit() { number = number * 10 + Int(byte - '0') }
-  }
-
-  number
-}
-
-// Gives a line's weight in tenths of a kilogram, and its volume.
-fn read_line(line: Str) -> (Int, Int) {
-  words = line.replace(",", "").split(' ').map(word => "{word}")
-  (count, cm, kg) = (digits(words[0]), words.find("cm") else 0, words.find("kg") else 0)
-  is_total = line.contains("in total") or line.contains("together")
-  volume = count * digits(words[cm - 5]) * digits(words[cm - 3]) * digits(words[cm - 1])
-  (digits(words[kg - 1]) * (if is_total { 1 } else { count }), volume)
-}
 
 fn chargeable_tenths(tab: BrowserTab) -> Int {
   lines = tab.texts(css(".lots li")).map(line => read_line(line))
