@@ -51,7 +51,8 @@ pub fn digits(text: Str) -> Int {
   number
 }
 
-// Reads a line of the customer's message, and gives its weight in tenths of a kilogram, and its volume.
+// Reads a line of the customer's message, and gives its weight in tenths of a kilogram, and its
+// volume.
 pub fn read_line(line: Str) -> (Int, Int) {
   words = line.replace(",", "").split(' ').map(word => "{word}")
   (count, cm, kg) = (digits(words[0]), words.find("cm") else 0, words.find("kg") else 0)

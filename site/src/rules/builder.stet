@@ -4,7 +4,7 @@ import json { Json }
 import random { Rng }
 import ./card { Band, Card, Rate, band_of }
 import ./packing
-import ./pricing { quote }
+import ./pricing { card_price, quote }
 import ./rework { changes_price }
 import ./shipment { Shipment }
 import ./steps { Slip }
@@ -32,9 +32,24 @@ pub fn is_overdone(slip: Slip) -> Bool { slip is :dearer_break | :flat_minimum }
 // Even the rarest slip suits one proposal in a hundred, so this is never reached in practice.
 const most_proposals = 20_000
 
+spec fn every_heavier_break_costs_more(job: Job) -> Bool {
+  right = quote(job.card, job.lots).pricing
+  every break_kg in [45, 100, 300, 500] {
+    weight = break_kg * 30_000
+    if weight > right.billed.weight { card_price(job.card, weight) > right.total }
+  }
+}
+
 pub fn build(aim: Slip, level: Level, seed: Int) -> Job {
   claim changes_price(result.card, result.lots, aim)
-  claim is_overdone(aim) or changes_price(result.card, result.lots, aim.step.skipped())
+  claim aim is :dearer_break | :flat_minimum
+    or changes_price(result.card, result.lots, aim.step.skipped())
+
+  // Nobody is marked wrong for claiming a heavier break that costs just the same.
+  claim every_heavier_break_costs_more(result)
+
+  // The message gives weights to two places, so it mustn't be priced on digits that it leaves out.
+  claim every lot in result.lots { lot.grams % 100 == 0 }
 
   var rng = random.new(seed)
   for _ in 0..most_proposals {
@@ -53,12 +68,14 @@ fn shows(job: Job, aim: Slip) -> Bool {
 // Rules out ties, which have two right answers, and weights so near an increment that they'd seem
 // to be on it when shown to two places.
 fn is_clear_cut(job: Job) -> Bool {
+  claim if result { every_heavier_break_costs_more(job) }
+
   right = quote(job.card, job.lots)
   (weighing, billed) = (right.weighing, right.pricing.billed)
   past = weighing.greater % job.card.increment.weight
   is_tied = Band.all.any(band => {
     claimed = pricing.claim_band(job.card, band)
-    claimed.weight > billed.weight and claimed.amount == billed.amount
+    claimed.weight > billed.weight and claimed.amount <= right.pricing.freight
   })
 
   (past == 0 or 50 * gram <= past <= job.card.increment.weight - 50 * gram)

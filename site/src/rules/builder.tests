@@ -1,5 +1,6 @@
 import ./diagnosis { diagnose }
 import ./marking { Answer }
+import ./pricing { Pricing }
 import ./rework { rework }
 import ./samples { lot, sample_card }
 
@@ -77,4 +78,26 @@ test "ties and weights that are a hair from an increment are turned down" {
     (60_100, true),
   )
   expect is_clear_cut(Job { card: even, lots: [lot(1, (10, 10, 10), grams)] }) == is_kept
+}
+
+test "a break that the minimum brings level with the right price is a tie too" {
+  // 10 kg is $60 and 45 kg is $90, so both pay a minimum of $100.
+  (minimum, is_kept) = each((100_00, false), (80_00, true))
+  card = Card { ..sample_card, minimum, rates: [600, 200, 190, 180, 170] }
+  expect is_clear_cut(Job { card, lots: [lot(1, (10, 10, 10), 10_000)] }) == is_kept
+}
+
+test "every break has shipments that claim it, that fall short of that, and that just pass it" {
+  band = each(Band.all[1..].list())
+  jobs = List.filled_by(300, seed => build(:no_fuel, :full, seed))
+  var claimed = 0, short = 0, past = 0
+  for job in jobs {
+    Pricing { own, billed, .. } = quote(job.card, job.lots).pricing
+    cost = pricing.claim_band(job.card, band).amount
+    if billed.band == band and own.band != band { claimed += 1 }
+    if own.band.next() == band and cost * 8 / 10 < own.amount < cost { short += 1 }
+    if own.band == band and own.weight < band.start() * 12 / 10 { past += 1 }
+  }
+
+  expect claimed >= 5 and short >= 5 and past >= 5
 }
