@@ -81,3 +81,36 @@ test "starting over clears everything, but only once she has agreed" {
   tab.click("Quote desk")
   expect tab.count(css(".lit")) == 0 and tab.value("Total price") == ""
 }
+
+test "an old shipment opens with its own message and card" {
+  tab = open_with(near_break())
+  facts = ":is(.lots li, .rates td, .terms li)"
+  shown = tab.texts(css("#desk {facts}"))
+  tab.click("Give up and show me")
+  tab.click("Next shipment")
+  tab.click("Give up and show me")
+  expect tab.texts(css("#desk {facts}")) != shown
+
+  tab.click("Logbook")
+  tab.click(role(:button, "No. 1"))
+  expect tab.texts(css("dialog {facts}")) == shown
+}
+
+test "the shipment on the desk isn't listed with its price until she has replied" {
+  tab = open_with(bulky())
+  tab.click("Give up and show me")
+  tab.click("Next shipment")
+  tab.click("Logbook")
+  expect column(tab, 0) == ["No. 1"]
+}
+
+test "the logbook names its totals, and states the rule for credit" {
+  tab = open_tab("/")
+  tab.click("Logbook")
+  expect tab.texts(css(".stats dt"))
+    == ["Right to the cent", "Steps signed off", "Undercharged", "Overcharged"]
+  expect tab.is_visible(
+    "A right quote earns credit for each step that changed the answer. "
+      + "Three credits sign a step off, and a slip starts it again."
+  )
+}
