@@ -1,6 +1,7 @@
-import ./rework { rework }
-import ./samples { bulky, dense, near_break, sample_card, small }
+import ./rework { changes_price, rework }
+import ./samples { bulky, dense, lot, mixed, near_break, sample_card, small }
 import ./shipment { Lot }
+import ./steps { Step }
 
 fn advice(slip: Slip, lots: [Lot]) -> Text {
   right = pricing.quote(sample_card, lots)
@@ -33,4 +34,55 @@ test "advice on the minimum and the fuel gives the card's figures" {
     == "The minimum of $75.00 is only a floor, and this freight comes to $330.26."
   expect advice(:fuel_under_minimum, small()).starts_with("Raise the freight to $75.00 first")
   expect advice(:no_fuel, small()).starts_with("This card adds 17%")
+}
+
+// A new slip has to be given its case here.
+fn lots_that_show(slip: Slip) -> List<Lot> {
+  match slip {
+    :no_count | :one_volume | :no_bulk | :other_divisor | :no_rounding | :rounded_down => bulky()
+    :other_increment | :no_band | :freight_chopped | :dearer_break | :flat_minimum => bulky()
+    :total_multiplied | :no_scale | :no_fuel => dense()
+    :compared_by_lot | :rounded_by_lot => mixed()
+    :no_break | :unpaid_break => near_break()
+    :no_minimum | :fuel_under_minimum => small()
+    :band_by_scale => [lot(1, (100, 60, 46), 40_000)]
+    :fuel_chopped | :rounded_at_end => [lot(1, (10, 10, 10), 56_500)]
+  }
+}
+
+// Each line was read against the card's terms and meanings.stet. Read a changed one again.
+const lessons = """
+  Total the pieces > Counted one piece > Every piece flies, so multiply by the number of pieces before anything else.
+  Total the pieces > Took the volume of one piece > The dimensions are of one piece. Multiply its volume by the number of pieces.
+  Total the pieces > Multiplied a total weight > The customer gave a weight for the whole lot, so it isn't multiplied.
+  Convert the bulk > Left out the bulk > The scale says 54.6 kg, but the space that it takes counts as 61.25 kg. Work out both, and charge the greater.
+  Convert the bulk > Used the other divisor > You divided by 5,000, and this card says 6,000.
+  Check the scale > Charged bulk on a dense shipment > The space that it takes counts as 48.0 kg, but the scale says 57.2 kg. Work out both, and charge the greater.
+  Check the scale > Compared line by line > Add up all the weight and all the volume, and compare just those totals.
+  Round up > Left the weight unrounded > 61.25 kg has to go up to the next 0.5 kg before it's priced.
+  Round up > Rounded down > 61.25 kg goes up, even when the 0.5 kg below is nearer.
+  Round up > Rounded to the wrong increment > This card rounds up to the next 0.5 kg.
+  Round up > Rounded line by line > Round once, on the total. Rounding each line adds weight that isn't there.
+  Rate the band > Used the N rate > The N rate is for shipments under 45 kg. 61.5 kg is in the +45 band.
+  Rate the band > Chose the band by scale weight > The chargeable weight picks the band, and not the scale. 46.0 kg is in the +45 band.
+  Rate the band > Rounded the freight down > Freight goes to the nearest cent, and half a cent rounds up.
+  Try the next break > Missed a cheaper break > 88.5 kg costs $475.25, but 100.0 kg costs $445.00. The card lets you pay for the heavier weight.
+  Try the next break > Took a break's rate without its weight > To get the +100 rate, you have to pay for all 100 kg.
+  Try the next break > Claimed a dearer break > 100.0 kg costs $445.00, but 61.5 kg costs $330.26. Claim a break only when it's cheaper.
+  Check the minimum > Left out the minimum > The freight comes to $55.34, which is below the card's minimum of $75.00.
+  Check the minimum > Charged only the minimum > The minimum of $75.00 is only a floor, and this freight comes to $330.26.
+  Add the fuel > Left off the fuel > This card adds 17% for fuel on top of the freight.
+  Add the fuel > Added fuel before the minimum > Raise the freight to $75.00 first, and then add the fuel on that.
+  Add the fuel > Rounded the fuel down > Fuel goes to the nearest cent, and half a cent rounds up.
+  Add the fuel > Rounded the money only at the end > Round the freight to the cent first, and work out the fuel on that.
+  """
+
+test "every slip is in its own step, has its own name, and teaches the card's rule" {
+  slips = Step.all.flat_map(step => step.slips())
+  expect slips.size == lessons.lines().size
+  for i, slip in slips {
+    lots = lots_that_show(slip)
+    expect changes_price(sample_card, lots, slip)
+    expect "{slip.step.title} > {slip.title} > {advice(slip, lots)}" == lessons.lines()[i]
+  }
 }

@@ -37,3 +37,27 @@ test "the chart holds at the sliders' ends" {
   tab.type("Pieces", each("1", "6"))
   expect tab.count(css(".chart .right")) == 1
 }
+
+test "the lessons state the rules that the card is priced by" {
+  tab = open_tab("/")
+  tab.click("Learn")
+  expect tab.texts(css(".lessons :is(h2, p)")) == [
+    "Bulk can outweigh the scale",
+    "An aircraft can run out of room before it runs out of lift. So volume is converted to a "
+      + "weight, and the greater of the two is charged.",
+    "Heavier can be cheaper",
+    "The rate drops at each weight break. Just below one, it costs less to pay for weight that "
+      + "isn't there, and the customer is owed that price.",
+    "Small ones pay a minimum",
+    "Even the smallest parcel has to be booked, screened and loaded. So the freight never falls "
+      + "below the card's minimum.",
+  ]
+}
+
+test "the card that's shown is the one that priced the examples" {
+  tab = open_tab("/")
+  tab.click("Learn")
+  expect tab.texts(css(".review .rates td")).chunks(3).map(row => row[2])
+    == ["$95.00", "$6.80/kg", "$5.45/kg", "$4.40/kg", "$3.75/kg", "$3.20/kg"]
+  expect tab.texts(css(".review .terms b")) == ["6,000 cm³/kg", "up to the next 0.5 kg", "12% fuel"]
+}

@@ -1,5 +1,6 @@
 import test_tabs { BrowserTab, css }
-import ../rules/samples { bulky, dense, lot, mixed, near_break, small }
+import ../rules/card { Card }
+import ../rules/samples { bulky, dense, lot, mixed, near_break, sample_card, small }
 import ../trainee { open_with, send }
 
 with test_tabs
@@ -62,4 +63,37 @@ test "no price is put in her mouth when only her weight was traced" {
   tab = open_with(bulky())
   send(tab, "73.5", "500")
   expect beside(tab)[3..] == ["73.5 kg", "Not traced", "Not traced", "Not traced", "Not traced"]
+}
+
+test "the working follows the card that's on the desk" {
+  card = Card { ..sample_card, divisor: :express, increment: :whole_kg, fuel_percent: 0 }
+  (grams, rounding) = each((74_000, "It needs no rounding"), (73_600, "Up to the next whole kg"))
+  tab = open_with([lot(1, (100, 70, 50), grams)], card)
+  tab.click("Give up and show me")
+  expect [1, 3, 7].map(step => methods(tab)[step])
+    == ["350,000 ÷ 5,000", rounding, "These rates include fuel"]
+  expect tab.texts(css(".working .figure")).last() == "$397.38"
+}
+
+test "each line has its own figure when a break or the minimum takes over" {
+  (lots, figures) = each(
+    (near_break(), "80.0 kg | 88.2 kg | 88.5 kg | $475.25 | $445.00 | $445.00 | $520.65"),
+    (small(), "6.0 kg | 8.2 kg | 8.5 kg | $55.34 | $55.34 | $75.00 | $87.75"),
+  )
+  tab = open_with(lots)
+  tab.click("Give up and show me")
+  expect tab.texts(css(".working .figure"))[1..].join(" | ") == figures
+}
+
+test "fuel is shown on the minimum when that's what is paid" {
+  tab = open_with(small())
+  tab.click("Give up and show me")
+  expect methods(tab)[7] == "17% of $75.00 is $12.75"
+}
+
+test "the last column says whether it's her own working or the cost of skipping" {
+  (price, heading) = each(("386.40", "If skipped"), ("330.26", "Yours, reworked"))
+  tab = open_with(bulky())
+  send(tab, "61.5", price)
+  expect tab.texts(css(".working th")) == ["Step", "By the card", heading]
 }

@@ -1,0 +1,51 @@
+import test_tabs { css }
+import ../rules/samples { bulky, near_break }
+import ../trainee { open_with, send }
+
+with test_tabs
+
+test "a cent either way is wrong, and shows no credit" {
+  (price, stamp) = each(("386.39", "Short by $0.01"), ("386.41", "Over by $0.01"))
+  tab = open_with(bulky())
+  send(tab, "61.5", price)
+  expect tab.texts(css(".stamp")) == [stamp]
+  expect tab.count(css(".stamp.right, .earned, .lit")) == 0
+}
+
+test "a claimed break is right as the weight, and its credits are the ones that are kept" {
+  tab = open_with(near_break())
+  send(tab, "100", "520.65")
+  expect tab.texts(css(".stamp.right")) == ["Right to the cent"] and tab.count(css(".wrong")) == 0
+
+  earned: List<Text> = ["Total the pieces", "Check the scale", "Try the next break", "Add the fuel"]
+  expect tab.texts(css(".earned li")) == earned
+  expect tab.texts(css(".route li:has(.lit) .name")) == earned
+  expect tab.texts(css(".verdict h3"))
+    == ["Credit earned", "No credit, as skipping gives the same answer"]
+}
+
+test "both of two slips are explained, with her own figures" {
+  tab = open_with(bulky())
+  send(tab, "61", "383.25")
+  expect tab.texts(css(".verdict h3")) == ["Your figures fit this"]
+  expect tab.texts(css(".slip h4")) == ["Rounded down", "Rounded the fuel down"]
+  expect tab.texts(css(".owed .name")).has("Round up")
+    and tab.texts(css(".owed .name")).has("Add the fuel")
+}
+
+test "advice sets the right quote's figures beside hers" {
+  (weight, price, advice) = each(
+    ("55", "345.56", "The scale says 54.6 kg, but the space that it takes counts as 61.25 kg."),
+    ("61.5", "520.65", "100.0 kg costs $445.00, but 61.5 kg costs $330.26."),
+  )
+  tab = open_with(bulky())
+  send(tab, weight, price)
+  expect tab.texts(css(".slip p"))[0].starts_with(advice)
+}
+
+test "the follow-up that's promised is for the latest slip" {
+  tab = open_with(bulky())
+  send(tab, "55", "345.56")
+  expect tab.texts(css(".follow-up"))
+    == ["The next one is sized so that this would change its price: Left out the bulk"]
+}
