@@ -43,3 +43,29 @@ test "a figure that's copied from the page reads back" (cents: AnswerPrice, gram
 }
 
 test "no text upsets the readers" (typed: Text) { _ = (read_price(typed), read_weight(typed)) }
+
+// These build their text without units.stet, which could share a mistake with the readers.
+test "any price reads as what was typed, and is shown the same way" (cents: AnswerPrice) {
+  plain = "{cents / 100}.{(cents % 100).zero_pad(2)}"
+  expect read_price(plain) == cents and read_price(plain.replace(".", ",")) == cents
+  expect dollars(cents).replace(",", "") == "${plain}"
+}
+
+test "any weight reads as what was typed, and is shown the same way" (weight: AnswerWeight) {
+  grams = weight / 30
+  expect read_weight("{grams / 1000}.{(grams % 1000).zero_pad(3)}") == 30 * grams
+  expect read_weight(kg(30 * grams, places: 3)) == 30 * grams
+
+  tenths = grams / 100
+  expect kg(3000 * tenths).replace(",", "") == "{tenths / 10}.{tenths % 10} kg"
+}
+
+test "the largest figures are read, and a step beyond them is refused" {
+  expect read_price("1,000,000.00") == 1_000_000_00 and read_price("1,000,000.01") is none
+  expect read_weight("100,000") == 100_000_000 * gram and read_weight("100,000.001") is none
+  expect read_price("999999999.99") is none and read_weight("999999999.999") is none
+}
+
+test "a comma before three digits marks thousands, in a weight too" {
+  expect read_weight("1,200") == 1_200_000 * gram
+}

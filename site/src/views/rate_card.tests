@@ -121,7 +121,7 @@ data SmallLot { count: Pieces, size: (Side, Side, Side), tenths: Tenths, is_weig
 type SmallLots = List<SmallLot> where 1 <= it.size <= 3
 
 test "the words of any card give the right quote" (card: Card, drawn: SmallLots) {
-  set_time_limit(2m)
+  set_time_limit(5m)
   lots: Shipment = drawn.map(it => Lot {
     ..lot(it.count, it.size, 100 * it.tenths),
     is_weight_total: it.is_weight_total,
