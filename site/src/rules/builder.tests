@@ -101,3 +101,21 @@ test "every break has shipments that claim it, that fall short of that, and that
 
   expect claimed >= 5 and short >= 5 and past >= 5
 }
+
+// Whether a weight is from `low` to `high` percent of a point's.
+fn is_near(weight: Int, point: Int, low: Int, high: Int) -> Bool {
+  point * low <= weight * 100 <= point * high
+}
+
+test "whatever it's sized for, a shipment is near a point where another rule takes over" {
+  for Job { card, lots } in many_jobs(each(Slip.all), each(Level.all)) {
+    weight = pricing.weigh(card, lots).greater
+    is_near_break = [1, 2, 3, 4].any(band => {
+      start = Band.all[band].start()
+      worth_claiming = start * card.rates[band] / card.rates[band - 1]
+      is_near(weight, worth_claiming, 83, 115) or is_near(weight, start, 97, 118)
+    })
+
+    expect is_near_break or is_near(weight, card.minimum * kilogram / card.rates[0], 60, 140)
+  }
+}

@@ -25,6 +25,8 @@ pub data Point { weight: Weight, total: Cents, plain: Cents, rule: Rule }
 pub data Stretch { rule: Rule, first: Weight, last: Weight }
 
 pub fn point_at(card: Card, weight: Weight) -> Point {
+  claim result.weight == weight and result.total == price(card, weight).total
+
   priced = price(card, weight)
   plain = priced.own.amount + pricing.fuel_on(card, priced.own.amount)
   Point { weight, total: priced.total, plain, rule: rule_of(priced) }

@@ -93,6 +93,17 @@ spec fn gives_weight(card: Card, lots: [Lot], answer: Answer, it: Reworking) -> 
     and (it.quote.weighing.chargeable == answer.weight or is_cut_short(answer, it.quote, it.slips))
 }
 
+spec fn is_weight_unexplained(card: Card, lots: [Lot], answer: Answer) -> Bool {
+  not answer.has_weight_of(quote(card, lots)) and every slip: Slip {
+    rework(card, lots, [slip]).weighing.chargeable != answer.weight
+  }
+}
+
+spec fn is_price_fair(card: Card, lots: [Lot], answer: Answer) -> Bool {
+  answer.price == quote(card, lots).pricing.total
+    or answer.price == pricing.price(card, answer.weight).total
+}
+
 pub fn diagnose(card: Card, lots: [Lot], answer: Answer) -> Finding {
   claim (result is :right) == answer.matches(quote(card, lots))
 
@@ -135,7 +146,8 @@ pub fn diagnose(card: Card, lots: [Lot], answer: Answer) -> Finding {
     :weight_traced(found) => not found.is_empty()
       and every it in found { it.slips.size == 1 and gives_weight(card, lots, answer, it) }
     :in_price => answer.has_weight_of(quote(card, lots))
-    :in_weight | :untraced => not answer.has_weight_of(quote(card, lots))
+    :in_weight => is_weight_unexplained(card, lots, answer) and is_price_fair(card, lots, answer)
+    :untraced => is_weight_unexplained(card, lots, answer) and not is_price_fair(card, lots, answer)
   }
 
   // She's never blamed for slips that would have done no harm on this shipment.
@@ -268,6 +280,8 @@ fn reproduce_weight(card: Card, lots: [Lot], slip: Slip, answer: Answer) -> Rewo
 // Whether the answer is an unrounded weight cut short, as 92.3 is of 92.3333. One that's on a half
 // kilogram was probably rounded, and one that was on a half kilogram already had no digits to cut.
 fn is_shortened(answer: Answer, reworked: Quote, slips: [Slip]) -> Bool {
+  claim result == is_cut_short(answer, reworked, slips)
+
   slips.has(:no_rounding)
     and (answer.weight - reworked.weighing.chargeable).abs() < 100 * gram
     and answer.weight % Increment.half_kg.weight != 0

@@ -133,3 +133,19 @@ test "a drill that outgrows its logbook agrees with a plain model" {
 
   expect json.try_decode<Drill>(json.encode(drill)) == drill
 }
+
+test "the first three shipments are gentle, and later ones never stop mixing lots and adding fuel" {
+  var drill = Drill(7)
+  drill.focus = :band
+  for seed in 1..=200 {
+    drill.reply(copy drill.current, :gave_up)
+    drill.advance(seed)
+  }
+
+  jobs = drill.past.map(case => case.job)
+  expect jobs[..3].all(job => job.lots.size == 1 and job.card.fuel_percent == 0)
+  for some_jobs in jobs.chunks(40) {
+    expect some_jobs.count(job => job.lots.size > 1) >= 5
+    expect some_jobs.count(job => job.card.fuel_percent > 0) >= 15
+  }
+}

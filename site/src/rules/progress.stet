@@ -34,7 +34,11 @@ pub fn Progress.standing(self, step: Step) -> Standing {
   @standings.get(step) else Standing {}
 }
 
-pub fn Progress.owes(self, step: Step) -> Bool { @owed.any(slip => slip.step == step) }
+pub fn Progress.owes(self, step: Step) -> Bool {
+  claim result == any slip in @owed { slip.step == step }
+
+  @owed.any(slip => slip.step == step)
+}
 
 pub fn Progress.is_signed_off(self, step: Step) -> Bool {
   claim result == (@standing(step).run >= 3 and every slip in @owed { slip.step != step })
@@ -42,7 +46,11 @@ pub fn Progress.is_signed_off(self, step: Step) -> Bool {
   @standing(step).run >= credits_to_sign_off and not @owes(step)
 }
 
-pub fn Progress.signed_off(self) -> Int { Step.all.count(step => @is_signed_off(step)) }
+pub fn Progress.signed_off(self) -> Int {
+  claim result == Step.all.count(step => @standing(step).run >= 3 and not @owes(step))
+
+  Step.all.count(step => @is_signed_off(step))
+}
 
 // Whether `after` is `before` with this answer recorded exactly once.
 pub spec fn is_recorded(before: Progress, after: Progress, job: Job, answer: Answer) -> Bool {
