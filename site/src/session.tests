@@ -41,6 +41,9 @@ test "however long she goes on, the page does to the drill just what she asked, 
 
   tab.click("Logbook")
   expect tab.is_visible("Your last 200 shipments") and saved_drill(tab) == expected
+
+  // Each shipment was drawn afresh.
+  expect Set.of(expected.past.map(case => case.seed)).size == 200
 }
 
 test "two tabs that both send the right quote earn its credit once" {

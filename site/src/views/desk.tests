@@ -69,3 +69,9 @@ test "random use never breaks the page" {
   tab.run_random_steps(150)
   expect tab.is_visible("Chargeable Weight Practice")
 }
+
+test "the form asks for the cheapest price, in the card's units" {
+  tab = open_tab("/")
+  expect tab.is_visible("Find the cheapest price that the card permits.")
+  expect tab.texts(css(".quote-form .figures label")) == ["Chargeable weight kg", "Total price USD"]
+}

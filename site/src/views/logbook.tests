@@ -51,6 +51,7 @@ test "the right price with a wrong weight isn't counted as right" {
   send(tab, "6", "87.75")
   tab.click("Logbook")
   expect tab.texts(css(".stats dd")) == ["0 of 1", "0 of 8", "$0.00", "$0.00"]
+  expect tab.texts(css(".past .danger")) == ["Charged bulk on a dense shipment"]
 }
 
 test "an old shipment opens with its own working, and leaves a half-worked quote alone" {

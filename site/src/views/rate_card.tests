@@ -85,9 +85,14 @@ fn quote_by_the_card(tab: BrowserTab) -> (Text, Text, Text) {
   for term in tab.texts(css(".terms li")) { sheet.follow(term) }
   expect tab.texts(css(".rate-card h3, .rate-card small")) == ["Work in this order", small_print]
 
+  // The card says nothing that she hasn't read.
+  parts = tab.texts(css(".rate-card :is(h2, .lane, th, td, h3, .terms li, small)"))
+  expect tab.texts(css(".rate-card")) == [parts.join(" ")]
+
   weight = "{sheet.weight / 10}.{sheet.weight % 10}"
   price = "{sheet.price / 100}.{(sheet.price % 100).zero_pad(2)}"
   send(tab, weight, price)
+  expect tab.texts(css(".verdict .figure")).map(it => digits(it)) == [sheet.weight, sheet.price]
   (weight, price, tab.texts(css(".stamp")).join(""))
 }
 
@@ -130,10 +135,8 @@ test "the words of any card give the right quote" (card: Card, drawn: SmallLots)
   expect quote_by_the_card(open_with(lots, card)).2 == "Right to the cent"
 }
 
-test "the card says nothing else, and its bands meet" {
+test "the N band ends where the next begins" {
   tab = open_with(bulky(), sample_card)
-  parts = tab.texts(css(".rate-card :is(h2, .lane, th, td, h3, .terms li, small)"))
-  expect tab.texts(css(".rate-card")) == [parts.join(" ")]
   expect tab.texts(css(".rates td")).chunks(3).map(row => digits(row[1]))
     == [0, 45, 45, 100, 300, 500]
 }

@@ -53,3 +53,21 @@ test "careful quoting signs off every step" {
   expect tab.is_visible("All eight steps are signed off.")
   expect tab.texts(css(".route small")) == List.filled(8, "Signed off")
 }
+
+test "a step that's under suspicion isn't shown as signed off" {
+  tab = open_with(bulky())
+  send(tab, "61.5", "386.40")
+
+  // Reopening the first shipment lets her earn its credits again, and then slip on it.
+  for (weight, price) in [("61.5", "386.40"), ("61.5", "386.40"), ("55", "345.56")] {
+    saved = tab.stored(:local, "drill") else panic("nothing is saved")
+    reply = `{"quoted":{"weight":1845000,"price":38640}}`
+    tab.store(:local, "drill", saved.replace(reply, `"waiting"`))
+    send(tab, weight, price)
+  }
+
+  expect standing(tab, :pieces) == "To be retested" and tab.count(css(".owed .lit")) == 3
+  expect tab.texts(css(".signed .name")) == ["Round up", "Rate the band", "Add the fuel"]
+  tab.click("Logbook")
+  expect tab.texts(css(".stats dd"))[1] == "3 of 8" and tab.count(css(".standings .success")) == 3
+}

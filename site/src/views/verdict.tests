@@ -49,3 +49,11 @@ test "the follow-up that's promised is for the latest slip" {
   expect tab.texts(css(".follow-up"))
     == ["The next one is sized so that this would change its price: Left out the bulk"]
 }
+
+test "giving up shows the right quote, and counts neither way" {
+  tab = open_with(near_break())
+  tab.click("Give up and show me")
+  expect tab.texts(css(".verdict dd")) == ["88.5 kg", "billed as 100.0 kg", "$520.65"]
+  expect tab.is_visible("This shipment earns no credit, and counts no slip against you.")
+  expect tab.count(css(".lit, .owed")) == 0
+}

@@ -97,3 +97,10 @@ test "the last column says whether it's her own working or the cost of skipping"
   send(tab, "61.5", price)
   expect tab.texts(css(".working th")) == ["Step", "By the card", heading]
 }
+
+test "a claimed break is shown after the shipment's own band, each with its own rate" {
+  tab = open_with([lot(4, (50, 50, 50), 72_500)])
+  tab.click("Give up and show me")
+  expect methods(tab)[4..6]
+    == ["Band +100: 290.0 kg × $4.45", "300.0 kg × $3.90 is cheaper, so claim it"]
+}
