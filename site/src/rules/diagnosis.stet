@@ -52,8 +52,6 @@ pub fn Finding.suspects(self) -> List<Slip> {
 
   prove if not @likeliest().is_empty() { named.first() == @likeliest().first() } by {
     spec all = @reworkings()
-    prove all == all[..1] + all[1..]
-    proof flat_map_join(all[..1], all[1..], reworking => reworking.slips)
     prove all[..1].flat_map(reworking => reworking.slips) == all[0].slips
   }
 
@@ -185,7 +183,6 @@ fn trace_one_slip(card: Card, lots: [Lot], answer: Answer) -> List<Reworking> {
 
   var found = List<Reworking>()
   for position, slip in Slip.all {
-    invariant every it in found { it.slips.size == 1 and gives_answer(card, lots, answer, it) }
     invariant found.is_empty() or Int(found[0].slips[0]) < position
     invariant every tried in Slip.all[..position] {
       if answer.matches(rework(card, lots, [tried])) {
@@ -223,7 +220,6 @@ fn trace_two_slips(card: Card, lots: [Lot], answer: Answer) -> List<Reworking> {
     }
 
     for at, earlier in Slip.all[..position] {
-      invariant every it in found { it.slips.size == 2 and gives_answer(card, lots, answer, it) }
       invariant every second: Slip {
         every first: Slip {
           if Int(first) < Int(second) < position or (second == later and Int(first) < at) {

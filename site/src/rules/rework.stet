@@ -39,7 +39,10 @@ fn reweigh(card: Card, lots: [Lot], slips: [Slip]) -> Weighing {
     round(card, greater, slips)
   }
 
-  Weighing { ..whole, greater, chargeable }
+  // These steps keep the proof quick. A lot's share reads only the totals that both weighings have.
+  weighing = Weighing { ..whole, greater, chargeable }
+  prove parts == lots.map(lot => meanings.share(card, lot, slips, weighing))
+  weighing
 }
 
 // What one lot adds to the weight, for someone who works line by line.
@@ -55,6 +58,9 @@ fn weigh_together(card: Card, lots: [Lot], slips: [Slip]) -> Weighing {
   claim result.actual == lots.sum(lot => meanings.scale_weight(lot, slips))
   claim result.volume == lots.sum(lot => meanings.volume(lot, slips))
   claim result.volumetric == meanings.bulk_weight(card, result.volume, slips)
+  claim result.greater
+    == max(if slips.has(:no_scale) { 0 } else { result.actual }, result.volumetric)
+  claim result.chargeable == meanings.rounded(card, result.greater, slips)
 
   actual = actual_weight(lots, slips)
   volume = total_volume(lots, slips)
