@@ -8,7 +8,8 @@ where you slipped, and sizes the next shipment so that the same slip would chang
 - **Quote desk** has the shipment, and a scratchpad that works out a sum on each line. Once you've
   answered, it shows the working and charts where the shipment falls on its card.
 - **Learn** explains bulk, weight breaks and minimums on a shipment that you can resize.
-- **Logbook** has your standing in each of the eight steps, and your last 200 shipments.
+- **Logbook** has your standing in each of the eight steps, and your last 200 shipments, plus the
+  one on the desk once you've answered it.
 
 Progress is saved in the browser. The page is written in Stet, whose pages are experimental, and it
 has only been tried in Chromium.
@@ -38,42 +39,83 @@ The brief left these open.
   counted. A slip is put right by a right answer on a shipment where it would have changed the price.
 - Two slips apply a rule where it doesn't belong: claiming a dearer break, and charging only the
   minimum. Their follow-ups fall on the side of the point where that rule shouldn't be applied.
-- A shipment can be answered once. A quote that's half typed is lost on a reload.
+- Skipping the band means charging the N rate, though a heavier break is still claimed if that's
+  cheaper. `meanings.stet` says what each slip means, and which wins when two contradict each other.
+- A shipment can be answered once. A quote from a tab that's showing an old shipment is dropped, and
+  one that's half typed is lost on a reload.
+- A comma before one or two last digits is a decimal mark. Before three it marks thousands, so
+  "92,333" is read as 92 tonnes.
 
 ## What's proved
 
-These hold for every card and shipment, whenever the call returns.
+These hold for every card and shipment, whenever the call returns. No proof rules out a panic.
+
+**Prices** (`pricing.stet`, `marking.stet`)
 
 - The chargeable weight is the first of the card's increments that covers both the scale weight and
   the bulk. The price is the card's price for that weight or a heavier one, no such weight is
-  cheaper, and it's never below the minimum (`pricing.stet`).
-- An answer is marked right only if it has that price, and the chargeable or the billed weight. One
-  with that price and the chargeable weight always is (`marking.stet`, `diagnosis.stet`).
-- A step earns credit only for a right answer that the quote reworked without that step doesn't give,
-  and always earns it if that reworking has another price. Its count of credits rises in no other way
-  when an answer is recorded (`marking.stet`, `progress.stet`).
-- Reworking with no slips gives the right quote. If one listed slip gives exactly a wrong answer's
-  figures, it's among those found (`rework.stet`, `diagnosis.stet`).
-- An owed slip stays owed until it's put right, and a second reply to a shipment changes nothing
-  (`progress.stet`, `drill.stet`).
+  cheaper, and it's never below the minimum.
+- An answer is marked right exactly when it has that price, and the chargeable or the billed weight.
+- This stops at the card's numbers. That its printed words say the same is only tested.
 
-**Checked on every call:** a new shipment's price is changed by the slip that it's sized for, which
-is the latest that's owed if there is one. The builder proposes shipments at random and tests each,
-and would panic after 20,000 misses. A test finds that every slip suits at least one in a hundred.
+**Slips** (`rework.stet`, `skipping.stet`, `diagnosis.stet`)
+
+- With any of the 23 slips, alone or together, every figure of a reworked quote is the one that
+  `meanings.stet` defines. With none, it's the right quote. What skipping each of the eight steps
+  gives is proved a second way, against the right quote and without those definitions.
+- If one slip gives exactly a wrong answer's figures, it's found, and what's counted is a single slip
+  that's no lower in the table in `steps.stet`. If only a pair does, the pair is found, unless the
+  answer can be read as an unrounded weight that was cut short.
+- A working that's shown as yours is what its slips give, and has your figures, or just your weight
+  where the page says so. An unrounded weight may differ from yours by under 100 g. You're never
+  blamed for a slip, or a pair, that leaves the whole working as it was.
+- This stops at the definitions. That a slip's name and advice fit its definition is only tested.
+
+**Credit and follow-ups** (`marking.stet`, `progress.stet`, `drill.stet`, `logbook.stet`)
+
+- A step earns credit exactly when the answer is right and skipping that step doesn't give it.
+- Whatever is done to a drill, progress changes only when its open shipment is quoted, and that
+  answer is recorded once. An open shipment can't be swapped, and a second reply, or one meant for
+  another shipment, changes nothing. Giving up counts neither way.
+- A right answer adds one to each step that earned credit, and puts right just the owed slips that
+  would have changed its price. A wrong one restarts just the steps of its likeliest slip or pair,
+  and owes every slip that was found, with the likeliest first.
+- A step is signed off exactly when it has three credits and no slip that's owed.
+- A new shipment is sized for the latest slip that's owed, or else for the step that you chose.
+- Moving on adds the shipment to the logbook, which drops only its oldest, and only once it has 200.
+  Its counts of quotes and right ones, and its sums under and over, are those of its shipments.
+
+**The page** (`app.stet`) starts over only after you've agreed, and only `session.reply` and
+`session.advance` reply to a drill or move it on. That relies on Stet's experimental model of a page.
+The proofs stop there: that the page passes on what you typed, and saves and draws the result, is
+only tested. Progress that was edited by hand in the browser's storage is believed.
+
+**Checked on every call:** a new shipment's price is changed by the slip that it's sized for, and no
+heavier break ties with its right price. The builder proposes shipments at random and tests each, and
+would panic after 20,000 misses. A test finds that every slip suits at least one in a hundred. That
+its weights are in tenths of a kilogram, which the message shows in full, is proved.
 
 ## What's only tested
 
-- That each of the 23 slips is reworked as its name says. The proofs about credit and follow-ups rely
-  on this, and each slip has an example that was worked by hand.
-- Finding two slips at once, or an unrounded weight that was cut short, and which slip is likeliest.
-- That shipments fall near the takeover points, on both sides, and have no ties.
-- Reading typed figures, the scratchpad, saving, and all that's drawn. One page test works 40 quotes
-  from the screen's text alone, with its own arithmetic, and expects each to be marked right.
+- **The card's words.** A test trainee follows each printed term literally and in order, and refuses
+  one that she doesn't know. She has to get the page's price on hand-worked shipments with half
+  cents, on dealt ones, and on generated cards. So rewording a term means teaching it to her, in
+  `rate_card.tests`. Another works 40 quotes from the screen by trying every weight.
+- **Each slip's name, step and advice,** and the lessons, word for word. Each slip also has an example
+  that was worked by hand.
+- **The page and the saved drill.** One test plays 205 shipments, and compares what's saved with the
+  drill's rules after each. Others send quotes from two tabs, and from a stale one. The browser has no
+  lock on its storage, so if two tabs save within a few milliseconds, one change may be lost.
+- That an unrounded weight which was cut short is found, which of several pairs is likeliest, and
+  which step is practiced when you haven't chosen one.
+- That shipments fall near the takeover points, on both sides, and that the first three are gentle.
+- Reading typed figures, the scratchpad, and all else that's drawn.
 
 ## The code
 
 `site/src/rules/` has the rules, with no vars or views. `site/src/session.stet` saves the drill, and
-`site/src/views/` draws it. Tests are beside what they test.
+`site/src/views/` draws it. Tests are beside what they test. `meanings.stet` and `skipping.stet` are
+only for the proofs, and restate `rework.stet` on purpose, so don't merge them with it.
 
 The page uses Stet's look, icons, avatar, tabs and dialog, and `extra/data_table` for every table. It
 leaves out toasts, since a verdict has to stay while it's studied, and tooltips, since nothing is
