@@ -63,9 +63,9 @@ These hold for every card and shipment, whenever the call returns. No proof rule
 - With any of the 23 slips, alone or together, every figure of a reworked quote is the one that
   `meanings.stet` defines. With none, it's the right quote. What skipping each of the eight steps
   gives is proved a second way, against the right quote and without those definitions.
-- If one slip gives exactly a wrong answer's figures, it's found, and what's counted is a single slip
-  that's no lower in the table in `steps.stet`. If only a pair does, the pair is found, unless the
-  answer can be read as an unrounded weight that was cut short.
+- If one slip gives exactly a wrong answer's figures, it's found, and what's counted is a single
+  slip that's no lower in the table in `steps.stet`. If only a pair does, the pair is found, unless
+  the answer can be read as an unrounded weight that was cut short.
 - A working that's shown as yours is what its slips give, and has your figures, or just your weight
   where the page says so. An unrounded weight may differ from yours by under 100 g. You're never
   blamed for a slip, or a pair, that leaves the whole working as it was.
@@ -74,9 +74,9 @@ These hold for every card and shipment, whenever the call returns. No proof rule
 **Credit and follow-ups** (`marking.stet`, `progress.stet`, `drill.stet`, `logbook.stet`)
 
 - A step earns credit exactly when the answer is right and skipping that step doesn't give it.
-- Whatever is done to a drill, progress changes only when its open shipment is quoted, and that
-  answer is recorded once. An open shipment can't be swapped, and a second reply, or one meant for
-  another shipment, changes nothing. Giving up counts neither way.
+- Short of starting over, whatever is done to a drill, progress changes only when its open shipment
+  is quoted, and that answer is recorded once. An open shipment can't be swapped, and a second
+  reply, or one meant for another shipment, changes nothing. Giving up counts neither way.
 - A right answer adds one to each step that earned credit, and puts right just the owed slips that
   would have changed its price. A wrong one restarts just the steps of its likeliest slip or pair,
   and owes every slip that was found, with the likeliest first.
@@ -86,14 +86,14 @@ These hold for every card and shipment, whenever the call returns. No proof rule
   Its counts of quotes and right ones, and its sums under and over, are those of its shipments.
 
 **The page** (`app.stet`) starts over only after you've agreed, and only `session.reply` and
-`session.advance` reply to a drill or move it on. That relies on Stet's experimental model of a page.
-The proofs stop there: that the page passes on what you typed, and saves and draws the result, is
-only tested. Progress that was edited by hand in the browser's storage is believed.
+`session.advance` reply to a drill or move it on. That relies on Stet's experimental model of a
+page. The proofs stop there: that the page passes on what you typed, and saves and draws the result,
+is only tested. Progress that was edited by hand in the browser's storage is believed.
 
 **Checked on every call:** a new shipment's price is changed by the slip that it's sized for, and no
-heavier break ties with its right price. The builder proposes shipments at random and tests each, and
-would panic after 20,000 misses. A test finds that every slip suits at least one in a hundred. That
-its weights are in tenths of a kilogram, which the message shows in full, is proved.
+heavier break ties with its right price. The builder proposes shipments at random and tests each,
+and would panic after 20,000 misses. A test finds that every slip suits at least one in a hundred.
+That its weights are in tenths of a kilogram, which the message shows in full, is proved.
 
 ## What's only tested
 
@@ -101,11 +101,11 @@ its weights are in tenths of a kilogram, which the message shows in full, is pro
   one that she doesn't know. She has to get the page's price on hand-worked shipments with half
   cents, on dealt ones, and on generated cards. So rewording a term means teaching it to her, in
   `rate_card.tests`. Another works 40 quotes from the screen by trying every weight.
-- **Each slip's name, step and advice,** and the lessons, word for word. Each slip also has an example
-  that was worked by hand.
+- **Each slip's name, step and advice,** and the lessons, word for word. Each slip also has an
+  example that was worked by hand.
 - **The page and the saved drill.** One test plays 205 shipments, and compares what's saved with the
-  drill's rules after each. Others send quotes from two tabs, and from a stale one. The browser has no
-  lock on its storage, so if two tabs save within a few milliseconds, one change may be lost.
+  drill's rules after each. Others send quotes from two tabs, and from a stale one. The browser has
+  no lock on its storage, so if two tabs save within a few milliseconds, one change may be lost.
 - That an unrounded weight which was cut short is found, which of several pairs is likeliest, and
   which step is practiced when you haven't chosen one.
 - That shipments fall near the takeover points, on both sides, and that the first three are gentle.
