@@ -119,3 +119,10 @@ test "whatever it's sized for, a shipment is near a point where another rule tak
     expect is_near_break or is_near(weight, card.minimum * kilogram / card.rates[0], 60, 140)
   }
 }
+
+test "taking one piece's volume, on a shipment sized for that, isn't blamed on the bulk" {
+  Job { card, lots } = build(:one_volume, :full, 0)
+  slipped = rework(card, lots, [:one_volume])
+  answer = Answer { weight: slipped.weighing.chargeable, price: slipped.pricing.total }
+  expect diagnose(card, lots, answer).likeliest() == [:one_volume]
+}

@@ -59,3 +59,14 @@ test "a weight that needed no rounding isn't blamed on leaving it unrounded" {
   expect diagnose(sample_card, exact, answer(60_050, 376_97)) is :in_weight
   expect diagnose(sample_card, exact, answer(59_950, 400_00)) is :untraced
 }
+
+test "quoting the minimum isn't blamed on a break that's 32 kg away" {
+  // 13 kg is $84.63. At the +45 rate it would be $69.81, which is raised to the minimum too.
+  expect traced([lot(1, (10, 10, 10), 13_000)], 13_000, 87_75) == [[:flat_minimum], [:unpaid_break]]
+}
+
+test "quoting a dearer break's price isn't blamed on the N rate" {
+  // 75 kg is $402.75. At the N rate it would be $488.25, which is cheaper as 100 kg too.
+  grams = each(75_000, 100_000)
+  expect traced([lot(1, (10, 10, 10), 75_000)], grams, 520_65) == [[:dearer_break], [:no_band]]
+}
