@@ -3,9 +3,11 @@
 import json { Json }
 import random { Rng }
 import ./card { Band, Card, Rate, band_of }
+import ./diagnosis { diagnose }
+import ./marking { Answer }
 import ./packing
 import ./pricing { card_price, quote }
-import ./rework { changes_price }
+import ./rework { changes_price, rework }
 import ./shipment { Shipment }
 import ./steps { Slip }
 import ./units { Weight, gram, kilogram }
@@ -44,6 +46,16 @@ pub fn build(aim: Slip, level: Level, seed: Int) -> Job {
   claim changes_price(result.card, result.lots, aim)
   claim aim is :dearer_break | :flat_minimum
     or changes_price(result.card, result.lots, aim.step.skipped())
+
+  // If she makes the slip that it's sized for, she loses no other step's credits. That very slip is
+  // counted, unless it's one of the two whose figures are always a likelier slip's too.
+  claim every answer: Answer {
+    if answer.matches(rework(result.card, result.lots, [aim])) {
+      diagnose(result.card, result.lots, answer).likeliest() is [counted]
+        and counted.step == aim.step
+        and (counted == aim or aim is :fuel_under_minimum | :rounded_at_end)
+    }
+  }
 
   // Nobody is marked wrong for claiming a heavier break that costs just the same.
   claim every_heavier_break_costs_more(result)

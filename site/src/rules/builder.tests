@@ -1,7 +1,4 @@
-import ./diagnosis { diagnose }
-import ./marking { Answer }
 import ./pricing { Pricing }
-import ./rework { rework }
 import ./samples { lot, sample_card }
 
 fn many_jobs(aim: Slip, level: Level) -> List<Job> {
