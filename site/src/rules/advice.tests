@@ -67,8 +67,8 @@ const lessons = """
   Rate the band > Chose the band by scale weight > The chargeable weight picks the band, and not the scale. 46.0 kg is in the +45 band.
   Rate the band > Rounded the freight down > Freight goes to the nearest cent, and half a cent rounds up.
   Try the next break > Missed a cheaper break > 88.5 kg costs $475.25, but 100.0 kg costs $445.00. The card lets you pay for the heavier weight.
-  Try the next break > Took a break's rate without its weight > To get the +100 rate, you have to pay for all 100 kg.
   Try the next break > Claimed a dearer break > 100.0 kg costs $445.00, but 61.5 kg costs $330.26. Claim a break only when it's cheaper.
+  Try the next break > Took a break's rate without its weight > To get the +100 rate, you have to pay for all 100 kg.
   Check the minimum > Left out the minimum > The freight comes to $55.34, which is below the card's minimum of $75.00.
   Check the minimum > Charged only the minimum > The minimum of $75.00 is only a floor, and this freight comes to $330.26.
   Add the fuel > Left off the fuel > This card adds 17% for fuel on top of the freight.

@@ -47,13 +47,13 @@ pub fn build(aim: Slip, level: Level, seed: Int) -> Job {
   claim aim is :dearer_break | :flat_minimum
     or changes_price(result.card, result.lots, aim.step.skipped())
 
-  // If she makes the slip that it's sized for, she loses no other step's credits. That very slip is
-  // counted, unless it's one of the two whose figures are always a likelier slip's too.
+  // If she makes the slip that it's sized for, she's blamed for that and loses no other step's
+  // credits.
   claim every answer: Answer {
     if answer.matches(rework(result.card, result.lots, [aim])) {
       diagnose(result.card, result.lots, answer).likeliest() is [counted]
         and counted.step == aim.step
-        and (counted == aim or aim is :fuel_under_minimum | :rounded_at_end)
+        and (counted == aim or aim is :one_volume | :fuel_under_minimum | :rounded_at_end)
     }
   }
 
@@ -66,15 +66,37 @@ pub fn build(aim: Slip, level: Level, seed: Int) -> Job {
   var rng = random.new(seed)
   for _ in 0..most_proposals {
     job = propose(edit rng, aim, level)
-    if shows(job, aim) and is_clear_cut(job) { return job }
+    if suits(job, aim) { return job }
   }
 
   panic("no shipment was found for {aim.name}")
 }
 
+fn suits(job: Job, aim: Slip) -> Bool {
+  shows(job, aim) and is_clear_cut(job) and tells_apart(job, aim)
+}
+
 fn shows(job: Job, aim: Slip) -> Bool {
   changes_price(job.card, job.lots, aim)
     and (is_overdone(aim) or changes_price(job.card, job.lots, aim.step.skipped()))
+}
+
+// Whether the slip would be the one that's counted, with either weight that she might give.
+fn tells_apart(job: Job, aim: Slip) -> Bool {
+  slipped = rework(job.card, job.lots, [aim])
+  [slipped.weighing.chargeable, slipped.pricing.billed.weight].all(weight => {
+    answer = Answer { weight, price: slipped.pricing.total }
+    diagnose(job.card, job.lots, answer).likeliest() == [stand_in(aim)]
+  })
+}
+
+// These slips give a likelier slip's figures on every shipment. Each can at least be taken for one
+// in its own step.
+table stand_in(slip: Slip) -> Slip {
+  :one_volume         => :no_count
+  :fuel_under_minimum => :no_fuel
+  :rounded_at_end     => :fuel_chopped
+  else                => slip
 }
 
 // Rules out ties, which have two right answers, and weights so near an increment that they'd seem
@@ -101,8 +123,10 @@ fn propose(edit rng: Rng, aim: Slip, level: Level) -> Job {
   side = draw_side(edit rng, aim)
   greater = draw_point(edit rng, card, side) * rng.between(side.low, side.high) / 100
 
-  // The other weight is never far behind, so a glance won't tell which is the greater.
-  lesser = greater * rng.between(76, 97) / 100
+  // The other weight is seldom far behind, so a glance won't tell which is the greater. But unless
+  // one piece's bulk outweighs the scale, taking it alone looks just like leaving the bulk out.
+  share = if aim == :one_volume { rng.between(22, 45) } else { rng.between(76, 97) }
+  lesser = greater * share / 100
   (actual, volumetric) = if rng.chance(0.55) { (lesser, greater) } else { (greater, lesser) }
   volume = volumetric * card.divisor.cm3_per_kg / kilogram
 

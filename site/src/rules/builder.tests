@@ -19,7 +19,7 @@ test "every slip suits enough proposals that the search can't run out" {
   level = each(Level.all)
   var rng = random.new(1)
   proposals = List.filled_by(1000, _ => propose(edit rng, aim, level))
-  expect proposals.count(job => shows(job, aim) and is_clear_cut(job)) >= 10
+  expect proposals.count(job => suits(job, aim)) >= 10
 }
 
 test "the two weights are close, and either may be the greater" {
@@ -121,5 +121,6 @@ test "taking one piece's volume, on a shipment sized for that, isn't blamed on t
   Job { card, lots } = build(:one_volume, :full, 0)
   slipped = rework(card, lots, [:one_volume])
   answer = Answer { weight: slipped.weighing.chargeable, price: slipped.pricing.total }
-  expect diagnose(card, lots, answer).likeliest() == [:one_volume]
+  expect diagnose(card, lots, answer).reworkings().map(it => it.slips)
+    == [[:no_count], [:one_volume]]
 }

@@ -12,7 +12,8 @@ pub table Step | title: Str {
   fuel         | "Add the fuel"
 }
 
-// When two slips give the same figures, the one that's higher in this table is taken as likelier.
+// When two slips give the same figures, the one that's higher in this table is taken as likelier. A
+// break's price or the minimum is likelier to have been chosen than reached by way of a wrong rate.
 pub table Slip       | step: Step | title: Str {
   no_bulk            | :bulk      | "Left out the bulk"
   no_break           | :breaks    | "Missed a cheaper break"
@@ -20,6 +21,8 @@ pub table Slip       | step: Step | title: Str {
   no_fuel            | :fuel      | "Left off the fuel"
   no_scale           | :greater   | "Charged bulk on a dense shipment"
   no_rounding        | :rounding  | "Left the weight unrounded"
+  dearer_break       | :breaks    | "Claimed a dearer break"
+  flat_minimum       | :minimum   | "Charged only the minimum"
   no_band            | :band      | "Used the N rate"
   no_count           | :pieces    | "Counted one piece"
   rounded_down       | :rounding  | "Rounded down"
@@ -31,8 +34,6 @@ pub table Slip       | step: Step | title: Str {
   rounded_by_lot     | :rounding  | "Rounded line by line"
   band_by_scale      | :band      | "Chose the band by scale weight"
   unpaid_break       | :breaks    | "Took a break's rate without its weight"
-  dearer_break       | :breaks    | "Claimed a dearer break"
-  flat_minimum       | :minimum   | "Charged only the minimum"
   fuel_under_minimum | :fuel      | "Added fuel before the minimum"
   freight_chopped    | :band      | "Rounded the freight down"
   fuel_chopped       | :fuel      | "Rounded the fuel down"
