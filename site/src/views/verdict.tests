@@ -1,5 +1,5 @@
 import test_tabs { css }
-import ../rules/samples { bulky, near_break }
+import ../rules/samples { bulky, near_break, small }
 import ../trainee { open_with, send }
 
 with test_tabs
@@ -56,4 +56,10 @@ test "giving up shows the right quote, and counts neither way" {
   expect tab.texts(css(".verdict dd")) == ["88.5 kg", "billed as 100.0 kg", "$520.65"]
   expect tab.is_visible("This shipment earns no credit, and counts no slip against you.")
   expect tab.count(css(".lit, .owed")) == 0
+}
+
+test "someone who adds the fuel before the minimum is told which comes first" {
+  tab = open_with(small())
+  send(tab, "8.5", "75")
+  expect tab.has_text(css(".verdict"), "Raise the freight to $75.00 first")
 }
