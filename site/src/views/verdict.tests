@@ -1,6 +1,9 @@
 import test_tabs { css }
+import ../rules/builder { build }
+import ../rules/rework { rework }
 import ../rules/samples { bulky, near_break, small }
-import ../trainee { open_with, send }
+import ../rules/steps { Slip }
+import ../trainee { open_with, send, send_with }
 
 with test_tabs
 
@@ -62,4 +65,13 @@ test "someone who adds the fuel before the minimum is told which comes first" {
   tab = open_with(small())
   send(tab, "8.5", "75")
   expect tab.has_text(css(".verdict"), "Raise the freight to $75.00 first")
+}
+
+test "whichever slip she makes, she's given its name and its advice" {
+  slip = each(Slip.all)
+  Job { card, lots } = build(slip, :full, each(0..3))
+  tab = open_with(lots, card)
+  send_with(tab, [slip])
+  advice = explain(slip, card, quote(card, lots), rework(card, lots, [slip]))
+  expect tab.has_text(css(".verdict"), slip.title) and tab.has_text(css(".verdict"), advice)
 }
