@@ -68,8 +68,11 @@ test "a second slip that fits is named too" {
   send(tab, "55", "345.56")
   expect tab.texts(css(".stamp, .wrong"))
     == ["Short by $40.84", "You gave 55.0 kg", "You gave $345.56"]
-  expect tab.texts(css(".slip h4, .others"))
-    == ["Left out the bulk", "It could also be: Took the volume of one piece."]
+  expect tab.texts(css(".slip h4, .others")) == [
+    "Left out the bulk",
+    "Took the volume of one piece. The dimensions are of one piece. "
+      + "Multiply its volume by the number of pieces.",
+  ]
 }
 
 test "the right price with a wrong weight isn't right" {

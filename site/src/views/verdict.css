@@ -42,7 +42,7 @@
 
 .slip { padding-left: 0.75rem; border-left: 3px solid var(--red); }
 .slip h4 { margin: 0 0 0.15rem; font-size: 1.05rem; }
-.others { color: var(--muted-foreground); font-size: 0.88rem; }
+.others { padding: 0; color: var(--muted-foreground); font-size: 0.88rem; list-style: none; }
 
 .chips { display: flex; flex-wrap: wrap; gap: 0.35rem; padding: 0; list-style: none; }
 

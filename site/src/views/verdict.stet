@@ -96,7 +96,16 @@ view Slips(lead: Str, job: Job, right: Quote, found: [Reworking]) {
     </div>
   }
   if found.size > 1 {
-    <p class="others">"It could also be: {found[1..].map(it => it.title()).join("; ")}."</p>
+    <h3 class="eyebrow">"It could also be"</h3>
+    <ul class="others">
+      for i, other in found[1..] key i {
+        unexplained = other.slips.filter(slip => not likeliest.slips.has(slip))
+        <li>
+          <b>"{other.title()}."</b>
+          for slip in unexplained { " {explain(slip, job.card, right, other.quote)}" }
+        </li>
+      }
+    </ul>
   }
 }
 
