@@ -1,7 +1,8 @@
 import test_tabs { css }
 import ../rules/builder { build }
+import ../rules/card { Card }
 import ../rules/rework { rework }
-import ../rules/samples { bulky, near_break, small }
+import ../rules/samples { bulky, lot, near_break, sample_card, small }
 import ../rules/steps { Slip }
 import ../trainee { open_with, send, send_with }
 
@@ -74,4 +75,14 @@ test "whichever slip she makes, she's given its name and its advice" {
   send_with(tab, [slip])
   advice = explain(slip, card, quote(card, lots), rework(card, lots, [slip]))
   expect tab.has_text(css(".verdict"), slip.title) and tab.has_text(css(".verdict"), advice)
+}
+
+test "the advice for one of two slips uses the figures that the other left her with" {
+  // It weighs 66 kg. Its bulk counts as 73.5 kg, but as 61.25 kg by the other divisor.
+  tab = open_with([lot(3, (70, 50, 35), 22_000)], Card { ..sample_card, divisor: :express })
+  send(tab, "61.5", "386.40")
+  expect tab.texts(css(".slip h4"))
+    == ["Charged bulk on a dense shipment", "Used the other divisor"]
+  expect tab.texts(css(".slip p"))[0]
+    .starts_with("The space that it takes counts as 61.25 kg, but the scale says 66.0 kg.")
 }
