@@ -1,3 +1,6 @@
+import ./builder { Job, build }
+import ./diagnosis { diagnose }
+import ./marking { Answer }
 import ./rework { changes_price, rework }
 import ./samples { bulky, dense, lot, mixed, near_break, sample_card, small }
 import ./shipment { Lot }
@@ -84,5 +87,45 @@ test "every slip is in its own step, has its own name, and teaches the card's ru
     lots = lots_that_show(slip)
     expect changes_price(sample_card, lots, slip)
     expect "{slip.step.title} > {slip.title} > {advice(slip, lots)}" == lessons.lines()[i]
+  }
+}
+
+// The weights and prices in a text, in order.
+fn figures_in(text: Str) -> List<F64> {
+  text.split(' ').list().filter_map(word => {
+    plain = word.replace(",", "").replace("$", "")
+    (plain.strip_suffix(".") else plain).to_float()
+  })
+}
+
+// Whether advice that argues from figures has figures that agree with it.
+fn is_borne_out(slip: Slip, card: Card, text: Str) -> Bool {
+  figures = figures_in(text)
+  match slip {
+    :no_bulk | :no_scale | :no_minimum | :flat_minimum => figures[0] < figures[1]
+    :no_break | :dearer_break => figures[1] > figures[3]
+    :no_band => figures[1] >= 45.0
+    :no_rounding | :rounded_down if text.contains(" kg goes up") or text.contains(" kg has to") => {
+      increments = figures[0] * (if card.increment == :half_kg { 2.0 } else { 1.0 })
+      increments != increments.floor()
+    }
+    else => true
+  }
+}
+
+test "the figures in her advice bear it out, whichever two slips she makes" (seed: Int, aim: Slip) {
+  set_time_limit(3m)
+  Job { card, lots } = build(aim, :full, seed)
+  right = pricing.quote(card, lots)
+  for position, second in Slip.all {
+    for first in Slip.all[..position] {
+      hers = rework(card, lots, [first, second])
+      answer = Answer { weight: hers.weighing.chargeable, price: hers.pricing.total }
+      for it in diagnose(card, lots, answer).reworkings() {
+        for slip in it.slips {
+          expect is_borne_out(slip, card, explain(slip, card, right, it.quote))
+        }
+      }
+    }
   }
 }
