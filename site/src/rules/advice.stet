@@ -1,27 +1,31 @@
-// Says what a slip was, with the figures of the shipment on which it was made.
+// Says what a slip was, with the figures of the quote in which it was made.
 import ./card { Card, band_of }
-import ./pricing { Quote, Rating }
+import ./pricing { Quote, Rating, volumetric_weight }
 import ./rework { divisor_used }
 import ./steps { Slip }
 import ./units { dollars, kg }
 
-pub fn explain(slip: Slip, card: Card, right: Quote, hers: Quote) -> Text {
+// The figures are hers, since another slip may have changed them before this one was made.
+pub fn explain(slip: Slip, card: Card, hers: Quote) -> Text {
   (weighed, own, billed) = (hers.weighing, hers.pricing.own, hers.pricing.billed)
   (increment, minimum) = (card.increment.label, dollars(card.minimum))
+  bulk = volumetric_weight(weighed.volume, card.divisor)
+  link = if bulk > weighed.actual { "but" } else { "and" }
 
   match slip {
     :no_count => "Every piece flies, so multiply by the number of pieces before anything else."
     :one_volume => "The dimensions are of one piece. Multiply its volume by the number of pieces."
     :total_multiplied => "The customer gave a weight for the whole lot, so it isn't multiplied."
-    :no_bulk => "The scale says {kg(right.weighing.actual)}, but the space that it takes counts as "
-      + "{kg(right.weighing.volumetric)}. Work out both, and charge the greater."
+    :no_bulk => "The scale says {kg(weighed.actual)}, {link} the space that it takes counts as "
+      + "{kg(bulk)}. Work out both, and charge the greater."
     :other_divisor => "You divided by {divisor_used(card, [slip]).cm3_per_kg.with_commas()}, and "
       + "this card says {card.divisor.cm3_per_kg.with_commas()}."
-    :no_scale => "The space that it takes counts as {kg(right.weighing.volumetric)}, but the scale "
-      + "says {kg(right.weighing.actual)}. Work out both, and charge the greater."
+    :no_scale => "The space that it takes counts as {kg(weighed.volumetric)}, but the scale "
+      + "says {kg(weighed.actual)}. Work out both, and charge the greater."
     :compared_by_lot => "Add up all the weight and all the volume, and compare just those totals."
     :no_rounding => "{kg(weighed.greater)} has to go up to the next {increment} before it's priced."
-    :rounded_down => "{kg(weighed.greater)} goes up, even when the {increment} below is nearer."
+    :rounded_down => "You took {kg(weighed.greater)} down to {kg(weighed.chargeable)}. Weight goes "
+      + "up, even when the {increment} below is nearer."
     :other_increment => "This card rounds up to the next {increment}."
     :rounded_by_lot => "Round once, on the total. Rounding each line adds weight that isn't there."
     :no_band => "The N rate is for shipments under 45 kg. {in_band(own)}"

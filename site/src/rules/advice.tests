@@ -7,8 +7,7 @@ import ./shipment { Lot }
 import ./steps { Step }
 
 fn advice(slip: Slip, lots: [Lot]) -> Text {
-  right = pricing.quote(sample_card, lots)
-  explain(slip, sample_card, right, rework(sample_card, lots, [slip]))
+  explain(slip, sample_card, rework(sample_card, lots, [slip]))
 }
 
 fn opening(slip: Slip, lots: [Lot]) -> Text { advice(slip, lots).cut_text(". ").0 }
@@ -28,7 +27,7 @@ test "advice quotes the shipment's own figures" {
 
 test "advice on rounding and bands names the weight that was charged" {
   expect opening(:no_rounding, bulky()).starts_with("61.25 kg has to go up to the next 0.5 kg")
-  expect opening(:rounded_down, bulky()).starts_with("61.25 kg goes up")
+  expect opening(:rounded_down, bulky()) == "You took 61.25 kg down to 61.0 kg"
   expect advice(:no_band, bulky()).ends_with("61.5 kg is in the +45 band.")
 }
 
@@ -63,7 +62,7 @@ const lessons = """
   Check the scale > Charged bulk on a dense shipment > The space that it takes counts as 48.0 kg, but the scale says 57.2 kg. Work out both, and charge the greater.
   Check the scale > Compared line by line > Add up all the weight and all the volume, and compare just those totals.
   Round up > Left the weight unrounded > 61.25 kg has to go up to the next 0.5 kg before it's priced.
-  Round up > Rounded down > 61.25 kg goes up, even when the 0.5 kg below is nearer.
+  Round up > Rounded down > You took 61.25 kg down to 61.0 kg. Weight goes up, even when the 0.5 kg below is nearer.
   Round up > Rounded to the wrong increment > This card rounds up to the next 0.5 kg.
   Round up > Rounded line by line > Round once, on the total. Rounding each line adds weight that isn't there.
   Rate the band > Used the N rate > The N rate is for shipments under 45 kg. 61.5 kg is in the +45 band.
@@ -102,10 +101,12 @@ fn figures_in(text: Str) -> List<F64> {
 fn is_borne_out(slip: Slip, card: Card, text: Str) -> Bool {
   figures = figures_in(text)
   match slip {
-    :no_bulk | :no_scale | :no_minimum | :flat_minimum => figures[0] < figures[1]
+    :no_bulk => text.contains(", but ") == (figures[0] < figures[1])
+    :no_scale | :no_minimum | :flat_minimum => figures[0] < figures[1]
     :no_break | :dearer_break => figures[1] > figures[3]
     :no_band => figures[1] >= 45.0
-    :no_rounding | :rounded_down if text.contains(" kg goes up") or text.contains(" kg has to") => {
+    :rounded_down => figures[0] > figures[1]
+    :no_rounding => {
       increments = figures[0] * (if card.increment == :half_kg { 2.0 } else { 1.0 })
       increments != increments.floor()
     }
@@ -116,14 +117,13 @@ fn is_borne_out(slip: Slip, card: Card, text: Str) -> Bool {
 test "the figures in her advice bear it out, whichever two slips she makes" (seed: Int, aim: Slip) {
   set_time_limit(3m)
   Job { card, lots } = build(aim, :full, seed)
-  right = pricing.quote(card, lots)
   for position, second in Slip.all {
     for first in Slip.all[..position] {
       hers = rework(card, lots, [first, second])
       answer = Answer { weight: hers.weighing.chargeable, price: hers.pricing.total }
       for it in diagnose(card, lots, answer).reworkings() {
         for slip in it.slips {
-          expect is_borne_out(slip, card, explain(slip, card, right, it.quote))
+          expect is_borne_out(slip, card, explain(slip, card, it.quote))
         }
       }
     }

@@ -1,6 +1,7 @@
 import icons { Icon }
 import ../rules/advice { explain }
 import ../rules/builder { Job }
+import ../rules/card { Card }
 import ../rules/diagnosis { Reworking, diagnose }
 import ../rules/drill { Case }
 import ../rules/marking { Answer, credited_steps }
@@ -25,7 +26,7 @@ pub view Verdict(case: Case, children: view()) {
     </h2>
     <Figures answer={answer} right={right}/>
     if answer is some(given) {
-      <Findings job={case.job} answer={given} right={right}/>
+      <Findings job={case.job} answer={given}/>
     } else {
       <p>"This shipment earns no credit, and counts no slip against you."</p>
     }
@@ -63,16 +64,11 @@ view Figures(answer: Answer?, right: Quote) {
   </dl>
 }
 
-view Findings(job: Job, answer: Answer, right: Quote) {
+view Findings(job: Job, answer: Answer) {
   match diagnose(job.card, job.lots, answer) {
     :right => <Credits earned={credited_steps(job.card, job.lots, answer)}/>
-    :traced(found) => <Slips lead="Your figures fit this" job={job} right={right} found={found}/>
-    :weight_traced(found) => <Slips
-      lead="Your weight fits this"
-      job={job}
-      right={right}
-      found={found}
-    />
+    :traced(found) => <Slips lead="Your figures fit this" card={job.card} found={found}/>
+    :weight_traced(found) => <Slips lead="Your weight fits this" card={job.card} found={found}/>
     :in_weight => <p>
       "The slip is in your weight, but it isn't a usual one. Check your arithmetic."
     </p>
@@ -85,14 +81,14 @@ view Findings(job: Job, answer: Answer, right: Quote) {
   }
 }
 
-view Slips(lead: Str, job: Job, right: Quote, found: [Reworking]) {
+view Slips(lead: Str, card: Card, found: [Reworking]) {
   likeliest = found.first() else return
 
   <h3 class="eyebrow">{lead}</h3>
   for slip in likeliest.slips {
     <div class="slip">
       <h4>{slip.title}</h4>
-      <p>{explain(slip, job.card, right, likeliest.quote)}</p>
+      <p>{explain(slip, card, likeliest.quote)}</p>
     </div>
   }
   if found.size > 1 {
@@ -102,7 +98,7 @@ view Slips(lead: Str, job: Job, right: Quote, found: [Reworking]) {
         unexplained = other.slips.filter(slip => not likeliest.slips.has(slip))
         <li>
           <b>"{other.title()}."</b>
-          for slip in unexplained { " {explain(slip, job.card, right, other.quote)}" }
+          for slip in unexplained { " {explain(slip, card, other.quote)}" }
         </li>
       }
     </ul>

@@ -1,6 +1,5 @@
 import test_tabs { css }
 import ../rules/builder { build }
-import ../rules/card { Card }
 import ../rules/rework { rework }
 import ../rules/samples { bulky, lot, near_break, sample_card, small }
 import ../rules/steps { Slip }
@@ -37,7 +36,7 @@ test "both of two slips are explained, with her own figures" {
     and tab.texts(css(".owed .name")).has("Add the fuel")
 }
 
-test "advice sets the right quote's figures beside hers" {
+test "advice sets the figures that she missed beside hers" {
   (weight, price, advice) = each(
     ("55", "345.56", "The scale says 54.6 kg, but the space that it takes counts as 61.25 kg."),
     ("61.5", "520.65", "100.0 kg costs $445.00, but 61.5 kg costs $330.26."),
@@ -73,7 +72,7 @@ test "whichever slip she makes, she's given its name and its advice" {
   Job { card, lots } = build(slip, :full, each(0..3))
   tab = open_with(lots, card)
   send_with(tab, [slip])
-  advice = explain(slip, card, quote(card, lots), rework(card, lots, [slip]))
+  advice = explain(slip, card, rework(card, lots, [slip]))
   expect tab.has_text(css(".verdict"), slip.title) and tab.has_text(css(".verdict"), advice)
 }
 
