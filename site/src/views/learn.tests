@@ -61,3 +61,11 @@ test "the card that's shown is the one that priced the examples" {
     == ["$95.00", "$6.80/kg", "$5.45/kg", "$4.40/kg", "$3.75/kg", "$3.20/kg"]
   expect tab.texts(css(".review .terms b")) == ["6,000 cm³/kg", "up to the next 0.5 kg", "12% fuel"]
 }
+
+test "a bulk that's half a gram over 60 kg isn't shown as 60 kg and then rounded up" {
+  // 3 × 79 × 49 × 31 is 360,003 cm³.
+  tab = open_tab("/")
+  tab.click("Learn")
+  for (name, side) in [("Length", "79"), ("Width", "49"), ("Height", "31")] { tab.type(name, side) }
+  expect tab.texts(css(".working .figure"))[1..4] == ["60.001 kg", "60.001 kg", "60.5 kg"]
+}
