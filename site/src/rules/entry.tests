@@ -69,3 +69,15 @@ test "the largest figures are read, and a step beyond them is refused" {
 test "a comma before three digits marks thousands, in a weight too" {
   expect read_weight("1,200") == 1_200_000 * gram
 }
+
+// Scale weights and increments are whole tenths of a kilogram, which are 3,000 units.
+test "a weight is shown on the side of each tenth that it's on" (tenths: u16, offset: i8) {
+  tenth = 3000 * (Int(tenths) + 1)
+  shown = kilograms_in(kg(tenth + offset))
+  exact = kilograms_in(kg(tenth))
+  expect (shown < exact, shown > exact) == (offset < 0, offset > 0)
+}
+
+fn kilograms_in(text: Str) -> F64 {
+  text.replace(",", "").replace(" kg", "").to_float() else panic("it's a number")
+}
