@@ -100,7 +100,7 @@ table stand_in(slip: Slip) -> Slip {
 }
 
 // Rules out ties, which have two right answers, and weights so near an increment that they'd seem
-// to be on it when shown to two places.
+// to be on it to someone who works to one place.
 fn is_clear_cut(job: Job) -> Bool {
   claim if result { every_heavier_break_costs_more(job) }
 

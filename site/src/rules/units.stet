@@ -15,10 +15,15 @@ pub fn divide_to_nearest(amount: Int, divisor: Int) -> Int {
   (amount + divisor / 2) / divisor
 }
 
-// Gives at least one decimal place and at most `places`, as in "45.0" and "92.33".
+// Gives from one decimal place to `places`, as in "45.0" and "92.33". A weight that would seem to
+// be on a tenth of a kilogram gets more, or the working would seem to round up a round weight.
 pub fn kg_number(weight: Weight, places: Int = 2) -> Text {
   scale = 10.pow(places)
   rounded = divide_to_nearest(weight * scale, kilogram)
+  if rounded * 10 % scale == 0 and weight % (100 * gram) != 0 {
+    return kg_number(weight, places + 1)
+  }
+
   var decimals = (rounded % scale).zero_pad(places)
   while decimals.size > 1 and decimals.ends_with("0") { decimals.truncate(decimals.size - 1) }
 
@@ -33,7 +38,8 @@ pub fn dollars(amount: Cents) -> Text {
 
 expect kg(45 * kilogram) == "45.0 kg"
 expect kg(277 * kilogram / 3) == "92.33 kg"
-expect kg(99_996 * gram) == "100.0 kg"
+expect kg(99_996 * gram) == "99.996 kg"
+expect kg(100 * kilogram + 1) == "100.00003 kg"
 expect kg(1_200_050 * gram) == "1,200.05 kg"
 expect kg(92_333 * gram, places: 3) == "92.333 kg"
 expect dollars(5) == "$0.05"
