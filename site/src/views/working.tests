@@ -104,3 +104,10 @@ test "a claimed break is shown after the shipment's own band, each with its own 
   expect methods(tab)[4..6]
     == ["Band +100: 290.0 kg × $4.45", "300.0 kg × $3.90 is cheaper, so claim it"]
 }
+
+test "when she gave the break as her weight, skipping the rounding isn't called wrong" {
+  (weight, cost) = each(("88.5", "Wrong weight"), ("100", "No change"))
+  tab = open_with(near_break())
+  send(tab, weight, "520.65")
+  expect beside(tab)[Int(Step.rounding)] == cost
+}
