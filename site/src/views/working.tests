@@ -1,6 +1,8 @@
 import test_tabs { BrowserTab, css }
+import ../rules/builder { build }
 import ../rules/card { Card }
 import ../rules/samples { bulky, dense, lot, mixed, near_break, sample_card, small }
+import ../rules/units { dollars, kg }
 import ../trainee { open_with, send }
 
 with test_tabs
@@ -110,4 +112,17 @@ test "when she gave the break as her weight, skipping the rounding isn't called 
   tab = open_with(near_break())
   send(tab, weight, "520.65")
   expect beside(tab)[Int(Step.rounding)] == cost
+}
+
+test "the steps that earn no credit are just those that the working says change nothing" {
+  Job { card, lots } = build(each(Step.all).skipped(), :full, each(0..3))
+  right = quote(card, lots)
+  tab = open_with(lots, card)
+  send(
+    tab,
+    kg(each(right.weighing.chargeable, right.pricing.billed.weight)),
+    dollars(right.pricing.total),
+  )
+  idle = Step.all.filter(step => beside(tab)[Int(step)] == "No change")
+  expect tab.texts(css(".idle li")) == idle.map(step => "{step.title}")
 }
