@@ -2,6 +2,7 @@
 import ./builder { Job }
 import ./card { Card }
 import ./diagnosis { Finding }
+import ./marking { Answer }
 import ./pricing { Pricing, Quote, Rating, quote }
 import ./rework { rework }
 import ./shipment { Lot }
@@ -80,17 +81,21 @@ fn break_method(card: Card, priced: Pricing) -> Text {
 }
 
 // What leaving this step out would have done.
-pub fn if_skipped(step: Step, job: Job) -> Text {
+pub fn if_skipped(step: Step, job: Job, answer: Answer?) -> Text {
   right = quote(job.card, job.lots)
   skipped = rework(job.card, job.lots, [step.skipped()])
   excess = skipped.pricing.total - right.pricing.total
   if excess > 0 { return "{dollars(excess)} over" }
   if excess < 0 { return "{dollars(-excess)} short" }
-  if skipped.weighing.chargeable != right.weighing.chargeable {
-    "Wrong weight"
+
+  // A right answer is judged as it is for credit, since its weight may be a break that was claimed.
+  is_same = if answer is some(given) and given.matches(right) {
+    given.matches(skipped)
   } else {
-    "No change"
+    skipped.weighing.chargeable == right.weighing.chargeable
   }
+
+  if is_same { "No change" } else { "Wrong weight" }
 }
 
 // Her own figure at this step, as far as her answer could be traced.

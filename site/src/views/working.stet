@@ -26,8 +26,11 @@ pub view Working(job: Job, answer: Answer?) {
       numeric: true,
     ),
   ]
-  live table =
-    data_table.table(Step.all.map(step => line(step, job, @finding)), it => it.title, @columns)
+  live table = data_table.table(
+    Step.all.map(step => line(step, job, answer, @finding)),
+    it => it.title,
+    @columns,
+  )
 
   <section class="paper">
     <h2>"The working"</h2>
@@ -43,7 +46,7 @@ pub view Working(job: Job, answer: Answer?) {
   </section>
 }
 
-fn line(step: Step, job: Job, finding: Finding) -> Line {
+fn line(step: Step, job: Job, answer: Answer?, finding: Finding) -> Line {
   figure = worksheet.figure(step, quote(job.card, job.lots))
   traced = worksheet.traced_figure(step, finding)
   mark: Mark = if finding.likeliest().any(slip => slip.step == step) {
@@ -55,7 +58,7 @@ fn line(step: Step, job: Job, finding: Finding) -> Line {
   }
 
   beside = if finding.reworkings().is_empty() {
-    worksheet.if_skipped(step, job)
+    worksheet.if_skipped(step, job, answer)
   } else {
     traced else "Not traced"
   }
