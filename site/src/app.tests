@@ -144,3 +144,12 @@ test "every screen fits a phone, where the form repeats the shipment" {
     expect not tab.overflows_horizontally(css("html"))
   }
 }
+
+test "a right weight with a decimal comma and three places isn't marked as 61 tonnes" {
+  tab = open_with(bulky())
+  send(tab, "61,500", "386,40")
+  expect tab.count(css(".verdict")) == 0
+  expect tab.has_text(role(:alert), "Give the weight") and tab.is_focused("Chargeable weight")
+  send(tab, "61,5", "386,40")
+  expect tab.is_visible("Right to the cent")
+}
