@@ -81,3 +81,24 @@ test "a weight is shown on the side of each tenth that it's on" (tenths: u16, of
 fn kilograms_in(text: Str) -> F64 {
   text.replace(",", "").replace(" kg", "").to_float() else panic("it's a number")
 }
+
+// Writes a number of thousandths with this many places, and with or without a mark for thousands.
+fn written(thousandths: Int, places: Int, decimal_mark: Str, is_grouped: Bool) -> Text {
+  whole = if is_grouped { (thousandths / 1000).with_commas() } else { "{thousandths / 1000}" }
+  if places == 0 { return whole }
+  "{whole}{decimal_mark}{(thousandths % 1000).zero_pad(3).first_bytes(places)}"
+}
+
+test "a figure is read as it was meant or is refused, however it's written" (digits: u16) {
+  places = each(0..=3)
+  (mark, is_grouped) = each((".", false), (".", true), (",", false))
+  thousandths = digits * 10.pow(3 - places)
+  typed = written(thousandths, places, mark, is_grouped)
+  if read_weight(typed) is some(weight) { expect weight == thousandths * gram }
+  if read_price(typed) is some(cents) { expect 10 * cents == thousandths }
+
+  // She's only asked again about a comma that has three digits after it, or a part of a cent.
+  is_plain = not typed.contains(",") or typed.contains(".") or 1 <= places <= 2
+  if is_plain { expect read_weight(typed) is not none }
+  if is_plain and places < 3 { expect read_price(typed) is not none }
+}
