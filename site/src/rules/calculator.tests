@@ -24,3 +24,7 @@ test "what isn't a sum has no result" {
 test "there's a result for each line, whatever is typed" (notes: Text) {
   expect results(notes).size == notes.bytes.count(byte => byte == '\n') + 1
 }
+
+test "a comma marks thousands as it does on the card, unless it can't" {
+  expect results("6,000\n61,5\n0,125 * 8") == ["6000", "61.5", "1"]
+}

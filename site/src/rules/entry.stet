@@ -17,6 +17,7 @@ pub fn read_price(typed: Str) -> AnswerPrice? {
 // Counts in the last of `places` decimal places. More places are refused and not rounded, since
 // rounding is her job.
 fn read_decimal(number: Str, places: Int) -> Int? {
+  if is_ambiguous(number) { return none }
   plain = try with_plain_point(number)
   (whole, after) = plain.cut('.')
   decimals = after else ""
@@ -24,11 +25,19 @@ fn read_decimal(number: Str, places: Int) -> Int? {
   Int.of(try "{whole}{decimals.pad_end(places, fill: '0')}".parse_digits(10))
 }
 
-// A comma before the last one or two digits is a decimal mark. Any other has to mark thousands.
+// The comma in "92,500" could be either mark. A quote is only marked once, so she's asked again.
+fn is_ambiguous(number: Str) -> Bool {
+  number.cut(',').1 is some(after) and after.size == 3 and not number.has('.')
+}
+
+// A comma before the last one or two digits, or after a lone 0, is a decimal mark. Any other has to
+// mark thousands.
 pub fn with_plain_point(number: Str) -> Text? {
   (whole, decimals) = number.cut('.')
   groups = whole.split(',').list()
-  if groups.size == 2 and decimals is none and 1 <= groups[1].size <= 2 { return groups.join(".") }
+  if groups.size == 2 and decimals is none and (1 <= groups[1].size <= 2 or groups[0] == "0") {
+    return groups.join(".")
+  }
 
   is_grouped = 1 <= groups[0].size <= 3 and groups[1..].all(group => group.size == 3)
   if groups.size > 1 and not is_grouped { return none }

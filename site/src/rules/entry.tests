@@ -11,7 +11,7 @@ test "a price may have its sign and its commas" {
 }
 
 test "a whole number needs no point" {
-  expect read_price(each("1,234", "1234", "1234.")) == 1234_00
+  expect read_price(each("1234", "1234.", "1,234.")) == 1234_00
 }
 
 test "anything else is refused" {
@@ -62,12 +62,13 @@ test "any weight reads as what was typed, and is shown the same way" (weight: An
 
 test "the largest figures are read, and a step beyond them is refused" {
   expect read_price("1,000,000.00") == 1_000_000_00 and read_price("1,000,000.01") is none
-  expect read_weight("100,000") == 100_000_000 * gram and read_weight("100,000.001") is none
+  expect read_weight("100,000.0") == 100_000_000 * gram and read_weight("100,000.001") is none
   expect read_price("999999999.99") is none and read_weight("999999999.999") is none
 }
 
-test "a comma before three digits marks thousands, in a weight too" {
-  expect read_weight("1,200") == 1_200_000 * gram
+test "a comma before three digits marks thousands only if a point or another comma says so" {
+  expect read_weight("1,200") is none and read_price("1,234") is none
+  expect read_weight("1,200.0") == 1_200_000 * gram and read_price("1,000,000") == 1_000_000_00
 }
 
 // Scale weights and increments are whole tenths of a kilogram, which are 3,000 units.

@@ -44,7 +44,7 @@ pub view QuoteForm(lots: [Text], edit notes: Text, on.reply: Reply) {
       <Figure id="price" label="Total price" unit="USD" is_bad={@is_price_bad} text={edit @price}/>
     </div>
     if @is_weight_bad {
-      <p role="alert">"Give the weight as a number such as 92.5, with up to three decimals."</p>
+      <p role="alert">"Give the weight as a number such as 92.5 or 1200, with up to three decimals after a point."</p>
     } else if @is_price_bad {
       <p role="alert">"Give the price in dollars and cents, such as 412.50."</p>
     }
