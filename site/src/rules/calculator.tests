@@ -28,3 +28,11 @@ test "there's a result for each line, whatever is typed" (notes: Text) {
 test "a comma marks thousands as it does on the card, unless it can't" {
   expect results("6,000\n61,5\n0,125 * 8") == ["6000", "61.5", "1"]
 }
+
+test "an answer that's written after a sum isn't run into its last number" {
+  expect results("3x18=54\n3x18=") == ["?", "54"]
+}
+
+test "two figures that agree differ by 0, with no sign" {
+  expect results("0.3 - 0.1 - 0.2") == ["0"]
+}
