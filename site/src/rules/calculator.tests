@@ -1,3 +1,5 @@
+import ./units { dollars }
+
 test "sums follow the usual order" {
   expect results("2 + 3 * 4\n(2 + 3) * 4\n10 - 4 - 3\n100 / 10 / 4") == ["14", "20", "3", "2.5"]
 }
@@ -35,4 +37,14 @@ test "an answer that's written after a sum isn't run into its last number" {
 
 test "two figures that agree differ by 0, with no sign" {
   expect results("0.3 - 0.1 - 0.2") == ["0"]
+}
+
+test "spaces around a sign or a unit never change a result" (first: u8, second: u8) {
+  between = each(spellings.map(it => it.0) + ["+", "-", "*", "/", "%", "(", ")"])
+  expect results("{first}{between}{second}") == results("{first} {between} {second}")
+}
+
+test "sums of money are exact" (first: u16, second: u16) {
+  (a, b, total) = (dollars(first), dollars(second), dollars(Int(first) + second))
+  expect results("{total} - {a} - {b}") == ["0"]
 }
