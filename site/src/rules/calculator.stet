@@ -4,10 +4,11 @@ import ./entry { with_plain_point }
 // This also limits how deeply brackets can nest.
 const longest_line = 200
 
-// Each pair is something that she might type or copy from the page, and how it's read.
+// Each pair is something that she might type or copy from the page, and how it's read. What's
+// ignored becomes a space, so that the digits on either side of it aren't joined.
 const spellings: List<(Text, Text)> = [
-  ("×", "*"), ("x", "*"), ("÷", "/"), ("−", "-"), ("/kg", ""), ("kg", ""), ("cm³", ""), ("cm", ""),
-  ("$", ""), ("=", ""),
+  ("×", "*"), ("x", "*"), ("÷", "/"), ("−", "-"), ("/kg", " "), ("kg", " "), ("cm³", " "),
+  ("cm", " "), ("$", " "), ("=", " "),
 ]
 
 // Gives a result for each line, which is empty for a blank line and "?" for one that isn't a sum. A
@@ -31,6 +32,7 @@ pub fn results(notes: Str) -> List<Text> {
 // Six places are enough to show an exact half cent, and few enough to hide a float's error.
 fn trimmed(value: F64) -> Text {
   var digits = value.to_fixed(6)
+  if digits == "-0.000000" { return "0" }
   while digits.ends_with("0") { digits.truncate(digits.size - 1) }
   digits.strip_suffix(".") else digits
 }
