@@ -14,3 +14,13 @@ test "sums are worked as they're typed, and last until the next shipment" with t
   tab.click("Next shipment")
   expect tab.value("Scratchpad") == ""
 }
+
+test "a half-worked quote outlasts a reload" with test_tabs {
+  tab = open_with(bulky())
+  tab.type("Scratchpad", "3*70*50*35\n/6000")
+  tab.type("Chargeable weight", "61.5")
+  tab.type("Total price", "38")
+  tab.reload()
+  expect ["Scratchpad", "Chargeable weight", "Total price"].map(field => tab.value(field))
+    == ["3*70*50*35\n/6000", "61.5", "38"]
+}
