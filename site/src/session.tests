@@ -72,3 +72,47 @@ test "a quote isn't marked against a shipment that she hasn't seen" {
   expect saved_drill(tab) == elsewhere
   expect tab.count(css(".verdict")) == 0 and tab.value("Total price") == ""
 }
+
+// A field that's typed in, or something that happens to the page while she works.
+type Field = notes | weight | price
+type Event = type_in(Field, u8) | reload | reopen | visit_logbook | give_up | next
+type Events = List<Event> where it.size <= 10
+
+table Field.label(self) -> Str {
+  :notes  => "Scratchpad"
+  :weight => "Chargeable weight"
+  :price  => "Total price"
+}
+
+test "what she types stays with its shipment, whatever happens to the page" (events: Events) {
+  set_time_limit(3m)
+  var tab = open_with(bulky()), typed = List<Text>.filled(3, ""), is_open = true
+  for event in events {
+    match event {
+      :type_in(field, number) => if is_open {
+        tab.type(field.label(), "{number}")
+        typed[Int(field)] = "{number}"
+      }
+      :reload => tab.reload()
+      :reopen => {
+        tab.close()
+        tab = open_tab("/")
+      }
+      :visit_logbook => for screen in ["Logbook", "Quote desk"] { tab.click(screen) }
+      :give_up => if is_open {
+        tab.click("Give up and show me")
+        is_open = false
+      }
+      :next => if not is_open {
+        tab.click("Next shipment")
+        (typed, is_open) = (List<Text>.filled(3, ""), true)
+      }
+    }
+
+    if is_open {
+      expect Field.all.map(field => tab.value(field.label())) == typed
+    } else if not typed[0].is_empty() {
+      expect tab.value(css(".verdict textarea")) == typed[0]
+    }
+  }
+}
