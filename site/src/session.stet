@@ -1,4 +1,5 @@
-// The drill that's saved in this browser. Every open tab shows the same one.
+// What's saved in this browser: the drill, and a half-worked quote. Every open tab shows the same.
+import json { Json }
 import storage
 import ./rules/drill { Case, Drill, Reply }
 import ./rules/steps { Step }
@@ -12,6 +13,25 @@ pub live current = @saved.value.current
 pub live progress = @saved.value.progress
 pub live focus = @saved.value.focus
 pub live finished = @saved.value.finished()
+
+// What she has typed for the shipment that has this seed. It's saved apart from the drill, so that
+// a keystroke can't write over a reply from another tab.
+pub data Draft { seed: Int, notes: Text = "", weight: Text = "", price: Text = "" }
+pub Draft is Json
+
+live saved_draft = storage.slot("draft", Draft { seed: first_seed })
+
+pub live draft = if @saved_draft.value.seed == @current.seed {
+  @saved_draft.value
+} else {
+  Draft { seed: @current.seed }
+}
+
+pub fn write_notes(notes: Str) { @saved_draft.set(Draft { ..@draft, notes }) }
+
+pub fn write_weight(weight: Str) { @saved_draft.set(Draft { ..@draft, weight }) }
+
+pub fn write_price(price: Str) { @saved_draft.set(Draft { ..@draft, price }) }
 
 pub fn reply(seen: Case, given: Reply) { @saved.change(drill => drill.reply(seen, given)) }
 

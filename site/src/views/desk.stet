@@ -1,6 +1,6 @@
 // The screen on which shipments are quoted.
 import icons { Icon }
-import ../rules/drill { Case, Reply }
+import ../rules/drill { Case }
 import ../rules/steps { Step }
 import ../rules/story { tell }
 import ../session
@@ -26,29 +26,24 @@ pub view Desk() {
   }
 }
 
-// Her sums stay beside the verdict, so that she can see where they went wrong.
 view ReplyPanel(case: Case) {
-  var notes = ""
-  var has_notes = false
-
-  fn reply(given: Reply) {
-    @has_notes = not @notes.is_blank()
-    session.reply(case, given)
-  }
-
   if case.reply is :waiting {
-    <QuoteForm
-      lots={tell(case.seed, case.job.lots).lines}
-      notes={edit @notes}
-      on.reply={reply(value)}
-    />
+    <QuoteForm lots={tell(case.seed, case.job.lots).lines} on.reply={session.reply(case, value)}/>
   } else {
-    <Verdict case={case}>
-      if @has_notes {
-        <details><summary>"Your scratchpad"</summary><Scratchpad notes={edit @notes}/></details>
-      }
-      <WhatNext/>
-    </Verdict>
+    <Verdict case={case}><KeptSums/><WhatNext/></Verdict>
+  }
+}
+
+// Her sums stay beside the verdict, so that she can see where they went wrong.
+view KeptSums() {
+  // This doesn't follow the notes, or the pad would vanish as she cleared it.
+  var has_notes = not session.draft.notes.is_blank()
+
+  if @has_notes {
+    <details>
+      <summary>"Your scratchpad"</summary>
+      <Scratchpad notes={session.draft.notes} on.write={session.write_notes(value)}/>
+    </details>
   }
 }
 

@@ -1,22 +1,20 @@
 import ../rules/drill { Reply }
 import ../rules/entry { read_price, read_weight }
 import ../rules/marking { Answer }
+import ../session
 import ./scratchpad { Scratchpad }
 
 // `lots` repeats the message's figures on a phone, where the message is a long scroll away.
-pub view QuoteForm(lots: [Text], edit notes: Text, on.reply: Reply) {
-  var weight = ""
-  var price = ""
-
+pub view QuoteForm(lots: [Text], on.reply: Reply) {
   // Nothing is called a mistake until she has tried to send it.
   var has_tried = false
-  live is_weight_bad = @has_tried and read_weight(@weight) is none
-  live is_price_bad = @has_tried and read_price(@price) is none
+  live is_weight_bad = @has_tried and read_weight(session.draft.weight) is none
+  live is_price_bad = @has_tried and read_price(session.draft.price) is none
 
   fn send() {
     @has_tried = true
-    given_weight = read_weight(@weight) else return Window.focus("weight")
-    given_price = read_price(@price) else return Window.focus("price")
+    given_weight = read_weight(session.draft.weight) else return Window.focus("weight")
+    given_price = read_price(session.draft.price) else return Window.focus("price")
     on.reply(:quoted(Answer { weight: given_weight, price: given_price }))
   }
 
@@ -32,19 +30,29 @@ pub view QuoteForm(lots: [Text], edit notes: Text, on.reply: Reply) {
       for i, line in lots key i { <li>{line}</li> }
     </ul>
     <h3 class="eyebrow">"Scratchpad: a sum on each line"</h3>
-    <Scratchpad notes={edit @notes}/>
+    <Scratchpad notes={session.draft.notes} on.write={session.write_notes(value)}/>
     <div class="figures">
       <Figure
         id="weight"
         label="Chargeable weight"
         unit="kg"
         is_bad={@is_weight_bad}
-        text={edit @weight}
+        text={session.draft.weight}
+        on.write={session.write_weight(value)}
       />
-      <Figure id="price" label="Total price" unit="USD" is_bad={@is_price_bad} text={edit @price}/>
+      <Figure
+        id="price"
+        label="Total price"
+        unit="USD"
+        is_bad={@is_price_bad}
+        text={session.draft.price}
+        on.write={session.write_price(value)}
+      />
     </div>
     if @is_weight_bad {
-      <p role="alert">"Give the weight as a number such as 92.5 or 1200, with up to three decimals after a point."</p>
+      <p role="alert">
+        "Give the weight as a number such as 92.5 or 1200, with up to three decimals after a point."
+      </p>
     } else if @is_price_bad {
       <p role="alert">"Give the price in dollars and cents, such as 412.50."</p>
     }
@@ -52,7 +60,7 @@ pub view QuoteForm(lots: [Text], edit notes: Text, on.reply: Reply) {
   </form>
 }
 
-view Figure(id: HtmlName, label: Str, unit: Str, is_bad: Bool, edit text: Text) {
+view Figure(id: HtmlName, label: Str, unit: Str, is_bad: Bool, text: Str, on.write: Text) {
   <label>
     {label}
     <span class="input">
@@ -62,7 +70,8 @@ view Figure(id: HtmlName, label: Str, unit: Str, is_bad: Bool, edit text: Text) 
         inputmode="decimal"
         autocomplete="off"
         aria-invalid={is_bad}
-        value={edit @text}
+        value={text}
+        on.input={on.write(value)}
       />
       <span>{unit}</span>
     </span>

@@ -3,8 +3,8 @@ import ../rules/calculator
 // The hint is a sum too, so that its results show how the pad works.
 const hint = "12 x 4.5\n+ 10%"
 
-pub view Scratchpad(edit notes: Text) {
-  live results = calculator.results(if @notes.is_empty() { hint } else { @notes })
+pub view Scratchpad(notes: Str, on.write: Text) {
+  live results = calculator.results(if notes.is_empty() { hint } else { notes })
 
   <div class="scratchpad">
     <textarea
@@ -14,13 +14,14 @@ pub view Scratchpad(edit notes: Text) {
       wrap="off"
       spellcheck="false"
       autocapitalize="off"
-      value={edit @notes}
+      value={notes}
+      on.input={on.write(value)}
     ></textarea>
     <ol
       class="results"
-      class.hinted={@notes.is_empty()}
+      class.hinted={notes.is_empty()}
       aria-label="Results"
-      aria-hidden={@notes.is_empty()}
+      aria-hidden={notes.is_empty()}
     >
       for i, result in @results key i { <li>{result}</li> }
     </ol>

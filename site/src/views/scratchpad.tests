@@ -1,4 +1,4 @@
-import test_tabs { css }
+import test_tabs { css, open_tab }
 import ../rules/samples { bulky }
 import ../trainee { open_with, send }
 
@@ -23,4 +23,16 @@ test "a half-worked quote outlasts a reload" with test_tabs {
   tab.reload()
   expect ["Scratchpad", "Chargeable weight", "Total price"].map(field => tab.value(field))
     == ["3*70*50*35\n/6000", "61.5", "38"]
+}
+
+test "the sums stay beside the verdict in every tab, even as she clears them" with test_tabs {
+  tab = open_with(bulky())
+  other = open_tab("/")
+  other.type("Scratchpad", "61.5*5.37")
+  send(tab, "61.5", "330.26")
+  other.click("Your scratchpad")
+  expect other.texts(css(".results li")) == ["330.255"]
+
+  other.type("Scratchpad", "")
+  expect other.is_visible("Scratchpad")
 }
