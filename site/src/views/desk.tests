@@ -1,5 +1,5 @@
 // A trainee who knows only what's on the screen. Her sums share no code with the page's.
-import test_tabs { BrowserTab, css, open_blank_tab, open_tab }
+import test_tabs { BrowserTab, css, open_blank_tab, open_tab, role }
 import ../rules/samples { bulky }
 import ../trainee { digits, open_with, read_line, send }
 
@@ -52,6 +52,19 @@ test "a damaged save gives a fresh start" {
   tab.click("Give up and show me")
   tab.click("Next shipment")
   expect tab.is_visible("No. 2")
+}
+
+test "she's told when her saved progress couldn't be read, and the text is kept" {
+  tab = open_with(bulky())
+  expect tab.count(role(:alert)) == 0
+  saved = tab.stored(:local, "drill") else panic("it's saved")
+  damaged = each(saved.first_bytes(saved.size / 2), saved.replace("651", "0"), "[]")
+  tab.store(:local, "drill", damaged)
+  tab.reload()
+  expect tab.has_text(css("body"), "Your saved progress couldn't be read")
+
+  tab.click("Give up and show me")
+  expect tab.count(role(:alert)) == 0 and tab.stored(:local, "drill.unread") == damaged
 }
 
 test "the drill goes on when nothing can be saved" {
