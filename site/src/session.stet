@@ -13,6 +13,7 @@ pub live current = @saved.value.current
 pub live progress = @saved.value.progress
 pub live focus = @saved.value.focus
 pub live finished = @saved.value.finished()
+pub live is_unreadable = @saved.is_unreadable
 
 // What she has typed for the shipment that has this seed. It's saved apart from the drill, so that
 // a keystroke can't write over a reply from another tab.

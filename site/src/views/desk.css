@@ -6,3 +6,4 @@
 
 .focus { display: flex; align-items: center; gap: 0.6rem; font-size: 0.88rem; white-space: nowrap; }
 .focus select { flex: 1; min-width: 0; }
+.alert { margin: 0 0 1rem; }

@@ -15,6 +15,11 @@ import ./verdict { Verdict }
 pub view Desk() {
   case = session.current
 
+  if session.is_unreadable {
+    <p class="alert warning" role="alert">
+      "Your saved progress couldn't be read, so the drill has started again."
+    </p>
+  }
   <Route progress={session.progress}/>
   <div class="desk" id="desk" tabindex="-1">
     <Message case={case}/>
