@@ -12,6 +12,7 @@ const config = site.Config { base: "./" }
 
 // Her credits and her logbook are cleared only once she has agreed.
 claim before session.start_over() { dialog.confirm returned true }
+claim never uses Drill.new except [session.start_over]
 
 // Sending a reply and moving on are separate acts, and nothing else on the page does either.
 claim never uses Drill.reply except [session.reply]

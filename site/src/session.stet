@@ -5,9 +5,9 @@ import ./rules/drill { Case, Drill, Reply }
 import ./rules/steps { Step }
 
 // Everyone starts with the same shipment, so that it stays put until there's something to save.
-const first_seed = 1
+const first_drill = Drill(1)
 
-live saved = storage.slot("drill", Drill(first_seed))
+live saved = storage.slot("drill", first_drill)
 
 pub live current = @saved.value.current
 pub live progress = @saved.value.progress
@@ -20,7 +20,7 @@ pub live is_unreadable = @saved.is_unreadable
 pub data Draft { seed: Int, notes: Text = "", weight: Text = "", price: Text = "" }
 pub Draft is Json
 
-live saved_draft = storage.slot("draft", Draft { seed: first_seed })
+live saved_draft = storage.slot("draft", Draft { seed: first_drill.current.seed })
 
 pub live draft = if @saved_draft.value.seed == @current.seed {
   @saved_draft.value

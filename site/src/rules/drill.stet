@@ -79,7 +79,13 @@ pub fn Drill.advance(edit self, seed: Int) {
     changes_price(@current.job.card, @current.job.lots, latest)
   }
 
-  // Otherwise it's one on which a slip in the step that she chose would.
+  // So would leaving its step out, unless the slip was to apply that step where it doesn't belong.
+  claim if old @current.reply is not :waiting and @progress.owed.first() is some(latest) {
+    latest is :dearer_break | :flat_minimum
+      or changes_price(@current.job.card, @current.job.lots, latest.step.skipped())
+  }
+
+  // With nothing owed, it's one on which a slip in the step that she chose would.
   claim if old @current.reply is not :waiting
       and @progress.owed.is_empty()
       and @focus is some(step) {
