@@ -11,13 +11,23 @@ where you slipped, and sizes the next shipment so that the same slip would chang
 - **Logbook** has your standing in each of the eight steps, and your last 200 shipments, plus the
   one on the desk once you've answered it.
 
-Progress is saved in the browser. The page is written in Stet, whose pages are experimental, and it
-has only been tried in Chromium.
+Progress is saved in the browser, and so is a half-worked quote. The page is written in Stet, whose
+pages are experimental, and it has only been tried in Chromium.
 
     stet run --watch    # serves it, and prints its address
     stet test           # runs the tests
     stet prove          # proves the claims
     stet release        # writes the site to site/dist
+
+## Open questions for the owner
+
+- **Should a slip cost credits when the figures fit two steps?** Today the likelier step starts
+  again. So someone who keeps taking the volume of one piece mostly loses her credits for the bulk,
+  though she's given the advice for both. Restarting neither would let most real bulk slips off.
+- **Should more wrong answers be traced?** Three slips at once aren't, and nor is a price that was
+  worked from another weight than the one written down. Those cost no credits and get no follow-up.
+- **Should rounding earn credit when it changes only the weight?** Today it does, as any step does,
+  if that weight is the one that was given. The alternative is to count only a change in the price.
 
 ## The rules
 
@@ -35,16 +45,21 @@ The brief left these open.
 - The answer is the weight and the price together. So a step can earn credit by changing just the
   weight, as on a shipment that pays the minimum. Only a right answer earns any.
 - Three credits sign a step off, and a slip starts it again. Giving up counts neither way.
-- When several slips give the same figures, all are named and retested, and only the likeliest is
-  counted. A slip is put right by a right answer on a shipment where it would have changed the price.
+- When several slips give the same figures, all are explained and retested, and only the likeliest
+  is counted. A slip is put right by a right answer on a shipment where it would have changed the
+  price.
+- On a shipment that's sized for a slip, that slip is the likeliest. Three always give a likelier
+  one's figures, and are then counted as one in their own step: taking one piece's volume, adding
+  fuel before the minimum, and rounding the money only at the end.
 - Two slips apply a rule where it doesn't belong: claiming a dearer break, and charging only the
   minimum. Their follow-ups fall on the side of the point where that rule shouldn't be applied.
 - Skipping the band means charging the N rate, though a heavier break is still claimed if that's
   cheaper. `meanings.stet` says what each slip means, and which wins when two contradict each other.
-- A shipment can be answered once. A quote from a tab that's showing an old shipment is dropped, and
-  one that's half typed is lost on a reload.
-- A comma before one or two last digits is a decimal mark. Before three it marks thousands, so
-  "92,333" is read as 92 tonnes.
+- A shipment can be answered once. A quote from a tab that's showing an old shipment is dropped. The
+  scratchpad is cleared with each new shipment.
+- A comma before one or two last digits is a decimal mark. In a quote, "92,500" could be either
+  mark, so you're asked again. The scratchpad reads it as thousands, as the card prints them.
+- If the saved progress can't be read, the drill starts again and says so.
 
 ## What's proved
 
@@ -68,7 +83,8 @@ These hold for every card and shipment, whenever the call returns. No proof rule
   the answer can be read as an unrounded weight that was cut short.
 - A working that's shown as yours is what its slips give, and has your figures, or just your weight
   where the page says so. An unrounded weight may differ from yours by under 100 g. You're never
-  blamed for a slip, or a pair, that leaves the whole working as it was.
+  blamed for one slip that leaves the whole working as it was, or for two that do so together. One
+  of a pair may matter only because of the other.
 - This stops at the definitions. That a slip's name and advice fit its definition is only tested.
 
 **Credit and follow-ups** (`marking.stet`, `progress.stet`, `drill.stet`, `logbook.stet`)
@@ -81,19 +97,23 @@ These hold for every card and shipment, whenever the call returns. No proof rule
   would have changed its price. A wrong one restarts just the steps of its likeliest slip or pair,
   and owes every slip that was found, with the likeliest first.
 - A step is signed off exactly when it has three credits and no slip that's owed.
-- A new shipment is sized for the latest slip that's owed, or else for the step that you chose.
+- A new shipment's price is changed by the latest slip that's owed, and by skipping its step, unless
+  it's one of the two that apply a rule where it doesn't belong. With none owed, it's changed by a
+  slip in the step that you chose.
 - Moving on adds the shipment to the logbook, which drops only its oldest, and only once it has 200.
   Its counts of quotes and right ones, and its sums under and over, are those of its shipments.
 
-**The page** (`app.stet`) starts over only after you've agreed, and only `session.reply` and
-`session.advance` reply to a drill or move it on. That relies on Stet's experimental model of a
-page. The proofs stop there: that the page passes on what you typed, and saves and draws the result,
-is only tested. Progress that was edited by hand in the browser's storage is believed.
+**The page** (`app.stet`) makes a new drill only after you've agreed to start over, and only
+`session.reply` and `session.advance` reply to a drill or move it on. That relies on Stet's
+experimental model of a page. The proofs stop there: that the page passes on what you typed, saves
+nothing else over the drill, and draws the result, is only tested. Progress that was edited by hand
+in the browser's storage is believed.
 
-**Checked on every call:** a new shipment's price is changed by the slip that it's sized for, and no
-heavier break ties with its right price. The builder proposes shipments at random and tests each,
-and would panic after 20,000 misses. A test finds that every slip suits at least one in a hundred.
-That its weights are in tenths of a kilogram, which the message shows in full, is proved.
+**Checked on every call:** a new shipment's price is changed by the slip that it's sized for, making
+just that slip restarts its own step and no other, and no heavier break ties with its right price.
+The builder proposes shipments at random and tests each, and would panic after 20,000 misses. A test
+finds that every slip suits at least one in a hundred. That its weights are in tenths of a kilogram,
+which the message shows in full, is proved.
 
 ## What's only tested
 
@@ -102,10 +122,12 @@ That its weights are in tenths of a kilogram, which the message shows in full, i
   cents, on dealt ones, and on generated cards. So rewording a term means teaching it to her, in
   `rate_card.tests`. Another works 40 quotes from the screen by trying every weight.
 - **Each slip's name, step and advice,** and the lessons, word for word. Each slip also has an
-  example that was worked by hand.
+  example that was worked by hand. Other tests find that each one's advice reaches the page, and
+  that its figures bear it out for any two slips.
 - **The page and the saved drill.** One test plays 205 shipments, and compares what's saved with the
-  drill's rules after each. Others send quotes from two tabs, and from a stale one. The browser has
-  no lock on its storage, so if two tabs save within a few milliseconds, one change may be lost.
+  drill's rules after each. Others send quotes from two tabs, and from a stale one, and reload or
+  close the page in the middle of a quote. The browser has no lock on its storage, so if two tabs
+  save within a few milliseconds, one change may be lost.
 - That an unrounded weight which was cut short is found, which of several pairs is likeliest, and
   which step is practiced when you haven't chosen one.
 - That shipments fall near the takeover points, on both sides, and that the first three are gentle.
@@ -113,9 +135,10 @@ That its weights are in tenths of a kilogram, which the message shows in full, i
 
 ## The code
 
-`site/src/rules/` has the rules, with no vars or views. `site/src/session.stet` saves the drill, and
-`site/src/views/` draws it. Tests are beside what they test. `meanings.stet` and `skipping.stet` are
-only for the proofs, and restate `rework.stet` on purpose, so don't merge them with it.
+`site/src/rules/` has the rules, with no vars or views. `site/src/session.stet` saves the drill and
+what's being typed, and `site/src/views/` draws them. Tests are beside what they test.
+`meanings.stet` and `skipping.stet` are only for the proofs, and restate `rework.stet` on purpose,
+so don't merge them with it.
 
 The page uses Stet's look, icons, avatar, tabs and dialog, and `extra/data_table` for every table. It
 leaves out toasts, since a verdict has to stay while it's studied, and tooltips, since nothing is
