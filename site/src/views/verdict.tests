@@ -68,6 +68,7 @@ test "someone who adds the fuel before the minimum is told which comes first" {
 }
 
 test "whichever slip she makes, she's given its name and its advice" {
+  set_time_limit(2m)
   slip = each(Slip.all)
   Job { card, lots } = build(slip, :full, each(0..3))
   tab = open_with(lots, card)
