@@ -19,16 +19,6 @@ pages are experimental, and it has only been tried in Chromium.
     stet prove          # proves the claims
     stet release        # writes the site to site/dist
 
-## Open questions for the owner
-
-- **Should a slip cost credits when the figures fit two steps?** Today the likelier step starts
-  again. So someone who keeps taking the volume of one piece mostly loses her credits for the bulk,
-  though she's given the advice for both. Restarting neither would let most real bulk slips off.
-- **Should more wrong answers be traced?** Three slips at once aren't, and nor is a price that was
-  worked from another weight than the one written down. Those cost no credits and get no follow-up.
-- **Should rounding earn credit when it changes only the weight?** Today it does, as any step does,
-  if that weight is the one that was given. The alternative is to count only a change in the price.
-
 ## The rules
 
 1. **Prices follow the displayed card, in its order, to the cent.** Weights and volumes are totaled
@@ -38,19 +28,32 @@ pages are experimental, and it has only been tried in Chromium.
 3. **A step earns credit only where skipping it would have changed the answer.**
 4. **After a slip, new shipments are sized so that it changes the price,** until it's put right. If
    several are owed, the latest comes first.
+5. **If you make just one of the listed slips, you never lose credits in another step.**
+6. **If you make the slip that a follow-up was sized for, its step starts again.**
 
 The brief left these open.
 
 - Where a break is claimed, both the shipment's own chargeable weight and the break's are accepted.
 - The answer is the weight and the price together. So a step can earn credit by changing just the
   weight, as on a shipment that pays the minimum. Only a right answer earns any.
-- Three credits sign a step off, and a slip starts it again. Giving up counts neither way.
-- When several slips give the same figures, all are explained and retested, and only the likeliest
-  is counted. A slip is put right by a right answer on a shipment where it would have changed the
-  price.
-- On a shipment that's sized for a slip, that slip is the likeliest. Three always give a likelier
-  one's figures, and are then counted as one in their own step: taking one piece's volume, adding
+- Three credits sign a step off. Giving up counts neither way.
+- A wrong answer starts a step again only if every slip or pair that fits it has a slip in that step,
+  and likewise where only the weight is traced. Only such a step has a slip counted, or two if every
+  pair has both there. Pairs are tried only when no single slip fits.
+- Every slip that fits is explained and owed, with the likeliest first. A slip is put right by a
+  right answer on a shipment where it would have changed the price.
+- When what fits points to different steps, the verdict names those that keep their credits for that
+  reason. Whenever several slips or pairs fit, even in one step, the working says that it shows one
+  possibility, and the logbook names them all.
+- Three slips at once aren't traced, and nor is a price that was worked from another weight than the
+  one written down. An answer that isn't traced costs no credits and gets no follow-up.
+- A follow-up is a shipment that's sized for an owed slip. There, that slip fits no other step's
+  slip. On other shipments it may, so bulk is still practiced on several pieces with close weights.
+- On a shipment that's sized for a slip, that slip is the likeliest. Four always give a likelier
+  one's figures, which is then in their own step: taking one piece's volume, or its weight, adding
   fuel before the minimum, and rounding the money only at the end.
+- Taking the weight of one piece counts each weight that's given per piece once. Weights that are
+  given for a whole line, and all volumes, are worked rightly.
 - Two slips apply a rule where it doesn't belong: claiming a dearer break, and charging only the
   minimum. Their follow-ups fall on the side of the point where that rule shouldn't be applied.
 - Skipping the band means charging the N rate, though a heavier break is still claimed if that's
