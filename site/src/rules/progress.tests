@@ -72,3 +72,15 @@ test "a chosen step is asked only once nothing is owed" {
   progress.record(job(near_break()), answer(88_500, 556_04))
   expect some_aims(progress, :rounding).all(aim => aim == :no_break)
 }
+
+fn with_two_credits() -> Progress {
+  Progress { standings: Map.of(Step.all, step => (step, Standing { run: 2 })) }
+}
+
+test "figures that fit the bulk or one piece's volume cost neither step its credits" {
+  var progress = with_two_credits()
+  progress.record(job(bulky()), answer(55_000, 345_56))
+  expect progress.owed == [:no_bulk, :one_volume]
+  expect runs(progress) == List.filled(8, 2)
+  expect Step.all.all(step => progress.standing(step).slips == 0)
+}
