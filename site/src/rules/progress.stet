@@ -5,7 +5,7 @@ import ./builder { Job }
 import ./diagnosis { diagnose }
 import ./marking { Answer, credited_steps }
 import ./pricing
-import ./rework { changes_price }
+import ./rework { changes_price, rework }
 import ./steps { Slip, Step }
 
 pub const credits_to_sign_off = 3
@@ -90,6 +90,16 @@ pub fn Progress.record(edit self, job: Job, answer: Answer) {
       @standing(step).run == old @standing(step).run + 1
     } else {
       @standing(step).run <= old @standing(step).run
+    }
+  }
+
+  // Someone who makes just one slip loses nothing in any other step.
+  claim every made: Slip {
+    every step: Step {
+      if step != made.step and answer.matches(rework(job.card, job.lots, [made])) {
+        @standing(step).run >= old @standing(step).run
+          and @standing(step).slips == old @standing(step).slips
+      }
     }
   }
 

@@ -1,5 +1,6 @@
 import random
-import ./samples { answer, bulky, dense, near_break, sample_card }
+import ./builder { build }
+import ./samples { answer, answers_with, bulky, dense, near_break, sample_card }
 import ./shipment { Shipment }
 
 fn job(lots: Shipment) -> Job { Job { card: sample_card, lots } }
@@ -83,4 +84,20 @@ test "figures that fit the bulk or one piece's volume cost neither step its cred
   expect progress.owed == [:no_bulk, :one_volume]
   expect runs(progress) == List.filled(8, 2)
   expect Step.all.all(step => progress.standing(step).slips == 0)
+}
+
+test "one slip never costs another step, whatever the shipment was sized for" (
+  seed: Int,
+  aim: Slip,
+) {
+  dealt = build(aim, :full, seed)
+  for made in Slip.all {
+    for given in answers_with(dealt.card, dealt.lots, made) {
+      var progress = with_two_credits()
+      progress.record(dealt, given)
+      for step in Step.all.filter(step => step != made.step) {
+        expect progress.standing(step).run >= 2 and progress.standing(step).slips == 0
+      }
+    }
+  }
 }

@@ -1,8 +1,11 @@
 // A card and some shipments whose quotes have been worked out by hand.
 import ./card { Card }
 import ./marking { Answer }
+import ./pricing { Weighing }
+import ./rework { reprice, rework }
 import ./shipment { Centimeters, Count, Grams, Lot }
-import ./units { gram }
+import ./steps { Slip }
+import ./units { divide_to_nearest, gram }
 
 // The minimum is worth 11.5 kg. Claiming 45 kg costs $241.65, and claiming 100 kg costs $445.00.
 pub const sample_card = Card {
@@ -35,3 +38,21 @@ pub fn small() -> List<Lot> { [lot(1, (40, 30, 30), 8200)] }
 pub fn mixed() -> List<Lot> { [lot(2, (60, 40, 40), 10_100), lot(1, (40, 40, 30), 25_100)] }
 
 pub fn answer(grams: Int, cents: Int) -> Answer { Answer { weight: grams * gram, price: cents } }
+
+// What someone who makes just this slip might send. She may give a break as her weight. She may
+// write an unrounded weight to one, two or three places, and price either that or all its digits.
+pub fn answers_with(card: Card, lots: [Lot], slip: Slip) -> List<Answer> {
+  hers = rework(card, lots, [slip])
+  exact = hers.weighing.chargeable
+  var answers = [Answer { weight: hers.pricing.billed.weight, price: hers.pricing.total }].list()
+  for place in [100 * gram, 10 * gram, gram] {
+    for weight in [exact / place * place, divide_to_nearest(exact, place) * place] {
+      as_written = reprice(card, Weighing { ..hers.weighing, chargeable: weight }, [slip])
+      for price in [hers.pricing.total, as_written.total] {
+        if not answers.has(Answer { weight, price }) { answers.push(Answer { weight, price }) }
+      }
+    }
+  }
+
+  answers
+}
