@@ -47,13 +47,12 @@ pub fn build(aim: Slip, level: Level, seed: Int) -> Job {
   claim aim is :dearer_break | :flat_minimum
     or changes_price(result.card, result.lots, aim.step.skipped())
 
-  // If she makes the slip that it's sized for, she's blamed for that and loses no other step's
-  // credits.
+  // If she makes the slip that it's sized for, that's named first, or else one in its step is.
   claim every answer: Answer {
     if answer.matches(rework(result.card, result.lots, [aim])) {
-      diagnose(result.card, result.lots, answer).likeliest() is [counted]
-        and counted.step == aim.step
-        and (counted == aim or aim is :one_volume | :fuel_under_minimum | :rounded_at_end)
+      diagnose(result.card, result.lots, answer).likeliest() is [named]
+        and named.step == aim.step
+        and (named == aim or aim is :one_volume | :fuel_under_minimum | :rounded_at_end)
     }
   }
 
@@ -73,7 +72,7 @@ pub fn build(aim: Slip, level: Level, seed: Int) -> Job {
 }
 
 fn suits(job: Job, aim: Slip) -> Bool {
-  shows(job, aim) and is_clear_cut(job) and tells_apart(job, aim)
+  shows(job, aim) and is_clear_cut(job) and is_likeliest(job, aim)
 }
 
 fn shows(job: Job, aim: Slip) -> Bool {
@@ -81,8 +80,8 @@ fn shows(job: Job, aim: Slip) -> Bool {
     and (is_overdone(aim) or changes_price(job.card, job.lots, aim.step.skipped()))
 }
 
-// Whether the slip would be the one that's counted, with either weight that she might give.
-fn tells_apart(job: Job, aim: Slip) -> Bool {
+// Whether the slip would be the one that's named first, with either weight that she might give.
+fn is_likeliest(job: Job, aim: Slip) -> Bool {
   slipped = rework(job.card, job.lots, [aim])
   [slipped.weighing.chargeable, slipped.pricing.billed.weight].all(weight => {
     answer = Answer { weight, price: slipped.pricing.total }

@@ -5,7 +5,7 @@ import ./meanings { is_priced_with }
 import ./pricing { Quote, Weighing, quote }
 import ./rework { reprice, rework }
 import ./shipment { Lot }
-import ./steps { Slip }
+import ./steps { Slip, Step }
 import ./units { gram }
 
 pub data Reworking { slips: List<Slip>, quote: Quote }
@@ -34,6 +34,18 @@ pub fn Finding.likeliest(self) -> List<Slip> {
   claim result == (if @reworkings().first() is some(first) { first.slips } else { [] })
 
   @reworkings().first()?.slips else []
+}
+
+// How many slips she must have made in this step, whichever of the reworkings is hers.
+pub fn Finding.sure_slips(self, step: Step) -> Size {
+  claim every it in @reworkings() { result <= it.slips.count(slip => slip.step == step) }
+  claim if @reworkings().is_empty() {
+    result == 0
+  } else {
+    any it in @reworkings() { result == it.slips.count(slip => slip.step == step) }
+  }
+
+  @reworkings().map(it => it.slips.count(slip => slip.step == step)).min() else 0
 }
 
 // Every slip that she may have made, each once, starting with the likeliest.
@@ -128,10 +140,10 @@ pub fn diagnose(card: Card, lots: [Lot], answer: Answer) -> Finding {
     }
   }
 
-  // The one that's counted against her is alone if it can be, and then is the highest in the table.
+  // The one that's named first is alone if it can be, and then is the highest in the table.
   claim every slip: Slip {
     if result is not :right and answer.matches(rework(card, lots, [slip])) {
-      result.likeliest() is [counted] and Int(counted) <= Int(slip)
+      result.likeliest() is [named] and Int(named) <= Int(slip)
     }
   }
 

@@ -84,7 +84,11 @@ fn Model.mark(edit self, job: Job, answer: Answer) {
   }
 
   found = diagnose(card, lots, answer).reworkings().map(it => it.slips)
-  for slip in found.first() else [] { @runs[Int(slip.step)] = 0 }
+  for step in Step.all {
+    is_in_all = found.all(slips => slips.any(slip => slip.step == step))
+    if is_in_all and not found.is_empty() { @runs[Int(step)] = 0 }
+  }
+
   for slip in reverse found.flat_map(slips => slips) {
     @owed.retain(other => other != slip)
     @owed.insert(0, slip)

@@ -2,7 +2,7 @@
 import json { Json }
 import random { Rng }
 import ./builder { Job }
-import ./diagnosis { diagnose }
+import ./diagnosis { Finding, diagnose }
 import ./marking { Answer, credited_steps }
 import ./pricing
 import ./rework { changes_price, rework }
@@ -61,7 +61,7 @@ pub spec fn is_recorded(before: Progress, after: Progress, job: Job, answer: Ans
 
   finding = diagnose(job.card, job.lots, answer)
   suspects = finding.suspects()
-  is_blamed(before, after, finding.likeliest())
+  is_blamed(before, after, finding)
     and after.owed == suspects + before.owed.filter(slip => not suspects.has(slip))
 }
 
@@ -72,11 +72,11 @@ spec fn is_credited(before: Progress, after: Progress, steps: [Step]) -> Bool {
   }
 }
 
-// A slip starts its own step again, and no other.
-spec fn is_blamed(before: Progress, after: Progress, slips: [Slip]) -> Bool {
+// A step starts again only if her figures leave no doubt that she slipped in it.
+spec fn is_blamed(before: Progress, after: Progress, finding: Finding) -> Bool {
   every step: Step {
     (was, now) = (before.standing(step), after.standing(step))
-    made = slips.count(slip => slip.step == step)
+    made = finding.sure_slips(step)
     now.run == (if made == 0 { was.run } else { 0 }) and now.slips == was.slips + made
   }
 }
@@ -120,7 +120,7 @@ pub fn Progress.record(edit self, job: Job, answer: Answer) {
     @credit(credited_steps(job.card, job.lots, answer))
     @put_right(job)
   } else {
-    @blame(finding.likeliest())
+    @blame(finding)
     @owe(finding.suspects())
   }
 }
@@ -153,14 +153,21 @@ fn Progress.put_right(edit self, job: Job) {
   @owed = untested
 }
 
-fn Progress.blame(edit self, slips: [Slip]) {
+fn Progress.blame(edit self, finding: Finding) {
   claim @owed == old @owed
-  claim is_blamed(old self, self, slips)
+  claim is_blamed(old self, self, finding)
 
-  for position, slip in slips {
-    invariant is_blamed(old self, self, slips[..position])
+  for position, step in Step.all {
+    invariant every other: Step {
+      counted = if Int(other) < position { finding.sure_slips(other) } else { 0 }
+      @standing(other).run == (if counted == 0 { old @standing(other).run } else { 0 })
+        and @standing(other).slips == old @standing(other).slips + counted
+    }
 
-    @standings[slip.step] = Standing { run: 0, slips: @standing(slip.step).slips + 1 }
+    made = finding.sure_slips(step)
+    if made > 0 {
+      @standings[step] = Standing { run: 0, slips: @standing(step).slips + made }
+    }
   }
 }
 

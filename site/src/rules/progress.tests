@@ -1,6 +1,6 @@
 import random
 import ./builder { build }
-import ./samples { answer, answers_with, bulky, dense, near_break, sample_card }
+import ./samples { answer, answers_with, bulky, dense, lot, near_break, sample_card }
 import ./shipment { Shipment }
 
 fn job(lots: Shipment) -> Job { Job { card: sample_card, lots } }
@@ -43,12 +43,12 @@ test "a slip stays owed until it's put right where it matters" {
   expect progress.owed.is_empty()
 }
 
-test "every slip that fits is owed, but only the likeliest is counted against her" {
+test "every slip that fits is owed, ahead of older ones, though neither is counted against her" {
   var progress = Progress()
   progress.record(job(near_break()), answer(88_500, 556_04))
   progress.record(job(bulky()), answer(55_000, 345_56))
   expect progress.owed == [:no_bulk, :one_volume, :no_break]
-  expect (progress.standing(:bulk).slips, progress.standing(:pieces).slips) == (1, 0)
+  expect (progress.standing(:bulk).slips, progress.standing(:pieces).slips) == (0, 0)
 }
 
 test "an answer that can't be traced blames no step" {
@@ -84,6 +84,43 @@ test "figures that fit the bulk or one piece's volume cost neither step its cred
   expect progress.owed == [:no_bulk, :one_volume]
   expect runs(progress) == List.filled(8, 2)
   expect Step.all.all(step => progress.standing(step).slips == 0)
+}
+
+// Records an answer when every step has two credits. Gives the step of each slip that's counted,
+// which have to be just the steps that restart, and then the slips that are owed.
+fn counted_and_owed(lots: Shipment, grams: Int, cents: Int) -> (List<Step>, List<Slip>) {
+  var progress = with_two_credits()
+  progress.record(job(lots), answer(grams, cents))
+  counted = Step.all.flat_map(step => List.filled(progress.standing(step).slips, step))
+  expect runs(progress) == Step.all.map(step => if counted.has(step) { 0 } else { 2 })
+  (counted, progress.owed)
+}
+
+test "figures that fit just one slip restart its step" {
+  expect counted_and_owed([lot(1, (100, 80, 46), 54_600)], 55_000, 345_56) == ([:bulk], [:no_bulk])
+  expect counted_and_owed(dense(), 48_000, 301_58) == ([:greater], [:no_scale])
+}
+
+test "slips that share a step restart it" {
+  expect counted_and_owed([lot(3, (70, 50, 35), 5000)], 20_500, 156_15)
+    == ([:pieces], [:no_count, :one_volume])
+}
+
+test "pairs restart just the step that's in them all" {
+  expect counted_and_owed(bulky(), 55_000, 295_35) == ([:fuel], [:no_bulk, :no_fuel, :one_volume])
+}
+
+test "the only pair that fits has both of its slips counted, even in one step" {
+  expect counted_and_owed(near_break(), 88_500, 475_25).0 == [:breaks, :fuel]
+
+  // 61.7 kg goes down to a whole kilogram.
+  expect counted_and_owed([lot(1, (10, 10, 10), 61_700)], 61_000, 383_26)
+    == ([:rounding, :rounding], [:rounded_down, :other_increment])
+}
+
+test "when only her weight is traced, it has to leave no doubt either" {
+  expect counted_and_owed(bulky(), 55_000, 500_00) == ([], [:no_bulk, :one_volume])
+  expect counted_and_owed(bulky(), 73_500, 500_00) == ([:bulk], [:other_divisor])
 }
 
 test "one slip never costs another step, whatever the shipment was sized for" (

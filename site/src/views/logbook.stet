@@ -59,7 +59,8 @@ view Standings(progress: Progress) {
     <h2>"Steps"</h2>
     <p class="muted">
       "A right quote earns credit for each step that changed the answer. "
-      "Three credits sign a step off, and a slip starts it again."
+      "Three credits sign a step off, and a slip starts it again, "
+      "unless another step could explain your figures."
     </p>
     <ul class="list standings">
       for step in Step.all {

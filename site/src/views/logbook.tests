@@ -112,6 +112,7 @@ test "the logbook names its totals, and states the rule for credit" {
     == ["Right to the cent", "Steps signed off", "Undercharged", "Overcharged"]
   expect tab.is_visible(
     "A right quote earns credit for each step that changed the answer. "
-      + "Three credits sign a step off, and a slip starts it again."
+      + "Three credits sign a step off, and a slip starts it again, "
+      + "unless another step could explain your figures."
   )
 }

@@ -66,7 +66,7 @@ test "a step that's under suspicion isn't shown as signed off" {
     send(tab, weight, price)
   }
 
-  expect standing(tab, :pieces) == "To be retested" and tab.count(css(".owed .lit")) == 3
+  expect standing(tab, :pieces) == "To be retested" and tab.count(css(".owed .lit")) == 6
   expect tab.texts(css(".signed .name")) == ["Round up", "Rate the band", "Add the fuel"]
   tab.click("Logbook")
   expect tab.texts(css(".stats dd"))[1] == "3 of 8" and tab.count(css(".standings .success")) == 3
