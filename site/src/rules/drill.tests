@@ -35,6 +35,17 @@ test "a trainee who always skips one step is caught, and never gets credit for i
   expect drill.progress.owed.has(step.skipped())
 }
 
+test "someone who always takes one piece's volume is soon caught, and only in that step" {
+  var drill = Drill(1)
+  for number in 1..=30 {
+    drill.quote_with([:one_volume])
+    if number == 5 { expect drill.progress.standing(:pieces).slips > 0 }
+    drill.advance(1 + number)
+  }
+
+  expect Step.all.filter(step => drill.progress.standing(step).slips > 0) == [:pieces]
+}
+
 test "a case takes one reply, and only from someone who was looking at it" {
   var drill = Drill(7)
   drill.advance(1)
