@@ -2,9 +2,10 @@
 import json { Json }
 import random
 import ./builder { Job, Level, build }
+import ./diagnosis { diagnose }
 import ./marking { Answer }
 import ./progress { Progress, is_recorded }
-import ./rework { changes_price }
+import ./rework { changes_price, rework }
 import ./steps { Slip, Step }
 
 pub const cases_kept = 200
@@ -83,6 +84,15 @@ pub fn Drill.advance(edit self, seed: Int) {
   claim if old @current.reply is not :waiting and @progress.owed.first() is some(latest) {
     latest is :dearer_break | :flat_minimum
       or changes_price(@current.job.card, @current.job.lots, latest.step.skipped())
+  }
+
+  // Making that slip there leaves no doubt about its step, which therefore starts again.
+  claim if old @current.reply is not :waiting and @progress.owed.first() is some(latest) {
+    every answer: Answer {
+      if answer.matches(rework(@current.job.card, @current.job.lots, [latest])) {
+        diagnose(@current.job.card, @current.job.lots, answer).sure_slips(latest.step) > 0
+      }
+    }
   }
 
   // With nothing owed, it's one on which a slip in the step that she chose would.

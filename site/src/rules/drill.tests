@@ -1,7 +1,6 @@
 import random { Rng }
-import ./diagnosis { diagnose }
 import ./pricing
-import ./rework { rework }
+import ./samples { answers_with }
 
 fn answer_with(job: Job, slips: [Slip]) -> Answer {
   worked = rework(job.card, job.lots, slips)
@@ -44,6 +43,30 @@ test "someone who always takes one piece's volume is soon caught, and only in th
   }
 
   expect Step.all.filter(step => drill.progress.standing(step).slips > 0) == [:pieces]
+}
+
+// A drill that owes just this slip, with two credits in its step, and has moved on from `number`.
+fn following_up(slip: Slip, number: Int, seed: Int) -> Drill {
+  saved = `{"standings": [["STEP", {"run": 2, "slips": 0}]], "owed": ["SLIP"]}`
+  progress = json.decode<Progress>(saved.replace("STEP", slip.step.name).replace("SLIP", slip.name))
+  current = Case { ..Drill(1).current, number, reply: :gave_up }
+  var drill = Drill { progress, current, past: [], focus: none }
+  drill.advance(seed)
+  drill
+}
+
+test "making the slip that a follow-up was sized for starts its step again" (
+  seed: Int,
+  is_gentle: Bool,
+) {
+  for slip in Slip.all {
+    dealt = following_up(slip, if is_gentle { 1 } else { 3 }, seed)
+    for answer in answers_with(dealt.current.job.card, dealt.current.job.lots, slip) {
+      var drill = copy dealt
+      drill.reply(dealt.current, :quoted(answer))
+      expect drill.progress.standing(slip.step) == progress.Standing { run: 0, slips: 1 }
+    }
+  }
 }
 
 test "a case takes one reply, and only from someone who was looking at it" {
