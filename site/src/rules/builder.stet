@@ -2,8 +2,8 @@
 // a point where one rule takes over from another, and a small check decides.
 import json { Json }
 import random { Rng }
-import ./card { Band, Card, Rate, band_of }
-import ./diagnosis { diagnose }
+import ./card { Band, Card, Increment, Rate, band_of }
+import ./diagnosis { Finding, diagnose }
 import ./marking { Answer }
 import ./packing
 import ./pricing { card_price, quote }
@@ -17,6 +17,10 @@ pub Job is Json
 
 // A gentle job has one lot and no fuel, unless its slip needs more.
 pub type Level = gentle | full
+
+// A follow-up is for a slip that's owed, and has to settle whether she makes it. Practice needn't,
+// or bulk would never be met on several pieces.
+pub type Purpose = practice | follow_up
 
 // Each row is one side of a point on the card. Its columns are percentages of that point's weight.
 table Side       | low: Int | high: Int {
@@ -42,7 +46,7 @@ spec fn every_heavier_break_costs_more(job: Job) -> Bool {
   }
 }
 
-pub fn build(aim: Slip, level: Level, seed: Int) -> Job {
+pub fn build(aim: Slip, level: Level, seed: Int, purpose: Purpose = :practice) -> Job {
   claim changes_price(result.card, result.lots, aim)
   claim aim is :dearer_break | :flat_minimum
     or changes_price(result.card, result.lots, aim.step.skipped())
@@ -56,6 +60,13 @@ pub fn build(aim: Slip, level: Level, seed: Int) -> Job {
     }
   }
 
+  // On a follow-up, making that slip fits no other step's.
+  claim every answer: Answer {
+    if purpose == :follow_up and answer.matches(rework(result.card, result.lots, [aim])) {
+      diagnose(result.card, result.lots, answer).sure_slips(aim.step) > 0
+    }
+  }
+
   // Nobody is marked wrong for claiming a heavier break that costs just the same.
   claim every_heavier_break_costs_more(result)
 
@@ -65,14 +76,17 @@ pub fn build(aim: Slip, level: Level, seed: Int) -> Job {
   var rng = random.new(seed)
   for _ in 0..most_proposals {
     job = propose(edit rng, aim, level)
-    if suits(job, aim) { return job }
+    if suits(job, aim, purpose) { return job }
   }
 
   panic("no shipment was found for {aim.name}")
 }
 
-fn suits(job: Job, aim: Slip) -> Bool {
-  shows(job, aim) and is_clear_cut(job) and is_likeliest(job, aim)
+fn suits(job: Job, aim: Slip, purpose: Purpose) -> Bool {
+  shows(job, aim) and is_clear_cut(job) and is_likeliest(job, aim) and match purpose {
+    :practice => true
+    :follow_up => settles(job, aim)
+  }
 }
 
 fn shows(job: Job, aim: Slip) -> Bool {
@@ -80,13 +94,25 @@ fn shows(job: Job, aim: Slip) -> Bool {
     and (is_overdone(aim) or changes_price(job.card, job.lots, aim.step.skipped()))
 }
 
-// Whether the slip would be the one that's named first, with either weight that she might give.
-fn is_likeliest(job: Job, aim: Slip) -> Bool {
+// What she would be told if she made the slip, with either weight that she might give.
+fn findings(job: Job, aim: Slip) -> List<Finding> {
   slipped = rework(job.card, job.lots, [aim])
-  [slipped.weighing.chargeable, slipped.pricing.billed.weight].all(weight => {
-    answer = Answer { weight, price: slipped.pricing.total }
-    diagnose(job.card, job.lots, answer).likeliest() == [stand_in(aim)]
+  [slipped.weighing.chargeable, slipped.pricing.billed.weight].map(weight => {
+    diagnose(job.card, job.lots, Answer { weight, price: slipped.pricing.total })
   })
+}
+
+fn is_likeliest(job: Job, aim: Slip) -> Bool {
+  findings(job, aim).all(finding => finding.likeliest() == [stand_in(aim)])
+}
+
+// Whether making the slip would restart its step. An unrounded weight also has to look unrounded
+// when it's written to one place, or it couldn't be traced.
+fn settles(job: Job, aim: Slip) -> Bool {
+  half_kg = Increment.half_kg.weight
+  past = rework(job.card, job.lots, [aim]).weighing.chargeable % half_kg
+  (past == 0 or 100 * gram <= past <= half_kg - 100 * gram)
+    and findings(job, aim).all(finding => finding.sure_slips(aim.step) > 0)
 }
 
 // These slips give a likelier slip's figures on every shipment. Each can at least be taken for one

@@ -19,7 +19,9 @@ test "every slip suits enough proposals that the search can't run out" {
   level = each(Level.all)
   var rng = random.new(1)
   proposals = List.filled_by(1000, _ => propose(edit rng, aim, level))
-  expect proposals.count(job => suits(job, aim)) >= 10
+  for purpose in Purpose.all {
+    expect proposals.count(job => suits(job, aim, purpose)) >= 10
+  }
 }
 
 test "the two weights are close, and either may be the greater" {
@@ -123,4 +125,14 @@ test "taking one piece's volume, on a shipment sized for that, isn't blamed on t
   answer = Answer { weight: slipped.weighing.chargeable, price: slipped.pricing.total }
   expect diagnose(card, lots, answer).reworkings().map(it => it.slips)
     == [[:no_count], [:one_volume]]
+}
+
+test "bulk is still practiced on several pieces whose two weights are close" {
+  jobs = many_jobs(:no_bulk, each(Level.all))
+  close = jobs.filter(job => {
+    weighing = pricing.weigh(job.card, job.lots)
+    job.lots.any(lot => lot.count > 1) and 10 * weighing.actual >= 7 * weighing.volumetric
+  })
+
+  expect close.size >= 25
 }

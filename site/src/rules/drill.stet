@@ -1,7 +1,7 @@
 // One trainee's run of shipments. This is all that the page saves.
 import json { Json }
 import random
-import ./builder { Job, Level, build }
+import ./builder { Job, Level, Purpose, build }
 import ./diagnosis { diagnose }
 import ./marking { Answer }
 import ./progress { Progress, is_recorded }
@@ -118,7 +118,8 @@ pub fn Drill.advance(edit self, seed: Int) {
   aim = @progress.next_aim(@focus, edit rng)
   number = @current.number + 1
   level: Level = if number <= gentle_cases { :gentle } else { :full }
-  next = Case { number, job: build(aim, level, seed), seed }
+  purpose: Purpose = if @progress.owed.is_empty() { :practice } else { :follow_up }
+  next = Case { number, job: build(aim, level, seed, purpose: purpose), seed }
 
   @past.push(replace(edit @current, next))
   if @past.size > cases_kept { @past.remove(0) }
