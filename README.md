@@ -49,6 +49,8 @@ The brief left these open.
   one written down. An answer that isn't traced costs no credits and gets no follow-up.
 - A follow-up is a shipment that's sized for an owed slip. There, that slip fits no other step's
   slip. On other shipments it may, so bulk is still practiced on several pieces with close weights.
+- A drill's first shipment has several pieces, so someone who always takes one piece's volume has
+  that counted by her third.
 - On a shipment that's sized for a slip, that slip is the likeliest. Four always give a likelier
   one's figures, which is then in their own step: taking one piece's volume, or its weight, adding
   fuel before the minimum, and rounding the money only at the end.

@@ -19,8 +19,8 @@ pub Job is Json
 pub type Level = gentle | full
 
 // A follow-up is for a slip that's owed, and has to settle whether she makes it. Practice needn't,
-// or bulk would never be met on several pieces.
-pub type Purpose = practice | follow_up
+// or bulk would never be met on several pieces. The opener is a drill's first shipment.
+pub type Purpose = opener | practice | follow_up
 
 // Each row is one side of a point on the card. Its columns are percentages of that point's weight.
 table Side       | low: Int | high: Int {
@@ -84,6 +84,7 @@ pub fn build(aim: Slip, level: Level, seed: Int, purpose: Purpose = :practice) -
 
 fn suits(job: Job, aim: Slip, purpose: Purpose) -> Bool {
   shows(job, aim) and is_clear_cut(job) and is_likeliest(job, aim) and match purpose {
+    :opener => opens_well(job, aim)
     :practice => true
     :follow_up => settles(job, aim)
   }
@@ -113,6 +114,13 @@ fn settles(job: Job, aim: Slip) -> Bool {
   past = rework(job.card, job.lots, [aim]).weighing.chargeable % half_kg
   (past == 0 or 100 * gram <= past <= half_kg - 100 * gram)
     and findings(job, aim).all(finding => finding.sure_slips(aim.step) > 0)
+}
+
+// Several pieces show at once whether she multiplies by their number. With at most two suspects,
+// the next two shipments then settle which slip was hers.
+fn opens_well(job: Job, aim: Slip) -> Bool {
+  job.lots.all(lot => lot.count > 1)
+    and findings(job, aim).all(finding => finding.suspects().size <= 2)
 }
 
 // These slips give a likelier slip's figures on every shipment. Each can at least be taken for one

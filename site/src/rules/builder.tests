@@ -19,9 +19,15 @@ test "every slip suits enough proposals that the search can't run out" {
   level = each(Level.all)
   var rng = random.new(1)
   proposals = List.filled_by(1000, _ => propose(edit rng, aim, level))
-  for purpose in Purpose.all {
+  for purpose in [Purpose.practice, :follow_up] {
     expect proposals.count(job => suits(job, aim, purpose)) >= 10
   }
+}
+
+test "enough proposals suit the opener, which is always sized for the bulk" {
+  var rng = random.new(1)
+  proposals = List.filled_by(1000, _ => propose(edit rng, :no_bulk, :gentle))
+  expect proposals.count(job => suits(job, :no_bulk, :opener)) >= 10
 }
 
 test "the two weights are close, and either may be the greater" {

@@ -51,7 +51,7 @@ pub Drill is Json
 pub fn Drill.new(seed: Int) -> Drill {
   claim result.progress.is_blank() and result.past.is_empty() and result.current.reply is :waiting
 
-  first = Case { number: 1, job: build(:no_bulk, :gentle, seed), seed }
+  first = Case { number: 1, job: build(:no_bulk, :gentle, seed, purpose: :opener), seed }
   Drill { progress: Progress(), current: first, past: [], focus: none }
 }
 

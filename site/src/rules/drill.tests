@@ -35,11 +35,13 @@ test "a trainee who always skips one step is caught, and never gets credit for i
 }
 
 test "someone who always takes one piece's volume is soon caught, and only in that step" {
-  var drill = Drill(1)
+  // A first visit has the seed 1, and starting over has any.
+  start = each(1..=60)
+  var drill = Drill(start)
   for number in 1..=30 {
     drill.quote_with([:one_volume])
-    if number == 5 { expect drill.progress.standing(:pieces).slips > 0 }
-    drill.advance(1 + number)
+    if number == 3 { expect drill.progress.standing(:pieces).slips > 0 }
+    drill.advance(start + number)
   }
 
   expect Step.all.filter(step => drill.progress.standing(step).slips > 0) == [:pieces]
