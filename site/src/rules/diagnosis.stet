@@ -48,6 +48,12 @@ pub fn Finding.sure_slips(self, step: Step) -> Size {
   @reworkings().map(it => it.slips.count(slip => slip.step == step)).min() else 0
 }
 
+// The steps that keep their credits only because her figures can't tell which slip was hers.
+pub fn Finding.steps_in_doubt(self) -> List<Step> {
+  suspects = @suspects()
+  Step.all.filter(step => @sure_slips(step) == 0 and suspects.any(slip => slip.step == step))
+}
+
 // Every slip that she may have made, each once, starting with the likeliest.
 pub fn Finding.suspects(self) -> List<Slip> {
   claim if self is :right { result.is_empty() }

@@ -46,5 +46,6 @@ pub fn outcome(case: Case) -> Text {
   answer = case.answer() else return "Not quoted"
   finding = diagnose(case.job.card, case.job.lots, answer)
   if finding is :right { return "Right" }
-  finding.reworkings().first()?.title() else "Wrong, with no usual slip"
+  if finding.reworkings().is_empty() { return "Wrong, with no usual slip" }
+  finding.reworkings().map(it => it.title()).join(" or ")
 }

@@ -116,3 +116,30 @@ test "the logbook names its totals, and states the rule for credit" {
       + "unless another step could explain your figures."
   )
 }
+
+test "the logbook names every slip or pair that fits, and counts just the sure ones" {
+  (price, result, slips) = each(
+    ("345.56", "Left out the bulk or Took the volume of one piece", "00000000"),
+    (
+      "295.35",
+      "Left out the bulk + Left off the fuel or Left off the fuel + Took the volume of one piece",
+      "00000001",
+    ),
+  )
+  tab = open_with(bulky())
+  send(tab, "55", price)
+  tab.click("Logbook")
+  expect column(tab, 4) == [result]
+  expect tab.texts(css(".standings small")).map(text => text.cut(' ').0).join("") == slips
+}
+
+test "a long result is never cut off" {
+  tab = open_with(bulky())
+  send(tab, "55", "295.35")
+  tab.click("Logbook")
+  for width in [1360, 390] {
+    tab.resize(width, 850)
+    (result, table) = (tab.bounding_box(css(".result")), tab.bounding_box(css(".past")))
+    expect result.x + result.width <= table.x + table.width
+  }
+}

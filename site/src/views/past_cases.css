@@ -6,3 +6,4 @@
 }
 
 .past { --row-background: var(--paper); }
+.result { display: block; min-width: 10rem; white-space: normal; }

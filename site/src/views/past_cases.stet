@@ -64,6 +64,7 @@ pub view PastCases(cases: [Case]) {
           "given" => if row.given is some(given) { "{dollars(given)}" } else { "None" }
           "price" => "{dollars(row.price)}"
           "outcome" => <span
+            class="result"
             class.success={row.is_right}
             class.danger={row.given is not none and not row.is_right}
           >

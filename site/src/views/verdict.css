@@ -43,6 +43,7 @@
 .slip { padding-left: 0.75rem; border-left: 3px solid var(--red); }
 .slip h4 { margin: 0 0 0.15rem; font-size: 1.05rem; }
 .others { padding: 0; color: var(--muted-foreground); font-size: 0.88rem; list-style: none; }
+.doubt { padding: 0.5rem 0.7rem; border-radius: 5px; background: var(--tint); font-size: 0.88rem; }
 
 .chips { display: flex; flex-wrap: wrap; gap: 0.35rem; padding: 0; list-style: none; }
 

@@ -65,7 +65,9 @@ view Figures(answer: Answer?, right: Quote) {
 }
 
 view Findings(job: Job, answer: Answer) {
-  match diagnose(job.card, job.lots, answer) {
+  finding = diagnose(job.card, job.lots, answer)
+
+  match finding {
     :right => <Credits earned={credited_steps(job.card, job.lots, answer)}/>
     :traced(found) => <Slips lead="Your figures fit this" card={job.card} found={found}/>
     :weight_traced(found) => <Slips lead="Your weight fits this" card={job.card} found={found}/>
@@ -79,6 +81,7 @@ view Findings(job: Job, answer: Answer) {
       "No usual slip gives these figures. Go through the working a line at a time."
     </p>
   }
+  <Doubt steps={finding.steps_in_doubt()}/>
 }
 
 view Slips(lead: Str, card: Card, found: [Reworking]) {
@@ -103,6 +106,21 @@ view Slips(lead: Str, card: Card, found: [Reworking]) {
       }
     </ul>
   }
+}
+
+view Doubt(steps: [Step]) {
+  if steps.is_empty() { return }
+
+  <p class="doubt">
+    "Your figures can't tell which it was, so "
+    for i, step in steps key i {
+      if i > 0 {
+        if i == steps.size - 1 { " and " } else { ", " }
+      }
+      <b>{step.title}</b>
+    }
+    if steps.size == 1 { " keeps its credits." } else { " keep their credits." }
+  </p>
 }
 
 view Credits(earned: [Step]) {

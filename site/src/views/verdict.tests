@@ -86,3 +86,35 @@ test "the advice for one of two slips uses the figures that the other left her w
   expect tab.texts(css(".slip p"))[0]
     .starts_with("The space that it takes counts as 61.25 kg, but the scale says 66.0 kg.")
 }
+
+test "when her figures point to different steps, she's told which keep their credits" {
+  // These fit two slips, then two pairs that both leave off the fuel, and then only by the weight.
+  price = each("345.56", "295.35", "500")
+  tab = open_with(bulky())
+  send(tab, "55", price)
+  expect tab.texts(css(".doubt")) == [
+    "Your figures can't tell which it was, so Total the pieces and Convert the bulk keep their "
+      + "credits.",
+  ]
+}
+
+test "one step in doubt, or three, are named in a sentence too" {
+  // The first is 61.7 kg rounded down to a whole kilogram, or else 60.2 kg rounded up to one.
+  (lots, ending) = each(
+    ([lot(1, (100, 74, 50), 60_200)].list(), "Convert the bulk keeps its credits."),
+    (
+      [lot(3, (70, 50, 35), 20_200)].list(),
+      "Total the pieces, Convert the bulk and Round up keep their credits.",
+    ),
+  )
+  tab = open_with(lots)
+  send(tab, "61", "383.26")
+  expect tab.texts(css(".doubt")) == ["Your figures can't tell which it was, so {ending}"]
+}
+
+test "no step is in doubt when all that fits is in one, or when nothing fits" {
+  (weight, price) = each(("20.5", "156.15"), ("73.5", "461.80"), ("70", "400"), ("61.5", "386.40"))
+  tab = open_with([lot(3, (70, 50, 35), 5000)])
+  send(tab, weight, price)
+  expect tab.count(css(".verdict")) == 1 and tab.count(css(".doubt")) == 0
+}

@@ -34,6 +34,9 @@ pub view Working(job: Job, answer: Answer?) {
 
   <section class="paper">
     <h2>"The working"</h2>
+    if @finding.reworkings() is [shown, _, ..] {
+      <p class="muted possibility">"This shows one possibility: " <b>{shown.title()}</b> "."</p>
+    }
     <data_table.Table table={@table} label="The working" cards={false} class="working">
       view cell(row, field) {
         match field {

@@ -126,3 +126,16 @@ test "the steps that earn no credit are just those that the working says change 
   idle = Step.all.filter(step => beside(tab)[Int(step)] == "No change")
   expect tab.texts(css(".idle li")) == idle.map(step => "{step.title}")
 }
+
+test "the working says that it's one possibility, just when there are others" {
+  (weight, price, note) = each(
+    ("55", "345.56", "This shows one possibility: Left out the bulk."),
+    ("55", "500", "This shows one possibility: Left out the bulk."),
+    ("55", "295.35", "This shows one possibility: Left out the bulk + Left off the fuel."),
+    ("73.5", "461.80", ""),
+    ("61.5", "386.40", ""),
+  )
+  tab = open_with(bulky())
+  send(tab, weight, price)
+  expect tab.texts(css(".possibility")).join("") == note
+}
