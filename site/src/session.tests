@@ -1,5 +1,5 @@
 import json
-import test_tabs { BrowserTab, css, open_tab }
+import test_tabs { BrowserTab, css, open_blank_tab, open_tab }
 import ./rules/marking { Answer }
 import ./rules/rework { rework }
 import ./rules/samples { bulky }
@@ -115,4 +115,35 @@ test "what she types stays with its shipment, whatever happens to the page" (eve
       expect tab.value(css(".verdict textarea")) == typed[0]
     }
   }
+}
+
+// The page saved this when it knew 23 slips.
+const older_drill = concat([
+  `{"progress":{"standings":[["pieces",{"run":1,"slips":0}],["bulk",{"run":1,"slips":0}],`,
+  `["band",{"run":1,"slips":0}],["breaks",{"run":0,"slips":1}]],"owed":["unpaid_break"]},`,
+  `"current":{"number":3,"job":{"card":{"divisor":"standard","increment":"half_kg",`,
+  `"minimum":12500,"rates":[762,647,537,472,382],"fuel_percent":0},"lots":[{"count":3,`,
+  `"length":70,"width":50,"height":51,"grams":26000,"is_weight_total":false}]},"seed":14,`,
+  `"reply":"waiting"},"past":[{"number":1,"job":{"card":{"divisor":"standard",`,
+  `"increment":"half_kg","minimum":9000,"rates":[764,641,544,456,360],"fuel_percent":0},`,
+  `"lots":[{"count":3,"length":100,"width":80,"height":77,"grams":82600,`,
+  `"is_weight_total":false}]},"seed":1,"reply":{"quoted":{"weight":9240000,"price":140448}}},`,
+  `{"number":2,"job":{"card":{"divisor":"standard","increment":"half_kg","minimum":14000,`,
+  `"rates":[625,487,389,318,248],"fuel_percent":0},"lots":[{"count":1,"length":60,"width":50,`,
+  `"height":59,"grams":35400,"is_weight_total":false}]},"seed":11,`,
+  `"reply":{"quoted":{"weight":1065000,"price":17289}}}]}`,
+]).utf8_lossy()
+
+test "an older drill opens with its credits, its owed slips and its open shipment" {
+  tab = open_blank_tab()
+  tab.store(:local, "drill", older_drill)
+  tab.visit("/")
+  expect tab.texts(css(".route li:has(.lit) .name"))
+    == ["Total the pieces", "Convert the bulk", "Rate the band"]
+  expect tab.texts(css(".owed .name")) == ["Try the next break"]
+  expect tab.is_visible("No. 3") and tab.has_text(css(".lots"), "70 × 50 × 51 cm")
+  expect json.encode(saved_drill(tab)) == older_drill
+
+  // The first shipment isn't saved until it has a reply, so it has to be dealt the same way again.
+  expect saved_drill(tab).past[0].job == first_drill.current.job
 }
