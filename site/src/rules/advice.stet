@@ -15,6 +15,8 @@ pub fn explain(slip: Slip, card: Card, hers: Quote) -> Text {
   match slip {
     :no_count => "Every piece flies, so multiply by the number of pieces before anything else."
     :one_volume => "The dimensions are of one piece. Multiply its volume by the number of pieces."
+    :one_weight =>
+      "The customer gave the weight of each piece. Multiply it by the number of pieces."
     :total_multiplied => "The customer gave a weight for the whole lot, so it isn't multiplied."
     :no_bulk => "The scale says {kg(weighed.actual)}, {link} the space that it takes counts as "
       + "{kg(bulk)}. Work out both, and charge the greater."

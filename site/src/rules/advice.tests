@@ -45,7 +45,7 @@ fn lots_that_show(slip: Slip) -> List<Lot> {
     :other_increment | :no_band | :freight_chopped | :dearer_break | :flat_minimum => bulky()
     :total_multiplied | :no_scale | :no_fuel => dense()
     :compared_by_lot | :rounded_by_lot => mixed()
-    :no_break | :unpaid_break => near_break()
+    :no_break | :unpaid_break | :one_weight => near_break()
     :no_minimum | :fuel_under_minimum => small()
     :band_by_scale => [lot(1, (100, 60, 46), 40_000)]
     :fuel_chopped | :rounded_at_end => [lot(1, (10, 10, 10), 56_500)]
@@ -56,6 +56,7 @@ fn lots_that_show(slip: Slip) -> List<Lot> {
 const lessons = """
   Total the pieces > Counted one piece > Every piece flies, so multiply by the number of pieces before anything else.
   Total the pieces > Took the volume of one piece > The dimensions are of one piece. Multiply its volume by the number of pieces.
+  Total the pieces > Took the weight of one piece > The customer gave the weight of each piece. Multiply it by the number of pieces.
   Total the pieces > Multiplied a total weight > The customer gave a weight for the whole lot, so it isn't multiplied.
   Convert the bulk > Left out the bulk > The scale says 54.6 kg, but the space that it takes counts as 61.25 kg. Work out both, and charge the greater.
   Convert the bulk > Used the other divisor > You divided by 5,000, and this card says 6,000.

@@ -56,7 +56,8 @@ pub fn build(aim: Slip, level: Level, seed: Int, purpose: Purpose = :practice) -
     if answer.matches(rework(result.card, result.lots, [aim])) {
       diagnose(result.card, result.lots, answer).likeliest() is [named]
         and named.step == aim.step
-        and (named == aim or aim is :one_volume | :fuel_under_minimum | :rounded_at_end)
+        and (named == aim
+          or aim is :one_volume | :one_weight | :fuel_under_minimum | :rounded_at_end)
     }
   }
 
@@ -127,6 +128,7 @@ fn opens_well(job: Job, aim: Slip) -> Bool {
 // in its own step.
 table stand_in(slip: Slip) -> Slip {
   :one_volume         => :no_count
+  :one_weight         => :no_count
   :fuel_under_minimum => :no_fuel
   :rounded_at_end     => :fuel_chopped
   else                => slip
@@ -157,8 +159,9 @@ fn propose(edit rng: Rng, aim: Slip, level: Level) -> Job {
   greater = draw_point(edit rng, card, side) * rng.between(side.low, side.high) / 100
 
   // The other weight is seldom far behind, so a glance won't tell which is the greater. But unless
-  // one piece's bulk outweighs the scale, taking it alone looks just like leaving the bulk out.
-  share = if aim == :one_volume { rng.between(22, 45) } else { rng.between(76, 97) }
+  // one piece's bulk outweighs the scale, taking it alone looks just like leaving the bulk out. The
+  // same goes the other way for one piece's weight.
+  share = if aim is :one_volume | :one_weight { rng.between(22, 45) } else { rng.between(76, 97) }
   lesser = greater * share / 100
   (actual, volumetric) = if rng.chance(0.55) { (lesser, greater) } else { (greater, lesser) }
   volume = volumetric * card.divisor.cm3_per_kg / kilogram

@@ -26,6 +26,7 @@ test "a slip in the weight is found even when the minimum hides it from the pric
 
 test "two slips at once are found" {
   expect traced(near_break(), 88_500, 475_25) == [[:no_break, :no_fuel]]
+  expect traced(near_break(), 80_000, 429_60) == [[:no_fuel, :no_scale], [:no_fuel, :one_weight]]
 }
 
 test "an unrounded weight is found, however many of its digits were kept" {

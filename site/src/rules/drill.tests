@@ -47,6 +47,17 @@ test "someone who always takes one piece's volume is soon caught, and only in th
   expect Step.all.filter(step => drill.progress.standing(step).slips > 0) == [:pieces]
 }
 
+test "someone who always takes one piece's weight is caught, and only in that step" {
+  start = each(1..=20)
+  var drill = Drill(start)
+  for number in 1..=30 {
+    drill.quote_with([:one_weight])
+    drill.advance(100 * start + number)
+  }
+
+  expect Step.all.filter(step => drill.progress.standing(step).slips > 0) == [:pieces]
+}
+
 // A drill that owes just this slip, with two credits in its step, and has moved on from `number`.
 fn following_up(slip: Slip, number: Int, seed: Int) -> Drill {
   saved = `{"standings": [["STEP", {"run": 2, "slips": 0}]], "owed": ["SLIP"]}`

@@ -16,7 +16,12 @@ pub spec fn is_weighed_with(card: Card, lots: [Lot], slips: [Slip], weighing: We
 }
 
 pub spec fn scale_weight(lot: Lot, slips: [Slip]) -> Int {
-  is_multiplied = not lot.is_weight_total or slips.has(:total_multiplied)
+  is_multiplied = if lot.is_weight_total {
+    slips.has(:total_multiplied)
+  } else {
+    not slips.has(:one_weight)
+  }
+
   30 * lot.grams * (if slips.has(:no_count) or not is_multiplied { 1 } else { lot.count })
 }
 

@@ -106,6 +106,12 @@ test "slips that share a step restart it" {
     == ([:pieces], [:no_count, :one_volume])
 }
 
+test "one piece's weight is owed beside the scale, and is counted beside its own step's slip" {
+  expect counted_and_owed(near_break(), 80_000, 502_63) == ([], [:no_scale, :one_weight])
+  expect counted_and_owed([lot(2, (40, 30, 30), 30_200)], 30_500, 232_32)
+    == ([:pieces], [:no_count, :one_weight])
+}
+
 test "pairs restart just the step that's in them all" {
   expect counted_and_owed(bulky(), 55_000, 295_35) == ([:fuel], [:no_bulk, :no_fuel, :one_volume])
 }

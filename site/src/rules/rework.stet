@@ -77,9 +77,16 @@ fn weigh_together(card: Card, lots: [Lot], slips: [Slip]) -> Weighing {
 fn actual_weight(lots: [Lot], slips: [Slip]) -> Weight {
   claim result == lots.sum(lot => meanings.scale_weight(lot, slips))
 
-  if slips.has(:no_count) { return lots.sum(lot => lot.stated_weight()) }
-  if slips.has(:total_multiplied) { return lots.sum(lot => lot.count * lot.stated_weight()) }
-  lots.sum(lot => lot.weight())
+  lots.sum(lot => lot_weight(lot, slips))
+}
+
+fn lot_weight(lot: Lot, slips: [Slip]) -> Weight {
+  claim result == meanings.scale_weight(lot, slips)
+
+  if slips.has(:no_count) { return lot.stated_weight() }
+  if slips.has(:one_weight) and not lot.is_weight_total { return lot.stated_weight() }
+  if slips.has(:total_multiplied) { return lot.count * lot.stated_weight() }
+  lot.weight()
 }
 
 fn total_volume(lots: [Lot], slips: [Slip]) -> Int {

@@ -28,6 +28,18 @@ test "the weighing can be altered" {
   expect with_slips(mixed(), [:rounded_by_lot]) == "46.0 kg, $289.01"
 }
 
+test "taking one piece's weight leaves the volumes and a whole line's weight as they are" {
+  expect with_slips(near_break(), [:one_weight]) == "80.0 kg, $502.63"
+
+  // One line is 2 × 30.2 kg, and the other is 12 kg for all three.
+  both = [
+    lot(2, (40, 30, 30), 30_200),
+    Lot { ..lot(3, (30, 20, 20), 12_000), is_weight_total: true },
+  ]
+  expect with_slips(both, [:one_weight]) == "42.5 kg, $282.73"
+  expect with_slips(both, [:one_weight, :total_multiplied]) == "66.5 kg, $417.82"
+}
+
 test "the pricing can be altered" {
   light = [lot(1, (100, 60, 46), 40_000)]
   expect with_slips(light, [:band_by_scale]) == "46.0 kg, $350.37"

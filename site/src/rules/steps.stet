@@ -29,6 +29,7 @@ pub table Slip       | step: Step | title: Str {
   other_divisor      | :bulk      | "Used the other divisor"
   other_increment    | :rounding  | "Rounded to the wrong increment"
   one_volume         | :pieces    | "Took the volume of one piece"
+  one_weight         | :pieces    | "Took the weight of one piece"
   total_multiplied   | :pieces    | "Multiplied a total weight"
   compared_by_lot    | :greater   | "Compared line by line"
   rounded_by_lot     | :rounding  | "Rounded line by line"
