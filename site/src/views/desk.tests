@@ -1,6 +1,6 @@
 // A trainee who knows only what's on the screen. Her sums share no code with the page's.
 import test_tabs { BrowserTab, css, open_blank_tab, open_tab, role }
-import ../rules/samples { bulky }
+import ../rules/samples { bulky, near_break, small }
 import ../trainee { digits, open_with, read_line, send }
 
 with test_tabs
@@ -87,4 +87,11 @@ test "the form asks for the cheapest price, in the card's units" {
   tab = open_tab("/")
   expect tab.is_visible("Find the cheapest price that the card permits.")
   expect tab.texts(css(".quote-form .figures label")) == ["Chargeable weight kg", "Total price USD"]
+}
+
+test "the form says that either weight is accepted, whether or not there's a break to claim" {
+  expect open_with(each(near_break(), bulky(), small())).is_visible(
+    "Where a break is claimed, either the shipment's own chargeable weight or the break's is "
+      + "accepted."
+  )
 }

@@ -49,6 +49,10 @@ pub view QuoteForm(lots: [Text], on.reply: Reply) {
         on.write={session.write_price(value)}
       />
     </div>
+    <small class="muted">
+      "Where a break is claimed, either the shipment's own chargeable weight or the break's is "
+      "accepted."
+    </small>
     if @is_weight_bad {
       <p role="alert">
         "Give the weight as a number such as 92.5 or 1200, with up to three decimals after a point."
