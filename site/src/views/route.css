@@ -60,10 +60,11 @@ small { color: var(--tone); font-size: 0.78rem; }
   color: var(--paper);
 }
 
-/* A phone has room only for the pips. The logbook names the steps. */
+/* A phone has two stops on each line, with their pips beside their names. */
 @media (width < 44rem) {
-  .route { margin-bottom: 0.4rem; }
-  .pips { gap: 2px; padding: 4px; }
+  .route { grid-template-columns: repeat(2, minmax(0, 1fr)); gap: 0.25rem 0.5rem; margin-block: -0.6rem 0.6rem; }
+  li { grid-template-columns: auto 1fr; justify-items: start; column-gap: 0.4rem; font-size: 0.8rem; line-height: 1.2; text-align: start; }
+  li + li::before { content: none; }
+  .pips { grid-row: span 2; align-self: center; gap: 2px; margin: 0; padding: 4px; }
   .pips i { width: 7px; height: 7px; }
-  .name, small { position: absolute; width: 1px; height: 1px; overflow: hidden; opacity: 0; }
 }

@@ -1,5 +1,5 @@
 import test_tabs { BrowserTab, css }
-import ../rules/samples { bulky, near_break }
+import ../rules/samples { bulky, mixed, near_break }
 import ../trainee { open_with, send, send_with }
 
 with test_tabs
@@ -70,4 +70,14 @@ test "a step that's under suspicion isn't shown as signed off" {
   expect tab.texts(css(".signed .name")) == ["Round up", "Rate the band", "Add the fuel"]
   tab.click("Logbook")
   expect tab.texts(css(".stats dd"))[1] == "3 of 8" and tab.count(css(".standings .success")) == 3
+}
+
+test "a phone's first screen has each step's name and standing, and the message's words" {
+  tab = open_with(mixed())
+  tab.resize(390, 664)
+  message = tab.bounding_box(css(".message"))
+  labels = tab.bounding_boxes(css(".route .name, .route small"))
+  expect labels.size == 16 and not tab.overflows_horizontally(css(".route, .route li"))
+  expect labels.all(it => it.width > 40.0 and it.height > 12.0 and it.y + it.height <= message.y)
+  expect tab.bounding_boxes(css(".message p, .lots")).all(it => it.y + it.height <= 664.0)
 }
