@@ -1,9 +1,11 @@
-import test_tabs { css, open_tab, role }
-import ./rules/builder { Job }
+import test_tabs { BrowserTab, css, open_tab, role }
+import ./rules/builder { Job, build }
 import ./rules/card { Card }
+import ./rules/lessons { Lesson }
 import ./rules/pricing { quote }
 import ./rules/samples { bulky, mixed, near_break, sample_card, small }
-import ./trainee { open_with, saved_job, send }
+import ./rules/steps { Slip }
+import ./trainee { open_with, saved_job, send, send_with }
 
 with test_tabs
 
@@ -151,5 +153,34 @@ test "a right weight with a decimal comma and three places isn't marked as 61 to
   expect tab.count(css(".verdict")) == 0
   expect tab.has_text(role(:alert), "Give the weight") and tab.is_focused("Chargeable weight")
   send(tab, "61,5", "386,40")
+  expect tab.is_visible("Right to the cent")
+}
+
+fn has_loose_kg(tab: BrowserTab) -> Bool {
+  "0123456789".chars.any(digit => tab.has_text(css("body"), "{digit} kg"))
+}
+
+test "no weight on the desk can break from its kg, whichever slip she makes" {
+  set_time_limit(2m)
+  slip = each(Slip.all)
+  Job { card, lots } = build(slip, :full, 0)
+  tab = open_with(lots, card)
+  expect tab.has_text(css(".lots"), "\u{a0}kg") and not has_loose_kg(tab)
+  send_with(tab, [slip])
+  expect not has_loose_kg(tab)
+}
+
+test "no weight in a lesson can break from its kg" {
+  tab = open_tab("/")
+  tab.click("Learn")
+  tab.click("Show an example: {each(Lesson.all).title}")
+  expect tab.has_text(css(".outcome"), "\u{a0}kg") and not has_loose_kg(tab)
+}
+
+test "a weight that's copied from the page is read by the scratchpad and the form" {
+  tab = open_with(bulky())
+  tab.type("Scratchpad", "3 × 18.2\u{a0}kg")
+  expect tab.is_visible("54.6")
+  send(tab, "61.5\u{a0}kg", "386.40")
   expect tab.is_visible("Right to the cent")
 }

@@ -30,14 +30,14 @@ pub fn explain(slip: Slip, card: Card, hers: Quote) -> Text {
       + "up, even when the {increment} below is nearer."
     :other_increment => "This card rounds up to the next {increment}."
     :rounded_by_lot => "Round once, on the total. Rounding each line adds weight that isn't there."
-    :no_band => "The N rate is for shipments under 45 kg. {in_band(own)}"
+    :no_band => "The N rate is for shipments under 45\u{a0}kg. {in_band(own)}"
     :band_by_scale => "The chargeable weight picks the band, and not the scale. {in_band(own)}"
     :freight_chopped => "Freight goes to the nearest cent, and half a cent rounds up."
     :no_break => "{costs(own)}, but {costs(pricing.cheapest(card, own))}. The card lets you pay "
       + "for the heavier weight."
     :dearer_break => "{costs(billed)}, but {costs(own)}. Claim a break only when it's cheaper."
-    :unpaid_break =>
-      "To get the {billed.band.label} rate, you have to pay for all " + "{billed.band.from_kg} kg."
+    :unpaid_break => "To get the {billed.band.label} rate, you have to pay for all "
+      + "{billed.band.from_kg}\u{a0}kg."
     :no_minimum => "The freight comes to {dollars(billed.amount)}, which is below the card's "
       + "minimum of {minimum}."
     :flat_minimum => "The minimum of {minimum} is only a floor, and this freight comes to "

@@ -2,12 +2,12 @@ import ./builder { Job, build }
 import ./diagnosis { diagnose }
 import ./marking { Answer }
 import ./rework { changes_price, rework }
-import ./samples { bulky, dense, lot, mixed, near_break, sample_card, small }
+import ./samples { as_read, bulky, dense, lot, mixed, near_break, sample_card, small }
 import ./shipment { Lot }
 import ./steps { Step }
 
 fn advice(slip: Slip, lots: [Lot]) -> Text {
-  explain(slip, sample_card, rework(sample_card, lots, [slip]))
+  as_read(explain(slip, sample_card, rework(sample_card, lots, [slip])))
 }
 
 fn opening(slip: Slip, lots: [Lot]) -> Text { advice(slip, lots).cut_text(". ").0 }
@@ -92,7 +92,7 @@ test "every slip is in its own step, has its own name, and teaches the card's ru
 
 // The weights and prices in a text, in order.
 fn figures_in(text: Str) -> List<F64> {
-  text.split(' ').list().filter_map(word => {
+  as_read(text).split(' ').list().filter_map(word => {
     plain = word.replace(",", "").replace("$", "")
     (plain.strip_suffix(".") else plain).to_float()
   })

@@ -31,9 +31,9 @@ pub table Divisor | cm3_per_kg: Int {
 }
 
 // What the chargeable weight is rounded up to.
-pub table Increment | label: Str | weight: Int {
-  half_kg           | "0.5 kg"   | 15_000
-  whole_kg          | "whole kg" | 30_000
+pub table Increment | label: Str    | weight: Int {
+  half_kg           | "0.5\u{a0}kg" | 15_000
+  whole_kg          | "whole kg"    | 30_000
 }
 
 // In cents a kilogram.

@@ -14,7 +14,7 @@ pub fn Rule.label(self) -> Text {
   match self {
     :minimum => "Minimum"
     :rated(band) => "{band.label} rate"
-    :claimed(band) => "As {band.from_kg} kg"
+    :claimed(band) => "As {band.from_kg}\u{a0}kg"
   }
 }
 

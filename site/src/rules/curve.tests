@@ -1,10 +1,10 @@
-import ./samples { bulky, near_break, sample_card, small }
+import ./samples { as_read, bulky, near_break, sample_card, small }
 import ./shipment { Lot }
 import ./units { kg }
 
 fn described(lots: [Lot]) -> List<Text> {
   points = points_around(sample_card, pricing.quote(sample_card, lots))
-  stretches(points).map(it => "{it.rule.label()}: {kg(it.first)} to {kg(it.last)}")
+  stretches(points).map(it => as_read("{it.rule.label()}: {kg(it.first)} to {kg(it.last)}"))
 }
 
 test "the minimum gives way where the rate first passes it" {

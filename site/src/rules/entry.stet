@@ -3,7 +3,8 @@ import ./marking { AnswerPrice, AnswerWeight }
 import ./units { gram }
 
 pub fn read_weight(typed: Str) -> AnswerWeight? {
-  lowered = typed.trim().lower_ascii()
+  // A weight that's copied from the page has a no-break space.
+  lowered = typed.replace("\u{a0}", " ").trim().lower_ascii()
   number = lowered.strip_suffix("kgs") else lowered.strip_suffix("kg") else lowered
   AnswerWeight.of(try read_decimal(number.trim(), places: 3) * gram)
 }

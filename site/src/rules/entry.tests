@@ -57,7 +57,7 @@ test "any weight reads as what was typed, and is shown the same way" (weight: An
   expect read_weight(kg(30 * grams, places: 3)) == 30 * grams
 
   tenths = grams / 100
-  expect kg(3000 * tenths).replace(",", "") == "{tenths / 10}.{tenths % 10} kg"
+  expect kg(3000 * tenths).replace(",", "") == "{tenths / 10}.{tenths % 10}\u{a0}kg"
 }
 
 test "the largest figures are read, and a step beyond them is refused" {
@@ -80,7 +80,7 @@ test "a weight is shown on the side of each tenth that it's on" (tenths: u16, of
 }
 
 fn kilograms_in(text: Str) -> F64 {
-  text.replace(",", "").replace(" kg", "").to_float() else panic("it's a number")
+  text.replace(",", "").replace("\u{a0}kg", "").to_float() else panic("it's a number")
 }
 
 // Writes a number of thousandths with this many places, and with or without a mark for thousands.

@@ -42,7 +42,7 @@ pub fn summary(right: Quote) -> Text {
   ending = match rule_of(right.pricing) {
     :minimum => "which pays the minimum"
     :rated(band) => "which pays the {band.label} rate"
-    :claimed(band) => "which is cheaper as {band.from_kg} kg"
+    :claimed(band) => "which is cheaper as {band.from_kg}\u{a0}kg"
   }
 
   "The {winner} makes it {kg(right.weighing.chargeable)}, {ending}."

@@ -1,9 +1,9 @@
-import ./samples { bulky, dense, lot, mixed, near_break, sample_card, small }
+import ./samples { as_read, bulky, dense, lot, mixed, near_break, sample_card, small }
 import ./units { dollars, kg }
 
 fn summary(card: Card, lots: [Lot]) -> Text {
   Quote { weighing, pricing } = quote(card, lots)
-  "{kg(weighing.chargeable)} as {kg(pricing.billed.weight)}, {dollars(pricing.total)}"
+  as_read("{kg(weighing.chargeable)} as {kg(pricing.billed.weight)}, {dollars(pricing.total)}")
 }
 
 test "bulk is charged when it's the greater" {

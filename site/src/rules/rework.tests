@@ -1,10 +1,10 @@
-import ./samples { bulky, dense, lot, mixed, near_break, sample_card, small }
+import ./samples { as_read, bulky, dense, lot, mixed, near_break, sample_card, small }
 import ./shipment { Shipment }
 import ./units { dollars, kg }
 
 fn with_slips(lots: [Lot], slips: [Slip]) -> Text {
   reworked = rework(sample_card, lots, slips)
-  "{kg(reworked.weighing.chargeable)}, {dollars(reworked.pricing.total)}"
+  as_read("{kg(reworked.weighing.chargeable)}, {dollars(reworked.pricing.total)}")
 }
 
 test "each step can be left out" {

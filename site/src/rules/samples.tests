@@ -56,3 +56,6 @@ pub fn answers_with(card: Card, lots: [Lot], slip: Slip) -> List<Answer> {
 
   answers
 }
+
+// Gives a text plain spaces, so that a test can spell out what it should say.
+pub fn as_read(text: Str) -> Text { text.replace("\u{a0}", " ") }

@@ -1,15 +1,15 @@
-import ./samples { bulky, dense, lot, mixed, near_break }
+import ./samples { as_read, bulky, dense, lot, mixed, near_break }
 
 test "every wording says whether the weight is of each piece or of them all" {
-  expect descriptions(bulky()[0]) == [
+  expect descriptions(bulky()[0]).map(it => as_read(it)) == [
     "3 cartons, each 70 × 50 × 35 cm and 18.2 kg",
     "3 cartons of 18.2 kg apiece, each 70 × 50 × 35 cm",
   ]
-  expect descriptions(dense()[0]) == [
+  expect descriptions(dense()[0]).map(it => as_read(it)) == [
     "4 cartons, each 60 × 40 × 30 cm, 57.2 kg in total",
     "4 cartons weighing 57.2 kg together, each 60 × 40 × 30 cm",
   ]
-  expect descriptions(lot(1, (120, 80, 95), 140_000))
+  expect descriptions(lot(1, (120, 80, 95), 140_000)).map(it => as_read(it))
     == ["1 pallet, 120 × 80 × 95 cm, 140.0 kg", "1 pallet of 140.0 kg, measuring 120 × 80 × 95 cm"]
 }
 

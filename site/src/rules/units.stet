@@ -30,17 +30,18 @@ pub fn kg_number(weight: Weight, places: Int = 2) -> Text {
   "{(rounded / scale).with_commas()}.{decimals}"
 }
 
-pub fn kg(weight: Weight, places: Int = 2) -> Text { "{kg_number(weight, places)} kg" }
+// Every weight on the page has a no-break space, so that a line never ends before its "kg".
+pub fn kg(weight: Weight, places: Int = 2) -> Text { "{kg_number(weight, places)}\u{a0}kg" }
 
 pub fn dollars(amount: Cents) -> Text {
   "${(amount / 100).with_commas()}.{(amount % 100).zero_pad(2)}"
 }
 
-expect kg(45 * kilogram) == "45.0 kg"
-expect kg(277 * kilogram / 3) == "92.33 kg"
-expect kg(99_996 * gram) == "99.996 kg"
-expect kg(100 * kilogram + 1) == "100.00003 kg"
-expect kg(1_200_050 * gram) == "1,200.05 kg"
-expect kg(92_333 * gram, places: 3) == "92.333 kg"
+expect kg(45 * kilogram) == "45.0\u{a0}kg"
+expect kg(277 * kilogram / 3) == "92.33\u{a0}kg"
+expect kg(99_996 * gram) == "99.996\u{a0}kg"
+expect kg(100 * kilogram + 1) == "100.00003\u{a0}kg"
+expect kg(1_200_050 * gram) == "1,200.05\u{a0}kg"
+expect kg(92_333 * gram, places: 3) == "92.333\u{a0}kg"
 expect dollars(5) == "$0.05"
 expect dollars(123_450) == "$1,234.50"

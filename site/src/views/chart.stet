@@ -91,7 +91,7 @@ view Grid(frame: Frame) {
   }
   for tick in frame.x.ticks(kilogram) {
     <text class="weight-tick" x={frame.x.place(tick * kilogram)} y={bottom + 18.0}>
-      "{tick} kg"
+      "{tick}\u{a0}kg"
     </text>
   }
 }

@@ -45,7 +45,7 @@ fn rate_rows(card: Card) -> List<RateRow> {
   var rows =
     [RateRow { band: "M", weights: "Minimum charge", charge: dollars(card.minimum) }].list()
   for band in Band.all {
-    weights = if band == :normal { "Under 45 kg" } else { "{band.from_kg} kg and over" }
+    weights = if band == :normal { "Under 45\u{a0}kg" } else { "{band.from_kg}\u{a0}kg and over" }
     rows.push(RateRow { band: band.label, weights, charge: "{dollars(card.rate(band))}/kg" })
   }
 

@@ -37,6 +37,6 @@ fn reason(rule: Rule) -> Text {
   match rule {
     :minimum => "since the minimum applies"
     :rated(band) => "at the {band.label} rate"
-    :claimed(band) => "since it's cheaper as {band.from_kg} kg"
+    :claimed(band) => "since it's cheaper as {band.from_kg}\u{a0}kg"
   }
 }
