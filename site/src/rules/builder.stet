@@ -111,6 +111,12 @@ fn is_likeliest(job: Job, aim: Slip) -> Bool {
 // Whether making the slip would restart its step. An unrounded weight also has to look unrounded
 // when it's written to one place, or it couldn't be traced.
 fn settles(job: Job, aim: Slip) -> Bool {
+  claim every answer: Answer {
+    if result and answer.matches(rework(job.card, job.lots, [aim])) {
+      diagnose(job.card, job.lots, answer).sure_slips(aim.step) > 0
+    }
+  }
+
   half_kg = Increment.half_kg.weight
   past = rework(job.card, job.lots, [aim]).weighing.chargeable % half_kg
   (past == 0 or 100 * gram <= past <= half_kg - 100 * gram)
@@ -154,6 +160,8 @@ fn is_clear_cut(job: Job) -> Bool {
 }
 
 fn propose(edit rng: Rng, aim: Slip, level: Level) -> Job {
+  claim every lot in result.lots { lot.grams % 100 == 0 }
+
   card = draw_card(edit rng, has_fuel: aim.step == :fuel or (level == :full and rng.chance(0.7)))
   side = draw_side(edit rng, aim)
   greater = draw_point(edit rng, card, side) * rng.between(side.low, side.high) / 100
