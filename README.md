@@ -37,9 +37,9 @@ The brief left these open.
 - The answer is the weight and the price together. So a step can earn credit by changing just the
   weight, as on a shipment that pays the minimum. Only a right answer earns any.
 - Three credits sign a step off. Giving up counts neither way.
-- A wrong answer starts a step again only if every slip or pair that fits it has a slip in that step,
-  and likewise where only the weight is traced. Only such a step has a slip counted, or two if every
-  pair has both there. Pairs are tried only when no single slip fits.
+- A wrong answer starts a step again only if every slip or pair that fits it has a slip in that
+  step, and likewise where only the weight is traced. Only such a step has a slip counted, or two if
+  every pair has both there. Pairs are tried only when no single slip fits.
 - Every slip that fits is explained and owed, with the likeliest first. A slip is put right by a
   right answer on a shipment where it would have changed the price.
 - When what fits points to different steps, the verdict names those that keep their credits for that
@@ -64,6 +64,8 @@ The brief left these open.
   scratchpad is cleared with each new shipment.
 - A comma before one or two last digits is a decimal mark. In a quote, "92,500" could be either
   mark, so you're asked again. The scratchpad reads it as thousands, as the card prints them.
+- The logbook and the verdict explain an old answer by today's rules, but its credits aren't counted
+  again. A shipment that an older page left open stays as it was dealt, so it may not settle a slip.
 - If the saved progress can't be read, the drill starts again and says so.
 
 ## What's proved
@@ -80,10 +82,10 @@ These hold for every card and shipment, whenever the call returns. No proof rule
 
 **Slips** (`rework.stet`, `skipping.stet`, `diagnosis.stet`)
 
-- With any of the 23 slips, alone or together, every figure of a reworked quote is the one that
+- With any of the 24 slips, alone or together, every figure of a reworked quote is the one that
   `meanings.stet` defines. With none, it's the right quote. What skipping each of the eight steps
   gives is proved a second way, against the right quote and without those definitions.
-- If one slip gives exactly a wrong answer's figures, it's found, and what's counted is a single
+- If one slip gives exactly a wrong answer's figures, it's found, and what's named first is a single
   slip that's no lower in the table in `steps.stet`. If only a pair does, the pair is found, unless
   the answer can be read as an unrounded weight that was cut short.
 - A working that's shown as yours is what its slips give, and has your figures, or just your weight
@@ -99,8 +101,9 @@ These hold for every card and shipment, whenever the call returns. No proof rule
   is quoted, and that answer is recorded once. An open shipment can't be swapped, and a second
   reply, or one meant for another shipment, changes nothing. Giving up counts neither way.
 - A right answer adds one to each step that earned credit, and puts right just the owed slips that
-  would have changed its price. A wrong one restarts just the steps of its likeliest slip or pair,
-  and owes every slip that was found, with the likeliest first.
+  would have changed its price. A wrong one restarts, and counts a slip against, just the steps that
+  are in every slip or pair that was found. It owes all of those slips, with the likeliest first.
+- If one slip gives exactly your figures, no other step loses credits or has a slip counted.
 - A step is signed off exactly when it has three credits and no slip that's owed.
 - A new shipment's price is changed by the latest slip that's owed, and by skipping its step, unless
   it's one of the two that apply a rule where it doesn't belong. With none owed, it's changed by a
@@ -114,8 +117,8 @@ experimental model of a page. The proofs stop there: that the page passes on wha
 nothing else over the drill, and draws the result, is only tested. Progress that was edited by hand
 in the browser's storage is believed.
 
-**Checked on every call:** a new shipment's price is changed by the slip that it's sized for, making
-just that slip restarts its own step and no other, and no heavier break ties with its right price.
+**Checked on every call:** a new shipment's price is changed by the slip that it's sized for, and no
+heavier break ties with its right price. On a follow-up, that slip's exact figures restart its step.
 The builder proposes shipments at random and tests each, and would panic after 20,000 misses. A test
 finds that every slip suits at least one in a hundred. That its weights are in tenths of a kilogram,
 which the message shows in full, is proved.
@@ -133,9 +136,12 @@ which the message shows in full, is proved.
   drill's rules after each. Others send quotes from two tabs, and from a stale one, and reload or
   close the page in the middle of a quote. The browser has no lock on its storage, so if two tabs
   save within a few milliseconds, one change may be lost.
-- That an unrounded weight which was cut short is found, which of several pairs is likeliest, and
+- That an unrounded weight which was cut short is found, costs no other step its credits, and
+  restarts its own on a follow-up. That every slip is found where only the weight is traced.
+- Which of several pairs is likeliest, which steps the verdict names as keeping their credits, and
   which step is practiced when you haven't chosen one.
-- That shipments fall near the takeover points, on both sides, and that the first three are gentle.
+- That shipments fall near the takeover points, on both sides, that the first three are gentle, and
+  how soon taking one piece's volume is caught.
 - Reading typed figures, the scratchpad, and all else that's drawn.
 
 ## The code
