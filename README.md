@@ -30,6 +30,23 @@ pages are experimental, and it has only been tried in Chromium.
    several are owed, the latest comes first.
 5. **If you make just one of the listed slips, you never lose credits in another step.**
 6. **If you make the slip that a follow-up was sized for, its step starts again.**
+7. **The right quote comes from the figures that the customer wrote,** converted as the card says.
+   An inch is 2.54 cm, and each converted side goes to the nearest whole centimeter, with a half
+   going up. A pound is 0.4536 kg, and converted weights aren't rounded.
+8. **A message in centimeters and kilograms never earns or costs a credit in Convert the units,**
+   and none of that step's slips is used to explain an answer to it.
+
+Inches and pounds work like this.
+
+- Each line gives its sides in centimeters or whole inches, and its weight in kilograms or whole
+  pounds. No converted figure is shown until you've answered, and you answer in kilograms.
+- Convert the units is the first of nine steps. Each of its six slips applies to every line that it
+  can. Three are likelier than any other slip, and three are less likely.
+- The first three shipments are metric, unless you've chosen that step or owe one of its slips.
+  After that, a quarter to a half have inches or pounds if you're always right, or all of them while
+  you've chosen that step. They also turn up on shipments that are sized for other steps.
+- A drill that was saved before there were inches and pounds opens as it was, with no credits in
+  Convert the units.
 
 The brief left these open.
 
