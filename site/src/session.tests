@@ -1,5 +1,5 @@
 import json
-import test_tabs { BrowserTab, css, open_blank_tab, open_tab }
+import test_tabs { BrowserTab, css, open_blank_tab, open_tab, role }
 import ./rules/marking { Answer }
 import ./rules/rework { rework }
 import ./rules/samples { bulky }
@@ -146,4 +146,62 @@ test "an older drill opens with its credits, its owed slips and its open shipmen
 
   // The first shipment isn't saved until it has a reply, so it has to be dealt the same way again.
   expect saved_drill(tab).past[0].job == first_drill.current.job
+}
+
+// The page saved this when it had eight steps, and every message was metric.
+const eight_steps: [u8] = embed "eight_steps.json"
+
+fn open_eight_steps() -> BrowserTab {
+  tab = open_blank_tab()
+  tab.store(:local, "drill", eight_steps.utf8_lossy())
+  tab.visit("/")
+  tab
+}
+
+// Each shipment's lines, right price and result, latest first.
+fn read_logbook(tab: BrowserTab) -> List<Text> {
+  var entries = List<Text>()
+  for row in tab.texts(css(".past tbody td")).chunks(5) {
+    tab.click(role(:button, row[0]))
+    entries.push("{tab.texts(css("dialog .lots li")).join(" / ")} > {row[3]} > {row[4]}")
+    tab.click("Back to the logbook")
+  }
+
+  entries
+}
+
+// This is what that page showed.
+const eight_steps_logbook = """
+  2 cartons, each 30 × 20 × 26 cm, 7.4 kg in total / 1 carton of 4.3 kg, measuring 50 × 40 × 16 cm > $166.60 > Right
+  2 cartons, each 60 × 40 × 50 cm and 22.7 kg > $304.67 > Right
+  5 crates, each 90 × 70 × 59 cm and 79.7 kg > $1,315.05 > Right
+  7 crates weighing 242.6 kg together, each 100 × 80 × 36 cm / 2 crates, each 100 × 80 × 88 cm and 95.3 kg > $1,758.68 > Right
+  2 cartons, each 45 × 35 × 13 cm and 4.4 kg / 1 carton, 40 × 30 × 14 cm, 4.1 kg > $100.00 > Right
+  3 cartons, each 35 × 25 × 26 cm and 2.0 kg / 1 carton of 8.3 kg, measuring 50 × 40 × 19 cm > $177.07 > Right
+  5 crates, each 100 × 80 × 65 cm and 79.7 kg > $1,705.85 > Right
+  7 crates, each 90 × 70 × 65 cm, 530.1 kg in total > $2,156.36 > Right
+  1 carton, 45 × 35 × 14 cm, 3.5 kg / 2 cartons of 3.1 kg apiece, each 30 × 20 × 28 cm > $128.70 > Right
+  3 cartons, each 45 × 35 × 13 cm, 10.9 kg in total > $115.00 > Right
+  1 crate of 100.3 kg, measuring 100 × 80 × 92 cm / 3 crates, each 80 × 60 × 56 cm and 64.9 kg > $1,442.28 > Right
+  7 cartons, each 60 × 50 × 32 cm and 10.7 kg / 7 cartons of 19.9 kg apiece, each 50 × 40 × 26 cm > $1,168.60 > Right
+  5 crates, each 90 × 70 × 48 cm, 212.3 kg in total > $1,223.81 > Wrong, with no usual slip
+  1 carton, 60 × 40 × 50 cm, 25.1 kg > $177.71 > Not quoted
+  1 carton, 50 × 40 × 24 cm, 9.9 kg > $126.00 > Right
+  1 carton of 28.9 kg, measuring 60 × 50 × 31 cm / 1 carton, 60 × 50 × 32 cm, 19.3 kg > $374.67 > Right
+  1 carton of 6.0 kg, measuring 40 × 30 × 17 cm / 1 carton, 45 × 35 × 13 cm, 3.5 kg > $125.35 > Left off the fuel or Added fuel before the minimum
+  4 cartons weighing 3.8 kg together, each 40 × 30 × 21 cm > $124.44 > Right
+  1 crate, 100 × 80 × 148 cm, 179.4 kg > $1,260.00 > Right
+  3 crates, each 100 × 80 × 77 cm and 82.6 kg > $1,404.48 > Left out the bulk or Took the volume of one piece
+  """
+
+test "a drill from before inches and pounds keeps its messages, prices and results" {
+  tab = open_eight_steps()
+  expect tab.texts(css(".lots li")) == [
+    "7 cartons of 12.6 kg apiece, each 50 × 40 × 44 cm",
+    "5 cartons of 25.5 kg apiece, each 60 × 50 × 42 cm",
+  ]
+
+  tab.click("Logbook")
+  expect tab.texts(css(".stats dd")) == ["16 of 19", "8 of 8", "$889.52", "$0.00"]
+  expect read_logbook(tab).join("\n") == eight_steps_logbook
 }
