@@ -142,7 +142,13 @@ test "an older drill opens with its credits, its owed slips and its open shipmen
     == ["Total the pieces", "Convert the bulk", "Rate the band"]
   expect tab.texts(css(".owed .name")) == ["Try the next break"]
   expect tab.is_visible("No. 3") and tab.has_text(css(".lots"), "70 × 50 × 51 cm")
-  expect json.encode(saved_drill(tab)) == older_drill
+
+  // Only the layout of a lot has changed.
+  expect json.encode(saved_drill(tab))
+    == older_drill
+      .replace(`"count"`, `"stet_version":2,"count"`)
+      .replace(`"grams"`, `"side_unit":"centimeters","stated":{"grams"`)
+      .replace(`,"is_weight_total"`, `},"is_weight_total"`)
 
   // The first shipment isn't saved until it has a reply, so it has to be dealt the same way again.
   expect saved_drill(tab).past[0].job == first_drill.current.job

@@ -3,7 +3,7 @@ import json
 import test_tabs { BrowserTab, open_blank_tab }
 import ./rules/builder { Job }
 import ./rules/card { Card }
-import ./rules/drill { Drill }
+import ./rules/drill { Drill, starting_with }
 import ./rules/rework { rework }
 import ./rules/samples { sample_card }
 import ./rules/shipment { Shipment }
@@ -12,11 +12,8 @@ import ./rules/units { dollars, kg }
 
 // Opens the page on a first shipment whose quote has been worked out by hand.
 pub fn open_with(lots: Shipment, card: Card = sample_card) -> BrowserTab {
-  fresh = Drill(1)
-  saved =
-    json.encode(fresh).replace(json.encode(fresh.current.job), json.encode(Job { card, lots }))
   tab = open_blank_tab()
-  tab.store(:local, "drill", saved)
+  tab.store(:local, "drill", json.encode(starting_with(Job { card, lots })))
   tab.visit("/")
   tab
 }

@@ -72,7 +72,9 @@ pub fn build(aim: Slip, level: Level, seed: Int, purpose: Purpose = :practice) -
   claim every_heavier_break_costs_more(result)
 
   // The message gives weights to two places, so it mustn't be priced on digits that it leaves out.
-  claim every lot in result.lots { lot.grams % 100 == 0 }
+  claim every lot in result.lots {
+    if lot.stated is :grams(grams) { grams % 100 == 0 }
+  }
 
   var rng = random.new(seed)
   for _ in 0..most_proposals {
@@ -160,7 +162,9 @@ fn is_clear_cut(job: Job) -> Bool {
 }
 
 fn propose(edit rng: Rng, aim: Slip, level: Level) -> Job {
-  claim every lot in result.lots { lot.grams % 100 == 0 }
+  claim every lot in result.lots {
+    if lot.stated is :grams(grams) { grams % 100 == 0 }
+  }
 
   card = draw_card(edit rng, has_fuel: aim.step == :fuel or (level == :full and rng.chance(0.7)))
   side = draw_side(edit rng, aim)

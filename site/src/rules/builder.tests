@@ -68,7 +68,9 @@ test "a gentle job has one lot and no fuel" {
 
 test "every piece could be lifted into an aircraft" {
   for job in many_jobs(:no_count, :full) + many_jobs(:no_minimum, :full) {
-    expect job.lots.all(lot => 8 <= lot.height <= 200 and lot.grams >= 500)
+    expect job.lots.all(
+      lot => 8 <= lot.dimensions().height <= 200 and lot.stated_weight() >= 500 * gram
+    )
   }
 }
 

@@ -46,7 +46,7 @@ pub type Drill {
     }
   }
 
-pub Drill is Json
+pub Drill is Json { is_saved = true }
 
 pub fn Drill.new(seed: Int) -> Drill {
   claim result.progress.is_blank() and result.past.is_empty() and result.current.reply is :waiting

@@ -2,6 +2,12 @@ import random { Rng }
 import ./pricing
 import ./samples { answers_with }
 
+// A new drill whose first shipment is this one.
+pub fn starting_with(job: Job) -> Drill {
+  fresh = Drill(1)
+  Drill { ..fresh, current: Case { ..fresh.current, job } }
+}
+
 fn answer_with(job: Job, slips: [Slip]) -> Answer {
   worked = rework(job.card, job.lots, slips)
   Answer { weight: worked.weighing.chargeable, price: worked.pricing.total }

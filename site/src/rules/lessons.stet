@@ -31,9 +31,9 @@ pub fn Lesson.text(self) -> Text {
 }
 
 pub table Lesson.lot(self) -> Lot {
-  :bulk    => Lot { count: 3, length: 70, width: 50, height: 35, grams: 17_400 }
-  :breaks  => Lot { count: 2, length: 80, width: 60, height: 45, grams: 43_600 }
-  :minimum => Lot { count: 1, length: 45, width: 35, height: 30, grams: 10_200 }
+  :bulk    => Lot { count: 3, length: 70, width: 50, height: 35, stated: :grams(17_400) }
+  :breaks  => Lot { count: 2, length: 80, width: 60, height: 45, stated: :grams(43_600) }
+  :minimum => Lot { count: 1, length: 45, width: 35, height: 30, stated: :grams(10_200) }
 }
 
 // Says which rules set this price.

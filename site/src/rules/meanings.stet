@@ -22,12 +22,23 @@ pub spec fn scale_weight(lot: Lot, slips: [Slip]) -> Int {
     not slips.has(:one_weight)
   }
 
-  30 * lot.grams * (if slips.has(:no_count) or not is_multiplied { 1 } else { lot.count })
+  converted_weight(lot) * (if slips.has(:no_count) or not is_multiplied { 1 } else { lot.count })
 }
 
 pub spec fn volume(lot: Lot, slips: [Slip]) -> Int {
   pieces = if slips.has(:no_count) or slips.has(:one_volume) { 1 } else { lot.count }
-  lot.length * lot.width * lot.height * pieces
+  side(lot, lot.length) * side(lot, lot.width) * side(lot, lot.height) * pieces
+}
+
+spec fn converted_weight(lot: Lot) -> Int {
+  match lot.stated {
+    :grams(grams) => 30 * grams
+    :pounds(pounds) => 13_608 * pounds
+  }
+}
+
+spec fn side(lot: Lot, written: Int) -> Int {
+  if lot.side_unit == :inches { (254 * written + 50) / 100 } else { written }
 }
 
 // A cubic centimeter is 5 units of weight at 6,000 to the kilogram, and 6 units at 5,000.

@@ -39,7 +39,7 @@ fn draw_lot(edit rng: Rng, weight: Weight, volume: Int) -> Lot {
     length,
     width,
     height: divide_to_nearest(piece_volume, length * width),
-    grams: 100 * divide_to_nearest(stated, 100 * gram),
+    stated: :grams(100 * divide_to_nearest(stated, 100 * gram)),
     is_weight_total,
   }
 }

@@ -1,5 +1,6 @@
 import ./samples { as_read, bulky, dense, lot, mixed, near_break, sample_card, small }
-import ./units { dollars, kg }
+import ./samples { half_metric, imperial, imperial_lot, in_inches, in_pounds }
+import ./units { dollars, gram, kg }
 
 fn summary(card: Card, lots: [Lot]) -> Text {
   Quote { weighing, pricing } = quote(card, lots)
@@ -46,4 +47,22 @@ test "a weight on an increment stays, and a cubic centimeter more goes up" {
   exact = [lot(1, (100, 60, 45), 1000)]
   expect summary(sample_card, exact) == "45.0 kg as 45.0 kg, $282.73"
   expect summary(sample_card, exact + [lot(1, (1, 1, 1), 1)]) == "45.5 kg as 45.5 kg, $285.88"
+}
+
+test "inches and pounds are converted as the card says" {
+  weighing = weigh(sample_card, imperial())
+  expect (weighing.actual, weighing.volumetric) == (54_432 * gram, 65_178 * gram)
+  expect summary(sample_card, imperial()) == "65.5 kg as 65.5 kg, $411.54"
+  expect summary(sample_card, half_metric()) == "112.5 kg as 112.5 kg, $585.74"
+  expect summary(sample_card, in_inches()) == "57.5 kg as 57.5 kg, $361.27"
+  expect summary(sample_card, in_pounds()) == "549.0 kg as 549.0 kg, $2,196.77"
+}
+
+test "half a centimeter goes up, and a converted weight isn't rounded" {
+  expect half_metric()[1].piece_volume() == 64 * 46 * 33
+
+  // 97 lb is 43.9992 kg, and 248 lb is 112.4928 kg. With 1 g and 8 g more, each is just over.
+  (pounds, grams, chargeable) = each((97, 1, 44_500), (248, 7, 112_500), (248, 8, 113_000))
+  lots = [imperial_lot(1, (1, 1, 1), pounds), lot(1, (1, 1, 1), grams)]
+  expect weigh(sample_card, lots).chargeable == chargeable * gram
 }

@@ -3,7 +3,7 @@ import ./card { Card }
 import ./marking { Answer }
 import ./pricing { Weighing }
 import ./rework { reprice, rework }
-import ./shipment { Centimeters, Count, Grams, Lot }
+import ./shipment { Count, Grams, Lot, Pounds, Side }
 import ./steps { Slip }
 import ./units { divide_to_nearest, gram }
 
@@ -16,8 +16,13 @@ pub const sample_card = Card {
   fuel_percent: 17,
 }
 
-pub fn lot(count: Count, size: (Centimeters, Centimeters, Centimeters), grams: Grams) -> Lot {
-  Lot { count, length: size.0, width: size.1, height: size.2, grams }
+pub fn lot(count: Count, size: (Side, Side, Side), grams: Grams) -> Lot {
+  Lot { count, length: size.0, width: size.1, height: size.2, stated: :grams(grams) }
+}
+
+// A lot in inches and pounds.
+pub fn imperial_lot(count: Count, size: (Side, Side, Side), pounds: Pounds) -> Lot {
+  Lot { ..lot(count, size, 1), side_unit: :inches, stated: :pounds(pounds) }
 }
 
 // It weighs 54.6 kg, and its bulk counts as 61.25 kg.
@@ -36,6 +41,24 @@ pub fn small() -> List<Lot> { [lot(1, (40, 30, 30), 8200)] }
 
 // One lot is bulky (20.2 kg, counting as 32) and the other is dense (25.1 kg, counting as 8).
 pub fn mixed() -> List<Lot> { [lot(2, (60, 40, 40), 10_100), lot(1, (40, 40, 30), 25_100)] }
+
+// Each is 71 × 51 × 36 cm and 18.144 kg. It weighs 54.432 kg, and its bulk counts as 65.178 kg.
+pub fn imperial() -> List<Lot> { [imperial_lot(3, (28, 20, 14), 40)] }
+
+// The cartons are 64 × 46 × 33 cm. It weighs 25.3504 kg, and its bulk counts as 112.384 kg.
+pub fn half_metric() -> List<Lot> {
+  [lot(2, (80, 60, 50), 9500), Lot { ..imperial_lot(2, (25, 18, 13), 14), is_weight_total: true }]
+}
+
+// Each is 61 × 41 × 30 cm. It weighs 57.2 kg, and its bulk counts as 50.02 kg.
+pub fn in_inches() -> List<Lot> {
+  [Lot { ..lot(4, (24, 16, 12), 57_200), side_unit: :inches, is_weight_total: true }]
+}
+
+// It weighs 548.856 kg, and its bulk counts as 300 kg.
+pub fn in_pounds() -> List<Lot> {
+  [Lot { ..imperial_lot(2, (120, 100, 75), 1210), side_unit: :centimeters, is_weight_total: true }]
+}
 
 pub fn answer(grams: Int, cents: Int) -> Answer { Answer { weight: grams * gram, price: cents } }
 

@@ -1,7 +1,6 @@
 // The invented customer, carrier and message that go with a shipment. None of it affects the price.
 import random { Rng }
 import ./shipment { Lot }
-import ./units { kg }
 
 pub table Customer | person: Str | company: Str | goods: Str | origin: Airport
     | destination: Airport {
@@ -87,8 +86,8 @@ fn requests(customer: Customer) -> List<Text> {
 // The ways in which a customer might put the same facts.
 fn descriptions(lot: Lot) -> List<Text> {
   pieces = lot.count.with_noun(packaging(lot).name, "{packaging(lot).name}s")
-  size = "{lot.length} × {lot.width} × {lot.height} cm"
-  weight = kg(lot.stated_weight())
+  size = "{lot.length} × {lot.width} × {lot.height} {lot.side_unit.symbol}"
+  weight = lot.stated.written()
 
   if lot.count == 1 {
     ["{pieces}, {size}, {weight}", "{pieces} of {weight}, measuring {size}"]
@@ -102,5 +101,6 @@ fn descriptions(lot: Lot) -> List<Text> {
 pub type Packaging = carton | crate | pallet
 
 pub fn packaging(lot: Lot) -> Packaging {
-  if lot.length >= 120 { :pallet } else if lot.length >= 80 { :crate } else { :carton }
+  length = lot.dimensions().length
+  if length >= 120 { :pallet } else if length >= 80 { :crate } else { :carton }
 }

@@ -1,9 +1,13 @@
 // Weights and money are whole numbers, so nothing is rounded until the rate card says so.
 
-// A weight is counted in 30,000ths of a kilogram. Both divisors go into that exactly, and so does a
-// gram.
+// A weight is counted in 30,000ths of a kilogram. Both divisors go into that exactly, and so do a
+// gram and the card's pound.
 pub const kilogram = 30_000
 pub const gram = kilogram / 1000
+pub const pound = kilogram * 4536 / 10_000
+
+// In hundredths of a centimeter.
+pub const inch = 254
 
 pub type Weight = Int where it >= 0
 pub type Cents = Int where it >= 0
@@ -32,6 +36,8 @@ pub fn kg_number(weight: Weight, places: Int = 2) -> Text {
 
 // Every weight on the page has a no-break space, so that a line never ends before its "kg".
 pub fn kg(weight: Weight, places: Int = 2) -> Text { "{kg_number(weight, places)}\u{a0}kg" }
+
+pub fn lb(pounds: Int) -> Text { "{pounds.with_commas()}\u{a0}lb" }
 
 pub fn dollars(amount: Cents) -> Text {
   "${(amount / 100).with_commas()}.{(amount % 100).zero_pad(2)}"

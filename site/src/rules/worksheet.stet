@@ -5,7 +5,7 @@ import ./diagnosis { Finding }
 import ./marking { Answer }
 import ./pricing { Pricing, Quote, Rating, quote }
 import ./rework { rework }
-import ./shipment { Lot }
+import ./shipment { Dimensions, Lot }
 import ./steps { Step }
 import ./units { dollars, kg }
 
@@ -62,7 +62,8 @@ fn weight_sum(lot: Lot) -> Text {
 }
 
 fn volume_sum(lot: Lot) -> Text {
-  size = "{lot.length}×{lot.width}×{lot.height} cm"
+  Dimensions { length, width, height } = lot.dimensions()
+  size = "{length}×{width}×{height} cm"
   if lot.count == 1 { size } else { "{lot.count} × {size}" }
 }
 

@@ -1,5 +1,5 @@
 // An isometric drawing of a shipment, to scale, beside a person. Its unit is the centimeter.
-import ../rules/shipment { Lot }
+import ../rules/shipment { Dimensions, Lot }
 import ../rules/story { packaging }
 
 const person_height = 170.0
@@ -19,11 +19,12 @@ fn project(corner: Corner) -> Spot {
 // Up to three pieces stand in one row, and more in two. They come in the order that they're
 // painted, from the back and from the floor.
 fn stack(lot: Lot) -> List<Corner> {
+  Dimensions { length, width, height } = lot.dimensions()
   per_layer = if lot.count <= 3 { 2 } else { 4 }
   List.filled_by(lot.count, i => Corner {
-    along: i % 2 * (lot.length + space_between_pieces),
-    across: i % per_layer / 2 * (lot.width + space_between_pieces),
-    up: i / per_layer * lot.height,
+    along: i % 2 * (length + space_between_pieces),
+    across: i % per_layer / 2 * (width + space_between_pieces),
+    up: i / per_layer * height,
   })
 }
 
@@ -31,12 +32,13 @@ fn stack(lot: Lot) -> List<Corner> {
 data Bounds { left: F64, right: F64, top: F64, bottom: F64 }
 
 fn bounds(lot: Lot) -> Bounds {
+  Dimensions { length, width, height } = lot.dimensions()
   spots = stack(lot).map(project)
-  near = project(Corner { along: lot.length, across: lot.width, up: 0 })
+  near = project(Corner { along: length, across: width, up: 0 })
   Bounds {
-    left: (spots.map(it => it.x).min() else 0.0) - F64(lot.width) * 0.866,
-    right: (spots.map(it => it.x).max() else 0.0) + F64(lot.length) * 0.866,
-    top: (spots.map(it => it.y).min() else 0.0) - F64(lot.height),
+    left: (spots.map(it => it.x).min() else 0.0) - F64(width) * 0.866,
+    right: (spots.map(it => it.x).max() else 0.0) + F64(length) * 0.866,
+    top: (spots.map(it => it.y).min() else 0.0) - F64(height),
     bottom: (spots.map(it => it.y).max() else 0.0) + near.y,
   }
 }
@@ -60,7 +62,7 @@ pub view Cargo(lots: [Lot]) {
         class={packaging(lot).name}
         transform="translate({room_for(lots[..i]) - bounds(lot).left} {-bounds(lot).bottom})"
       >
-        for j, corner in stack(lot) key j { <Piece lot={lot} at={project(corner)}/> }
+        for j, corner in stack(lot) key j { <Piece size={lot.dimensions()} at={project(corner)}/> }
       </g>
     }
     <g class="person" transform="translate({room_for(lots) + 25.0} {-person_height})">
@@ -71,8 +73,8 @@ pub view Cargo(lots: [Lot]) {
 }
 
 // Each face is drawn flat, at its real size, and then sheared into place.
-view Piece(lot: Lot, at: Spot) {
-  (length, width, height) = (F64(lot.length), F64(lot.width), F64(lot.height))
+view Piece(size: Dimensions, at: Spot) {
+  (length, width, height) = (F64(size.length), F64(size.width), F64(size.height))
   tape = width / 7.0
 
   <g class="piece" transform="translate({at.x} {at.y - height})">

@@ -3,8 +3,8 @@ import ../rules/builder { Job }
 import ../rules/curve { points_around }
 import ../rules/lessons { Lesson, lesson_card, summary }
 import ../rules/pricing { quote }
-import ../rules/shipment { Centimeters, Lot }
-import ../rules/units { dollars, kg }
+import ../rules/shipment { Lot, Side }
+import ../rules/units { dollars, gram, kg }
 import ./cargo { Cargo }
 import ./chart { Chart }
 import ./rate_card { Tariff }
@@ -54,22 +54,22 @@ view Sliders(edit lot: Lot) {
       amount={@lot.count}
       on.slide={@lot.count = value}
     />
-    <Side name="Length" side={edit @lot.length}/>
-    <Side name="Width" side={edit @lot.width}/>
-    <Side name="Height" side={edit @lot.height}/>
+    <SideSlider name="Length" side={edit @lot.length}/>
+    <SideSlider name="Width" side={edit @lot.width}/>
+    <SideSlider name="Height" side={edit @lot.height}/>
     <Slider
       name="Weight of each"
       shown={kg(@lot.stated_weight())}
       min="1000"
       max="100000"
       step="200"
-      amount={@lot.grams}
-      on.slide={@lot.grams = value}
+      amount={@lot.stated_weight() / gram}
+      on.slide={@lot.stated = :grams(value)}
     />
   </div>
 }
 
-view Side(name: Str, edit side: Centimeters) {
+view SideSlider(name: Str, edit side: Side) {
   <Slider
     name={name}
     shown="{@side} cm"
