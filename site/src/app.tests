@@ -3,7 +3,7 @@ import ./rules/builder { Job, build }
 import ./rules/card { Card }
 import ./rules/lessons { Lesson }
 import ./rules/pricing { quote }
-import ./rules/samples { bulky, mixed, near_break, sample_card, small }
+import ./rules/samples { bulky, imperial, in_pounds, mixed, near_break, sample_card, small }
 import ./rules/steps { Slip }
 import ./trainee { open_with, saved_job, send, send_with }
 
@@ -23,7 +23,8 @@ test "the message gives every lot, and the card gives every rate and term" {
     "+300 | 300 kg and over | $3.90/kg",
     "+500 | 500 kg and over | $3.42/kg",
   ]
-  expect tab.texts(css(".terms b")) == ["6,000 cm³/kg", "up to the next 0.5 kg", "17% fuel"]
+  expect tab.texts(css(".terms b"))
+    == ["2.54 cm", "0.4536 kg", "6,000 cm³/kg", "up to the next 0.5 kg", "17% fuel"]
 }
 
 test "the card is for the lane that the customer asks about" {
@@ -35,7 +36,7 @@ test "the card is for the lane that the customer asks about" {
 test "another card has other terms" {
   card = Card { ..sample_card, divisor: :express, increment: :whole_kg, fuel_percent: 0 }
   expect open_with(mixed(), card).texts(css(".terms b"))
-    == ["5,000 cm³/kg", "up to the next whole kg", "no fuel"]
+    == ["2.54 cm", "0.4536 kg", "5,000 cm³/kg", "up to the next whole kg", "no fuel"]
 }
 
 test "a right quote earns credit for just the steps that mattered" {
@@ -183,4 +184,23 @@ test "a weight that's copied from the page is read by the scratchpad and the for
   expect tab.is_visible("54.6")
   send(tab, "61.5\u{a0}kg", "386.40")
   expect tab.is_visible("Right to the cent")
+}
+
+test "a weight in pounds is asked again, and nothing is marked" {
+  tab = open_with(in_pounds())
+  before = tab.stored(:local, "drill")
+  send(tab, each("1210 lb", "1210lb", "549 LBS", "1,210\u{a0}lb"), "2196.77")
+  expect tab.has_text(role(:alert), "Give the weight in kilograms")
+  expect tab.is_focused("Chargeable weight") and tab.stored(:local, "drill") == before
+  send(tab, "549", "2196.77")
+  expect tab.is_visible("Right to the cent")
+}
+
+test "no converted figure is shown until she has answered" {
+  tab = open_with(imperial())
+  converted = ["71", "18.14", "54.43", "65.1"]
+  expect tab.has_text(css(".lots"), "40\u{a0}lb") and tab.has_text(css(".lots"), "28 × 20 × 14 in")
+  expect not converted.any(figure => tab.screen().contains(figure))
+  tab.click("Give up and show me")
+  expect converted.all(figure => tab.screen().contains(figure))
 }

@@ -48,12 +48,23 @@ pub fn digits(text: Str) -> Int {
   number
 }
 
-// Reads a line of the customer's message, and gives its weight in tenths of a kilogram, and its
-// volume.
-pub fn read_line(line: Str) -> (Int, Int) {
+// A line of the customer's message. Its weight is in ten-thousandths of its unit, for all its pieces.
+pub data Line { count: Int, sides: List<Int>, is_in_inches: Bool, weight: Int, is_in_pounds: Bool }
+
+pub fn Line.volume(self) -> Int { @count * @sides[0] * @sides[1] * @sides[2] }
+
+pub fn read_line(line: Str) -> Line {
   words = line.replace(",", "").split(' ').map(word => "{word}")
-  (count, cm, kg) = (digits(words[0]), words.find("cm") else 0, words.find("kg") else 0)
+  size_ends = (words.find("×") else panic("it has no size")) + 4
+  weight_ends = words.find("kg") else words.find("lb") else panic("it has no weight")
+  (count, is_in_pounds) = (digits(words[0]), words[weight_ends] == "lb")
+  stated = digits(words[weight_ends - 1]) * (if is_in_pounds { 10_000 } else { 1000 })
   is_total = line.contains("in total") or line.contains("together")
-  volume = count * digits(words[cm - 5]) * digits(words[cm - 3]) * digits(words[cm - 1])
-  (digits(words[kg - 1]) * (if is_total { 1 } else { count }), volume)
+  Line {
+    count,
+    sides: [5, 3, 1].map(back => digits(words[size_ends - back])),
+    is_in_inches: words[size_ends] == "in",
+    weight: stated * (if is_total { 1 } else { count }),
+    is_in_pounds,
+  }
 }

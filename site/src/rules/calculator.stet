@@ -8,7 +8,7 @@ const longest_line = 200
 // ignored becomes a space, so that the digits on either side of it aren't joined.
 const spellings: List<(Text, Text)> = [
   ("×", "*"), ("x", "*"), ("÷", "/"), ("−", "-"), ("/kg", " "), ("kg", " "), ("cm³", " "),
-  ("cm", " "), ("$", " "), ("=", " "), ("\u{a0}", " "),
+  ("cm", " "), ("in", " "), ("lb", " "), ("$", " "), ("=", " "), ("\u{a0}", " "),
 ]
 
 // Gives a result for each line, which is empty for a blank line and "?" for one that isn't a sum. A

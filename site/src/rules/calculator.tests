@@ -8,6 +8,10 @@ test "figures can be copied from the page, with their units" {
   expect results("3 x 70 × 50 × 35 cm ÷ 6,000\n61.5 kg × $5.37/kg =") == ["61.25", "330.255"]
 }
 
+test "inches and pounds can be copied too, and it's left to her to convert them" {
+  expect results("28 × 20 × 14 in\n1,210\u{a0}lb × 0.4536\u{a0}kg") == ["7840", "548.856"]
+}
+
 test "a line that starts with an operator carries on from the one above" {
   expect results("350,000\n\n/ 6000\n* 3 + 1") == ["350000", "", "58.333333", "176"]
   expect results("* 2\n5\noops\n* 2") == ["?", "5", "?", "?"]

@@ -6,14 +6,21 @@ import ../trainee { digits, open_with, read_line, send }
 with test_tabs
 
 fn chargeable_tenths(tab: BrowserTab) -> Int {
-  lines = tab.texts(css(".lots li")).map(line => read_line(line))
   terms = tab.texts(css(".terms b"))
-  step = if terms[1].contains("whole") { 10 } else { 5 }
+  var weight = 0, volume = 0
+  for text in tab.texts(css(".lots li")) {
+    var line = read_line(text)
+    if line.is_in_inches {
+      line.sides = line.sides.map(it => (it * digits(terms[0]) + 50) / 100)
+    }
 
-  var tenths = 0
-  while tenths < lines.sum(it => it.0) or tenths * digits(terms[0]) < 10 * lines.sum(it => it.1) {
-    tenths += step
+    weight += if line.is_in_pounds { line.weight / 10_000 * digits(terms[1]) } else { line.weight }
+    volume += line.volume()
   }
+
+  step = if terms[3].contains("whole") { 10 } else { 5 }
+  var tenths = 0
+  while 1000 * tenths < weight or tenths * digits(terms[2]) < 10 * volume { tenths += step }
 
   tenths
 }
@@ -21,7 +28,7 @@ fn chargeable_tenths(tab: BrowserTab) -> Int {
 // Tries every weight that could be billed.
 fn cheapest_cents(tab: BrowserTab, chargeable: Int) -> Int {
   rows = tab.texts(css(".rates td")).chunks(3).map(row => (10 * digits(row[0]), digits(row[2])))
-  (minimum, fuel) = (rows[0].1, digits(tab.texts(css(".terms b"))[2]))
+  (minimum, fuel) = (rows[0].1, digits(tab.texts(css(".terms b"))[4]))
 
   var best = Int.max_value()
   for tenths in chargeable..=chargeable + 5000 {

@@ -59,7 +59,8 @@ test "the card that's shown is the one that priced the examples" {
   tab.click("Learn")
   expect tab.texts(css(".review .rates td")).chunks(3).map(row => row[2])
     == ["$95.00", "$6.80/kg", "$5.45/kg", "$4.40/kg", "$3.75/kg", "$3.20/kg"]
-  expect tab.texts(css(".review .terms b")) == ["6,000 cm³/kg", "up to the next 0.5 kg", "12% fuel"]
+  expect tab.texts(css(".review .terms b"))
+    == ["2.54 cm", "0.4536 kg", "6,000 cm³/kg", "up to the next 0.5 kg", "12% fuel"]
 }
 
 test "a bulk that's half a gram over 60 kg isn't shown as 60 kg and then rounded up" {

@@ -55,7 +55,8 @@ pub view QuoteForm(lots: [Text], on.reply: Reply) {
     </small>
     if @is_weight_bad {
       <p role="alert">
-        "Give the weight as a number such as 92.5 or 1200, with up to three decimals after a point."
+        "Give the weight in kilograms, as a number such as 92.5 or 1200, with up to three decimals "
+        "after a point."
       </p>
     } else if @is_price_bad {
       <p role="alert">"Give the price in dollars and cents, such as 412.50."</p>

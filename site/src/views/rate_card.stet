@@ -56,6 +56,11 @@ view Terms(card: Card) {
   <h3 class="eyebrow">"Work in this order"</h3>
   <ol class="terms">
     <li>
+      "An inch is " <b>"2.54\u{a0}cm"</b> ", and each converted side goes to the nearest whole "
+      "centimeter, with a half going up. A pound is " <b>"0.4536\u{a0}kg"</b> ", and converted "
+      "weights aren't rounded."
+    </li>
+    <li>
       "Divide the total volume by " <b>"{card.divisor.cm3_per_kg.with_commas()} cm³/kg"</b> "."
     </li>
     <li>
