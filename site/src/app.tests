@@ -157,25 +157,28 @@ test "a right weight with a decimal comma and three places isn't marked as 61 to
   expect tab.is_visible("Right to the cent")
 }
 
-fn has_loose_kg(tab: BrowserTab) -> Bool {
-  "0123456789".chars.any(digit => tab.has_text(css("body"), "{digit} kg"))
+fn has_loose_unit(tab: BrowserTab) -> Bool {
+  "0123456789".chars.any(digit => {
+    ["kg", "lb"].any(unit => tab.has_text(css("body"), "{digit} {unit}"))
+  })
 }
 
-test "no weight on the desk can break from its kg, whichever slip she makes" {
+test "no weight on the desk can break from its unit, whichever slip she makes" {
   set_time_limit(2m)
   slip = each(Slip.all)
   Job { card, lots } = build(slip, :full, 0)
   tab = open_with(lots, card)
-  expect tab.has_text(css(".lots"), "\u{a0}kg") and not has_loose_kg(tab)
+  unit = if lots[0].has_pounds() { "lb" } else { "kg" }
+  expect tab.has_text(css(".lots"), "\u{a0}{unit}") and not has_loose_unit(tab)
   send_with(tab, [slip])
-  expect not has_loose_kg(tab)
+  expect not has_loose_unit(tab)
 }
 
 test "no weight in a lesson can break from its kg" {
   tab = open_tab("/")
   tab.click("Learn")
   tab.click("Show an example: {each(Lesson.all).title}")
-  expect tab.has_text(css(".outcome"), "\u{a0}kg") and not has_loose_kg(tab)
+  expect tab.has_text(css(".outcome"), "\u{a0}kg") and not has_loose_unit(tab)
 }
 
 test "a weight that's copied from the page is read by the scratchpad and the form" {

@@ -48,7 +48,8 @@ pub fn digits(text: Str) -> Int {
   number
 }
 
-// A line of the customer's message. Its weight is in ten-thousandths of its unit, for all its pieces.
+// A line of the customer's message. Its weight is in ten-thousandths of its unit, for all its
+// pieces.
 pub data Line { count: Int, sides: List<Int>, is_in_inches: Bool, weight: Int, is_in_pounds: Bool }
 
 pub fn Line.volume(self) -> Int { @count * @sides[0] * @sides[1] * @sides[2] }

@@ -8,14 +8,14 @@ import ./marking { Answer }
 import ./packing
 import ./pricing { card_price, quote }
 import ./rework { changes_price, rework }
-import ./shipment { Shipment }
+import ./shipment { Shipment, is_metric }
 import ./steps { Slip }
 import ./units { Weight, gram, kilogram }
 
 pub data Job { card: Card, lots: Shipment }
 pub Job is Json
 
-// A gentle job has one lot and no fuel, unless its slip needs more.
+// A gentle job is metric, and has one lot and no fuel, unless its slip needs more.
 pub type Level = gentle | full
 
 // A follow-up is for a slip that's owed, and has to settle whether she makes it. Practice needn't,
@@ -76,9 +76,13 @@ pub fn build(aim: Slip, level: Level, seed: Int, purpose: Purpose = :practice) -
     if lot.stated is :grams(grams) { grams % 100 == 0 }
   }
 
+  claim if level == :gentle { is_metric(result.lots) }
+
+  // This is settled first, or the shipments that suit more often would crowd out the others.
   var rng = random.new(seed)
+  is_imperial = level == :full and rng.below(3) == 0
   for _ in 0..most_proposals {
-    job = propose(edit rng, aim, level)
+    job = propose(edit rng, aim, level, is_imperial) else continue
     if suits(job, aim, purpose) { return job }
   }
 
@@ -161,10 +165,15 @@ fn is_clear_cut(job: Job) -> Bool {
     and not is_tied
 }
 
-fn propose(edit rng: Rng, aim: Slip, level: Level) -> Job {
-  claim every lot in result.lots {
-    if lot.stated is :grams(grams) { grams % 100 == 0 }
+// An imperial job has some inches or pounds.
+fn propose(edit rng: Rng, aim: Slip, level: Level, is_imperial: Bool) -> Job? {
+  claim if result is some(job) {
+    every lot in job.lots {
+      if lot.stated is :grams(grams) { grams % 100 == 0 }
+    }
   }
+
+  claim if result is some(job) { is_metric(job.lots) != is_imperial }
 
   card = draw_card(edit rng, has_fuel: aim.step == :fuel or (level == :full and rng.chance(0.7)))
   side = draw_side(edit rng, aim)
@@ -179,7 +188,16 @@ fn propose(edit rng: Rng, aim: Slip, level: Level) -> Job {
   volume = volumetric * card.divisor.cm3_per_kg / kilogram
 
   is_mixed = aim is :compared_by_lot | :rounded_by_lot or (level == :full and rng.chance(0.4))
-  Job { card, lots: packing.pack(edit rng, actual, volume, is_mixed) }
+
+  // Whole inches and pounds are coarse, and can carry a small shipment well away from its point.
+  // It's packed again if so, or small ones would seldom have them.
+  for _ in 0..10 {
+    lots = packing.pack(edit rng, actual, volume, is_mixed, is_imperial)
+    is_near = (pricing.weigh(card, lots).greater - greater).abs() <= greater / 50
+    if not is_imperial or (is_near and not is_metric(lots)) { return Job { card, lots } }
+  }
+
+  none
 }
 
 fn draw_card(edit rng: Rng, has_fuel: Bool) -> Card {
@@ -199,6 +217,9 @@ fn draw_side(edit rng: Rng, aim: Slip) -> Side {
   match aim {
     :flat_minimum => :over_minimum
     :dearer_break => :short_of_claim
+
+    // A minimum or a claimed break is in whole cents already, so this rare slip can't show there.
+    :rounded_at_end => [Side.over_minimum, :short_of_claim, :past_break][rng.below(3)]
     else => Side.all[rng.below(Side.all.size)]
   }
 }

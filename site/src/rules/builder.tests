@@ -1,5 +1,6 @@
 import ./pricing { Pricing }
 import ./samples { lot, sample_card }
+import ./shipment { Lot }
 
 fn many_jobs(aim: Slip, level: Level) -> List<Job> {
   List.filled_by(40, seed => build(aim, level, seed))
@@ -14,19 +15,22 @@ test "a job is found for every slip, and that slip is then caught" (seed: Int, l
   }
 }
 
+fn thousand_proposals(aim: Slip, level: Level, is_imperial: Bool) -> List<Job> {
+  var rng = random.new(1)
+  List.filled_by(1000, _ => propose(edit rng, aim, level, is_imperial)).filter_map(job => job)
+}
+
 test "every slip suits enough proposals that the search can't run out" {
   aim = each(Slip.all)
-  level = each(Level.all)
-  var rng = random.new(1)
-  proposals = List.filled_by(1000, _ => propose(edit rng, aim, level))
+  (level, is_imperial) = each((Level.gentle, false), (Level.full, false), (Level.full, true))
+  proposals = thousand_proposals(aim, level, is_imperial)
   for purpose in [Purpose.practice, :follow_up] {
     expect proposals.count(job => suits(job, aim, purpose)) >= 10
   }
 }
 
 test "enough proposals suit the opener, which is always sized for the bulk" {
-  var rng = random.new(1)
-  proposals = List.filled_by(1000, _ => propose(edit rng, :no_bulk, :gentle))
+  proposals = thousand_proposals(:no_bulk, :gentle, false)
   expect proposals.count(job => suits(job, :no_bulk, :opener)) >= 10
 }
 
@@ -62,8 +66,9 @@ test "shipments fall near the point where a break is worth claiming, on both sid
   }
 }
 
-test "a gentle job has one lot and no fuel" {
+test "a gentle job is metric, and has one lot and no fuel" {
   expect many_jobs(:no_bulk, :gentle).all(job => job.lots.size == 1 and job.card.fuel_percent == 0)
+  expect many_jobs(:no_bulk, :gentle).all(job => is_metric(job.lots))
 }
 
 test "every piece could be lifted into an aircraft" {
@@ -143,4 +148,49 @@ test "bulk is still practiced on several pieces whose two weights are close" {
   })
 
   expect close.size >= 25
+}
+
+// The jobs that have inches or pounds, out of 300 that are sized for this slip.
+fn imperial_jobs(aim: Slip) -> List<Job> {
+  List.filled_by(300, seed => build(aim, :full, seed)).filter(job => not is_metric(job.lots))
+}
+
+fn mixture(line: Lot) -> (Bool, Bool) { (line.has_inches(), line.has_pounds()) }
+
+test "inches and pounds come in every mixture, and two lines of a message may differ" {
+  jobs = imperial_jobs(:no_fuel)
+  expect 75 <= jobs.size <= 150
+  expect Set.of(jobs.flat_map(job => job.lots.map(mixture))).size == 4
+  expect jobs.count(job => Set.of(job.lots.map(mixture)).size == 2) >= 10
+}
+
+test "shipments in inches and pounds fall near each point too, on both sides" {
+  for (aim, low, high) in [(Slip.no_minimum, 60, 100), (Slip.flat_minimum, 100, 150)] {
+    jobs = imperial_jobs(aim)
+    expect jobs.size >= 75
+    for Job { card, lots } in jobs {
+      expect is_near(quote(card, lots).pricing.billed.amount, card.minimum, low, high)
+    }
+  }
+
+  for (aim, low, high) in [(Slip.no_break, 100, 130), (Slip.dearer_break, 80, 100)] {
+    jobs = imperial_jobs(aim)
+    expect jobs.size >= 75
+    for Job { card, lots } in jobs {
+      own = quote(card, lots).pricing.own
+      claimed = pricing.claim_band(card, own.band.next() else panic("there's a heavier band"))
+      expect is_near(own.amount, claimed.amount, low, high)
+    }
+  }
+}
+
+test "pieces in inches and pounds have believable sizes and weights" {
+  for line in imperial_jobs(each(Slip.all)).flat_map(job => job.lots) {
+    // The tallest metric piece is the largest volume on 100 × 80 cm, which is 225 cm.
+    size = line.dimensions()
+    expect 20 <= size.width <= size.length <= 122 and 5 <= size.height <= 225
+
+    // In kilograms a cubic meter, that's from foam to wet sand.
+    expect 10 <= line.weight() * 1_000_000 / kilogram / line.volume() <= 2000
+  }
 }

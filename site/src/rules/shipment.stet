@@ -56,6 +56,17 @@ pub MetricLot is Json
 
 pub type Shipment = List<Lot> where 1 <= it.size <= 3
 
+pub fn Lot.has_inches(self) -> Bool { @side_unit == :inches }
+
+pub fn Lot.has_pounds(self) -> Bool { @stated is :pounds(_) }
+
+// Whether a message is all in centimeters and kilograms.
+pub fn is_metric(lots: [Lot]) -> Bool {
+  claim result == every lot in lots { lot.side_unit == :centimeters and lot.stated is :grams(_) }
+
+  not lots.any(lot => lot.has_inches() or lot.has_pounds())
+}
+
 // The weight as the customer wrote it.
 pub fn StatedWeight.written(self) -> Text {
   match self {
