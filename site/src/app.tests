@@ -202,8 +202,20 @@ test "a weight in pounds is asked again, and nothing is marked" {
 test "no converted figure is shown until she has answered" {
   tab = open_with(imperial())
   converted = ["71", "18.14", "54.43", "65.1"]
-  expect tab.has_text(css(".lots"), "40\u{a0}lb") and tab.has_text(css(".lots"), "28 × 20 × 14 in")
+  expect ["28 × 20 × 14 in", "40 lb"].all(fact => tab.texts(css(".lots li"))[0].contains(fact))
   expect not converted.any(figure => tab.screen().contains(figure))
   tab.click("Give up and show me")
   expect converted.all(figure => tab.screen().contains(figure))
+}
+
+test "a size can't break across lines, in the message, on the form or in the working" {
+  tab = open_with(imperial() + mixed())
+  tab.resize(390, 664)
+  for written in ["28 × 20 × 14 in", "60 × 40 × 40 cm", "40 lb"] {
+    whole = written.replace(" ", "\u{a0}")
+    expect tab.has_text(css(".lots"), whole) and tab.has_text(css(".reminder"), whole)
+  }
+
+  tab.click("Give up and show me")
+  expect tab.has_text(css(".working"), "71×51×36\u{a0}cm")
 }

@@ -141,7 +141,7 @@ test "an older drill opens with its credits, its owed slips and its open shipmen
   expect tab.texts(css(".route li:has(.lit) .name"))
     == ["Total the pieces", "Convert the bulk", "Rate the band"]
   expect tab.texts(css(".owed .name")) == ["Try the next break"]
-  expect tab.is_visible("No. 3") and tab.has_text(css(".lots"), "70 × 50 × 51 cm")
+  expect tab.is_visible("No. 3") and tab.texts(css(".lots"))[0].contains("70 × 50 × 51 cm")
 
   // Only the layout of a lot has changed.
   expect json.encode(saved_drill(tab))

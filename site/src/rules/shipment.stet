@@ -1,6 +1,6 @@
 // What a customer wants to send, as they describe it, and what the card converts that to.
 import json { Json }
-import ./units { Weight, divide_to_nearest, gram, inch, kg, lb, pound }
+import ./units { Weight, divide_to_nearest, gram, inch, kg, lb, pound, size }
 
 pub type Count = Int where 1 <= it <= 99
 pub type Side = Int where 1 <= it <= 400
@@ -67,7 +67,11 @@ pub fn is_metric(lots: [Lot]) -> Bool {
   not lots.any(lot => lot.has_inches() or lot.has_pounds())
 }
 
-// The weight as the customer wrote it.
+pub fn Lot.sides(self) -> [Side; 3] { [@length, @width, @height] }
+
+// The size and the weight as the customer wrote them.
+pub fn Lot.written_size(self) -> Text { size(@sides().map(side => "{side}"), @side_unit.symbol) }
+
 pub fn StatedWeight.written(self) -> Text {
   match self {
     :grams(grams) => kg(grams * gram)

@@ -86,7 +86,7 @@ fn requests(customer: Customer) -> List<Text> {
 // The ways in which a customer might put the same facts.
 fn descriptions(lot: Lot) -> List<Text> {
   pieces = lot.count.with_noun(packaging(lot).name, "{packaging(lot).name}s")
-  size = "{lot.length} × {lot.width} × {lot.height} {lot.side_unit.symbol}"
+  size = lot.written_size()
   weight = lot.stated.written()
 
   if lot.count == 1 {

@@ -39,6 +39,9 @@ pub fn kg(weight: Weight, places: Int = 2) -> Text { "{kg_number(weight, places)
 
 pub fn lb(pounds: Int) -> Text { "{pounds.with_commas()}\u{a0}lb" }
 
+// A line never ends inside a size, either.
+pub fn size(sides: [Text], unit: Str) -> Text { "{sides.join("\u{a0}×\u{a0}")}\u{a0}{unit}" }
+
 pub fn dollars(amount: Cents) -> Text {
   "${(amount / 100).with_commas()}.{(amount % 100).zero_pad(2)}"
 }

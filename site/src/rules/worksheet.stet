@@ -63,7 +63,7 @@ fn weight_sum(lot: Lot) -> Text {
 
 fn volume_sum(lot: Lot) -> Text {
   Dimensions { length, width, height } = lot.dimensions()
-  size = "{length}×{width}×{height} cm"
+  size = "{length}×{width}×{height}\u{a0}cm"
   if lot.count == 1 { size } else { "{lot.count} × {size}" }
 }
 
