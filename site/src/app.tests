@@ -47,7 +47,7 @@ test "a right quote earns credit for just the steps that mattered" {
   expect tab.texts(css(".earned li"))
     == ["Total the pieces", "Convert the bulk", "Round up", "Rate the band", "Add the fuel"]
   expect tab.texts(css(".idle li"))
-    == ["Check the scale", "Try the next break", "Check the minimum"]
+    == ["Convert the units", "Check the scale", "Try the next break", "Check the minimum"]
 }
 
 test "a missed break is named, and the next shipment has a break to claim" {

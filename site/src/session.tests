@@ -1,11 +1,11 @@
 import json
 import test_tabs { BrowserTab, css, open_blank_tab, open_tab, role }
 import ./rules/marking { Answer }
-import ./rules/rework { rework }
+import ./rules/rework { changes_price, rework }
 import ./rules/samples { bulky }
 import ./rules/steps { Slip }
 import ./rules/units { dollars, gram, kg }
-import ./trainee { open_with, saved_drill, send }
+import ./trainee { open_with, saved_drill, saved_job, send, send_with }
 
 with test_tabs
 
@@ -208,6 +208,19 @@ test "a drill from before inches and pounds keeps its messages, prices and resul
   ]
 
   tab.click("Logbook")
-  expect tab.texts(css(".stats dd")) == ["16 of 19", "8 of 8", "$889.52", "$0.00"]
+  expect tab.texts(css(".stats dd")) == ["16 of 19", "8 of 9", "$889.52", "$0.00"]
   expect read_logbook(tab).join("\n") == eight_steps_logbook
+}
+
+test "a drill that had every step signed off goes on to converting units" {
+  tab = open_eight_steps()
+  standings = tab.texts(css(".route small"))
+  expect standings[0] == "0 of 3 credits" and standings[1..].count(it => it == "Signed off") == 8
+  expect tab.count(css(".cleared")) == 0
+
+  send_with(tab, [])
+  tab.click("Next shipment")
+  tab.reload()
+  job = saved_job(tab)
+  expect tab.is_visible("No. 22") and changes_price(job.card, job.lots, :no_conversion)
 }

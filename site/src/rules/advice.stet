@@ -1,18 +1,24 @@
 // Says what a slip was, with the figures of the quote in which it was made.
 import ./card { Card, band_of }
+import ./conversion { Conversion }
 import ./pricing { Quote, Rating, volumetric_weight }
 import ./rework { divisor_used }
+import ./shipment { Lot }
 import ./steps { Slip }
 import ./units { dollars, kg }
 
 // The figures are hers, since another slip may have changed them before this one was made.
-pub fn explain(slip: Slip, card: Card, hers: Quote) -> Text {
+pub fn explain(slip: Slip, card: Card, lots: [Lot], hers: Quote) -> Text {
   (weighed, own, billed) = (hers.weighing, hers.pricing.own, hers.pricing.billed)
   (increment, minimum) = (card.increment.label, dollars(card.minimum))
   bulk = volumetric_weight(weighed.volume, card.divisor)
   link = if bulk > weighed.actual { "but" } else { "and" }
 
   match slip {
+    :no_conversion => "The card is in centimeters and kilograms, so convert first: "
+      + "{listed(conversion.of_all(lots, [slip]))}."
+    :inches_as_cm => "An inch is 2.54\u{a0}cm, so {listed(conversion.of_sizes(lots, [slip]))}."
+    :pounds_as_kg => "A pound is 0.4536\u{a0}kg, so {listed(conversion.of_weights(lots, [slip]))}."
     :no_count => "Every piece flies, so multiply by the number of pieces before anything else."
     :one_volume => "The dimensions are of one piece. Multiply its volume by the number of pieces."
     :one_weight =>
@@ -48,6 +54,8 @@ pub fn explain(slip: Slip, card: Card, hers: Quote) -> Text {
     :rounded_at_end => "Round the freight to the cent first, and work out the fuel on that."
   }
 }
+
+fn listed(conversions: [Conversion]) -> Text { conversions.map(it => it.text()).join(", and ") }
 
 fn costs(rating: Rating) -> Text { "{kg(rating.weight)} costs {dollars(rating.amount)}" }
 

@@ -2,12 +2,14 @@ import ./builder { Job, build }
 import ./diagnosis { diagnose }
 import ./marking { Answer }
 import ./rework { changes_price, rework }
-import ./samples { as_read, bulky, dense, lot, mixed, near_break, sample_card, small }
+import ./samples {
+  as_read, bulky, dense, half_metric, imperial, lot, mixed, near_break, sample_card, small,
+}
 import ./shipment { Lot }
 import ./steps { Step }
 
 fn advice(slip: Slip, lots: [Lot]) -> Text {
-  as_read(explain(slip, sample_card, rework(sample_card, lots, [slip])))
+  as_read(explain(slip, sample_card, lots, rework(sample_card, lots, [slip])))
 }
 
 fn opening(slip: Slip, lots: [Lot]) -> Text { advice(slip, lots).cut_text(". ").0 }
@@ -38,9 +40,17 @@ test "advice on the minimum and the fuel gives the card's figures" {
   expect advice(:no_fuel, small()).starts_with("This card adds 17%")
 }
 
+test "advice on units gives each line that it applies to, and no other" {
+  expect advice(:pounds_as_kg, half_metric() + imperial())
+    == "A pound is 0.4536 kg, so 14 lb is 6.3504 kg, and 40 lb is 18.144 kg."
+  expect advice(:inches_as_cm, half_metric())
+    == "An inch is 2.54 cm, so 25 × 18 × 13 in is 64 × 46 × 33 cm."
+}
+
 // A new slip has to be given its case here.
 fn lots_that_show(slip: Slip) -> List<Lot> {
   match slip {
+    :no_conversion | :inches_as_cm | :pounds_as_kg => imperial()
     :no_count | :one_volume | :no_bulk | :other_divisor | :no_rounding | :rounded_down => bulky()
     :other_increment | :no_band | :freight_chopped | :dearer_break | :flat_minimum => bulky()
     :total_multiplied | :no_scale | :no_fuel => dense()
@@ -54,6 +64,9 @@ fn lots_that_show(slip: Slip) -> List<Lot> {
 
 // Each line was read against the card's terms and meanings.stet. Read a changed one again.
 const lessons = """
+  Convert the units > Left the units unconverted > The card is in centimeters and kilograms, so convert first: 28 × 20 × 14 in is 71 × 51 × 36 cm, and 40 lb is 18.144 kg.
+  Convert the units > Took inches for centimeters > An inch is 2.54 cm, so 28 × 20 × 14 in is 71 × 51 × 36 cm.
+  Convert the units > Took pounds for kilograms > A pound is 0.4536 kg, so 40 lb is 18.144 kg.
   Total the pieces > Counted one piece > Every piece flies, so multiply by the number of pieces before anything else.
   Total the pieces > Took the volume of one piece > The dimensions are of one piece. Multiply its volume by the number of pieces.
   Total the pieces > Took the weight of one piece > The customer gave the weight of each piece. Multiply it by the number of pieces.
@@ -124,7 +137,7 @@ test "the figures in her advice bear it out, whichever two slips she makes" (see
       answer = Answer { weight: hers.weighing.chargeable, price: hers.pricing.total }
       for it in diagnose(card, lots, answer).reworkings() {
         for slip in it.slips {
-          expect is_borne_out(slip, card, explain(slip, card, it.quote))
+          expect is_borne_out(slip, card, explain(slip, card, lots, it.quote))
         }
       }
     }

@@ -57,7 +57,8 @@ pub fn build(aim: Slip, level: Level, seed: Int, purpose: Purpose = :practice) -
       diagnose(result.card, result.lots, answer).likeliest() is [named]
         and named.step == aim.step
         and (named == aim
-          or aim is :one_volume | :one_weight | :fuel_under_minimum | :rounded_at_end)
+          or aim is :pounds_as_kg | :one_volume | :one_weight | :fuel_under_minimum
+            | :rounded_at_end)
     }
   }
 
@@ -76,11 +77,11 @@ pub fn build(aim: Slip, level: Level, seed: Int, purpose: Purpose = :practice) -
     if lot.stated is :grams(grams) { grams % 100 == 0 }
   }
 
-  claim if level == :gentle { is_metric(result.lots) }
+  claim if level == :gentle and aim.step != :units { is_metric(result.lots) }
 
   // This is settled first, or the shipments that suit more often would crowd out the others.
   var rng = random.new(seed)
-  is_imperial = level == :full and rng.below(3) == 0
+  is_imperial = aim.step == :units or (level == :full and rng.below(3) == 0)
   for _ in 0..most_proposals {
     job = propose(edit rng, aim, level, is_imperial) else continue
     if suits(job, aim, purpose) { return job }
@@ -139,6 +140,7 @@ fn opens_well(job: Job, aim: Slip) -> Bool {
 // These slips give a likelier slip's figures on every shipment. Each can at least be taken for one
 // in its own step.
 table stand_in(slip: Slip) -> Slip {
+  :pounds_as_kg       => :no_conversion
   :one_volume         => :no_count
   :one_weight         => :no_count
   :fuel_under_minimum => :no_fuel
@@ -181,13 +183,20 @@ fn propose(edit rng: Rng, aim: Slip, level: Level, is_imperial: Bool) -> Job? {
 
   // The other weight is seldom far behind, so a glance won't tell which is the greater. But unless
   // one piece's bulk outweighs the scale, taking it alone looks just like leaving the bulk out. The
-  // same goes the other way for one piece's weight.
-  share = if aim is :one_volume | :one_weight { rng.between(22, 45) } else { rng.between(76, 97) }
+  // same goes the other way for one piece's weight. Taking inches for centimeters looks like it
+  // too, unless another lot is in centimeters and its bulk outweighs the scale.
+  share = if aim is :one_volume | :one_weight | :inches_as_cm {
+    rng.between(22, 45)
+  } else {
+    rng.between(76, 97)
+  }
+
   lesser = greater * share / 100
   (actual, volumetric) = if rng.chance(0.55) { (lesser, greater) } else { (greater, lesser) }
   volume = volumetric * card.divisor.cm3_per_kg / kilogram
 
-  is_mixed = aim is :compared_by_lot | :rounded_by_lot or (level == :full and rng.chance(0.4))
+  is_mixed = aim is :compared_by_lot | :rounded_by_lot | :inches_as_cm
+    or (level == :full and rng.chance(0.4))
 
   // Whole inches and pounds are coarse, and can carry a small shipment well away from its point.
   // It's packed again if so, or small ones would seldom have them.

@@ -23,7 +23,7 @@ fn thousand_proposals(aim: Slip, level: Level, is_imperial: Bool) -> List<Job> {
 test "every slip suits enough proposals that the search can't run out" {
   aim = each(Slip.all)
   (level, is_imperial) = each((Level.gentle, false), (Level.full, false), (Level.full, true))
-  proposals = thousand_proposals(aim, level, is_imperial)
+  proposals = thousand_proposals(aim, level, is_imperial or aim.step == :units)
   for purpose in [Purpose.practice, :follow_up] {
     expect proposals.count(job => suits(job, aim, purpose)) >= 10
   }

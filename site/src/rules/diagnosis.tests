@@ -1,4 +1,4 @@
-import ./samples { answer, bulky, dense, lot, near_break, sample_card, small }
+import ./samples { answer, bulky, dense, imperial, lot, near_break, sample_card, small }
 
 fn traced(lots: [Lot], grams: Int, cents: Int) -> List<List<Slip>> {
   :traced(found) = diagnose(sample_card, lots, answer(grams, cents)) else return []
@@ -70,4 +70,9 @@ test "quoting a dearer break's price isn't blamed on the N rate" {
   // 75 kg is $402.75. At the N rate it would be $488.25, which is cheaper as 100 kg too.
   grams = each(75_000, 100_000)
   expect traced([lot(1, (10, 10, 10), 75_000)], grams, 520_65) == [[:dearer_break], [:no_band]]
+}
+
+test "a slip in converting pairs with the others" {
+  expect traced(imperial(), 120_000, 534_00)
+    == [[:no_conversion, :no_fuel], [:pounds_as_kg, :no_fuel]]
 }

@@ -6,6 +6,7 @@ import ./diagnosis { diagnose }
 import ./marking { Answer }
 import ./progress { Progress, is_recorded }
 import ./rework { changes_price, rework }
+import ./shipment { is_metric }
 import ./steps { Slip, Step }
 
 pub const cases_kept = 200
@@ -50,6 +51,7 @@ pub Drill is Json { is_saved = true }
 
 pub fn Drill.new(seed: Int) -> Drill {
   claim result.progress.is_blank() and result.past.is_empty() and result.current.reply is :waiting
+  claim is_metric(result.current.job.lots)
 
   first = Case { number: 1, job: build(:no_bulk, :gentle, seed, purpose: :opener), seed }
   Drill { progress: Progress(), current: first, past: [], focus: none }
@@ -104,6 +106,11 @@ pub fn Drill.advance(edit self, seed: Int) {
     }
   }
 
+  // The first three are metric, unless she chose to convert units or has slipped in that.
+  claim if old @current.reply is not :waiting and @current.number <= 3 {
+    is_metric(@current.job.lots) or @focus == :units or @progress.owes(:units)
+  }
+
   // The case that she leaves joins the logbook, which drops only its oldest, and only when full.
   spec dropped = if old @past.size >= 200 { 1 } else { 0 }
   claim if old @current.reply is not :waiting {
@@ -115,9 +122,9 @@ pub fn Drill.advance(edit self, seed: Int) {
   if @current.reply is :waiting { return }
 
   var rng = random.stream(seed, 1)
-  aim = @progress.next_aim(@focus, edit rng)
   number = @current.number + 1
   level: Level = if number <= gentle_cases { :gentle } else { :full }
+  aim = @progress.next_aim(@focus, level, edit rng)
   purpose: Purpose = if @progress.owed.is_empty() { :practice } else { :follow_up }
   next = Case { number, job: build(aim, level, seed, purpose: purpose), seed }
 

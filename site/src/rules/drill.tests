@@ -1,6 +1,6 @@
 import random { Rng }
 import ./pricing
-import ./samples { answers_with }
+import ./samples { answers_with, imperial, sample_card }
 
 // A new drill whose first shipment is this one.
 pub fn starting_with(job: Job) -> Drill {
@@ -25,7 +25,7 @@ test "a careful trainee has every step signed off within 30 shipments" {
     drill.advance(start + round)
   }
 
-  expect drill.progress.signed_off() == 8
+  expect drill.progress.signed_off() == 9
 }
 
 test "a trainee who always skips one step is caught, and never gets credit for it" {
@@ -122,7 +122,7 @@ test "a drill reads back as it was saved" {
 type Move = right | slip(Slip) | slips(Slip, Slip) | give_up | late | next | choose(Step?)
 
 // The rules of README.md, kept with plain lists.
-data Model { runs: List<Int> = List.filled(8, 0), owed: List<Slip> = [] }
+data Model { runs: List<Int> = List.filled(9, 0), owed: List<Slip> = [] }
 
 fn Model.mark(edit self, job: Job, answer: Answer) {
   Job { card, lots } = job
@@ -205,4 +205,41 @@ test "the first three shipments are gentle, and later ones never stop mixing lot
     expect some_jobs.count(job => job.lots.size > 1) >= 5
     expect some_jobs.count(job => job.card.fuel_percent > 0) >= 15
   }
+}
+
+// The messages that someone who's always right is sent.
+fn dealt_to_careful(start: Int, count: Int, focus: Step?) -> List<Job> {
+  var drill = Drill(start), jobs = List<Job>()
+  drill.focus = focus
+  for number in 1..=count {
+    jobs.push(drill.current.job)
+    drill.quote_with([])
+    drill.advance(1000 * start + number)
+  }
+
+  jobs
+}
+
+test "the first three shipments are metric, unless she has chosen to convert units" {
+  start = each(1..=40)
+  expect dealt_to_careful(start, 3, none).all(job => is_metric(job.lots))
+  expect dealt_to_careful(start, 3, :units)[1..]
+    .all(job => changes_price(job.card, job.lots, :no_conversion))
+}
+
+test "over a long run, a quarter to a half of messages have inches or pounds" {
+  jobs = dealt_to_careful(each(1..=3), 400, each(none, some(Step.band)))
+  expect 100 <= jobs.count(job => not is_metric(job.lots)) <= 200
+}
+
+test "inches that were taken for centimeters are settled by the next shipment" {
+  var drill = starting_with(Job { card: sample_card, lots: imperial() })
+  drill.quote_with([:inches_as_cm])
+  expect drill.progress.owed == [:inches_as_cm, :no_bulk, :one_volume]
+  expect Step.all.all(step => drill.progress.standing(step).slips == 0)
+
+  drill.advance(each(1..=40))
+  expect changes_price(drill.current.job.card, drill.current.job.lots, :inches_as_cm)
+  drill.quote_with([:inches_as_cm])
+  expect Step.all.filter(step => drill.progress.standing(step).slips > 0) == [:units]
 }

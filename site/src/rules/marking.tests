@@ -1,4 +1,4 @@
-import ./samples { answer, bulky, dense, lot, near_break, sample_card, small }
+import ./samples { answer, bulky, dense, imperial, in_inches, lot, near_break, sample_card, small }
 
 test "only the steps that mattered earn credit" {
   expect credited_steps(sample_card, bulky(), answer(61_500, 386_40))
@@ -24,4 +24,11 @@ test "a claimed break is accepted as the weight, but then shows nothing about ro
 test "a right answer earns nothing if no step could have changed it" {
   all_in = Card { ..sample_card, fuel_percent: 0 }
   expect credited_steps(all_in, [lot(1, (60, 50, 40), 20_000)], answer(20_000, 130_20)).is_empty()
+}
+
+test "converting earns credit only where it changes the answer" {
+  expect credited_steps(sample_card, imperial(), answer(65_500, 411_54))
+    == [:units, :pieces, :bulk, :rounding, :band, :fuel]
+  expect credited_steps(sample_card, in_inches(), answer(57_500, 361_27))
+    == [:greater, :rounding, :band, :fuel]
 }

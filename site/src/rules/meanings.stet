@@ -15,6 +15,23 @@ pub spec fn is_weighed_with(card: Card, lots: [Lot], slips: [Slip], weighing: We
     and weighing.chargeable == chargeable(card, lots, slips, weighing)
 }
 
+// A kilogram is 30,000 units of weight, and 0.4536 of that is 13,608.
+pub spec fn stated_weight(lot: Lot, slips: [Slip]) -> Int {
+  match lot.stated {
+    :grams(grams) => 30 * grams
+    :pounds(pounds) if slips.has(:no_conversion) or slips.has(:pounds_as_kg) => 30_000 * pounds
+    :pounds(pounds) => 13_608 * pounds
+  }
+}
+
+pub spec fn side(lot: Lot, written: Int, slips: [Slip]) -> Int {
+  if lot.side_unit == :centimeters or slips.has(:no_conversion) or slips.has(:inches_as_cm) {
+    return written
+  }
+
+  (254 * written + 50) / 100
+}
+
 pub spec fn scale_weight(lot: Lot, slips: [Slip]) -> Int {
   is_multiplied = if lot.is_weight_total {
     slips.has(:total_multiplied)
@@ -22,23 +39,13 @@ pub spec fn scale_weight(lot: Lot, slips: [Slip]) -> Int {
     not slips.has(:one_weight)
   }
 
-  converted_weight(lot) * (if slips.has(:no_count) or not is_multiplied { 1 } else { lot.count })
+  stated_weight(lot, slips)
+    * (if slips.has(:no_count) or not is_multiplied { 1 } else { lot.count })
 }
 
 pub spec fn volume(lot: Lot, slips: [Slip]) -> Int {
   pieces = if slips.has(:no_count) or slips.has(:one_volume) { 1 } else { lot.count }
-  side(lot, lot.length) * side(lot, lot.width) * side(lot, lot.height) * pieces
-}
-
-spec fn converted_weight(lot: Lot) -> Int {
-  match lot.stated {
-    :grams(grams) => 30 * grams
-    :pounds(pounds) => 13_608 * pounds
-  }
-}
-
-spec fn side(lot: Lot, written: Int) -> Int {
-  if lot.side_unit == :inches { (254 * written + 50) / 100 } else { written }
+  side(lot, lot.length, slips) * side(lot, lot.width, slips) * side(lot, lot.height, slips) * pieces
 }
 
 // A cubic centimeter is 5 units of weight at 6,000 to the kilogram, and 6 units at 5,000.

@@ -1,7 +1,7 @@
 // What a trainee has shown that she can do, and what she should be asked next.
 import json { Json }
 import random { Rng }
-import ./builder { Job }
+import ./builder { Job, Level }
 import ./diagnosis { Finding, diagnose }
 import ./marking { Answer, credited_steps }
 import ./pricing
@@ -182,20 +182,22 @@ fn Progress.owe(edit self, suspects: [Slip]) {
 }
 
 // Chooses the slip that the next shipment will be sized for. One that's owed comes before `focus`.
-pub fn Progress.next_aim(self, focus: Step?, edit rng: Rng) -> Slip {
+pub fn Progress.next_aim(self, focus: Step?, level: Level, edit rng: Rng) -> Slip {
   claim if @owed.first() is some(latest) { result == latest }
   claim if @owed.is_empty() and focus is some(chosen) { result.step == chosen }
+  claim if @owed.is_empty() and focus is none and level == :gentle { result.step != :units }
 
   if @owed.first() is some(latest) { return latest }
-  step = focus else @weakest_step(edit rng)
+  step = focus else @weakest_step(level, edit rng)
 
   // Altered slips put some shipments on the other side of the point, where the rule doesn't apply.
   altered = step.slips().filter(slip => slip != step.skipped())
   if rng.chance(0.55) { step.skipped() } else { altered[rng.below(altered.size)] }
 }
 
-fn Progress.weakest_step(self, edit rng: Rng) -> Step {
-  var steps: List<Step> = Step.all
+// Gentle shipments are metric, unless she asks otherwise.
+fn Progress.weakest_step(self, level: Level, edit rng: Rng) -> Step {
+  var steps = Step.all.filter(step => step != :units or level == :full)
   rng.shuffle(edit steps)
   steps.min_by(step => min(@standing(step).run, credits_to_sign_off)) else panic("there are steps")
 }

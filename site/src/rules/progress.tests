@@ -1,6 +1,9 @@
 import random
 import ./builder { build }
-import ./samples { answer, answers_with, bulky, dense, lot, near_break, sample_card }
+import ./samples {
+  answer, answers_with, bulky, dense, half_metric, imperial, in_inches, lot, near_break,
+  sample_card,
+}
 import ./shipment { Shipment }
 
 fn job(lots: Shipment) -> Job { Job { card: sample_card, lots } }
@@ -9,7 +12,7 @@ fn runs(progress: Progress) -> List<Int> { Step.all.map(step => Int(progress.sta
 
 fn some_aims(progress: Progress, focus: Step?) -> List<Slip> {
   var rng = random.new(1)
-  List.filled_by(60, _ => progress.next_aim(focus, edit rng))
+  List.filled_by(60, _ => progress.next_aim(focus, :full, edit rng))
 }
 
 test "three credits sign a step off, and a slip starts it again" {
@@ -19,10 +22,10 @@ test "three credits sign a step off, and a slip starts it again" {
     progress.record(job(bulky()), answer(61_500, 386_40))
   }
 
-  expect runs(progress) == [3, 3, 0, 3, 3, 0, 0, 3] and progress.signed_off() == 5
+  expect runs(progress) == [0, 3, 3, 0, 3, 3, 0, 0, 3] and progress.signed_off() == 5
 
   progress.record(job(bulky()), answer(61_500, 330_26))
-  expect runs(progress) == [3, 3, 0, 3, 3, 0, 0, 0] and progress.standing(:fuel).slips == 1
+  expect runs(progress) == [0, 3, 3, 0, 3, 3, 0, 0, 0] and progress.standing(:fuel).slips == 1
 }
 
 test "a step that's under suspicion isn't signed off, though it keeps its credits" {
@@ -59,7 +62,7 @@ test "an answer that can't be traced blames no step" {
 
 test "the weakest steps are asked next, on both sides of their points" {
   var progress = Progress()
-  progress.record(job(bulky()), answer(61_500, 386_40))
+  progress.record(job(imperial()), answer(65_500, 411_54))
   progress.record(job(dense()), answer(57_500, 361_27))
   aims = some_aims(progress, none)
   expect aims.all(aim => aim.step is :breaks | :minimum)
@@ -82,7 +85,7 @@ test "figures that fit the bulk or one piece's volume cost neither step its cred
   var progress = with_two_credits()
   progress.record(job(bulky()), answer(55_000, 345_56))
   expect progress.owed == [:no_bulk, :one_volume]
-  expect runs(progress) == List.filled(8, 2)
+  expect runs(progress) == List.filled(9, 2)
   expect Step.all.all(step => progress.standing(step).slips == 0)
 }
 
@@ -141,6 +144,36 @@ test "one slip never costs another step, whatever the shipment was sized for" (
       for step in Step.all.filter(step => step != made.step) {
         expect progress.standing(step).run >= 2 and progress.standing(step).slips == 0
       }
+    }
+  }
+}
+
+test "figures that fit only slips in converting restart that step" {
+  expect counted_and_owed(imperial(), 120_000, 624_78)
+    == ([:units], [:no_conversion, :pounds_as_kg])
+  expect counted_and_owed(imperial(), 120_000, 534_00)
+    == ([:units, :fuel], [:no_conversion, :no_fuel, :pounds_as_kg])
+  expect counted_and_owed(half_metric(), 82_000, 515_20)
+    == ([:units], [:no_conversion, :inches_as_cm])
+}
+
+test "taking inches for centimeters isn't blamed where it looks like leaving out the bulk" {
+  expect counted_and_owed(imperial(), 54_500, 342_42)
+    == ([], [:inches_as_cm, :no_bulk, :one_volume])
+}
+
+test "whatever two slips she makes on a metric message, converting is neither credited nor blamed" {
+  lots = each(bulky(), dense(), near_break())
+  for first in Slip.all {
+    for second in Slip.all {
+      hers = rework(sample_card, lots, [first, second])
+      var progress = with_two_credits()
+      progress.record(job(lots), Answer {
+        weight: hers.weighing.chargeable,
+        price: hers.pricing.total,
+      })
+
+      expect progress.standing(:units) == Standing { run: 2 } and not progress.owes(:units)
     }
   }
 }

@@ -1,5 +1,6 @@
 // Works a quote as a trainee might, with some steps left out or altered.
 import ./card { Band, Card, Divisor, Increment, band_of }
+import ./conversion { side_used, weight_used }
 import ./meanings { is_priced_with, is_weighed_with }
 import ./pricing { Pricing, Quote, Rating, Weighing }
 import ./shipment { Lot }
@@ -83,17 +84,24 @@ fn actual_weight(lots: [Lot], slips: [Slip]) -> Weight {
 fn lot_weight(lot: Lot, slips: [Slip]) -> Weight {
   claim result == meanings.scale_weight(lot, slips)
 
-  if slips.has(:no_count) { return lot.stated_weight() }
-  if slips.has(:one_weight) and not lot.is_weight_total { return lot.stated_weight() }
-  if slips.has(:total_multiplied) { return lot.count * lot.stated_weight() }
-  lot.weight()
+  stated = weight_used(lot, slips)
+  if slips.has(:no_count) { return stated }
+  if slips.has(:one_weight) and not lot.is_weight_total { return stated }
+  if slips.has(:total_multiplied) or not lot.is_weight_total { lot.count * stated } else { stated }
 }
 
 fn total_volume(lots: [Lot], slips: [Slip]) -> Int {
   claim result == lots.sum(lot => meanings.volume(lot, slips))
 
-  if slips.has(:no_count) or slips.has(:one_volume) { return lots.sum(lot => lot.piece_volume()) }
-  lots.sum(lot => lot.volume())
+  lots.sum(lot => lot_volume(lot, slips))
+}
+
+fn lot_volume(lot: Lot, slips: [Slip]) -> Int {
+  claim result == meanings.volume(lot, slips)
+
+  piece = side_used(lot, lot.length, slips) * side_used(lot, lot.width, slips)
+    * side_used(lot, lot.height, slips)
+  if slips.has(:no_count) or slips.has(:one_volume) { piece } else { piece * lot.count }
 }
 
 pub fn divisor_used(card: Card, slips: [Slip]) -> Divisor {

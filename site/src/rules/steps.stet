@@ -2,6 +2,7 @@
 
 // These are in the order in which they're worked.
 pub table Step | title: Str {
+  units        | "Convert the units"
   pieces       | "Total the pieces"
   bulk         | "Convert the bulk"
   greater      | "Check the scale"
@@ -15,6 +16,9 @@ pub table Step | title: Str {
 // When two slips give the same figures, the one that's higher in this table is taken as likelier. A
 // break's price or the minimum is likelier to have been chosen than reached by way of a wrong rate.
 pub table Slip       | step: Step | title: Str {
+  no_conversion      | :units     | "Left the units unconverted"
+  inches_as_cm       | :units     | "Took inches for centimeters"
+  pounds_as_kg       | :units     | "Took pounds for kilograms"
   no_bulk            | :bulk      | "Left out the bulk"
   no_break           | :breaks    | "Missed a cheaper break"
   no_minimum         | :minimum   | "Left out the minimum"
@@ -43,6 +47,7 @@ pub table Slip       | step: Step | title: Str {
 
 // The slip that leaves a step out altogether. Its other slips alter it.
 pub table Step.skipped(self) -> Slip {
+  :units    => :no_conversion
   :pieces   => :no_count
   :bulk     => :no_bulk
   :greater  => :no_scale
@@ -58,4 +63,4 @@ claim every step: Step { step.skipped().step == step }
 pub fn Step.slips(self) -> List<Slip> { Slip.all.filter(slip => slip.step == self) }
 
 // Whether a step leads up to the chargeable weight. The others turn that into a price.
-pub fn Step.is_weighing(self) -> Bool { self is :pieces | :bulk | :greater | :rounding }
+pub fn Step.is_weighing(self) -> Bool { self is :units | :pieces | :bulk | :greater | :rounding }

@@ -5,18 +5,24 @@ import ./diagnosis { Finding }
 import ./marking { Answer }
 import ./pricing { Pricing, Quote, Rating, quote }
 import ./rework { rework }
-import ./shipment { Dimensions, Lot }
-import ./steps { Step }
-import ./units { dollars, kg }
+import ./shipment { Dimensions, Lot, is_metric }
+import ./steps { Slip, Step }
+import ./units { Weight, dollars, kg }
+import ./conversion
 
-// Where a quote stands once this step has been worked.
-pub fn figure(step: Step, worked: Quote) -> Text {
+// Where a quote that has these slips stands once this step has been worked.
+pub fn figure(step: Step, lots: [Lot], slips: [Slip], worked: Quote) -> Text {
   Quote { weighing, pricing } = worked
   match step {
-    :pieces => "{kg(weighing.actual)}\n{weighing.volume.with_commas()} cm³"
-    :bulk => if weighing.volumetric == 0 { "Left out" } else { kg(weighing.volumetric) }
-    :greater => kg(weighing.greater)
-    :rounding => kg(weighing.chargeable)
+    :units => if is_metric(lots) {
+      "As written"
+    } else {
+      compact(conversion.of_all(lots, slips).map(it => it.hers))
+    }
+    :pieces => "{shown(weighing.actual, lots)}\n{weighing.volume.with_commas()} cm³"
+    :bulk => if weighing.volumetric == 0 { "Left out" } else { shown(weighing.volumetric, lots) }
+    :greater => shown(weighing.greater, lots)
+    :rounding => shown(weighing.chargeable, lots)
     :band => dollars(pricing.own.amount)
     :breaks => dollars(pricing.billed.amount)
     :minimum => dollars(pricing.freight)
@@ -29,12 +35,17 @@ pub fn method(step: Step, job: Job) -> Text {
   card = job.card
   Quote { weighing, pricing } = quote(card, job.lots)
   match step {
+    :units => if is_metric(job.lots) {
+      "There was nothing to convert"
+    } else {
+      compact(conversion.of_all(job.lots, []).map(it => it.text()))
+    }
     :pieces => "{job.lots.map(weight_sum).join(" + ")}\n{job.lots.map(volume_sum).join(" + ")}"
     :bulk => "{weighing.volume.with_commas()} ÷ {card.divisor.cm3_per_kg.with_commas()}"
     :greater => if weighing.volumetric > weighing.actual {
-      "It says {kg(weighing.actual)}, so the bulk is charged"
+      "It says {shown(weighing.actual, job.lots)}, so the bulk is charged"
     } else {
-      "It says {kg(weighing.actual)}, which covers the bulk"
+      "It says {shown(weighing.actual, job.lots)}, which covers the bulk"
     }
     :rounding => if weighing.chargeable == weighing.greater {
       "It needs no rounding"
@@ -56,8 +67,16 @@ pub fn method(step: Step, job: Job) -> Text {
   }
 }
 
+// A weight that came from pounds has four places, and mustn't seem to have been rounded.
+fn shown(weight: Weight, lots: [Lot]) -> Text {
+  kg(weight, places: if is_metric(lots) { 2 } else { 4 })
+}
+
+// Sizes are written closely here, so that a phone has room for three columns of them.
+fn compact(lines: [Text]) -> Text { lines.join("\n").replace("\u{a0}×\u{a0}", "×") }
+
 fn weight_sum(lot: Lot) -> Text {
-  stated = kg(lot.stated_weight())
+  stated = shown(lot.stated_weight(), [lot])
   if lot.count == 1 or lot.is_weight_total { stated } else { "{lot.count} × {stated}" }
 }
 
@@ -100,8 +119,8 @@ pub fn if_skipped(step: Step, job: Job, answer: Answer?) -> Text {
 }
 
 // Her own figure at this step, as far as her answer could be traced.
-pub fn traced_figure(step: Step, finding: Finding) -> Text? {
+pub fn traced_figure(step: Step, lots: [Lot], finding: Finding) -> Text? {
   likeliest = try finding.reworkings().first()
   if finding is :weight_traced(_) and not step.is_weighing() { return none }
-  figure(step, likeliest.quote)
+  figure(step, lots, likeliest.slips, likeliest.quote)
 }

@@ -68,5 +68,5 @@ test "a bulk that's half a gram over 60 kg isn't shown as 60 kg and then rounded
   tab = open_tab("/")
   tab.click("Learn")
   for (name, side) in [("Length", "79"), ("Width", "49"), ("Height", "31")] { tab.type(name, side) }
-  expect tab.texts(css(".working .figure"))[1..4] == ["60.001 kg", "60.001 kg", "60.5 kg"]
+  expect tab.texts(css(".working .figure"))[2..5] == ["60.001 kg", "60.001 kg", "60.5 kg"]
 }

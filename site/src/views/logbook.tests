@@ -17,7 +17,7 @@ fn column(tab: BrowserTab, position: Int) -> List<Text> {
 test "the logbook starts empty" {
   tab = open_tab("/")
   tab.click("Logbook")
-  expect tab.texts(css(".stats dd")) == ["0 of 0", "0 of 8", "$0.00", "$0.00"]
+  expect tab.texts(css(".stats dd")) == ["0 of 0", "0 of 9", "$0.00", "$0.00"]
   expect tab.is_visible("Send a quote, and it will be listed here.")
     and tab.is_disabled("Start over")
 }
@@ -36,21 +36,21 @@ test "the logbook adds up and lists what she quoted, latest first" {
   tab.click("Give up and show me")
 
   tab.click("Logbook")
-  expect tab.texts(css(".stats dd")) == ["1 of 3", "0 of 8", "$12.34", "$35.39"]
+  expect tab.texts(css(".stats dd")) == ["1 of 3", "0 of 9", "$12.34", "$35.39"]
   expect column(tab, 0) == ["No. 4", "No. 3", "No. 2", "No. 1"]
   expect column(tab, 2) == ["None", dollars(third - 12_34), dollars(second), "$556.04"]
   expect column(tab, 3) == [dollars(fourth), dollars(third), dollars(second), "$520.65"]
   expect column(tab, 4)
     == ["Not quoted", "Wrong, with no usual slip", "Right", "Missed a cheaper break"]
-  expect tab.texts(css(".standings small"))[5..7] == ["1 slip", "0 slips"]
-  expect tab.texts(css(".standings .badge"))[5] == "1 of 3 credits"
+  expect tab.texts(css(".standings small"))[6..8] == ["1 slip", "0 slips"]
+  expect tab.texts(css(".standings .badge"))[6] == "1 of 3 credits"
 }
 
 test "the right price with a wrong weight isn't counted as right" {
   tab = open_with(small())
   send(tab, "6", "87.75")
   tab.click("Logbook")
-  expect tab.texts(css(".stats dd")) == ["0 of 1", "0 of 8", "$0.00", "$0.00"]
+  expect tab.texts(css(".stats dd")) == ["0 of 1", "0 of 9", "$0.00", "$0.00"]
   expect tab.texts(css(".past .danger")) == ["Charged bulk on a dense shipment"]
 }
 
@@ -119,11 +119,11 @@ test "the logbook names its totals, and states the rule for credit" {
 
 test "the logbook names every slip or pair that fits, and counts just the sure ones" {
   (price, result, slips) = each(
-    ("345.56", "Left out the bulk or Took the volume of one piece", "00000000"),
+    ("345.56", "Left out the bulk or Took the volume of one piece", "000000000"),
     (
       "295.35",
       "Left out the bulk + Left off the fuel or Left off the fuel + Took the volume of one piece",
-      "00000001",
+      "000000001",
     ),
   )
   tab = open_with(bulky())

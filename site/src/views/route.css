@@ -1,6 +1,6 @@
 .route {
   display: grid;
-  grid-template-columns: repeat(8, minmax(0, 1fr));
+  grid-template-columns: repeat(9, minmax(0, 1fr));
   margin: 0 0 1rem;
   padding: 0;
   list-style: none;

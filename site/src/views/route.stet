@@ -1,4 +1,4 @@
-// The eight steps as stops on a route, each with the credits that it has toward being signed off.
+// The nine steps as stops on a route, each with the credits that it has toward being signed off.
 import icons { Icon }
 import ../rules/progress { Progress, credits_to_sign_off }
 import ../rules/steps { Step }
@@ -10,7 +10,7 @@ pub view Route(progress: Progress) {
   if progress.signed_off() == Step.all.size {
     <p class="cleared" role="status">
       <Icon name={icons.award}/>
-      <span><b>"All eight steps are signed off."</b> " Keep going for as long as you like."</span>
+      <span><b>"All nine steps are signed off."</b> " Keep going for as long as you like."</span>
     </p>
   }
 }

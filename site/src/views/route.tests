@@ -10,7 +10,7 @@ test "credits show on the route, and outlast a reload" {
   tab = open_with(bulky())
   send(tab, "61.5", "386.40")
   tab.reload()
-  expect tab.texts(css(".route small")).map(text => text.cut(' ').0).join("") == "11011001"
+  expect tab.texts(css(".route small")).map(text => text.cut(' ').0).join("") == "011011001"
   expect tab.count(css(".lit")) == 5
 }
 
@@ -44,14 +44,14 @@ test "she can choose what to practice" {
 test "careful quoting signs off every step" {
   tab = open_with(bulky())
   for _ in 0..30 {
-    if tab.is_visible("All eight steps are signed off.") { break }
-    expect tab.count(css(".signed")) < 8
+    if tab.is_visible("All nine steps are signed off.") { break }
+    expect tab.count(css(".signed")) < 9
     send_with(tab, [])
     tab.click("Next shipment")
   }
 
-  expect tab.is_visible("All eight steps are signed off.")
-  expect tab.texts(css(".route small")) == List.filled(8, "Signed off")
+  expect tab.is_visible("All nine steps are signed off.")
+  expect tab.texts(css(".route small")) == List.filled(9, "Signed off")
 }
 
 test "a step that's under suspicion isn't shown as signed off" {
@@ -69,7 +69,7 @@ test "a step that's under suspicion isn't shown as signed off" {
   expect standing(tab, :pieces) == "To be retested" and tab.count(css(".owed .lit")) == 6
   expect tab.texts(css(".signed .name")) == ["Round up", "Rate the band", "Add the fuel"]
   tab.click("Logbook")
-  expect tab.texts(css(".stats dd"))[1] == "3 of 8" and tab.count(css(".standings .success")) == 3
+  expect tab.texts(css(".stats dd"))[1] == "3 of 9" and tab.count(css(".standings .success")) == 3
 }
 
 test "a phone's first screen has each step's name and standing, and the message's words" {
@@ -77,7 +77,7 @@ test "a phone's first screen has each step's name and standing, and the message'
   tab.resize(390, 664)
   message = tab.bounding_box(css(".message"))
   labels = tab.bounding_boxes(css(".route .name, .route small"))
-  expect labels.size == 16 and not tab.overflows_horizontally(css(".route, .route li"))
+  expect labels.size == 18 and not tab.overflows_horizontally(css(".route, .route li"))
   expect labels.all(it => it.width > 40.0 and it.height > 12.0 and it.y + it.height <= message.y)
   expect tab.bounding_boxes(css(".message p, .lots")).all(it => it.y + it.height <= 664.0)
 }

@@ -1,7 +1,6 @@
 import icons { Icon }
 import ../rules/advice { explain }
 import ../rules/builder { Job }
-import ../rules/card { Card }
 import ../rules/diagnosis { Reworking, diagnose }
 import ../rules/drill { Case }
 import ../rules/marking { Answer, credited_steps }
@@ -69,8 +68,8 @@ view Findings(job: Job, answer: Answer) {
 
   match finding {
     :right => <Credits earned={credited_steps(job.card, job.lots, answer)}/>
-    :traced(found) => <Slips lead="Your figures fit this" card={job.card} found={found}/>
-    :weight_traced(found) => <Slips lead="Your weight fits this" card={job.card} found={found}/>
+    :traced(found) => <Slips lead="Your figures fit this" job={job} found={found}/>
+    :weight_traced(found) => <Slips lead="Your weight fits this" job={job} found={found}/>
     :in_weight => <p>
       "The slip is in your weight, but it isn't a usual one. Check your arithmetic."
     </p>
@@ -84,14 +83,14 @@ view Findings(job: Job, answer: Answer) {
   <Doubt steps={finding.steps_in_doubt()}/>
 }
 
-view Slips(lead: Str, card: Card, found: [Reworking]) {
+view Slips(lead: Str, job: Job, found: [Reworking]) {
   likeliest = found.first() else return
 
   <h3 class="eyebrow">{lead}</h3>
   for slip in likeliest.slips {
     <div class="slip">
       <h4>{slip.title}</h4>
-      <p>{explain(slip, card, likeliest.quote)}</p>
+      <p>{explain(slip, job.card, job.lots, likeliest.quote)}</p>
     </div>
   }
   if found.size > 1 {
@@ -101,7 +100,7 @@ view Slips(lead: Str, card: Card, found: [Reworking]) {
         unexplained = other.slips.filter(slip => not likeliest.slips.has(slip))
         <li>
           <b>"{other.title()}."</b>
-          for slip in unexplained { " {explain(slip, card, other.quote)}" }
+          for slip in unexplained { " {explain(slip, job.card, job.lots, other.quote)}" }
         </li>
       }
     </ul>

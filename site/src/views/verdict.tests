@@ -4,6 +4,7 @@ import ../rules/rework { rework }
 import ../rules/samples { bulky, lot, near_break, sample_card, small }
 import ../rules/steps { Slip }
 import ../trainee { open_with, send, send_with }
+import ../rules/card { Card }
 
 with test_tabs
 
@@ -73,7 +74,7 @@ test "whichever slip she makes, she's given its name and its advice" {
   Job { card, lots } = build(slip, :full, each(0..3))
   tab = open_with(lots, card)
   send_with(tab, [slip])
-  advice = explain(slip, card, rework(card, lots, [slip]))
+  advice = explain(slip, card, lots, rework(card, lots, [slip]))
   expect tab.has_text(css(".verdict"), slip.title) and tab.has_text(css(".verdict"), advice)
 }
 

@@ -50,8 +50,8 @@ pub view Working(job: Job, answer: Answer?) {
 }
 
 fn line(step: Step, job: Job, answer: Answer?, finding: Finding) -> Line {
-  figure = worksheet.figure(step, quote(job.card, job.lots))
-  traced = worksheet.traced_figure(step, finding)
+  figure = worksheet.figure(step, job.lots, [], quote(job.card, job.lots))
+  traced = worksheet.traced_figure(step, job.lots, finding)
   mark: Mark = if finding.likeliest().any(slip => slip.step == step) {
     :slipped
   } else if traced is not none and traced != figure {

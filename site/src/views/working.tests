@@ -1,7 +1,9 @@
 import test_tabs { BrowserTab, css }
 import ../rules/builder { build }
 import ../rules/card { Card }
-import ../rules/samples { bulky, dense, lot, mixed, near_break, sample_card, small }
+import ../rules/samples {
+  bulky, dense, half_metric, imperial, lot, mixed, near_break, sample_card, small,
+}
 import ../rules/units { dollars, kg }
 import ../trainee { open_with, send }
 
@@ -17,6 +19,7 @@ test "the working is hidden until there's a reply, and then gives every step" {
 
   send(tab, "61.5", "386.40")
   expect methods(tab) == [
+    "There was nothing to convert",
     "3 × 18.2 kg 3 × 70×50×35 cm",
     "367,500 ÷ 6,000",
     "It says 54.6 kg, so the bulk is charged",
@@ -27,9 +30,9 @@ test "the working is hidden until there's a reply, and then gives every step" {
     "17% of $330.26 is $56.14",
   ]
   expect tab.texts(css(".working .figure")).join(" | ")
-    == "54.6 kg 367,500 cm³ | 61.25 kg | 61.25 kg | 61.5 kg | $330.26 | $330.26 | $330.26 | $386.40"
+    == "As written | 54.6 kg 367,500 cm³ | 61.25 kg | 61.25 kg | 61.5 kg | $330.26 | $330.26 | $330.26 | $386.40"
   expect beside(tab).join(" | ")
-    == "$230.25 short | $40.84 short | No change | $1.58 short | $82.03 over | No change | No change | $56.14 short"
+    == "No change | $230.25 short | $40.84 short | No change | $1.58 short | $82.03 over | No change | No change | $56.14 short"
 }
 
 test "each step says what it did on this shipment" {
@@ -49,22 +52,22 @@ test "each step says what it did on this shipment" {
 test "under the minimum, skipping a step can spoil just the weight" {
   tab = open_with(small())
   tab.click("Give up and show me")
-  expect beside(tab)[..4] == ["No change", "No change", "Wrong weight", "Wrong weight"]
-  expect beside(tab)[6] == "$23.00 short"
+  expect beside(tab)[..5] == ["No change", "No change", "No change", "Wrong weight", "Wrong weight"]
+  expect beside(tab)[7] == "$23.00 short"
 }
 
 test "a slip is marked on its own line, and followed down to her price" {
   tab = open_with(bulky())
   send(tab, "55", "345.56")
   expect beside(tab).join(" | ")
-    == "54.6 kg 367,500 cm³ | Left out | 54.6 kg | 55.0 kg | $295.35 | $295.35 | $295.35 | $345.56"
+    == "As written | 54.6 kg 367,500 cm³ | Left out | 54.6 kg | 55.0 kg | $295.35 | $295.35 | $295.35 | $345.56"
   expect tab.texts(css(".slipped")) == ["Left out"] and tab.count(css(".carried")) == 6
 }
 
 test "no price is put in her mouth when only her weight was traced" {
   tab = open_with(bulky())
   send(tab, "73.5", "500")
-  expect beside(tab)[3..] == ["73.5 kg", "Not traced", "Not traced", "Not traced", "Not traced"]
+  expect beside(tab)[4..] == ["73.5 kg", "Not traced", "Not traced", "Not traced", "Not traced"]
 }
 
 test "the working follows the card that's on the desk" {
@@ -72,7 +75,7 @@ test "the working follows the card that's on the desk" {
   (grams, rounding) = each((74_000, "It needs no rounding"), (73_600, "Up to the next whole kg"))
   tab = open_with([lot(1, (100, 70, 50), grams)], card)
   tab.click("Give up and show me")
-  expect [1, 3, 7].map(step => methods(tab)[step])
+  expect [2, 4, 8].map(step => methods(tab)[step])
     == ["350,000 ÷ 5,000", rounding, "These rates include fuel"]
   expect tab.texts(css(".working .figure")).last() == "$397.38"
 }
@@ -84,13 +87,13 @@ test "each line has its own figure when a break or the minimum takes over" {
   )
   tab = open_with(lots)
   tab.click("Give up and show me")
-  expect tab.texts(css(".working .figure"))[1..].join(" | ") == figures
+  expect tab.texts(css(".working .figure"))[2..].join(" | ") == figures
 }
 
 test "fuel is shown on the minimum when that's what is paid" {
   tab = open_with(small())
   tab.click("Give up and show me")
-  expect methods(tab)[7] == "17% of $75.00 is $12.75"
+  expect methods(tab)[8] == "17% of $75.00 is $12.75"
 }
 
 test "the last column says whether it's her own working or the cost of skipping" {
@@ -103,7 +106,7 @@ test "the last column says whether it's her own working or the cost of skipping"
 test "a claimed break is shown after the shipment's own band, each with its own rate" {
   tab = open_with([lot(4, (50, 50, 50), 72_500)])
   tab.click("Give up and show me")
-  expect methods(tab)[4..6]
+  expect methods(tab)[5..7]
     == ["Band +100: 290.0 kg × $4.45", "300.0 kg × $3.90 is cheaper, so claim it"]
 }
 
@@ -138,4 +141,26 @@ test "the working says that it's one possibility, just when there are others" {
   tab = open_with(bulky())
   send(tab, weight, price)
   expect tab.texts(css(".possibility")).join("") == note
+}
+
+test "the working starts with each conversion, and goes on from the converted figures" {
+  tab = open_with(imperial())
+  send(tab, "65.5", "411.54")
+  expect methods(tab)[..4] == [
+    "28×20×14 in is 71×51×36 cm 40 lb is 18.144 kg",
+    "3 × 18.144 kg 3 × 71×51×36 cm",
+    "391,068 ÷ 6,000",
+    "It says 54.432 kg, so the bulk is charged",
+  ]
+  expect tab.texts(css(".working .figure"))[..5].join(" | ")
+    == "71×51×36 cm 18.144 kg | 54.432 kg 391,068 cm³ | 65.178 kg | 65.178 kg | 65.5 kg"
+  expect beside(tab)[0] == "$213.24 over"
+}
+
+test "only the lines that need it are converted, and a slip in that is followed down" {
+  tab = open_with(half_metric())
+  send(tab, "82", "515.20")
+  expect methods(tab)[0] == "25×18×13 in is 64×46×33 cm 14 lb is 6.3504 kg"
+  expect tab.texts(css(".slipped")) == ["25×18×13 cm 14.0 kg"]
+  expect beside(tab)[1..5] == ["33.0 kg 491,700 cm³", "81.95 kg", "81.95 kg", "82.0 kg"]
 }
