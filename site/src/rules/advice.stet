@@ -19,6 +19,12 @@ pub fn explain(slip: Slip, card: Card, lots: [Lot], hers: Quote) -> Text {
       + "{listed(conversion.of_all(lots, [slip]))}."
     :inches_as_cm => "An inch is 2.54\u{a0}cm, so {listed(conversion.of_sizes(lots, [slip]))}."
     :pounds_as_kg => "A pound is 0.4536\u{a0}kg, so {listed(conversion.of_weights(lots, [slip]))}."
+    :unrounded_sides => "Round each converted side to the nearest centimeter before you multiply: "
+      + "{corrected(conversion.of_sizes(lots, [slip]))}."
+    :sides_rounded_up => "A converted side goes to the nearest centimeter, even when that's down: "
+      + "{corrected(conversion.of_sizes(lots, [slip]))}."
+    :pounds_divided => "This card says that a pound is 0.4536\u{a0}kg, so "
+      + "{corrected(conversion.of_weights(lots, [slip]))}."
     :no_count => "Every piece flies, so multiply by the number of pieces before anything else."
     :one_volume => "The dimensions are of one piece. Multiply its volume by the number of pieces."
     :one_weight =>
@@ -56,6 +62,11 @@ pub fn explain(slip: Slip, card: Card, lots: [Lot], hers: Quote) -> Text {
 }
 
 fn listed(conversions: [Conversion]) -> Text { conversions.map(it => it.text()).join(", and ") }
+
+fn corrected(conversions: [Conversion]) -> Text {
+  wrong = conversions.filter(it => it.hers != it.right)
+  wrong.map(it => "{it.text()}, not {it.hers}").join(", and ")
+}
 
 fn costs(rating: Rating) -> Text { "{kg(rating.weight)} costs {dollars(rating.amount)}" }
 

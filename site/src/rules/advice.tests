@@ -3,7 +3,8 @@ import ./diagnosis { diagnose }
 import ./marking { Answer }
 import ./rework { changes_price, rework }
 import ./samples {
-  as_read, bulky, dense, half_metric, imperial, lot, mixed, near_break, sample_card, small,
+  as_read, bulky, dense, half_metric, imperial, imperial_lot, in_pounds, lot, mixed, near_break,
+  sample_card, small,
 }
 import ./shipment { Lot }
 import ./steps { Step }
@@ -45,12 +46,19 @@ test "advice on units gives each line that it applies to, and no other" {
     == "A pound is 0.4536 kg, so 14 lb is 6.3504 kg, and 40 lb is 18.144 kg."
   expect advice(:inches_as_cm, half_metric())
     == "An inch is 2.54 cm, so 25 × 18 × 13 in is 64 × 46 × 33 cm."
+
+  // Each side of the first lot goes up anyway, and 50 in is exactly 127 cm.
+  expect advice(:sides_rounded_up, [
+    imperial_lot(1, (20, 18, 14), 9), imperial_lot(1, (50, 28, 20), 9),
+  ]).ends_with(": 50 × 28 × 20 in is 127 × 71 × 51 cm, not 127 × 72 × 51 cm.")
 }
 
 // A new slip has to be given its case here.
 fn lots_that_show(slip: Slip) -> List<Lot> {
   match slip {
-    :no_conversion | :inches_as_cm | :pounds_as_kg => imperial()
+    :no_conversion | :inches_as_cm | :pounds_as_kg | :unrounded_sides | :sides_rounded_up =>
+      imperial()
+    :pounds_divided => in_pounds()
     :no_count | :one_volume | :no_bulk | :other_divisor | :no_rounding | :rounded_down => bulky()
     :other_increment | :no_band | :freight_chopped | :dearer_break | :flat_minimum => bulky()
     :total_multiplied | :no_scale | :no_fuel => dense()
@@ -67,6 +75,9 @@ const lessons = """
   Convert the units > Left the units unconverted > The card is in centimeters and kilograms, so convert first: 28 × 20 × 14 in is 71 × 51 × 36 cm, and 40 lb is 18.144 kg.
   Convert the units > Took inches for centimeters > An inch is 2.54 cm, so 28 × 20 × 14 in is 71 × 51 × 36 cm.
   Convert the units > Took pounds for kilograms > A pound is 0.4536 kg, so 40 lb is 18.144 kg.
+  Convert the units > Left the converted sides unrounded > Round each converted side to the nearest centimeter before you multiply: 28 × 20 × 14 in is 71 × 51 × 36 cm, not 71.12 × 50.8 × 35.56 cm.
+  Convert the units > Rounded the converted sides up > A converted side goes to the nearest centimeter, even when that's down: 28 × 20 × 14 in is 71 × 51 × 36 cm, not 72 × 51 × 36 cm.
+  Convert the units > Divided pounds by 2.2 > This card says that a pound is 0.4536 kg, so 1,210 lb is 548.856 kg, not 550.0 kg.
   Total the pieces > Counted one piece > Every piece flies, so multiply by the number of pieces before anything else.
   Total the pieces > Took the volume of one piece > The dimensions are of one piece. Multiply its volume by the number of pieces.
   Total the pieces > Took the weight of one piece > The customer gave the weight of each piece. Multiply it by the number of pieces.

@@ -1,4 +1,4 @@
-import ./samples { answer, bulky, dense, imperial, lot, near_break, sample_card, small }
+import ./samples { answer, bulky, dense, imperial, in_pounds, lot, near_break, sample_card, small }
 
 fn traced(lots: [Lot], grams: Int, cents: Int) -> List<List<Slip>> {
   :traced(found) = diagnose(sample_card, lots, answer(grams, cents)) else return []
@@ -75,4 +75,14 @@ test "quoting a dearer break's price isn't blamed on the N rate" {
 test "a slip in converting pairs with the others" {
   expect traced(imperial(), 120_000, 534_00)
     == [[:no_conversion, :no_fuel], [:pounds_as_kg, :no_fuel]]
+}
+
+test "the finer slips in converting are told apart" {
+  expect traced(imperial(), 64_500, 405_25) == [[:unrounded_sides]]
+  expect traced(imperial(), 66_500, 417_82) == [[:sides_rounded_up]]
+  expect traced(in_pounds(), 550_000, 2200_77) == [[:pounds_divided]]
+}
+
+test "three slips in converting are the likeliest of all, and three the least likely" {
+  expect Slip.all[..3].list() + Slip.all[27..].list() == Step.units.slips()
 }

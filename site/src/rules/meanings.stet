@@ -8,28 +8,44 @@ import ./steps { Slip }
 
 // Whether every figure up to the chargeable weight is what these slips would make it.
 pub spec fn is_weighed_with(card: Card, lots: [Lot], slips: [Slip], weighing: Weighing) -> Bool {
-  weighing.actual == lots.sum(lot => scale_weight(lot, slips))
-    and weighing.volume == lots.sum(lot => volume(lot, slips))
-    and weighing.volumetric == bulk_weight(card, weighing.volume, slips)
+  is_totaled_with(card, lots, slips, weighing)
     and weighing.greater == greater(card, lots, slips, weighing)
     and weighing.chargeable == chargeable(card, lots, slips, weighing)
 }
 
-// A kilogram is 30,000 units of weight, and 0.4536 of that is 13,608.
+// A lot's weight is in elevenths of a unit, and its volume in millionths of a cubic centimeter.
+pub spec fn is_totaled_with(card: Card, lots: [Lot], slips: [Slip], weighing: Weighing) -> Bool {
+  space = lots.sum(lot => volume(lot, slips))
+  weighing.actual == in_units(lots.sum(lot => scale_weight(lot, slips)), 11)
+    and weighing.volume == (space + 500_000) / 1_000_000
+    and weighing.volumetric == bulk_weight(card, space, slips)
+}
+
+// A weight that falls between two units is the odd one, which is never on an increment.
+spec fn in_units(amount: Int, parts: Int) -> Int {
+  require parts > 0
+
+  if amount % parts == 0 { amount / parts } else { amount / parts / 2 * 2 + 1 }
+}
+
+// A kilogram is 330,000 elevenths. 0.4536 of that is 149,688, and dividing it by 2.2 gives 150,000.
 pub spec fn stated_weight(lot: Lot, slips: [Slip]) -> Int {
   match lot.stated {
-    :grams(grams) => 30 * grams
-    :pounds(pounds) if slips.has(:no_conversion) or slips.has(:pounds_as_kg) => 30_000 * pounds
-    :pounds(pounds) => 13_608 * pounds
+    :grams(grams) => 330 * grams
+    :pounds(pounds) if slips.has(:no_conversion) or slips.has(:pounds_as_kg) => 330_000 * pounds
+    :pounds(pounds) if slips.has(:pounds_divided) => 150_000 * pounds
+    :pounds(pounds) => 149_688 * pounds
   }
 }
 
+// In hundredths of a centimeter.
 pub spec fn side(lot: Lot, written: Int, slips: [Slip]) -> Int {
   if lot.side_unit == :centimeters or slips.has(:no_conversion) or slips.has(:inches_as_cm) {
-    return written
+    return 100 * written
   }
 
-  (254 * written + 50) / 100
+  if slips.has(:unrounded_sides) { return 254 * written }
+  (254 * written + (if slips.has(:sides_rounded_up) { 99 } else { 50 })) / 100 * 100
 }
 
 pub spec fn scale_weight(lot: Lot, slips: [Slip]) -> Int {
@@ -49,14 +65,16 @@ pub spec fn volume(lot: Lot, slips: [Slip]) -> Int {
 }
 
 // A cubic centimeter is 5 units of weight at 6,000 to the kilogram, and 6 units at 5,000.
-pub spec fn bulk_weight(card: Card, cm3: Int, slips: [Slip]) -> Int {
+pub spec fn bulk_weight(card: Card, space: Int, slips: [Slip]) -> Int {
   if slips.has(:no_bulk) { return 0 }
-  if (card.divisor == :standard) != slips.has(:other_divisor) { 5 * cm3 } else { 6 * cm3 }
+  is_standard = (card.divisor == :standard) != slips.has(:other_divisor)
+  in_units(if is_standard { 5 * space } else { 6 * space }, 1_000_000)
 }
 
 // One lot's share of the weight that's charged, given the totals of the whole shipment.
 pub spec fn share(card: Card, lot: Lot, slips: [Slip], totals: Weighing) -> Int {
-  (scale, bulk) = (scale_weight(lot, slips), bulk_weight(card, volume(lot, slips), slips))
+  scale = in_units(scale_weight(lot, slips), 11)
+  bulk = bulk_weight(card, volume(lot, slips), slips)
   if slips.has(:no_scale) { return bulk }
   if slips.has(:compared_by_lot) { return max(scale, bulk) }
   if totals.volumetric > totals.actual { bulk } else { scale }

@@ -1,11 +1,14 @@
 // Works a quote as a trainee might, with some steps left out or altered.
 import ./card { Band, Card, Divisor, Increment, band_of }
-import ./conversion { side_used, weight_used }
+import ./conversion { elevenths, side_used, weight_used }
 import ./meanings { is_priced_with, is_weighed_with }
 import ./pricing { Pricing, Quote, Rating, Weighing }
 import ./shipment { Lot }
 import ./steps { Slip }
-import ./units { Cents, Weight, divide_to_nearest, kilogram }
+import ./units { Cents, Weight, divide_to_nearest, kilogram, weight_from_parts }
+
+// Unrounded sides give millionths of a cubic centimeter, which are kept until they've been totaled.
+const millionths = 1_000_000
 
 pub fn rework(card: Card, lots: [Lot], slips: [Slip]) -> Quote {
   claim is_weighed_with(card, lots, slips, result.weighing)
@@ -56,32 +59,34 @@ fn share(card: Card, lot: Lot, slips: [Slip], whole: Weighing) -> Weight {
 }
 
 fn weigh_together(card: Card, lots: [Lot], slips: [Slip]) -> Weighing {
-  claim result.actual == lots.sum(lot => meanings.scale_weight(lot, slips))
-  claim result.volume == lots.sum(lot => meanings.volume(lot, slips))
-  claim result.volumetric == meanings.bulk_weight(card, result.volume, slips)
+  claim meanings.is_totaled_with(card, lots, slips, result)
   claim result.greater
     == max(if slips.has(:no_scale) { 0 } else { result.actual }, result.volumetric)
   claim result.chargeable == meanings.rounded(card, result.greater, slips)
 
-  actual = actual_weight(lots, slips)
-  volume = total_volume(lots, slips)
+  actual = weight_from_parts(total_weight(lots, slips), elevenths)
+  exact_volume = total_volume(lots, slips)
+  volume = divide_to_nearest(exact_volume, millionths)
   volumetric = if slips.has(:no_bulk) {
     0
   } else {
-    pricing.volumetric_weight(volume, divisor_used(card, slips))
+    weight_from_parts(
+      pricing.volumetric_weight(exact_volume, divisor_used(card, slips)),
+      millionths,
+    )
   }
 
   greater = if slips.has(:no_scale) { volumetric } else { max(actual, volumetric) }
   Weighing { actual, volume, volumetric, greater, chargeable: round(card, greater, slips) }
 }
 
-fn actual_weight(lots: [Lot], slips: [Slip]) -> Weight {
+fn total_weight(lots: [Lot], slips: [Slip]) -> Int {
   claim result == lots.sum(lot => meanings.scale_weight(lot, slips))
 
   lots.sum(lot => lot_weight(lot, slips))
 }
 
-fn lot_weight(lot: Lot, slips: [Slip]) -> Weight {
+fn lot_weight(lot: Lot, slips: [Slip]) -> Int {
   claim result == meanings.scale_weight(lot, slips)
 
   stated = weight_used(lot, slips)

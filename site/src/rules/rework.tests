@@ -1,5 +1,8 @@
-import ./samples { as_read, bulky, dense, lot, mixed, near_break, sample_card, small }
+import ./samples {
+  as_read, bulky, dense, imperial, imperial_lot, lot, mixed, near_break, sample_card, small,
+}
 import ./shipment { Shipment }
+import ./steps { Step }
 import ./units { dollars, kg }
 
 fn with_slips(lots: [Lot], slips: [Slip]) -> Text {
@@ -83,4 +86,64 @@ test "neither of two slips is lost when they meet in one figure" {
 
   // 88.5 × 4.45 is 393.825, and fuel on 393.82 is 66.9494.
   expect with_slips(near_break(), [:unpaid_break, :freight_chopped]) == "88.5 kg, $460.77"
+}
+
+test "two slips in converting add up, unless they contradict each other" {
+  // Unrounded, its bulk counts as 64.237 kg, and 3 × 40 lb ÷ 2.2 is 54.545 kg.
+  expect with_slips(imperial(), [:unrounded_sides, :no_rounding]) == "64.24 kg, $403.59"
+  expect with_slips(imperial(), [:inches_as_cm, :pounds_divided]) == "55.0 kg, $345.56"
+  expect with_slips(imperial(), [:unrounded_sides, :sides_rounded_up]) == "64.5 kg, $405.25"
+}
+
+test "pounds that come to a round weight when divided by 2.2 aren't rounded off it" {
+  // 110 lb is 50 kg, though no line's share is a whole number of grams.
+  lots = each([4, 4, 102], [7, 7, 96]).map(pounds => imperial_lot(1, (1, 1, 1), pounds))
+  expect with_slips(lots, [:pounds_divided]) == "50.0 kg, $314.15"
+  expect with_slips(lots, [:pounds_divided, :rounded_down]) == "50.0 kg, $314.15"
+}
+
+// This works the six slips as exact fractions of a half kilogram.
+test "a slip in converting is rounded as its exact weight would be" (
+  lots: Shipment,
+  is_down: Bool,
+) {
+  slip = each(Step.units.slips())
+  var scale: Int = 0, space: Int = 0
+  for line in lots {
+    sides = line.sides().map(side => if not line.has_inches() {
+      100 * side
+    } else {
+      match slip {
+        :no_conversion | :inches_as_cm => 100 * side
+        :unrounded_sides => 254 * side
+        :sides_rounded_up => (254 * side + 99) / 100 * 100
+        else => (254 * side + 50) / 100 * 100
+      }
+    })
+
+    // These are 110,000ths of a kilogram.
+    stated = match line.stated {
+      :grams(grams) => 110 * grams
+      :pounds(pounds) if slip is :no_conversion | :pounds_as_kg => 110_000 * pounds
+      :pounds(pounds) => (if slip == :pounds_divided { 50_000 } else { 49_896 }) * pounds
+    }
+
+    scale += stated * (if line.is_weight_total { 1 } else { line.count })
+    space += sides[0] * sides[1] * sides[2] * line.count
+  }
+
+  up = if is_down { 0 } else { 1 }
+  halves = max((scale + up * 54_999) / 55_000, (space + up * 2_999_999_999) / 3_000_000_000)
+  slips: List<Slip> = if is_down { [slip, :rounded_down] } else { [slip] }
+  expect rework(sample_card, lots, slips).weighing.chargeable == halves * 15_000
+}
+
+test "the largest shipment can be reworked with any two slips" {
+  largest = imperial_lot(99, (400, 400, 400), 9999)
+  dearest = Card { ..sample_card, divisor: :express, rates: [9999; 5], fuel_percent: 100 }
+  for first in Slip.all {
+    for second in Slip.all {
+      expect rework(dearest, [largest, largest, largest], [first, second]).pricing.total > 0
+    }
+  }
 }

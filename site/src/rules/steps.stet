@@ -43,6 +43,9 @@ pub table Slip       | step: Step | title: Str {
   freight_chopped    | :band      | "Rounded the freight down"
   fuel_chopped       | :fuel      | "Rounded the fuel down"
   rounded_at_end     | :fuel      | "Rounded the money only at the end"
+  unrounded_sides    | :units     | "Left the converted sides unrounded"
+  sides_rounded_up   | :units     | "Rounded the converted sides up"
+  pounds_divided     | :units     | "Divided pounds by 2.2"
 }
 
 // The slip that leaves a step out altogether. Its other slips alter it.

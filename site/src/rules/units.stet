@@ -19,6 +19,16 @@ pub fn divide_to_nearest(amount: Int, divisor: Int) -> Int {
   (amount + divisor / 2) / divisor
 }
 
+// Turns parts of the unit of weight into a weight. One that isn't whole goes to the odd number
+// beside it. Increments are even, so it's then rounded up or down just as the exact weight would
+// be.
+pub fn weight_from_parts(amount: Int, parts: Int) -> Weight {
+  require amount >= 0 and parts > 0
+
+  whole = amount / parts
+  if amount % parts == 0 or whole % 2 == 1 { whole } else { whole + 1 }
+}
+
 // Gives from one decimal place to `places`, as in "45.0" and "92.33". A weight that would seem to
 // be on a tenth of a kilogram gets more, or the working would seem to round up a round weight.
 pub fn kg_number(weight: Weight, places: Int = 2) -> Text {
