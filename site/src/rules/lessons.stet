@@ -1,4 +1,5 @@
-// A card and three shipments to learn on, each just past a point where another rule takes over.
+// A card and four shipments to learn on. Three are just past a point where another rule takes over,
+// and one is in inches and pounds.
 import ./card { Card }
 import ./curve { rule_of }
 import ./pricing { Quote }
@@ -17,6 +18,7 @@ pub table Lesson | title: Str {
   bulk           | "Bulk can outweigh the scale"
   breaks         | "Heavier can be cheaper"
   minimum        | "Small ones pay a minimum"
+  units          | "Convert inches and pounds first"
 }
 
 pub fn Lesson.text(self) -> Text {
@@ -27,6 +29,8 @@ pub fn Lesson.text(self) -> Text {
       + "weight that isn't there, and the customer is owed that price."
     :minimum => "Even the smallest parcel has to be booked, screened and loaded. So the freight "
       + "never falls below the card's minimum."
+    :units => "The card is metric, and not every customer is. Convert each side and each weight "
+      + "before anything else, since taking pounds for kilograms can double a quote."
   }
 }
 
@@ -34,6 +38,7 @@ pub table Lesson.lot(self) -> Lot {
   :bulk    => Lot { count: 3, length: 70, width: 50, height: 35, stated: :grams(17_400) }
   :breaks  => Lot { count: 2, length: 80, width: 60, height: 45, stated: :grams(43_600) }
   :minimum => Lot { count: 1, length: 45, width: 35, height: 30, stated: :grams(10_200) }
+  :units   => Lot { count: 3, length: 28, width: 20, height: 14, side_unit: :inches, stated: :pounds(40) }
 }
 
 // Says which rules set this price.

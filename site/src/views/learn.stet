@@ -3,8 +3,8 @@ import ../rules/builder { Job }
 import ../rules/curve { points_around }
 import ../rules/lessons { Lesson, lesson_card, summary }
 import ../rules/pricing { quote }
-import ../rules/shipment { Lot, Side }
-import ../rules/units { dollars, gram, kg }
+import ../rules/shipment { Lot, Side, SideUnit }
+import ../rules/units { dollars }
 import ./cargo { Cargo }
 import ./chart { Chart }
 import ./rate_card { Tariff }
@@ -32,7 +32,7 @@ pub view Learn() {
   <div class="review">
     <section class="paper">
       <h2>"Resize it, and watch the price"</h2>
-      <div class="bench"><Sliders lot={edit @lot}/><Cargo lots={[@lot]}/></div>
+      <div class="bench"><Sliders key={@lot.side_unit} lot={edit @lot}/><Cargo lots={[@lot]}/></div>
       <p class="outcome"><b>{dollars(@right.pricing.total)}</b><span>{summary(@right)}</span></p>
     </section>
     <section class="paper">
@@ -54,27 +54,37 @@ view Sliders(edit lot: Lot) {
       amount={@lot.count}
       on.slide={@lot.count = value}
     />
-    <SideSlider name="Length" side={edit @lot.length}/>
-    <SideSlider name="Width" side={edit @lot.width}/>
-    <SideSlider name="Height" side={edit @lot.height}/>
-    <Slider
-      name="Weight of each"
-      shown={kg(@lot.stated_weight())}
-      min="1000"
-      max="100000"
-      step="200"
-      amount={@lot.stated_weight() / gram}
-      on.slide={@lot.stated = :grams(value)}
-    />
+    <SideSlider name="Length" unit={@lot.side_unit} side={edit @lot.length}/>
+    <SideSlider name="Width" unit={@lot.side_unit} side={edit @lot.width}/>
+    <SideSlider name="Height" unit={@lot.side_unit} side={edit @lot.height}/>
+    match @lot.stated {
+      :grams(grams) => <Slider
+        name="Weight of each"
+        shown={@lot.stated.written()}
+        min="1000"
+        max="100000"
+        step="200"
+        amount={grams}
+        on.slide={@lot.stated = :grams(value)}
+      />
+      :pounds(pounds) => <Slider
+        name="Weight of each"
+        shown={@lot.stated.written()}
+        min="2"
+        max="220"
+        amount={pounds}
+        on.slide={@lot.stated = :pounds(value)}
+      />
+    }
   </div>
 }
 
-view SideSlider(name: Str, edit side: Side) {
+view SideSlider(name: Str, unit: SideUnit, edit side: Side) {
   <Slider
     name={name}
-    shown="{@side} cm"
-    min="20"
-    max="120"
+    shown="{@side} {unit.symbol}"
+    min={if unit == :inches { 8 } else { 20 }}
+    max={if unit == :inches { 48 } else { 120 }}
     amount={@side}
     on.slide={@side = value}
   />

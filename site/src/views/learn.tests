@@ -51,6 +51,9 @@ test "the lessons state the rules that the card is priced by" {
     "Small ones pay a minimum",
     "Even the smallest parcel has to be booked, screened and loaded. So the freight never falls "
       + "below the card's minimum.",
+    "Convert inches and pounds first",
+    "The card is metric, and not every customer is. Convert each side and each weight before "
+      + "anything else, since taking pounds for kilograms can double a quote.",
   ]
 }
 
@@ -69,4 +72,41 @@ test "a bulk that's half a gram over 60 kg isn't shown as 60 kg and then rounded
   tab.click("Learn")
   for (name, side) in [("Length", "79"), ("Width", "49"), ("Height", "31")] { tab.type(name, side) }
   expect tab.texts(css(".working .figure"))[2..5] == ["60.001 kg", "60.001 kg", "60.5 kg"]
+}
+
+fn open_units_lesson() -> BrowserTab {
+  tab = open_tab("/")
+  tab.click("Learn")
+  tab.click("Show an example: Convert inches and pounds first")
+  tab
+}
+
+test "the fourth lesson is resized in inches and pounds, and shows each conversion" {
+  tab = open_units_lesson()
+  expect outcome(tab) == "$399.82 The bulk makes it 65.5 kg, which pays the +45 rate."
+  expect tab.texts(css(".sliders b")) == ["3", "28 in", "20 in", "14 in", "40 lb"]
+
+  tab.type("Length", "25")
+  tab.type("Weight of each", "51")
+  expect tab.texts(css(".working small"))[0] == "25×20×14 in is 64×51×36 cm 51 lb is 23.1336 kg"
+  expect outcome(tab) == "$424.23 The scale makes it 69.5 kg, which pays the +45 rate."
+}
+
+test "the sliders follow a lesson from one unit to the other, in a real browser" {
+  tab = open_units_lesson()
+  tab.resize(390, 664)
+  names = ["Length", "Width", "Height", "Weight of each"]
+  expect not tab.overflows_horizontally(css("html"))
+  expect names.map(name => tab.value(name)) == ["28", "20", "14", "40"]
+  tab.click("Show an example: Heavier can be cheaper")
+  expect names.map(name => tab.value(name)) == ["80", "60", "45", "43600"]
+}
+
+test "the chart holds at the sliders' ends in inches and pounds" {
+  (side, pounds) = each(("8", "2"), ("8", "220"), ("48", "2"))
+  tab = open_units_lesson()
+  for name in ["Length", "Width", "Height"] { tab.type(name, side) }
+  tab.type("Weight of each", pounds)
+  tab.type("Pieces", each("1", "6"))
+  expect tab.count(css(".chart .right")) == 1
 }
