@@ -7,3 +7,8 @@
 .focus { display: flex; align-items: center; gap: 0.6rem; font-size: 0.88rem; white-space: nowrap; }
 .focus select { flex: 1; min-width: 0; }
 .alert { margin: 0 0 1rem; }
+
+/* This leaves room above a new message for the steps, which are taller on a phone. */
+@media (width < 44rem) {
+  .desk { scroll-margin-top: min(18rem, 44vh); }
+}

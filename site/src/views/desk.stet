@@ -56,6 +56,9 @@ view WhatNext() {
   fn advance() {
     session.advance()
     Window.focus("desk")
+
+    // On a phone, the focus alone doesn't scroll, as the foot of the desk is already in view.
+    Window.scroll_to("desk")
   }
 
   if session.progress.owed.first() is some(slip) {

@@ -1,4 +1,4 @@
-import test_tabs { BrowserTab, css }
+import test_tabs { BrowserTab, css, wait }
 import ../rules/samples { bulky, mixed, near_break }
 import ../trainee { open_with, send, send_with }
 
@@ -80,4 +80,17 @@ test "a phone's first screen has each step's name and standing, and the message'
   expect labels.size == 18 and not tab.overflows_horizontally(css(".route, .route li"))
   expect labels.all(it => it.width > 40.0 and it.height > 12.0 and it.y + it.height <= message.y)
   expect tab.bounding_boxes(css(".message p, .lots")).all(it => it.y + it.height <= 664.0)
+}
+
+test "on a phone, moving on brings the new message's lines into view" {
+  tab = open_with(mixed())
+  tab.resize(390, 664)
+  for _ in 0..6 {
+    send_with(tab, [])
+    expect tab.bounding_box(css(".lots")).y < 0.0
+    tab.click("Next shipment")
+    wait(1s)
+    (message, lines) = (tab.bounding_box(css(".message")), tab.bounding_box(css(".lots")))
+    expect message.y >= 0.0 and lines.y + lines.height <= 664.0 and tab.is_focused(css("#desk"))
+  }
 }
