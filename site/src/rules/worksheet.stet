@@ -72,7 +72,7 @@ fn shown(weight: Weight, lots: [Lot]) -> Text {
   kg(weight, places: if is_metric(lots) { 2 } else { 4 })
 }
 
-// Sizes are written closely here, so that a phone has room for three columns of them.
+// Sizes are written closely here, so that a phone has room for two side by side.
 fn compact(lines: [Text]) -> Text { lines.join("\n").replace("\u{a0}×\u{a0}", "×") }
 
 fn weight_sum(lot: Lot) -> Text {

@@ -1,5 +1,6 @@
 import test_tabs { BrowserTab, css, wait }
-import ../rules/samples { bulky, mixed, near_break }
+import ../rules/samples { bulky, imperial_lot, mixed, near_break }
+import ../rules/shipment { Lot }
 import ../trainee { open_with, send, send_with }
 
 with test_tabs
@@ -80,6 +81,14 @@ test "a phone's first screen has each step's name and standing, and the message'
   expect labels.size == 18 and not tab.overflows_horizontally(css(".route, .route li"))
   expect labels.all(it => it.width > 40.0 and it.height > 12.0 and it.y + it.height <= message.y)
   expect tab.bounding_boxes(css(".message p, .lots")).all(it => it.y + it.height <= 664.0)
+}
+
+test "the longest lines stay on a phone's first screen" {
+  longest = Lot { ..imperial_lot(8, (48, 40, 57), 1210), is_weight_total: true }
+  tab = open_with([longest, Lot { ..longest, length: 120, width: 100, side_unit: :centimeters }])
+  tab.resize(390, 664)
+  lines = tab.bounding_box(css(".lots"))
+  expect lines.y + lines.height <= 664.0 and not tab.overflows_horizontally(css("html"))
 }
 
 test "on a phone, moving on brings the new message's lines into view" {

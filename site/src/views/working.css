@@ -22,4 +22,12 @@ small { display: block; white-space: pre-line; color: var(--muted-foreground); }
   .working :global(td:first-child) { overflow-wrap: anywhere; }
   .figure, .beside { font-size: 0.74rem; }
   small { font-size: 0.76rem; }
+
+  /* Three columns of sizes don't fit unbroken, so each step's figures go under its words. */
+  .with-sizes .working {
+    :global(tr) { display: grid; grid-template-columns: minmax(0, 2fr) minmax(0, 3fr); }
+    :global(td:first-child) { grid-column: 1 / -1; width: auto; padding-bottom: 0; border-bottom: 0; }
+    :global(th:first-child) { grid-column: 1 / -1; }
+    :global(td) { box-shadow: none; }
+  }
 }

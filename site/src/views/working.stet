@@ -32,7 +32,7 @@ pub view Working(job: Job, answer: Answer?) {
     @columns,
   )
 
-  <section class="paper">
+  <section class="paper" class.with-sizes={job.lots.any(lot => lot.has_inches())}>
     <h2>"The working"</h2>
     if @finding.reworkings() is [shown, _, ..] {
       <p class="muted possibility">"This shows one possibility: " <b>{shown.title()}</b> "."</p>

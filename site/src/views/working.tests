@@ -2,10 +2,12 @@ import test_tabs { BrowserTab, css }
 import ../rules/builder { build }
 import ../rules/card { Card }
 import ../rules/samples {
-  bulky, dense, half_metric, imperial, lot, mixed, near_break, sample_card, small,
+  bulky, dense, half_metric, imperial, imperial_lot, in_pounds, lot, mixed, near_break, sample_card,
+  small,
 }
+import ../rules/steps { Slip }
 import ../rules/units { dollars, kg }
-import ../trainee { open_with, send }
+import ../trainee { open_with, send, send_with }
 
 with test_tabs
 
@@ -163,4 +165,22 @@ test "only the lines that need it are converted, and a slip in that is followed 
   expect methods(tab)[0] == "25×18×13 in is 64×46×33 cm 14 lb is 6.3504 kg"
   expect tab.texts(css(".slipped")) == ["25×18×13 cm 14.0 kg"]
   expect beside(tab)[1..5] == ["33.0 kg 491,700 cm³", "81.95 kg", "81.95 kg", "82.0 kg"]
+}
+
+test "on a phone, the working has room for the longest sizes" {
+  (lots, slip) = each(
+    (
+      [imperial_lot(1, (48, 40, 57), 210), imperial_lot(2, (48, 40, 43), 111)].list(),
+      Slip.unrounded_sides,
+    ),
+    (in_pounds(), Slip.pounds_as_kg),
+  )
+  tab = open_with(lots)
+  tab.resize(390, 664)
+  send_with(tab, [slip])
+  expect tab.count(css(".slipped")) == 1
+  expect not tab.overflows_horizontally(css("html, .working, .working td"))
+
+  // "120×100×150 cm" is under 100 pixels wide.
+  expect tab.bounding_boxes(css(".working td:first-child")).all(cell => cell.width >= 110.0)
 }
