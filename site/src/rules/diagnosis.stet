@@ -4,7 +4,7 @@ import ./marking { Answer }
 import ./meanings { is_priced_with }
 import ./pricing { Quote, Weighing, quote }
 import ./rework { reprice, rework }
-import ./shipment { Lot }
+import ./shipment { Lot, is_metric }
 import ./steps { Slip, Step }
 import ./units { gram }
 
@@ -169,6 +169,13 @@ pub fn diagnose(card: Card, lots: [Lot], answer: Answer) -> Finding {
   // She's never blamed for slips that would have done no harm on this shipment.
   claim every it in result.reworkings() { rework(card, lots, it.slips) != quote(card, lots) }
 
+  // Nor is a metric message ever explained by a slip in converting, even as one of a pair.
+  claim if is_metric(lots) {
+    every it in result.reworkings() {
+      every slip in it.slips { slip.step != :units }
+    }
+  }
+
   right = quote(card, lots)
   if answer.matches(right) { return :right }
 
@@ -226,6 +233,8 @@ fn trace_two_slips(card: Card, lots: [Lot], answer: Answer) -> List<Reworking> {
     }
   }
 
+  claim every it in result { not is_idle_pair(lots, it.slips[0], it.slips[1]) }
+
   var found = List<Reworking>()
   for position, later in Slip.all {
     invariant every it in found { it.slips.size == 2 and gives_answer(card, lots, answer, it) }
@@ -246,6 +255,7 @@ fn trace_two_slips(card: Card, lots: [Lot], answer: Answer) -> List<Reworking> {
         }
       }
 
+      if is_idle_pair(lots, earlier, later) { continue }
       if reproduce(card, lots, [earlier, later], answer) is some(both) { found.push(both) }
     }
   }
@@ -253,7 +263,12 @@ fn trace_two_slips(card: Card, lots: [Lot], answer: Answer) -> List<Reworking> {
   found
 }
 
-// Whether these slips are among those found, if they give the answer.
+// With nothing to convert, a slip in converting adds nothing to another, which was tried alone.
+fn is_idle_pair(lots: [Lot], first: Slip, second: Slip) -> Bool {
+  (first.step == :units or second.step == :units) and is_metric(lots)
+}
+
+// Whether a pair of slips is among those found, if it gives the answer and isn't idle.
 spec fn is_listed(
   card: Card,
   lots: [Lot],
@@ -261,7 +276,11 @@ spec fn is_listed(
   slips: [Slip],
   found: [Reworking],
 ) -> Bool {
-  if answer.matches(rework(card, lots, slips)) { found.any(it => it.slips == slips) }
+  require slips.size == 2
+
+  if answer.matches(rework(card, lots, slips)) and not is_idle_pair(lots, slips[0], slips[1]) {
+    found.any(it => it.slips == slips)
+  }
 }
 
 fn reproduce(card: Card, lots: [Lot], slips: [Slip], answer: Answer) -> Reworking? {

@@ -6,6 +6,7 @@ import ./diagnosis { Finding, diagnose }
 import ./marking { Answer, credited_steps }
 import ./pricing
 import ./rework { changes_price, rework }
+import ./shipment { is_metric }
 import ./steps { Slip, Step }
 
 pub const credits_to_sign_off = 3
@@ -102,6 +103,9 @@ pub fn Progress.record(edit self, job: Job, answer: Answer) {
       }
     }
   }
+
+  // A message in centimeters and kilograms never earns or costs a credit in converting units.
+  claim if is_metric(job.lots) { @standing(:units) == old @standing(:units) }
 
   // A slip is put right only by a right answer, on a shipment where it would have changed the
   // price.

@@ -3,8 +3,28 @@
 import ./card { Card }
 import ./pricing { card_price, price, quote, round_up }
 import ./rework { rework }
-import ./shipment { Lot }
-import ./steps { Step }
+import ./shipment { Lot, is_metric }
+import ./steps { Slip, Step }
+
+// Skipping the conversion quotes the same numbers as if they were centimeters and kilograms.
+pub proof fn skipping_units(card: Card, lots: [Lot], relabeled: [Lot]) {
+  require relabeled == lots.map(lot => Lot {
+    ..lot,
+    side_unit: :centimeters,
+    stated: if lot.stated is :pounds(pounds) { :grams(1000 * pounds) } else { lot.stated },
+  })
+
+  claim rework(card, lots, [Step.units.skipped()]) == quote(card, relabeled)
+}
+
+// With nothing to convert, a slip in converting changes no figure, alone or beside another.
+pub proof fn nothing_to_convert(card: Card, lots: [Lot], idle: Slip, other: Slip) {
+  require is_metric(lots) and idle.step == :units
+
+  claim rework(card, lots, [idle]) == quote(card, lots)
+  claim rework(card, lots, [idle, other]) == rework(card, lots, [other])
+  claim rework(card, lots, [other, idle]) == rework(card, lots, [other])
+}
 
 // Skipping the count quotes one piece of each lot.
 pub proof fn skipping_pieces(card: Card, lots: [Lot], singles: [Lot]) {

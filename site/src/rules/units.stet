@@ -24,6 +24,8 @@ pub fn divide_to_nearest(amount: Int, divisor: Int) -> Int {
 // be.
 pub fn weight_from_parts(amount: Int, parts: Int) -> Weight {
   require amount >= 0 and parts > 0
+  claim (result - 1) * parts < amount < (result + 1) * parts
+  claim result % 2 == 1 or result * parts == amount
 
   whole = amount / parts
   if amount % parts == 0 or whole % 2 == 1 { whole } else { whole + 1 }
