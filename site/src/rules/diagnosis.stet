@@ -5,6 +5,7 @@ import ./meanings { is_priced_with }
 import ./pricing { Quote, Weighing, quote }
 import ./rework { reprice, rework }
 import ./shipment { Lot, is_metric }
+import ./skipping { nothing_to_convert }
 import ./steps { Slip, Step }
 import ./units { gram }
 
@@ -135,10 +136,13 @@ pub fn diagnose(card: Card, lots: [Lot], answer: Answer) -> Finding {
     every it in found { it.quote.pricing.total == answer.price }
   }
 
-  // If two slips together give it, they're found too, unless one slip is enough.
+  // If two slips together give it, they're found too, unless one slip is enough. It always is for
+  // an idle pair, as `idle_pairs_are_single` shows.
   claim every first: Slip {
     every second: Slip {
-      is_pair = Int(first) < Int(second) and answer.matches(rework(card, lots, [first, second]))
+      is_pair = Int(first) < Int(second)
+        and not is_idle_pair(lots, [first, second])
+        and answer.matches(rework(card, lots, [first, second]))
       if result is not :right and is_pair {
         result is :traced(found)
           and found.any(it => it.slips == [first, second] or it.slips.size == 1)
@@ -233,7 +237,7 @@ fn trace_two_slips(card: Card, lots: [Lot], answer: Answer) -> List<Reworking> {
     }
   }
 
-  claim every it in result { not is_idle_pair(lots, it.slips[0], it.slips[1]) }
+  claim every it in result { not is_idle_pair(lots, it.slips) }
 
   var found = List<Reworking>()
   for position, later in Slip.all {
@@ -255,7 +259,7 @@ fn trace_two_slips(card: Card, lots: [Lot], answer: Answer) -> List<Reworking> {
         }
       }
 
-      if is_idle_pair(lots, earlier, later) { continue }
+      if is_idle_pair(lots, [earlier, later]) { continue }
       if reproduce(card, lots, [earlier, later], answer) is some(both) { found.push(both) }
     }
   }
@@ -264,11 +268,21 @@ fn trace_two_slips(card: Card, lots: [Lot], answer: Answer) -> List<Reworking> {
 }
 
 // With nothing to convert, a slip in converting adds nothing to another, which was tried alone.
-fn is_idle_pair(lots: [Lot], first: Slip, second: Slip) -> Bool {
-  (first.step == :units or second.step == :units) and is_metric(lots)
+fn is_idle_pair(lots: [Lot], slips: [Slip]) -> Bool {
+  slips is [first, second] and (first.step == :units or second.step == :units) and is_metric(lots)
 }
 
-// Whether a pair of slips is among those found, if it gives the answer and isn't idle.
+// So an answer that an idle pair gives is traced, as one that a single slip gives.
+pub proof fn idle_pairs_are_single(card: Card, lots: [Lot], first: Slip, second: Slip) {
+  require is_idle_pair(lots, [first, second])
+
+  spec other = if first.step == :units { second } else { first }
+  claim rework(card, lots, [first, second]) == rework(card, lots, [other])
+
+  nothing_to_convert(card, lots, [first, second], [other])
+}
+
+// Whether these slips are among those found, if they give the answer and aren't an idle pair.
 spec fn is_listed(
   card: Card,
   lots: [Lot],
@@ -276,9 +290,7 @@ spec fn is_listed(
   slips: [Slip],
   found: [Reworking],
 ) -> Bool {
-  require slips.size == 2
-
-  if answer.matches(rework(card, lots, slips)) and not is_idle_pair(lots, slips[0], slips[1]) {
+  if not is_idle_pair(lots, slips) and answer.matches(rework(card, lots, slips)) {
     found.any(it => it.slips == slips)
   }
 }

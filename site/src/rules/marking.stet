@@ -2,7 +2,7 @@
 import ./card { Card }
 import ./pricing { Quote, quote }
 import ./rework { changes_price, rework }
-import ./shipment { Lot }
+import ./shipment { Lot, is_metric }
 import ./steps { Step }
 
 // The limits are 100 tonnes and a million dollars, far above any shipment here.
@@ -56,6 +56,15 @@ pub fn credited_steps(card: Card, lots: [Lot], answer: Answer) -> List<Step> {
     if answer.matches(right) and not answer.has_weight_of(skipped) { result.has(step) }
   }
 
+  // A metric message never earns any for converting.
+  claim if is_metric(lots) { not result.has(:units) }
+
   if not answer.matches(quote(card, lots)) { return [] }
-  Step.all.filter(step => not answer.matches(rework(card, lots, [step.skipped()])))
+  earned = Step.all.filter(step => not answer.matches(rework(card, lots, [step.skipped()])))
+  prove every step in Step.all {
+    earned.has(step) != answer.matches(rework(card, lots, [step.skipped()]))
+  }
+
+  prove every step: Step { Step.all.has(step) }
+  earned
 }

@@ -3,7 +3,7 @@ import ./card { Band, Card, Divisor, Increment, band_of }
 import ./conversion { elevenths, side_used, weight_used }
 import ./meanings { is_priced_with, is_weighed_with }
 import ./pricing { Pricing, Quote, Rating, Weighing }
-import ./shipment { Lot }
+import ./shipment { Lot, is_metric }
 import ./steps { Slip }
 import ./units { Cents, Weight, divide_to_nearest, kilogram, weight_from_parts }
 
@@ -17,8 +17,44 @@ pub fn rework(card: Card, lots: [Lot], slips: [Slip]) -> Quote {
   // Any difference from the right quote comes from the slips, and not from the reworking.
   claim if slips.is_empty() { result == pricing.quote(card, lots) }
 
+  // Nor do slips in converting make any, if there was nothing to convert.
+  claim if is_metric(lots) and every slip in slips { slip.step == :units } {
+    result == pricing.quote(card, lots)
+  }
+
   weighing = reweigh(card, lots, slips)
+  prove if are_idle(lots, slips) { weighing == pricing.weigh(card, lots) } by {
+    weighed_by_the_card(card, lots, slips, weighing)
+  }
+
   Quote { weighing, pricing: reprice(card, weighing, slips) }
+}
+
+spec fn are_idle(lots: [Lot], slips: [Slip]) -> Bool {
+  every slip in slips { slip.step == :units and is_metric(lots) }
+}
+
+proof fn weighed_by_the_card(card: Card, lots: [Lot], slips: [Slip], weighing: Weighing) {
+  require are_idle(lots, slips) and is_weighed_with(card, lots, slips, weighing)
+  claim weighing == pricing.weigh(card, lots)
+
+  totals_by_the_card(lots, slips)
+  prove weighing.actual == lots.sum(lot => lot.weight())
+  prove weighing.volume == lots.sum(lot => lot.volume())
+  prove weighing.volumetric == pricing.volumetric_weight(weighing.volume, card.divisor)
+}
+
+// If the lots are converted and totaled rightly, the finer totals are the card's own, scaled up.
+pub proof fn totals_by_the_card(lots: [Lot], slips: [Slip]) {
+  require every slip in slips {
+    slip.step != :pieces and (slip.step != :units or is_metric(lots))
+  }
+
+  claim lots.sum(lot => meanings.scale_weight(lot, slips)) == 11 * lots.sum(lot => lot.weight())
+  claim lots.sum(lot => meanings.volume(lot, slips)) == 1_000_000 * lots.sum(lot => lot.volume())
+
+  sum_scaled(lots, 11, lot => lot.weight(), lot => meanings.scale_weight(lot, slips))
+  sum_scaled(lots, 1_000_000, lot => lot.volume(), lot => meanings.volume(lot, slips))
 }
 
 pub fn changes_price(card: Card, lots: [Lot], slip: Slip) -> Bool {
