@@ -124,10 +124,6 @@ pub fn Progress.record(edit self, job: Job, answer: Answer) {
     @credit(credited_steps(job.card, job.lots, answer))
     @put_right(job)
   } else {
-    prove if is_metric(job.lots) {
-      every it in finding.reworkings() { it.slips.count(slip => slip.step == :units) == 0 }
-    }
-
     prove if is_metric(job.lots) { finding.sure_slips(:units) == 0 }
     @blame(finding)
     @owe(finding.suspects())
