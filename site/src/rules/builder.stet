@@ -124,10 +124,16 @@ fn settles(job: Job, aim: Slip) -> Bool {
     }
   }
 
-  half_kg = Increment.half_kg.weight
-  past = rework(job.card, job.lots, [aim]).weighing.chargeable % half_kg
-  (past == 0 or 100 * gram <= past <= half_kg - 100 * gram)
+  is_plainly_round_or_not(rework(job.card, job.lots, [aim]).weighing.chargeable)
     and findings(job, aim).all(finding => finding.sure_slips(aim.step) > 0)
+}
+
+// Whether a weight is on a half kilogram, or else couldn't seem to be when it's written to one
+// place.
+fn is_plainly_round_or_not(weight: Weight) -> Bool {
+  half_kg = Increment.half_kg.weight
+  past = weight % half_kg
+  past == 0 or 100 * gram <= past <= half_kg - 100 * gram
 }
 
 // Several pieces show at once whether she multiplies by their number. With at most two suspects,
@@ -149,7 +155,8 @@ table stand_in(slip: Slip) -> Slip {
 }
 
 // Rules out ties, which have two right answers, and weights so near an increment that they'd seem
-// to be on it to someone who works to one place.
+// to be on it to someone who works to one place. Converted figures can fall within a gram of a half
+// kilogram, where an unrounded weight would be taken for other slips, so they're kept farther away.
 fn is_clear_cut(job: Job) -> Bool {
   claim if result { every_heavier_break_costs_more(job) }
 
@@ -162,6 +169,7 @@ fn is_clear_cut(job: Job) -> Bool {
   })
 
   (past == 0 or 50 * gram <= past <= job.card.increment.weight - 50 * gram)
+    and (is_metric(job.lots) or is_plainly_round_or_not(weighing.greater))
     and (weighing.actual - weighing.volumetric).abs() >= 200 * gram
     and billed.amount != job.card.minimum
     and not is_tied

@@ -1,5 +1,5 @@
 import ./pricing { Pricing }
-import ./samples { lot, sample_card }
+import ./samples { answers_with, imperial_lot, lot, sample_card }
 import ./shipment { Lot }
 
 fn many_jobs(aim: Slip, level: Level) -> List<Job> {
@@ -192,5 +192,36 @@ test "pieces in inches and pounds have believable sizes and weights" {
 
     // In kilograms a cubic meter, that's from foam to wet sand.
     expect 10 <= line.weight() * 1_000_000 / kilogram / line.volume() <= 2000
+  }
+}
+
+test "a converted weight that could be written as a round one is turned down" {
+  // Its bulk counts as 509.497 kg. Left unrounded and written as 509.5, that looked like a slip in
+  // the fuel.
+  by_whole_kg = Card {
+    ..sample_card,
+    increment: :whole_kg,
+    rates: [838, 720, 633, 557, 484],
+    fuel_percent: 14,
+  }
+
+  crates = [
+    Lot { ..imperial_lot(5, (90, 70, 47), 57), side_unit: :centimeters },
+    Lot { ..imperial_lot(4, (36, 28, 24), 173), is_weight_total: true },
+  ]
+  expect not is_clear_cut(Job { card: by_whole_kg, lots: crates })
+
+  // This one's counts as 35.094 kg. Written as 35.0, that looked like claiming a dearer break.
+  card = Card { ..sample_card, rates: [679, 529, 428, 350, 287], fuel_percent: 24 }
+  cartons = [imperial_lot(1, (28, 20, 16), 6), imperial_lot(3, (14, 10, 9), 4)]
+  expect not is_clear_cut(Job { card, lots: cartons })
+}
+
+test "a converted weight that's left unrounded is traced, however it's written" {
+  for Job { card, lots } in imperial_jobs(each(Slip.no_fuel, :no_conversion, :pounds_divided)) {
+    for given in answers_with(card, lots, :no_rounding) {
+      finding = diagnose(card, lots, given)
+      expect finding is :right or finding.suspects().has(:no_rounding)
+    }
   }
 }
