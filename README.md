@@ -7,8 +7,9 @@ where you slipped, and sizes the next shipment so that the same slip would chang
 
 - **Quote desk** has the shipment, and a scratchpad that works out a sum on each line. Once you've
   answered, it shows the working and charts where the shipment falls on its card.
-- **Learn** explains bulk, weight breaks and minimums on a shipment that you can resize.
-- **Logbook** has your standing in each of the eight steps, and your last 200 shipments, plus the
+- **Learn** explains bulk, weight breaks, minimums, and inches and pounds, on a shipment that you can
+  resize.
+- **Logbook** has your standing in each of the nine steps, and your last 200 shipments, plus the
   one on the desk once you've answered it.
 
 Progress is saved in the browser, and so is a half-worked quote. The page is written in Stet, whose
@@ -43,10 +44,16 @@ Inches and pounds work like this.
 - Convert the units is the first of nine steps. Each of its six slips applies to every line that it
   can. Three are likelier than any other slip, and three are less likely.
 - The first three shipments are metric, unless you've chosen that step or owe one of its slips.
-  After that, a quarter to a half have inches or pounds if you're always right, or all of them while
-  you've chosen that step. They also turn up on shipments that are sized for other steps.
+  After that, every shipment that's sized for that step has inches or pounds, and so do a third of
+  the others, follow-ups included. That's about two in five if you're always right.
+- A shipment that's sized for taking inches for centimeters has two lines, and some pounds. On a
+  follow-up one line is in centimeters, or the slip would look like leaving out the bulk.
+- A dealt shipment in inches or pounds is on a half kilogram or at least 100 g from one, so that a
+  weight that's left unrounded can't be taken for another step's slip.
+- The working gives such a shipment's weights to four places. The scratchpad passes over "in" and
+  "lb", and never converts for you.
 - A drill that was saved before there were inches and pounds opens as it was, with no credits in
-  Convert the units.
+  Convert the units. Once this page has saved it, an older page can't read it.
 
 The brief left these open.
 
@@ -68,9 +75,9 @@ The brief left these open.
   slip. On other shipments it may, so bulk is still practiced on several pieces with close weights.
 - A drill's first shipment has several pieces, so someone who always takes one piece's volume has
   that counted by her third.
-- On a shipment that's sized for a slip, that slip is the likeliest. Four always give a likelier
-  one's figures, which is then in their own step: taking one piece's volume, or its weight, adding
-  fuel before the minimum, and rounding the money only at the end.
+- On a shipment that's sized for a slip, that slip is the likeliest. Five always give a likelier
+  one's figures, which is then in their own step: taking pounds for kilograms, taking one piece's
+  volume, or its weight, adding fuel before the minimum, and rounding the money only at the end.
 - Taking the weight of one piece counts each weight that's given per piece once. Weights that are
   given for a whole line, and all volumes, are worked rightly.
 - Two slips apply a rule where it doesn't belong: claiming a dearer break, and charging only the
@@ -89,19 +96,26 @@ The brief left these open.
 
 These hold for every card and shipment, whenever the call returns. No proof rules out a panic.
 
-**Prices** (`pricing.stet`, `marking.stet`)
+**Prices** (`shipment.stet`, `pricing.stet`, `marking.stet`)
 
+- The scale weight and the bulk come from the figures that a line holds, with each side in inches
+  taken to the nearest centimeter, half up, and each pound at exactly 0.4536 kg. That the message
+  prints those same figures and units is only tested.
 - The chargeable weight is the first of the card's increments that covers both the scale weight and
   the bulk. The price is the card's price for that weight or a heavier one, no such weight is
   cheaper, and it's never below the minimum.
 - An answer is marked right exactly when it has that price, and the chargeable or the billed weight.
 - This stops at the card's numbers. That its printed words say the same is only tested.
 
-**Slips** (`rework.stet`, `skipping.stet`, `diagnosis.stet`)
+**Slips** (`conversion.stet`, `rework.stet`, `skipping.stet`, `diagnosis.stet`)
 
-- With any of the 24 slips, alone or together, every figure of a reworked quote is the one that
-  `meanings.stet` defines. With none, it's the right quote. What skipping each of the eight steps
+- With any of the 30 slips, alone or together, every figure of a reworked quote is the one that
+  `meanings.stet` defines. With none, it's the right quote. What skipping each of the nine steps
   gives is proved a second way, against the right quote and without those definitions.
+- Unrounded sides and pounds over 2.2 are totaled exactly, and then kept to within a 30,000th of a
+  kilogram, on the same side of every increment. So if you also leave the weight unrounded and price
+  all its digits, your price can now and then be a cent from the page's, and so go untraced.
+- On a metric message, slips in converting change no figure, and none is ever named.
 - If one slip gives exactly a wrong answer's figures, it's found, and what's named first is a single
   slip that's no lower in the table in `steps.stet`. If only a pair does, the pair is found, unless
   the answer can be read as an unrounded weight that was cut short.
@@ -121,6 +135,8 @@ These hold for every card and shipment, whenever the call returns. No proof rule
   would have changed its price. A wrong one restarts, and counts a slip against, just the steps that
   are in every slip or pair that was found. It owes all of those slips, with the likeliest first.
 - If one slip gives exactly your figures, no other step loses credits or has a slip counted.
+- A metric message never changes the credits or the count of slips in Convert the units.
+- The first three shipments are metric, unless you've chosen that step or owe one of its slips.
 - A step is signed off exactly when it has three credits and no slip that's owed.
 - A new shipment's price is changed by the latest slip that's owed, and by skipping its step, unless
   it's one of the two that apply a rule where it doesn't belong. With none owed, it's changed by a
@@ -137,8 +153,8 @@ in the browser's storage is believed.
 **Checked on every call:** a new shipment's price is changed by the slip that it's sized for, and no
 heavier break ties with its right price. On a follow-up, that slip's exact figures restart its step.
 The builder proposes shipments at random and tests each, and would panic after 20,000 misses. A test
-finds that every slip suits at least one in a hundred. That its weights are in tenths of a kilogram,
-which the message shows in full, is proved.
+finds that every slip suits at least one in a hundred. That its weights are in tenths of a kilogram or
+whole pounds, which the message shows in full, is proved.
 
 ## What's only tested
 
@@ -159,14 +175,16 @@ which the message shows in full, is proved.
   which step is practiced when you haven't chosen one.
 - That shipments fall near the takeover points, on both sides, that the first three are gentle, and
   how soon taking one piece's volume is caught.
+- How often inches and pounds come, in which mixtures, and that their sizes are believable. That a
+  drill from before them opens with the same messages, prices and results.
 - Reading typed figures, the scratchpad, and all else that's drawn.
 
 ## The code
 
 `site/src/rules/` has the rules, with no vars or views. `site/src/session.stet` saves the drill and
 what's being typed, and `site/src/views/` draws them. Tests are beside what they test.
-`meanings.stet` and `skipping.stet` are only for the proofs, and restate `rework.stet` on purpose,
-so don't merge them with it.
+`meanings.stet` and `skipping.stet` are only for the proofs, and restate `rework.stet` and
+`conversion.stet` on purpose, so don't merge them with those.
 
 The page uses Stet's look, icons, avatar, tabs and dialog, and `extra/data_table` for every table. It
 leaves out toasts, since a verdict has to stay while it's studied, and tooltips, since nothing is
