@@ -7,8 +7,8 @@ where you slipped, and sizes the next shipment so that the same slip would chang
 
 - **Quote desk** has the shipment, and a scratchpad that works out a sum on each line. Once you've
   answered, it shows the working and charts where the shipment falls on its card.
-- **Learn** explains bulk, weight breaks, minimums, and inches and pounds, on a shipment that you can
-  resize.
+- **Learn** explains bulk, weight breaks, minimums, and inches and pounds, on a shipment that you
+  can resize.
 - **Logbook** has your standing in each of the nine steps, and your last 200 shipments, plus the
   one on the desk once you've answered it.
 
@@ -48,8 +48,11 @@ Inches and pounds work like this.
   the others, follow-ups included. That's about two in five if you're always right.
 - A shipment that's sized for taking inches for centimeters has two lines, and some pounds. On a
   follow-up one line is in centimeters, or the slip would look like leaving out the bulk.
-- A dealt shipment in inches or pounds is on a half kilogram or at least 100 g from one, so that a
-  weight that's left unrounded can't be taken for another step's slip.
+- On a dealt shipment in inches or pounds, the greater weight is on a half kilogram or at least
+  100 g from one, so that leaving it unrounded can't be taken for another step's slip.
+- Unrounded sides and pounds over 2.2 are totaled exactly, and then kept to a 30,000th of a
+  kilogram. If you make one of those slips and also price an unrounded weight to all its digits, the
+  page's price can now and then be a cent from yours, and then the pair isn't traced.
 - The working gives such a shipment's weights to four places. The scratchpad passes over "in" and
   "lb", and never converts for you.
 - A drill that was saved before there were inches and pounds opens as it was, with no credits in
@@ -112,9 +115,6 @@ These hold for every card and shipment, whenever the call returns. No proof rule
 - With any of the 30 slips, alone or together, every figure of a reworked quote is the one that
   `meanings.stet` defines. With none, it's the right quote. What skipping each of the nine steps
   gives is proved a second way, against the right quote and without those definitions.
-- Unrounded sides and pounds over 2.2 are totaled exactly, and then kept to within a 30,000th of a
-  kilogram, on the same side of every increment. So if you also leave the weight unrounded and price
-  all its digits, your price can now and then be a cent from the page's, and so go untraced.
 - On a metric message, slips in converting change no figure, and none is ever named.
 - If one slip gives exactly a wrong answer's figures, it's found, and what's named first is a single
   slip that's no lower in the table in `steps.stet`. If only a pair does, the pair is found, unless
