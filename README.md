@@ -153,8 +153,8 @@ in the browser's storage is believed.
 **Checked on every call:** a new shipment's price is changed by the slip that it's sized for, and no
 heavier break ties with its right price. On a follow-up, that slip's exact figures restart its step.
 The builder proposes shipments at random and tests each, and would panic after 20,000 misses. A test
-finds that every slip suits at least one in a hundred. That its weights are in tenths of a kilogram or
-whole pounds, which the message shows in full, is proved.
+finds that every slip suits at least one in a hundred. That its weights are in tenths of a kilogram
+or whole pounds, which the message shows in full, is proved.
 
 ## What's only tested
 
