@@ -36,6 +36,25 @@ pages are experimental, and it has only been tried in Chromium.
    going up. A pound is 0.4536 kg, and converted weights aren't rounded.
 8. **A message in centimeters and kilograms never earns or costs a credit in Convert the units,**
    and none of that step's slips is used to explain an answer to it.
+9. **A card that's marked "Same card" is the previous shipment's,** in its carrier and in every
+   figure.
+10. **A quote is priced, marked and credited the same whether or not you stayed on the card.**
+
+Staying on a card works like this.
+
+- Once you've quoted or given up, tick "Stay on this card", and the next message comes on the same
+  card, from whichever customer and lane. The tick lasts until you untick it or start over, and
+  changes nothing about the shipment that's on the desk.
+- Shipments still fall near that card's own takeover points, and have inches or pounds as often.
+- **Rules 4 and 6 outrank the tick, and so does a step that you chose.** A card with no fuel can't
+  test a slip in the fuel, and one in whole kilograms has no half cents of freight to round. If no
+  shipment on your card can test the latest slip that's owed, or else your chosen step, you get a
+  new card, with no mark and a note that says why. The box stays ticked, so you stay on that one.
+- Under "Whatever I need most", what the card can't test is passed over. So a card with no fuel,
+  such as a drill's first, never signs off Add the fuel. Choose that step, or untick the box.
+- The mark and the note are only on the desk, since the logbook shows each shipment by itself.
+- A drill that was saved before this opens unticked. An older page can still read a newer drill, but
+  forgets the tick, and may name another carrier on a card that was kept.
 
 Inches and pounds work like this.
 
