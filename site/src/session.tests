@@ -224,3 +224,95 @@ test "a drill that had every step signed off goes on to converting units" {
   job = saved_job(tab)
   expect tab.is_visible("No. 22") and changes_price(job.card, job.lots, :no_conversion)
 }
+
+// The page saved this when every shipment had a new card.
+const new_cards: [u8] = embed "new_cards.json"
+
+fn open_new_cards() -> BrowserTab {
+  tab = open_blank_tab()
+  tab.store(:local, "drill", new_cards.utf8_lossy())
+  tab.visit("/")
+  tab
+}
+
+// Each shipment's carrier and customer, latest first.
+fn read_names(tab: BrowserTab) -> List<Text> {
+  var names = List<Text>()
+  for row in tab.texts(css(".past tbody td")).chunks(5) {
+    tab.click(role(:button, row[0]))
+    names.push("{tab.texts(css("dialog .rate-card h2"))[0]} for {row[1]}")
+    tab.click("Back to the logbook")
+  }
+
+  names
+}
+
+// This is what that page showed.
+const new_cards_names = """
+  Tradewind Skyfreight for Polder Cycle Works
+  Paper Crane Cargo for Canyon Wren Strings
+  Nightjar Airfreight for Canyon Wren Strings
+  Nightjar Airfreight for Albrecht Optik
+  Godwit Air Cargo for Ridge Road Tea
+  Godwit Air Cargo for Mori & Daughter Audio
+  Tradewind Skyfreight for Varela Lighting
+  Paper Crane Cargo for Blue Kiln Exports
+  Godwit Air Cargo for Mori & Daughter Audio
+  Nightjar Airfreight for Varela Lighting
+  Paper Crane Cargo for Canyon Wren Strings
+  Godwit Air Cargo for Ridge Road Tea
+  Paper Crane Cargo for Polder Cycle Works
+  Godwit Air Cargo for Ridge Road Tea
+  Tradewind Skyfreight for Mori & Daughter Audio
+  Nightjar Airfreight for Varela Lighting
+  Nightjar Airfreight for Tin Lantern Theater
+  Nightjar Airfreight for Blue Kiln Exports
+  Tradewind Skyfreight for Ridge Road Tea
+  Godwit Air Cargo for Tres Cumbres Knitwear
+  """
+
+const new_cards_logbook = """
+  2 cartons of 12.7 kg apiece, each 50 × 40 × 37 cm > $184.56 > Right
+  2 cartons, each 70 × 50 × 36 cm, 9.6 kg in total > $240.57 > Right
+  3 crates, each 80 × 60 × 34 cm and 37.0 kg > $609.77 > Right
+  1 carton, 50 × 40 × 40 cm, 24 lb > $124.01 > Right
+  4 cartons weighing 10.4 kg together, each 40 × 30 × 15 cm > $109.30 > Left out the bulk or Counted one piece or Took the volume of one piece
+  1 carton of 26.0 kg, measuring 60 × 40 × 42 cm > $167.49 > Right
+  4 cartons of 3.7 kg apiece, each 18 × 14 × 5 in > $105.00 > Not quoted
+  2 cartons weighing 27 lb together, each 14 × 10 × 14 in > $101.64 > Right
+  8 crates, each 80 × 60 × 65 cm and 109 lb > $1,955.00 > Right
+  4 crates weighing 282 lb together, each 40 × 32 × 13 in / 8 cartons of 17.3 kg apiece, each 60 × 40 × 33 cm > $1,470.00 > Left the units unconverted or Took pounds for kilograms
+  1 carton of 8.2 kg, measuring 40 × 30 × 33 cm > $80.00 > Right
+  4 cartons of 2.1 kg apiece, each 30 × 20 × 23 cm > $90.00 > Right
+  1 carton, 24 × 16 × 9 in, 38 lb / 3 cartons of 2.5 kg apiece, each 45 × 35 × 13 cm > $200.07 > Right
+  2 cartons, each 35 × 25 × 32 cm and 2.4 kg / 1 carton of 10.5 kg, measuring 40 × 30 × 31 cm > $141.25 > Not quoted
+  2 cartons, each 24 × 16 × 20 in, 76 lb in total / 7 cartons of 24 lb apiece, each 20 × 16 × 7 in > $617.83 > Right
+  5 cartons, each 18 × 14 × 15 in and 24 lb / 7 cartons, each 18 × 14 × 7 in, 55 lb in total > $441.00 > Right
+  5 cartons, each 50 × 40 × 23 cm and 6.9 kg > $401.84 > Right
+  1 crate, 100 × 80 × 35 cm, 41.2 kg > $358.14 > Right
+  6 cartons, each 30 × 20 × 24 cm, 12.7 kg in total > $120.00 > Left out the bulk or Counted one piece or Took the volume of one piece
+  3 crates, each 100 × 80 × 77 cm and 82.6 kg > $1,404.48 > Right
+  """
+
+test "a drill from before she could stay on a card keeps its carriers, messages and results" {
+  tab = open_new_cards()
+  expect tab.texts(css(".message :is(h2, p, li), .rate-card h2, .lane")) == [
+    "Haruto Mori",
+    "Good morning,",
+    "We have an order of loudspeakers to get from Osaka to Los Angeles this week.",
+    "5 cartons of 3.8 kg apiece, each 40 × 30 × 20 cm",
+    "We're comparing three forwarders, so please send the lowest price that you can.",
+    "Godwit Air Cargo",
+    "KIX LAX",
+  ]
+
+  tab.click("Logbook")
+  expect tab.texts(css(".stats dd")) == ["15 of 18", "8 of 9", "$10.30", "$560.00"]
+  expect read_names(tab).join("\n") == new_cards_names
+  expect read_logbook(tab).join("\n") == new_cards_logbook
+
+  // Its bulk counts as just 20 kg, at $6.25.
+  tab.click("Quote desk")
+  send(tab, "20", "125.00")
+  expect tab.is_visible("Right to the cent")
+}
