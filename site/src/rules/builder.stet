@@ -35,9 +35,11 @@ table Side       | low: Int | high: Int {
 // the rule out would be harmless.
 pub fn is_overdone(slip: Slip) -> Bool { slip is :dearer_break | :flat_minimum }
 
-// Even the rarest slip suits one proposal in a hundred, so this is never reached in practice.
+// Even the rarest slip suits one proposal in a hundred, so this is never reached in practice,
+// unless the card is one that was kept.
 const most_proposals = 20_000
 
+// Nobody is marked wrong for claiming a heavier break that costs just the same.
 spec fn every_heavier_break_costs_more(job: Job) -> Bool {
   right = quote(job.card, job.lots).pricing
   every break_kg in [45, 100, 300, 500] {
@@ -46,15 +48,16 @@ spec fn every_heavier_break_costs_more(job: Job) -> Bool {
   }
 }
 
-pub fn build(aim: Slip, level: Level, seed: Int, purpose: Purpose = :practice) -> Job {
-  claim changes_price(result.card, result.lots, aim)
-  claim aim is :dearer_break | :flat_minimum
-    or changes_price(result.card, result.lots, aim.step.skipped())
+// What every job that's built is held to, on a new card or on one that was kept.
+spec fn is_sized_for(job: Job, aim: Slip, level: Level, purpose: Purpose) -> Bool {
+  Job { card, lots } = job
+  is_shown = changes_price(card, lots, aim)
+    and (aim is :dearer_break | :flat_minimum or changes_price(card, lots, aim.step.skipped()))
 
   // If she makes the slip that it's sized for, that's named first, or else one in its step is.
-  claim every answer: Answer {
-    if answer.matches(rework(result.card, result.lots, [aim])) {
-      diagnose(result.card, result.lots, answer).likeliest() is [named]
+  is_named = every answer: Answer {
+    if answer.matches(rework(card, lots, [aim])) {
+      diagnose(card, lots, answer).likeliest() is [named]
         and named.step == aim.step
         and (named == aim
           or aim is :pounds_as_kg | :one_volume | :one_weight | :fuel_under_minimum
@@ -63,31 +66,59 @@ pub fn build(aim: Slip, level: Level, seed: Int, purpose: Purpose = :practice) -
   }
 
   // On a follow-up, making that slip fits no other step's.
-  claim every answer: Answer {
-    if purpose == :follow_up and answer.matches(rework(result.card, result.lots, [aim])) {
-      diagnose(result.card, result.lots, answer).sure_slips(aim.step) > 0
+  is_settled = every answer: Answer {
+    if purpose == :follow_up and answer.matches(rework(card, lots, [aim])) {
+      diagnose(card, lots, answer).sure_slips(aim.step) > 0
     }
   }
 
-  // Nobody is marked wrong for claiming a heavier break that costs just the same.
-  claim every_heavier_break_costs_more(result)
-
   // The message gives weights to two places, so it mustn't be priced on digits that it leaves out.
-  claim every lot in result.lots {
+  is_written_in_full = every lot in lots {
     if lot.stated is :grams(grams) { grams % 100 == 0 }
   }
 
-  claim if level == :gentle and aim.step != :units { is_metric(result.lots) }
+  is_shown
+    and is_named
+    and is_settled
+    and is_written_in_full
+    and every_heavier_break_costs_more(job)
+    and if level == :gentle and aim.step != :units { is_metric(lots) }
+}
+
+pub fn build(aim: Slip, level: Level, seed: Int, purpose: Purpose = :practice) -> Job {
+  claim is_sized_for(result, aim, level, purpose)
+
+  search(none, aim, level, seed, purpose) else panic("no shipment was found for {aim.name}")
+}
+
+// Gives none if this card can't test the slip.
+pub fn build_on(card: Card, aim: Slip, level: Level, seed: Int, purpose: Purpose) -> Job? {
+  claim if result is some(job) { job.card == card and is_sized_for(job, aim, level, purpose) }
+
+  if rules_out(card, aim) { none } else { search(card, aim, level, seed, purpose) }
+}
+
+// No shipment could show the slip on such a card, and a search would be slow to find that out.
+fn rules_out(card: Card, slip: Slip) -> Bool {
+  has_half_cents = card.increment == :half_kg and card.rates.any(rate => rate % 2 == 1)
+  (slip.step == :fuel and card.fuel_percent == 0)
+    or (slip is :freight_chopped | :rounded_at_end and not has_half_cents)
+}
+
+// Unless a card is kept, each proposal has one of its own.
+fn search(kept: Card?, aim: Slip, level: Level, seed: Int, purpose: Purpose) -> Job? {
+  claim if result is some(job) { is_sized_for(job, aim, level, purpose) }
+  claim if result is some(job) and kept is some(card) { job.card == card }
 
   // This is settled first, or the shipments that suit more often would crowd out the others.
   var rng = random.new(seed)
   is_imperial = aim.step == :units or (level == :full and rng.below(3) == 0)
   for _ in 0..most_proposals {
-    job = propose(edit rng, aim, level, is_imperial) else continue
+    job = propose(edit rng, kept, aim, level, is_imperial) else continue
     if suits(job, aim, purpose) { return job }
   }
 
-  panic("no shipment was found for {aim.name}")
+  none
 }
 
 fn suits(job: Job, aim: Slip, purpose: Purpose) -> Bool {
@@ -176,7 +207,7 @@ fn is_clear_cut(job: Job) -> Bool {
 }
 
 // An imperial job has some inches or pounds.
-fn propose(edit rng: Rng, aim: Slip, level: Level, is_imperial: Bool) -> Job? {
+fn propose(edit rng: Rng, kept: Card?, aim: Slip, level: Level, is_imperial: Bool) -> Job? {
   claim if result is some(job) {
     every lot in job.lots {
       if lot.stated is :grams(grams) { grams % 100 == 0 }
@@ -184,8 +215,10 @@ fn propose(edit rng: Rng, aim: Slip, level: Level, is_imperial: Bool) -> Job? {
   }
 
   claim if result is some(job) { is_metric(job.lots) != is_imperial }
+  claim if result is some(job) and kept is some(card) { job.card == card }
 
-  card = draw_card(edit rng, has_fuel: aim.step == :fuel or (level == :full and rng.chance(0.7)))
+  card = kept
+    else draw_card(edit rng, has_fuel: aim.step == :fuel or (level == :full and rng.chance(0.7)))
   side = draw_side(edit rng, aim)
   greater = draw_point(edit rng, card, side) * rng.between(side.low, side.high) / 100
 

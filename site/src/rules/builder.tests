@@ -17,7 +17,7 @@ test "a job is found for every slip, and that slip is then caught" (seed: Int, l
 
 fn thousand_proposals(aim: Slip, level: Level, is_imperial: Bool) -> List<Job> {
   var rng = random.new(1)
-  List.filled_by(1000, _ => propose(edit rng, aim, level, is_imperial)).filter_map(job => job)
+  List.filled_by(1000, _ => propose(edit rng, none, aim, level, is_imperial)).filter_map(job => job)
 }
 
 test "every slip suits enough proposals that the search can't run out" {
@@ -101,7 +101,11 @@ test "a break that the minimum brings level with the right price is a tie too" {
 
 test "every break has shipments that claim it, that fall short of that, and that just pass it" {
   band = each(Band.all[1..].list())
-  jobs = List.filled_by(300, seed => build(:no_fuel, :full, seed))
+  is_kept = each(false, true)
+  jobs = List.filled_by(300, seed => {
+    if is_kept { kept_job(sample_card, :no_fuel, seed) } else { build(:no_fuel, :full, seed) }
+  })
+
   var claimed = 0, short = 0, past = 0
   for job in jobs {
     Pricing { own, billed, .. } = quote(job.card, job.lots).pricing
@@ -119,17 +123,20 @@ fn is_near(weight: Int, point: Int, low: Int, high: Int) -> Bool {
   point * low <= weight * 100 <= point * high
 }
 
-test "whatever it's sized for, a shipment is near a point where another rule takes over" {
-  for Job { card, lots } in many_jobs(each(Slip.all), each(Level.all)) {
-    weight = pricing.weigh(card, lots).greater
-    is_near_break = [1, 2, 3, 4].any(band => {
-      start = Band.all[band].start()
-      worth_claiming = start * card.rates[band] / card.rates[band - 1]
-      is_near(weight, worth_claiming, 83, 115) or is_near(weight, start, 97, 118)
-    })
+fn is_near_a_point(job: Job) -> Bool {
+  Job { card, lots } = job
+  weight = pricing.weigh(card, lots).greater
+  is_near_break = [1, 2, 3, 4].any(band => {
+    start = Band.all[band].start()
+    worth_claiming = start * card.rates[band] / card.rates[band - 1]
+    is_near(weight, worth_claiming, 83, 115) or is_near(weight, start, 97, 118)
+  })
 
-    expect is_near_break or is_near(weight, card.minimum * kilogram / card.rates[0], 60, 140)
-  }
+  is_near_break or is_near(weight, card.minimum * kilogram / card.rates[0], 60, 140)
+}
+
+test "whatever it's sized for, a shipment is near a point where another rule takes over" {
+  for job in many_jobs(each(Slip.all), each(Level.all)) { expect is_near_a_point(job) }
 }
 
 test "taking one piece's volume, on a shipment sized for that, isn't blamed on the bulk" {
@@ -223,5 +230,60 @@ test "a converted weight that's left unrounded is traced, however it's written" 
       finding = diagnose(card, lots, given)
       expect finding is :right or finding.suspects().has(:no_rounding)
     }
+  }
+}
+
+fn kept_job(card: Card, aim: Slip, seed: Int) -> Job {
+  build_on(card, aim, :full, seed, :practice) else panic("the card can't test {aim.name}")
+}
+
+test "a card that's kept can test any slip but one in fuel or half cents" (
+  seed: Int,
+  level: Level,
+  has_fuel: Bool,
+) {
+  var rng = random.new(seed)
+  card = draw_card(edit rng, has_fuel)
+  for aim in Slip.all.filter(slip => slip is not :freight_chopped | :rounded_at_end) {
+    found = build_on(card, aim, level, seed, :follow_up)
+    expect (found is none) == (aim.step == :fuel and not has_fuel)
+    if found is some(job) {
+      expect job.card == card and changes_price(card, job.lots, aim)
+    }
+  }
+}
+
+test "a slip in half cents needs a card that has some" {
+  aim = each(Slip.freight_chopped, :rounded_at_end)
+  (card, is_found) = each(
+    (sample_card, true),
+    (Card { ..sample_card, increment: :whole_kg }, false),
+    (Card { ..sample_card, rates: [650, 538, 446, 390, 342] }, false),
+    (Card { ..sample_card, rates: [650, 538, 446, 390, 343] }, true),
+  )
+  expect (build_on(card, aim, :full, 1, :follow_up) is not none) == is_found
+}
+
+test "the search gives up on a card whose only half cents are at the N rate" {
+  // A follow-up also has to change if the band is left out, and that means charging the N rate.
+  card = Card { ..sample_card, rates: [651, 538, 446, 390, 342] }
+  expect not rules_out(card, :freight_chopped)
+  expect build_on(card, :freight_chopped, :full, 1, :follow_up) is none
+}
+
+test "on a card that's kept, shipments are near its own points, and as often in inches" {
+  aim = each(Slip.all)
+  jobs = List.filled_by(90, seed => kept_job(sample_card, aim, seed))
+  expect jobs.all(job => job.card == sample_card and is_near_a_point(job))
+  expect jobs.map(job => is_metric(job.lots))
+    == List.filled_by(90, seed => is_metric(build(aim, :full, seed).lots))
+}
+
+test "on a card that's kept, shipments fall on both sides of its minimum" {
+  // That's worth 11.52 kg.
+  (aim, low, high) = each((Slip.no_minimum, 7_000, 11_500), (Slip.flat_minimum, 12_000, 16_000))
+  for seed in 0..40 {
+    weighing = pricing.weigh(sample_card, kept_job(sample_card, aim, seed).lots)
+    expect low * gram <= weighing.chargeable <= high * gram
   }
 }
