@@ -143,12 +143,15 @@ test "an older drill opens with its credits, its owed slips and its open shipmen
   expect tab.texts(css(".owed .name")) == ["Try the next break"]
   expect tab.is_visible("No. 3") and tab.texts(css(".lots"))[0].contains("70 × 50 × 51 cm")
 
-  // Only the layout of a lot has changed.
+  // Only the layout of a lot has changed, and the fields for staying on a card are new.
   expect json.encode(saved_drill(tab))
     == older_drill
       .replace(`"count"`, `"stet_version":2,"count"`)
       .replace(`"grams"`, `"side_unit":"centimeters","stated":{"grams"`)
       .replace(`,"is_weight_total"`, `},"is_weight_total"`)
+      .replace(`"waiting"`, `"waiting","card_source":"drawn"`)
+      .replace(`}}}`, `}},"card_source":"drawn"}`)
+      .replace(`"drawn"}]`, `"drawn"}],"is_staying":false`)
 
   // The first shipment isn't saved until it has a reply, so it has to be dealt the same way again.
   expect saved_drill(tab).past[0].job == first_drill.current.job

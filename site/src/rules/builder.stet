@@ -15,7 +15,8 @@ import ./units { Weight, gram, kilogram }
 pub data Job { card: Card, lots: Shipment }
 pub Job is Json
 
-// A gentle job is metric, and has one lot and no fuel, unless its slip needs more.
+// A gentle job is metric, and has one lot and no fuel, unless its slip needs more. A card that's
+// kept keeps its fuel.
 pub type Level = gentle | full
 
 // A follow-up is for a slip that's owed, and has to settle whether she makes it. Practice needn't,

@@ -1,21 +1,38 @@
 // One trainee's run of shipments. This is all that the page saves.
 import json { Json }
 import random
-import ./builder { Job, Level, Purpose, build }
+import ./builder { Job, Level, Purpose, build, build_on }
 import ./diagnosis { diagnose }
 import ./marking { Answer }
 import ./progress { Progress, is_recorded }
 import ./rework { changes_price, rework }
 import ./shipment { is_metric }
 import ./steps { Slip, Step }
+import ./story { tell }
 
 pub const cases_kept = 200
 const gentle_cases = 3
 
 pub type Reply = waiting | quoted(Answer) | gave_up
 
-// `seed` picks the customer and the wording of their message.
-pub data Case { number: Int, job: Job, seed: Int, reply: Reply = :waiting }
+// A card is `replaced` if she asked to stay on the last one, but that couldn't test what she owed
+// or had chosen.
+pub type CardSource = drawn | kept(carrier: Text) | replaced
+
+// `seed` picks the customer, the wording of their message, and the carrier of a new card.
+pub data Case {
+  number: Int,
+  job: Job,
+  seed: Int,
+  reply: Reply = :waiting,
+  card_source: CardSource = :drawn,
+}
+
+pub fn Case.is_on_same_card(self) -> Bool { @card_source is :kept(_) }
+
+pub fn Case.carrier(self) -> Text {
+  if @card_source is :kept(carrier) { carrier } else { tell(@seed, @job.lots).carrier }
+}
 
 pub fn Case.answer(self) -> Answer? {
   claim if @reply is :quoted(answer) { result == answer } else { result is none }
@@ -28,6 +45,7 @@ pub type Drill {
   pub readonly current: Case,
   pub readonly past: List<Case>,
   pub focus: Step?,
+  pub is_staying: Bool = false,
 }
   // Whatever is done to a drill, progress changes only as its open case is quoted, and then by
   // recording that answer once.
@@ -46,12 +64,19 @@ pub type Drill {
       @current == old @current or @current.number == old @current.number + 1
     }
   }
+  // A card that's marked as the same is the previous case's, in its carrier and in every figure.
+  claim every method {
+    if @current.number != old @current.number and @current.is_on_same_card() {
+      @current.job.card == old @current.job.card and @current.carrier() == old @current.carrier()
+    }
+  }
 
 pub Drill is Json { is_saved = true }
 
 pub fn Drill.new(seed: Int) -> Drill {
   claim result.progress.is_blank() and result.past.is_empty() and result.current.reply is :waiting
   claim is_metric(result.current.job.lots)
+  claim not result.is_staying and result.current.card_source is :drawn
 
   first = Case { number: 1, job: build(:no_bulk, :gentle, seed, purpose: :opener), seed }
   Drill { progress: Progress(), current: first, past: [], focus: none }
@@ -64,7 +89,7 @@ pub fn Drill.reply(edit self, seen: Case, reply: Reply) {
   spec is_open = seen == old @current and old @current.reply is :waiting
   claim if is_open { @current.reply == reply } else { identical(self, old self) }
   claim if reply is not :quoted(_) { identical(@progress, old @progress) }
-  claim identical(@past, old @past) and @focus == old @focus
+  claim identical(@past, old @past) and @focus == old @focus and @is_staying == old @is_staying
 
   if seen != @current or @current.reply is not :waiting { return }
   @current.reply = reply
@@ -117,19 +142,36 @@ pub fn Drill.advance(edit self, seed: Int) {
     @current.number == old @current.number + 1 and @past == (old @past)[dropped..] + [old @current]
   }
 
-  claim @focus == old @focus
+  // If she asked to stay, the card is either kept or said to be replaced. If not, it's neither.
+  claim if old @current.reply is not :waiting {
+    @is_staying == (@current.card_source is not :drawn)
+  }
+
+  claim @focus == old @focus and @is_staying == old @is_staying
 
   if @current.reply is :waiting { return }
 
+  next = @next_case(seed)
+  @past.push(replace(edit @current, next))
+  if @past.size > cases_kept { @past.remove(0) }
+}
+
+fn Drill.next_case(self, seed: Int) -> Case {
   var rng = random.stream(seed, 1)
   number = @current.number + 1
   level: Level = if number <= gentle_cases { :gentle } else { :full }
-  aim = @progress.next_aim(@focus, level, edit rng)
+  aims = @progress.next_aims(@focus, level, edit rng)
   purpose: Purpose = if @progress.owed.is_empty() { :practice } else { :follow_up }
-  next = Case { number, job: build(aim, level, seed, purpose: purpose), seed }
 
-  @past.push(replace(edit @current, next))
-  if @past.size > cases_kept { @past.remove(0) }
+  if @is_staying {
+    for aim in aims {
+      job = build_on(@current.job.card, aim, level, seed, purpose) else continue
+      return Case { number, job, seed, card_source: :kept(@current.carrier()) }
+    }
+  }
+
+  job = build(aims[0], level, seed, purpose: purpose)
+  Case { number, job, seed, card_source: if @is_staying { :replaced } else { :drawn } }
 }
 
 // The cases that have had a reply, oldest first.

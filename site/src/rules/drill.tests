@@ -1,6 +1,7 @@
 import random { Rng }
+import ./card { Card }
 import ./pricing
-import ./samples { answers_with, imperial, sample_card }
+import ./samples { answers_with, bulky, imperial, sample_card }
 
 // A new drill whose first shipment is this one.
 pub fn starting_with(job: Job) -> Drill {
@@ -65,11 +66,13 @@ test "someone who always takes one piece's weight is caught, and only in that st
 }
 
 // A drill that owes just this slip, with two credits in its step, and has moved on from `number`.
-fn following_up(slip: Slip, number: Int, seed: Int) -> Drill {
+// She asks to stay if a card is given.
+fn following_up(slip: Slip, number: Int, seed: Int, kept: Card? = none) -> Drill {
   saved = `{"standings": [["STEP", {"run": 2, "slips": 0}]], "owed": ["SLIP"]}`
   progress = json.decode<Progress>(saved.replace("STEP", slip.step.name).replace("SLIP", slip.name))
-  current = Case { ..Drill(1).current, number, reply: :gave_up }
-  var drill = Drill { progress, current, past: [], focus: none }
+  var current = Case { ..Drill(1).current, number, reply: :gave_up }
+  if kept is some(card) { current.job.card = card }
+  var drill = Drill { progress, current, past: [], focus: none, is_staying: kept is not none }
   drill.advance(seed)
   drill
 }
@@ -119,7 +122,15 @@ test "a drill reads back as it was saved" {
 }
 
 // What a trainee might do with a case. One who's late is looking at the case before.
-type Move = right | slip(Slip) | slips(Slip, Slip) | give_up | late | next | choose(Step?)
+type Move =
+  | right
+  | slip(Slip)
+  | slips(Slip, Slip)
+  | give_up
+  | late
+  | next
+  | choose(Step?)
+  | stay(Bool)
 
 // The rules of README.md, kept with plain lists.
 data Model { runs: List<Int> = List.filled(9, 0), owed: List<Slip> = [] }
@@ -150,13 +161,14 @@ fn Model.mark(edit self, job: Job, answer: Answer) {
 
 fn draw_move(edit rng: Rng) -> Move {
   (first, second) = (Slip.all[rng.below(Slip.all.size)], Slip.all[rng.below(Slip.all.size)])
-  match rng.below(12) {
+  match rng.below(13) {
     0..=2 => :right
     3 => :slip(first)
     4 => :slips(first, second)
     5 => :give_up
     6 => :late
     7 => :choose(if rng.chance(0.5) { first.step } else { none })
+    8 => :stay(rng.chance(0.5))
     else => :next
   }
 }
@@ -182,12 +194,14 @@ test "a drill that outgrows its logbook agrees with a plain model" {
       :late => drill.reply(Case { ..case, number: case.number - 1 }, :quoted(answer))
       :next => drill.advance(rng.below(1_000_000_000))
       :choose(step) => drill.focus = step
+      :stay(is_staying) => drill.is_staying = is_staying
     }
 
     expect Step.all.map(step => Int(drill.progress.standing(step).run)) == model.runs
     expect drill.progress.owed == model.owed
   }
 
+  expect 50 <= drill.past.count(case => case.is_on_same_card()) <= 150
   expect json.try_decode<Drill>(json.encode(drill)) == drill
 }
 
@@ -242,4 +256,102 @@ test "inches that were taken for centimeters are settled by the next shipment" {
   expect changes_price(drill.current.job.card, drill.current.job.lots, :inches_as_cm)
   drill.quote_with([:inches_as_cm])
   expect Step.all.filter(step => drill.progress.standing(step).slips > 0) == [:units]
+}
+
+// A drill that has given up on its first shipment, and asks to stay on this card.
+fn staying_on(card: Card) -> Drill {
+  var drill = starting_with(Job { card, lots: bulky() })
+  drill.reply(copy drill.current, :gave_up)
+  drill.is_staying = true
+  drill
+}
+
+// The cases that follow, for someone who's always right.
+fn Drill.quote_rightly(edit self, count: Int, start: Int) -> List<Case> {
+  for number in 1..=count {
+    @advance(1000 * start + number)
+    @quote_with([])
+  }
+
+  @finished()[@past.size + 1 - count..].list()
+}
+
+const no_fuel_card = Card { ..sample_card, fuel_percent: 0 }
+const whole_kg_card = Card { ..sample_card, increment: :whole_kg }
+
+test "someone who's always right keeps her card, and meets every step that it can test" {
+  card = each(sample_card, no_fuel_card, whole_kg_card)
+  var drill = staying_on(card)
+  carrier = drill.current.carrier()
+  cases = drill.quote_rightly(60, each(1..=20))
+  expect cases.all(it => it.is_on_same_card() and it.job.card == card and it.carrier() == carrier)
+  expect Step.all.filter(step => not drill.progress.is_signed_off(step))
+    == Step.all.filter(step => step == :fuel and card.fuel_percent == 0)
+
+  priced = cases.map(case => pricing.quote(card, case.job.lots).pricing)
+  expect priced.any(it => it.billed.amount < card.minimum)
+  expect priced.any(it => it.billed.weight > it.own.weight)
+  expect priced.any(it => it.billed == it.own and it.billed.amount > card.minimum)
+  expect cases[..2].all(case => is_metric(case.job.lots))
+}
+
+test "on a card that's kept, about two messages in five still have inches or pounds" {
+  var drill = staying_on(each(sample_card, no_fuel_card, whole_kg_card))
+  cases = List.filled_by(10, start => drill.quote_rightly(100, start)).flat_map(cases => cases)
+  expect 360 <= cases.count(case => not is_metric(case.job.lots)) <= 460
+}
+
+test "a follow-up stays on a card that can test its slip, and still settles it" (seed: Int) {
+  for slip in Slip.all {
+    dealt = following_up(slip, 3, seed, kept: sample_card)
+    expect dealt.current.is_on_same_card() and dealt.current.job.card == sample_card
+    for answer in answers_with(sample_card, dealt.current.job.lots, slip) {
+      var drill = copy dealt
+      drill.reply(dealt.current, :quoted(answer))
+      expect drill.progress.standing(slip.step) == progress.Standing { run: 0, slips: 1 }
+    }
+  }
+}
+
+test "a card that can't test the slip that's owed is replaced, and she stays on the new one" {
+  (slip, card) = each(
+    (Slip.no_fuel, no_fuel_card),
+    (Slip.fuel_chopped, no_fuel_card),
+    (Slip.freight_chopped, whole_kg_card),
+    (Slip.rounded_at_end, whole_kg_card),
+  )
+  var drill = following_up(slip, 3, each(1..=10), kept: card)
+  follow_up = copy drill.current
+  expect follow_up.card_source is :replaced and not follow_up.is_on_same_card()
+  expect changes_price(follow_up.job.card, follow_up.job.lots, slip)
+
+  drill.quote_with([])
+  drill.advance(99)
+  expect drill.current.is_on_same_card() and drill.current.job.card == follow_up.job.card
+  expect drill.current.carrier() == follow_up.carrier()
+}
+
+test "a step that she chose costs her the card only if the card can't test it at all" {
+  (card, step) = (each(sample_card, no_fuel_card, whole_kg_card), each(Step.all))
+  for seed in 1..=20 {
+    var drill = staying_on(card)
+    drill.focus = step
+    drill.advance(seed)
+    job = drill.current.job
+    expect drill.current.is_on_same_card() == (step != :fuel or card.fuel_percent > 0)
+    expect step.slips().any(slip => changes_price(job.card, job.lots, slip))
+  }
+}
+
+test "once she stops staying, she's dealt just what she would have been" (seed: Int) {
+  var stayed = staying_on(sample_card), moved = staying_on(sample_card)
+  moved.is_staying = false
+  stayed.advance(1)
+  moved.advance(1)
+  stayed.is_staying = false
+  stayed.reply(copy stayed.current, :gave_up)
+  moved.reply(copy moved.current, :gave_up)
+  stayed.advance(seed)
+  moved.advance(seed)
+  expect stayed.current == moved.current and stayed.current.card_source is :drawn
 }

@@ -186,23 +186,36 @@ fn Progress.owe(edit self, suspects: [Slip]) {
   @owed = suspects + @owed.filter(slip => not suspects.has(slip))
 }
 
-// Chooses the slip that the next shipment will be sized for. One that's owed comes before `focus`.
-pub fn Progress.next_aim(self, focus: Step?, level: Level, edit rng: Rng) -> Slip {
-  claim if @owed.first() is some(latest) { result == latest }
-  claim if @owed.is_empty() and focus is some(chosen) { result.step == chosen }
-  claim if @owed.is_empty() and focus is none and level == :gentle { result.step != :units }
+// The slips that the next shipment may be sized for, best first. A new card can test the first, and
+// the others are for a card that's kept and can't. One that's owed comes before `focus`.
+pub fn Progress.next_aims(self, focus: Step?, level: Level, edit rng: Rng) -> List<Slip> {
+  claim if @owed.first() is some(latest) { result == [latest] }
+  claim every aim in result {
+    if @owed.is_empty() and focus is some(chosen) { aim.step == chosen }
+  }
 
-  if @owed.first() is some(latest) { return latest }
-  step = focus else @weakest_step(level, edit rng)
+  claim every aim in result {
+    if @owed.is_empty() and focus is none and level == :gentle { aim.step != :units }
+  }
 
-  // Altered slips put some shipments on the other side of the point, where the rule doesn't apply.
-  altered = step.slips().filter(slip => slip != step.skipped())
-  if rng.chance(0.55) { step.skipped() } else { altered[rng.below(altered.size)] }
+  if @owed.first() is some(latest) { return [latest] }
+  steps: List<Step> = if focus is some(chosen) { [chosen] } else { @weakest_first(level, edit rng) }
+
+  var aims = List<Slip>()
+  for step in steps {
+    // Altered slips put some shipments on the other side of the point, where the rule doesn't
+    // apply.
+    altered = step.slips().filter(slip => slip != step.skipped())
+    if not rng.chance(0.55) { aims.push(altered[rng.below(altered.size)]) }
+    aims.push(step.skipped())
+  }
+
+  aims
 }
 
 // Gentle shipments are metric, unless she asks otherwise.
-fn Progress.weakest_step(self, level: Level, edit rng: Rng) -> Step {
+fn Progress.weakest_first(self, level: Level, edit rng: Rng) -> List<Step> {
   var steps = Step.all.filter(step => step != :units or level == :full)
   rng.shuffle(edit steps)
-  steps.min_by(step => min(@standing(step).run, credits_to_sign_off)) else panic("there are steps")
+  steps.sorted_by(step => min(@standing(step).run, credits_to_sign_off))
 }

@@ -12,7 +12,7 @@ fn runs(progress: Progress) -> List<Int> { Step.all.map(step => Int(progress.sta
 
 fn some_aims(progress: Progress, focus: Step?) -> List<Slip> {
   var rng = random.new(1)
-  List.filled_by(60, _ => progress.next_aim(focus, :full, edit rng))
+  List.filled_by(60, _ => progress.next_aims(focus, :full, edit rng)[0])
 }
 
 test "three credits sign a step off, and a slip starts it again" {
