@@ -12,6 +12,7 @@ live saved = storage.slot("drill", first_drill)
 pub live current = @saved.value.current
 pub live progress = @saved.value.progress
 pub live focus = @saved.value.focus
+pub live is_staying = @saved.value.is_staying
 pub live finished = @saved.value.finished()
 pub live is_unreadable = @saved.is_unreadable
 
@@ -42,6 +43,8 @@ pub fn advance() {
 }
 
 pub fn choose_focus(step: Step?) { @saved.change(drill => drill.focus = step) }
+
+pub fn choose_to_stay(is_ticked: Bool) { @saved.change(drill => drill.is_staying = is_ticked) }
 
 pub fn start_over() { @saved.set(Drill(new_seed())) }
 

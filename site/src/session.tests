@@ -73,6 +73,19 @@ test "a quote isn't marked against a shipment that she hasn't seen" {
   expect tab.count(css(".verdict")) == 0 and tab.value("Total price") == ""
 }
 
+test "a tick from a tab that hasn't heard of the next shipment leaves that shipment alone" {
+  tab = open_with(bulky())
+  send(tab, "61.5", "386.40")
+  var moved_on = saved_drill(tab)
+  moved_on.advance(5)
+  tab.store(:local, "drill", json.encode(moved_on), is_heard: false)
+  tab.click("Stay on this card")
+
+  moved_on.is_staying = true
+  expect saved_drill(tab) == moved_on
+  expect tab.is_visible("No. 2") and tab.count(css(".same-card, .replaced")) == 0
+}
+
 // A field that's typed in, or something that happens to the page while she works.
 type Field = notes | weight | price
 type Event = type_in(Field, u8) | reload | reopen | visit_logbook | give_up | next
@@ -308,6 +321,7 @@ test "a drill from before she could stay on a card keeps its carriers, messages 
     "Godwit Air Cargo",
     "KIX LAX",
   ]
+  expect not tab.is_visible("Same card")
 
   tab.click("Logbook")
   expect tab.texts(css(".stats dd")) == ["15 of 18", "8 of 9", "$10.30", "$560.00"]
@@ -317,5 +331,5 @@ test "a drill from before she could stay on a card keeps its carriers, messages 
   // Its bulk counts as just 20 kg, at $6.25.
   tab.click("Quote desk")
   send(tab, "20", "125.00")
-  expect tab.is_visible("Right to the cent")
+  expect tab.is_visible("Right to the cent") and not tab.is_checked("Stay on this card")
 }

@@ -6,7 +6,10 @@
 
 .focus { display: flex; align-items: center; gap: 0.6rem; font-size: 0.88rem; white-space: nowrap; }
 .focus select { flex: 1; min-width: 0; }
+.stay { padding-block: 0.45rem; font-size: 0.88rem; }
+
 .alert { margin: 0 0 1rem; }
+.replaced { grid-column: 1 / -1; margin: 0; }
 
 /* This leaves room above a new message for the steps, which are taller on a phone. */
 @media (width < 44rem) {

@@ -22,8 +22,13 @@ pub view Desk() {
   }
   <Route progress={session.progress}/>
   <div class="desk" id="desk" tabindex="-1">
+    if case.card_source is :replaced {
+      <p class="alert warning replaced">
+        "This is a new card, so read it afresh. The last one couldn't test what you're practicing."
+      </p>
+    }
     <Message case={case}/>
-    <RateCard case={case}/>
+    <RateCard case={case} is_marked={case.is_on_same_card()}/>
     <ReplyPanel key={case.seed} case={case}/>
   </div>
   if case.reply is not :waiting {
@@ -76,6 +81,14 @@ view WhatNext() {
     </label>
   }
 
+  <label class="stay">
+    <input
+      type="checkbox"
+      checked={session.is_staying}
+      on.change={session.choose_to_stay(checked)}
+    />
+    "Stay on this card"
+  </label>
   <button class="primary" on.click={advance()}>
     "Next shipment"<Icon name={icons.arrow_right}/>
   </button>

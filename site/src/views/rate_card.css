@@ -10,6 +10,18 @@ header {
   color: var(--navy);
 }
 
+.carrier { display: flex; flex-wrap: wrap; align-items: center; gap: 0.25rem 0.6rem; }
+
+.same-card {
+  padding: 0.1rem 0.55rem;
+  border-radius: 1rem;
+  background: var(--navy);
+  color: white;
+  font-size: 0.78rem;
+  font-weight: 600;
+  white-space: nowrap;
+}
+
 .lane { display: flex; align-items: center; gap: 0.5rem; font: 700 1.1rem var(--font-mono); }
 
 .rates {
