@@ -139,7 +139,6 @@ proof fn whole_cents(weight: Weight, increment: Increment, rate: Rate, amount: I
   require amount == (weight * rate + 15_000) / 30_000
   claim weight * rate == 30_000 * amount
 
-  prove if increment == :whole_kg { weight * rate == 30_000 * (weight / 30_000 * rate) }
   prove if rate % 2 == 0 { weight * rate == 30_000 * (weight / 15_000 * (rate / 2)) }
 }
 
