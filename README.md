@@ -6,7 +6,8 @@ reworks the quote with each step left out or altered until it gets your figures,
 where you slipped, and sizes the next shipment so that the same slip would change its price.
 
 - **Quote desk** has the shipment, and a scratchpad that works out a sum on each line. Once you've
-  answered, it shows the working and charts where the shipment falls on its card.
+  answered, it shows the working and charts where the shipment falls on its card. You can stay on
+  that card for the next shipment.
 - **Learn** explains bulk, weight breaks, minimums, and inches and pounds, on a shipment that you
   can resize.
 - **Logbook** has your standing in each of the nine steps, and your last 200 shipments, plus the
@@ -47,9 +48,10 @@ Staying on a card works like this.
   changes nothing about the shipment that's on the desk.
 - Shipments still fall near that card's own takeover points, and have inches or pounds as often.
 - **Rules 4 and 6 outrank the tick, and so does a step that you chose.** A card with no fuel can't
-  test a slip in the fuel, and one in whole kilograms has no half cents of freight to round. If no
-  shipment on your card can test the latest slip that's owed, or else your chosen step, you get a
-  new card, with no mark and a note that says why. The box stays ticked, so you stay on that one.
+  test a slip in the fuel, and one in whole kilograms or even rates has no half cents of freight to
+  round. If no shipment is found on your card that tests the latest slip that's owed, or else your
+  chosen step, you get a new card, with no mark and a note that says why. The box stays ticked, so
+  you stay on that one.
 - Under "Whatever I need most", what the card can't test is passed over. So a card with no fuel,
   such as a drill's first, never signs off Add the fuel. Choose that step, or untick the box.
 - The mark and the note are only on the desk, since the logbook shows each shipment by itself.
@@ -163,6 +165,16 @@ These hold for every card and shipment, whenever the call returns. No proof rule
 - Moving on adds the shipment to the logbook, which drops only its oldest, and only once it has 200.
   Its counts of quotes and right ones, and its sums under and over, are those of its shipments.
 
+**Staying on a card** (`drill.stet`, `builder.stet`)
+
+- A shipment that's dealt as being on the same card has the previous one's carrier and figures. With
+  the box unticked, none is. With it ticked, each is dealt either so or as needing the note.
+- All that's said above holds on a card that's kept. What an answer does to your progress depends
+  only on that answer, the card's figures and the shipment, and not on the tick or the mark.
+- Replying and moving on leave the tick as it was, and a new drill has no tick and no mark.
+- A card is turned down without a search only for a slip that changes no price on it. That it's
+  otherwise kept, wherever it can be, is only tested.
+
 **The page** (`app.stet`) makes a new drill only after you've agreed to start over, and only
 `session.reply` and `session.advance` reply to a drill or move it on. That relies on Stet's
 experimental model of a page. The proofs stop there: that the page passes on what you typed, saves
@@ -172,8 +184,9 @@ in the browser's storage is believed.
 **Checked on every call:** a new shipment's price is changed by the slip that it's sized for, and no
 heavier break ties with its right price. On a follow-up, that slip's exact figures restart its step.
 The builder proposes shipments at random and tests each, and would panic after 20,000 misses. A test
-finds that every slip suits at least one in a hundred. That its weights are in tenths of a kilogram
-or whole pounds, which the message shows in full, is proved.
+finds that every slip suits at least one in a hundred. On a card that's kept, it gives up there
+instead, which takes about a tenth of a second. That its weights are in tenths of a kilogram or
+whole pounds, which the message shows in full, is proved.
 
 ## What's only tested
 
@@ -196,6 +209,10 @@ or whole pounds, which the message shows in full, is proved.
   how soon taking one piece's volume is caught.
 - How often inches and pounds come, in which mixtures, and that their sizes are believable. That a
   drill from before them opens with the same messages, prices and results.
+- That a card that's kept can test every slip but those in fuel that it hasn't got, and two in half
+  cents. That its shipments fall near its own points, and have inches or pounds as often. That the
+  desk shows the box, the mark and the note, that a tick changes nothing there, and that a drill
+  from before them opens with the same carriers.
 - Reading typed figures, the scratchpad, and all else that's drawn.
 
 ## The code
