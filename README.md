@@ -185,8 +185,8 @@ in the browser's storage is believed.
 heavier break ties with its right price. On a follow-up, that slip's exact figures restart its step.
 The builder proposes shipments at random and tests each, and would panic after 20,000 misses. A test
 finds that every slip suits at least one in a hundred. On a card that's kept, it gives up there
-instead, which takes about a tenth of a second. That its weights are in tenths of a kilogram or
-whole pounds, which the message shows in full, is proved.
+instead, which takes about a tenth of a second. That a shipment's weights are in tenths of a
+kilogram or whole pounds, which the message shows in full, is proved.
 
 ## What's only tested
 
