@@ -118,75 +118,86 @@ The brief left these open.
 
 ## What's proved
 
-These hold for every card and shipment, whenever the call returns. No proof rules out a panic.
+These hold for every card and shipment, with three limits.
+
+- They're about the figures and the drill. That the page prints those same figures, units and terms,
+  passes on what you typed, and saves nothing else over the drill, is only tested.
+- No proof rules out a panic, which is when the page stops what it was doing with an error.
+- Progress that was edited by hand in the browser's storage is believed.
 
 **Prices** (`shipment.stet`, `pricing.stet`, `marking.stet`)
 
-- The scale weight and the bulk come from the figures that a line holds, with each side in inches
-  taken to the nearest centimeter, half up, and each pound at exactly 0.4536 kg. That the message
-  prints those same figures and units is only tested.
+- The scale weight and the bulk come from the customer's figures, with each side in inches taken to
+  the nearest centimeter, half up, and each pound at exactly 0.4536 kg.
 - The chargeable weight is the first of the card's increments that covers both the scale weight and
   the bulk. The price is the card's price for that weight or a heavier one, no such weight is
   cheaper, and it's never below the minimum.
-- An answer is marked right exactly when it has that price, and the chargeable or the billed weight.
-- This stops at the card's numbers. That its printed words say the same is only tested.
+- An answer is marked right exactly when it has that price, and either the chargeable weight or that
+  of the break that's claimed.
 
 **Slips** (`conversion.stet`, `rework.stet`, `skipping.stet`, `diagnosis.stet`)
 
-- With any of the 30 slips, alone or together, every figure of a reworked quote is the one that
+- A quote that's reworked with any of the 30 slips, alone or together, has the figures that
   `meanings.stet` defines. With none, it's the right quote. What skipping each of the nine steps
-  gives is proved a second way, against the right quote and without those definitions.
+  gives is also proved without those definitions. That a slip's name and advice fit its definition
+  is only tested.
 - On a metric message, slips in converting change no figure, and none is ever named.
-- If one slip gives exactly a wrong answer's figures, it's found, and what's named first is a single
-  slip that's no lower in the table in `steps.stet`. If only a pair does, the pair is found, unless
-  the answer can be read as an unrounded weight that was cut short.
+- If one slip gives exactly your wrong figures, it's found. What's named first is that slip, or a
+  single one that `steps.stet` ranks as likelier.
+- If only a pair of slips gives them, the pair is found, unless your weight can be read as an
+  unrounded one with its last digits left off.
 - A working that's shown as yours is what its slips give, and has your figures, or just your weight
-  where the page says so. An unrounded weight may differ from yours by under 100 g. You're never
-  blamed for one slip that leaves the whole working as it was, or for two that do so together. One
-  of a pair may matter only because of the other.
-- This stops at the definitions. That a slip's name and advice fit its definition is only tested.
+  where the page says so. An unrounded weight may differ from yours by under 100 g. So the slips
+  that are named fit your answer, but may not be the ones that you made.
+- You're never blamed for a slip, or a pair of them, that leaves the whole working as it was.
 
-**Credit and follow-ups** (`marking.stet`, `progress.stet`, `drill.stet`, `logbook.stet`)
+**Credit** (`marking.stet`, `progress.stet`, `drill.stet`, `logbook.stet`)
 
-- A step earns credit exactly when the answer is right and skipping that step doesn't give it.
-- Short of starting over, whatever is done to a drill, progress changes only when its open shipment
-  is quoted, and that answer is recorded once. An open shipment can't be swapped, and a second
-  reply, or one meant for another shipment, changes nothing. Giving up counts neither way.
-- A right answer adds one to each step that earned credit, and puts right just the owed slips that
-  would have changed its price. A wrong one restarts, and counts a slip against, just the steps that
-  are in every slip or pair that was found. It owes all of those slips, with the likeliest first.
-- If one slip gives exactly your figures, no other step loses credits or has a slip counted.
+- A step earns credit exactly when your answer is right, and skipping that step wouldn't give it.
+- Short of starting over, your progress changes only when you quote the open shipment, and that
+  answer counts once. An open shipment can't be swapped. A second reply, or one that's meant for
+  another shipment, changes nothing. Giving up counts neither way.
+- A right answer adds one credit to each step that earned it. It puts right just the owed slips that
+  would have changed the price.
+- A wrong answer restarts a step, and counts a slip against it, exactly when some slips or pairs
+  were found and that step is in them all. You then owe all of those slips, the likeliest first.
+- If you make one slip, no other step loses credits or has a slip counted. That's proved only where
+  you send exactly the slip's figures. An unrounded weight with digits left off isn't covered, and
+  can cost another step if you priced other digits than you wrote (see REVIEWS.md).
 - A metric message never changes the credits or the count of slips in Convert the units.
-- The first three shipments are metric, unless you've chosen that step or owe one of its slips.
-- A step is signed off exactly when it has three credits and no slip that's owed.
-- A new shipment's price is changed by the latest slip that's owed, and by skipping its step, unless
-  it's one of the two that apply a rule where it doesn't belong. With none owed, it's changed by a
-  slip in the step that you chose.
+- A step is signed off exactly when it has at least three credits, and you owe none of its slips.
+  That doesn't mean that you've been tested on each of its slips.
 - Moving on adds the shipment to the logbook, which drops only its oldest, and only once it has 200.
-  Its counts of quotes and right ones, and its sums under and over, are those of its shipments.
+  The logbook's totals are those of the shipments that it lists.
 
 **Staying on a card** (`drill.stet`, `builder.stet`)
 
-- A shipment that's dealt as being on the same card has the previous one's carrier and figures. With
-  the box unticked, none is. With it ticked, each is dealt either so or as needing the note.
-- All that's said above holds on a card that's kept. What an answer does to your progress depends
-  only on that answer, the card's figures and the shipment, and not on the tick or the mark.
+- A card that's marked "Same card" has the previous shipment's carrier and figures. With the box
+  unticked, a new shipment never has the mark.
+- With the box ticked, a new shipment has either the mark or the note that its card is new. That you
+  usually keep the card is only tested, and a few are replaced that could have shown your slip.
+- What an answer does to your progress depends only on that answer, the card's figures and the
+  shipment, and not on the tick or the mark. All the other rules here hold on a kept card too.
 - Replying and moving on leave the tick as it was, and a new drill has no tick and no mark.
-- A card is turned down without a search only for a slip that changes no price on it. That it's
-  otherwise kept, wherever it can be, is only tested.
 
-**The page** (`app.stet`) makes a new drill only after you've agreed to start over, and only
-`session.reply` and `session.advance` reply to a drill or move it on. That relies on Stet's
-experimental model of a page. The proofs stop there: that the page passes on what you typed, saves
-nothing else over the drill, and draws the result, is only tested. Progress that was edited by hand
-in the browser's storage is believed.
+**New shipments** (`drill.stet`, `builder.stet`)
 
-**Checked on every call:** a new shipment's price is changed by the slip that it's sized for, and no
-heavier break ties with its right price. On a follow-up, that slip's exact figures restart its step.
-The builder proposes shipments at random and tests each, and would panic after 20,000 misses. A test
-finds that every slip suits at least one in a hundred. On a card that's kept, it gives up there
-instead, which takes about a tenth of a second. That a shipment's weights are in tenths of a
-kilogram or whole pounds, which the message shows in full, is proved.
+- The first three are metric, unless you've chosen Convert the units or owe one of its slips.
+- Their weights are in tenths of a kilogram or whole pounds, so a message has no digits to hide.
+
+The rules below are **checked on every call.** The page draws shipments at random, and deals the
+first that passes. After 20,000 misses it moves off a kept card, and on new cards it would panic. A
+test finds that at least one draw in a hundred passes, whichever the slip.
+
+- The latest slip that you owe changes the new shipment's price. So does skipping its step, unless
+  the slip is claiming a dearer break or charging only the minimum.
+- If you make just that slip there, and send exactly its figures, its step starts again.
+- If you owe nothing and have chosen a step, a slip in that step changes the price.
+- No heavier break ties with the right price.
+
+**The page** (`app.stet`) starts over only after you've agreed, unless it can't read the saved
+drill. Only `session.reply` and `session.advance` reply to a shipment or move on from it. Both
+proofs rely on Stet's experimental model of a page.
 
 ## What's only tested
 
