@@ -64,3 +64,41 @@ README.md names or allows each of these, but each could hurt a trainee.
 - **Going back to a build from before inches and pounds loses the drill.** That page warns her and
   starts again. If she replies there, today's page then opens at No. 1 too, with no warning. The
   old drill is still in the browser's storage, but the page has no way to bring it back.
+
+## 2027-01-09, second review, at 8d9b801
+
+**Tried.** I looked where the review above didn't. On the built page in Chromium, I checked 400
+settings of Learn's sliders, the "If skipped" column, and the what-if slider on 259 shipments,
+against my own model in exact fractions. They all agreed. I also tried the logbook's search, sorting
+and pages, starting over from another tab with a shipment open, blocked storage, Back, a frozen tab,
+closing and killing the browser, a held Enter key, double taps, dark mode, and the desk at six widths
+from 320 pixels. A search that fails on a kept card took under 0.1 seconds. Through the rules alone,
+I dealt 150,000 shipments to trainees who slip, stay and choose steps at random, with no panic, and
+tried 25 other habits on 12,000 shipments, most of which aren't listed slips.
+
+**I found no new bug.** The code hasn't changed, so the bug above is still open.
+
+### For the owner to decide
+
+README.md allows each of these, but each could hurt a trainee. I saw each example on the page.
+
+- **A slip that isn't listed is often blamed on a step that she got right,** with no doubt shown.
+  Take divisor 5,000, 0.5 kg increments, a $75.00 minimum, rates of $7.05, $6.13, $5.08, $4.41 and
+  $3.88, and 16% fuel. For 1 crate, 36 × 28 × 20 in and 166 lb, she takes a pound as 0.45 kg, rounds
+  74.7 kg up, and sends **75 kg and $533.31**. She's told "You took 75.298 kg down to 75.0 kg".
+  Round up starts again, and Convert the units stays signed off. Another step restarted on 363 of
+  the 831 wrong answers from that habit, 439 of 1,567 from dropping the fractions of converted
+  sides, and 1,016 of 7,096 from rounding up each piece's weight.
+- **Just charging the N rate can cost Try the next break too.** On a first visit, send **308 kg and
+  $2,353.12**, which is 308 × $7.64. The verdict leads with "Missed a cheaper break", while the
+  working calls that break "no cheaper". Both steps start again, and the follow-up is for the break.
+  Rule 5 holds only because the listed slip still claims a break. This happened on 2,117 of the
+  4,385 shipments of 45 kg or more where no break should be claimed.
+- **The scratchpad's own example leads to a slip.** It shows a product and then `+ 10%`, with no
+  rounding between them. For 16.5 kg at $8.53 with 18% fuel, that gives 166.0791. She sends
+  **$166.08** where $166.09 is right, is told "Rounded the fuel down", and Add the fuel starts again.
+  Working that way gives a wrong price on 691 of 12,000 shipments.
+- **A second tap on "Send quote" can skip the verdict,** since "Next shipment" takes its place. Taps
+  0.35 seconds apart were safe, but at 0.6 seconds the page moved on at three of four screen sizes.
+  The verdict is still in the logbook, but her scratchpad is gone.
+- The logbook lists "No. 12", but a search for "No. 12" finds nothing. "12" finds it.
