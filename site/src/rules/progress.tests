@@ -177,3 +177,17 @@ test "whatever two slips she makes on a metric message, converting is neither cr
     }
   }
 }
+
+test "charging the N rate misses a break only if the right quote claims one" {
+  // 75 kg at $6.51 is dearer than 100 kg, but at its own rate it isn't.
+  expect counted_and_owed([lot(1, (10, 10, 10), 75_000)], 75_000, 571_25) == ([:band], [:no_band])
+  expect counted_and_owed(near_break(), 88_500, 674_08) == ([:band, :breaks], [:no_break, :no_band])
+}
+
+test "so does charging the rate of the scale weight's band" {
+  // They weigh 290 kg, and their bulks count as 400 and 480 kg. Both are charged at $4.45.
+  expect counted_and_owed([lot(1, (200, 120, 100), 290_000)], 400_000, 2082_60)
+    == ([:band], [:band_by_scale])
+  expect counted_and_owed([lot(1, (200, 120, 120), 290_000)], 480_000, 2499_12)
+    == ([:band, :breaks], [:no_break, :band_by_scale])
+}

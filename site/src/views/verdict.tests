@@ -1,9 +1,9 @@
-import test_tabs { css }
+import test_tabs { css, open_tab }
 import ../rules/builder { build }
 import ../rules/rework { rework }
 import ../rules/samples { bulky, lot, near_break, sample_card, small }
 import ../rules/steps { Slip }
-import ../trainee { open_with, send, send_with }
+import ../trainee { open_with, saved_drill, send, send_with }
 import ../rules/card { Card }
 
 with test_tabs
@@ -118,4 +118,18 @@ test "no step is in doubt when all that fits is in one, or when nothing fits" {
   tab = open_with([lot(3, (70, 50, 35), 5000)])
   send(tab, weight, price)
   expect tab.count(css(".verdict")) == 1 and tab.count(css(".doubt")) == 0
+}
+
+test "charging the N rate is one slip where there's no break to claim" {
+  // The first shipment is 308 kg, and the N rate is $7.64.
+  tab = open_tab("/")
+  send(tab, "308", "2353.12")
+  expect tab.texts(css(".slip h4, .others, .doubt")) == ["Used the N rate"]
+  expect tab.texts(css(".follow-up b")) == ["Used the N rate"]
+  expect tab.texts(css(".working tr:has(.slipped) b")) == ["Rate the band"]
+  expect tab.texts(css(".working .beside"))[5..] == List.filled(4, "$2,353.12")
+
+  progress = saved_drill(tab).progress
+  expect Step.all.filter(step => progress.standing(step).slips > 0) == [:band]
+  expect progress.owed == [:no_band]
 }
