@@ -1,7 +1,7 @@
 // A card and some shipments whose quotes have been worked out by hand.
 import ./card { Card }
 import ./marking { Answer }
-import ./pricing { Weighing }
+import ./pricing { Weighing, fuel_on, quote }
 import ./rework { reprice, rework }
 import ./shipment { Count, Grams, Lot, Pounds, Side }
 import ./steps { Slip }
@@ -64,10 +64,17 @@ pub fn answer(grams: Int, cents: Int) -> Answer { Answer { weight: grams * gram,
 
 // What someone who makes just this slip might send. She may give a break as her weight. She may
 // write an unrounded weight to one, two or three places, and price either that or all its digits.
+// If she has the wrong band, she needn't claim a break that the right quote doesn't.
 pub fn answers_with(card: Card, lots: [Lot], slip: Slip) -> List<Answer> {
   hers = rework(card, lots, [slip])
   exact = hers.weighing.chargeable
   var answers = [Answer { weight: hers.pricing.billed.weight, price: hers.pricing.total }].list()
+  right = quote(card, lots).pricing
+  if slip is :no_band | :band_by_scale and right.billed == right.own {
+    freight = max(hers.pricing.own.amount, card.minimum)
+    answers.push(Answer { weight: exact, price: freight + fuel_on(card, freight) })
+  }
+
   for place in [100 * gram, 10 * gram, gram] {
     for weight in [exact / place * place, divide_to_nearest(exact, place) * place] {
       as_written = reprice(card, Weighing { ..hers.weighing, chargeable: weight }, [slip])
