@@ -41,6 +41,13 @@ pages are experimental, and it has only been tried in Chromium.
    figure.
 10. **A quote is priced, marked and credited the same whether or not you stayed on the card.**
 
+These count as one slip under rule 5.
+
+- **Charging your whole weight at the N rate,** where the right quote claims no break, is just "Used
+  the N rate". So is going on to claim a break that the N rate made look cheaper. Where the right
+  quote does claim one and you don't, you've missed that too. Choosing the band by scale weight is
+  treated the same way.
+
 Staying on a card works like this.
 
 - Once you've quoted or given up, tick "Stay on this card", and the next message comes on the same
@@ -106,8 +113,9 @@ The brief left these open.
   given for a whole line, and all volumes, are worked rightly.
 - Two slips apply a rule where it doesn't belong: claiming a dearer break, and charging only the
   minimum. Their follow-ups fall on the side of the point where that rule shouldn't be applied.
-- Skipping the band means charging the N rate, though a heavier break is still claimed if that's
-  cheaper. `meanings.stet` says what each slip means, and which wins when two contradict each other.
+- For credit, skipping the band means charging the N rate, though a heavier break is still claimed
+  if that's cheaper. `meanings.stet` says what each slip means, and which wins when two contradict
+  each other.
 - A shipment can be answered once. A quote from a tab that's showing an old shipment is dropped. The
   scratchpad is cleared with each new shipment.
 - A comma before one or two last digits is a decimal mark. In a quote, "92,500" could be either

@@ -1,8 +1,9 @@
 // Finds the slip behind a wrong answer, by reworking the quote until it comes out the same.
-import ./card { Card, Increment }
+import ./card { Card, Increment, band_of }
+import ./habits { is_charged_in_wrong_band }
 import ./marking { Answer }
 import ./meanings { is_priced_with }
-import ./pricing { Quote, Weighing, quote }
+import ./pricing { Pricing, Quote, Weighing, quote }
 import ./rework { reprice, rework }
 import ./shipment { Lot, is_metric }
 import ./skipping { nothing_to_convert }
@@ -93,16 +94,26 @@ spec fn is_cut_short(answer: Answer, reworked: Quote, slips: [Slip]) -> Bool {
     and reworked.weighing.chargeable % 15_000 != 0
 }
 
-// Whether a reworking is what its slips give, and comes to both of her figures.
-spec fn gives_answer(card: Card, lots: [Lot], answer: Answer, it: Reworking) -> Bool {
-  reworked = rework(card, lots, it.slips)
-  if answer.matches(reworked) { return it.quote == reworked }
+// Whether a working is what these slips give, and comes to both of her figures.
+spec fn is_hers(card: Card, lots: [Lot], slips: [Slip], answer: Answer, worked: Quote) -> Bool {
+  reworked = rework(card, lots, slips)
+  if answer.matches(reworked) { return worked == reworked }
 
-  is_as_written = it.quote.weighing == Weighing { ..reworked.weighing, chargeable: answer.weight }
-    and is_priced_with(card, it.quote.weighing, it.slips, it.quote.pricing)
-  is_cut_short(answer, reworked, it.slips)
-    and it.quote.pricing.total == answer.price
-    and (it.quote == reworked or is_as_written)
+  is_as_written = worked.weighing == Weighing { ..reworked.weighing, chargeable: answer.weight }
+    and is_priced_with(card, worked.weighing, slips, worked.pricing)
+  is_cut_short(answer, reworked, slips)
+    and worked.pricing.total == answer.price
+    and (worked == reworked or is_as_written)
+}
+
+// A reworking in the wrong band may also leave a break unclaimed, if the right quote claims none.
+spec fn gives_answer(card: Card, lots: [Lot], answer: Answer, it: Reworking) -> Bool {
+  (right, hers) = (quote(card, lots).pricing, rework(card, lots, it.slips).pricing)
+  is_excused = right.billed == right.own
+    and hers.billed != hers.own
+    and hers.own.band != band_of(hers.own.weight)
+  is_hers(card, lots, it.slips, answer, it.quote)
+    or (is_excused and is_hers(card, lots, it.slips + [:no_break], answer, it.quote))
 }
 
 spec fn gives_weight(card: Card, lots: [Lot], answer: Answer, it: Reworking) -> Bool {
@@ -129,6 +140,11 @@ pub fn diagnose(card: Card, lots: [Lot], answer: Answer) -> Finding {
     if result is not :right and answer.matches(rework(card, lots, [slip])) {
       result is :traced(found) and found.any(reworking => reworking.slips == [slip])
     }
+  }
+
+  // So is a wrong band's rate, charged on the whole weight where there's no break to claim.
+  claim if result is not :right and is_charged_in_wrong_band(card, lots, answer) {
+    result is :traced(found) and found.any(it => it.slips is [slip] and slip.step == :band)
   }
 
   // A working that's shown as hers comes to the price that she gave.
@@ -300,14 +316,36 @@ fn reproduce(card: Card, lots: [Lot], slips: [Slip], answer: Answer) -> Reworkin
   claim if result is some(it) { it.slips == slips and gives_answer(card, lots, answer, it) }
 
   reworked = rework(card, lots, slips)
-  if answer.matches(reworked) { return Reworking { slips, quote: reworked } }
+  if fit(card, slips, reworked, answer) is some(hers) { return Reworking { slips, quote: hers } }
+  if not claims_false_break(card, lots, slips, reworked.pricing) { return none }
+
+  unclaimed = slips + [:no_break]
+  Reworking { slips, quote: try fit(card, unclaimed, rework(card, lots, unclaimed), answer) }
+}
+
+// A wrong band's rate can make a break look cheaper. If the right quote claims none, she needn't
+// have claimed that one, and it's no second slip if she didn't.
+fn claims_false_break(card: Card, lots: [Lot], slips: [Slip], reworked: Pricing) -> Bool {
+  Pricing { own, billed, .. } = reworked
+  if billed == own or own.band == band_of(own.weight) { return false }
+
+  // That's named as using the N rate, even if the scale weight is in the N band too.
+  if own.band == :normal and not slips.has(:no_band) { return false }
+
+  right = quote(card, lots).pricing
+  right.billed == right.own
+}
+
+// Her working, if she made these slips. `reworked` is what they give.
+fn fit(card: Card, slips: [Slip], reworked: Quote, answer: Answer) -> Quote? {
+  if answer.matches(reworked) { return reworked }
   if not is_shortened(answer, reworked, slips) { return none }
 
   // She may have priced all the digits on her calculator, or just those that she wrote down.
-  if answer.price == reworked.pricing.total { return Reworking { slips, quote: reworked } }
+  if answer.price == reworked.pricing.total { return reworked }
   weighing = Weighing { ..reworked.weighing, chargeable: answer.weight }
   as_written = Quote { weighing, pricing: reprice(card, weighing, slips) }
-  if answer.matches(as_written) { Reworking { slips, quote: as_written } } else { none }
+  if answer.matches(as_written) { as_written } else { none }
 }
 
 fn reproduce_weight(card: Card, lots: [Lot], slip: Slip, answer: Answer) -> Reworking? {

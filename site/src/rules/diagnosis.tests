@@ -86,3 +86,15 @@ test "the finer slips in converting are told apart" {
 test "three slips in converting are the likeliest of all, and three the least likely" {
   expect Slip.all[..3].list() + Slip.all[27..].list() == Step.units.slips()
 }
+
+test "the N rate on the whole weight is one slip, which pairs with another" {
+  // 75 kg at the N rate is $488.25. The second's bulk counts as that, and it weighs just 40 kg.
+  lots = each([lot(1, (10, 10, 10), 75_000)], [lot(1, (100, 90, 50), 40_000)])
+  expect traced(lots, 75_000, 571_25) == [[:no_band]]
+  expect traced(lots, 75_000, 488_25) == [[:no_fuel, :no_band]]
+}
+
+test "the N rate with a break to claim is two slips, and leaves no room for a third" {
+  expect traced(near_break(), 88_500, 674_08) == [[:no_break, :no_band]]
+  expect diagnose(sample_card, near_break(), answer(88_500, 576_14)) is :in_price
+}
