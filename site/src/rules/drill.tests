@@ -355,3 +355,21 @@ test "once she stops staying, she's dealt just what she would have been" (seed: 
   moved.advance(seed)
   expect stayed.current == moved.current and stayed.current.card_source is :drawn
 }
+
+test "someone who stays on her first card is moved to one with fuel once only that is left" {
+  start = each(1..=100)
+  var drill = Drill(1)
+  drill.quote_with([])
+  drill.is_staying = true
+  while drill.progress.signed_off() < 8 {
+    case = drill.quote_rightly(1, 100 * start + drill.current.number)[0]
+    expect case.is_on_same_card() and case.job.card == Drill(1).current.job.card
+    expect case.number <= 37
+  }
+
+  cases = drill.quote_rightly(40 - drill.current.number, start)
+  (first, later) = (cases[0], cases[1..])
+  expect first.card_source is :replaced and first.job.card.fuel_percent > 0 and drill.is_staying
+  expect later.all(case => case.is_on_same_card() and case.job.card == first.job.card)
+  expect drill.progress.signed_off() == 9
+}

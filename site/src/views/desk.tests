@@ -284,3 +284,23 @@ test "on a phone, the mark leaves the longest name on one line, and the box is c
   expect 4.0 <= button.y - (box.y + box.height) <= 16.0 and box.height >= 24.0
   expect not tab.overflows_horizontally(css("html"))
 }
+
+test "she can finish while staying on her card, and is told when it has to give way" {
+  set_time_limit(2m)
+  tab = open_tab("/")
+  send(tab, "308", "1404.48")
+  tab.click(stay)
+  var card = read_card(tab), new_cards = 0
+  for _ in 2..=40 {
+    if tab.is_visible("All nine steps are signed off.") { break }
+    is_due = tab.count(css(".signed")) == 8 and new_cards == 0
+    expect tab.is_checked(stay)
+    tab.click("Next shipment")
+    expect is_marked(tab) != is_due and tab.is_visible(css(".replaced")) == is_due
+    if is_due { (card, new_cards) = (read_card(tab), 1) }
+    expect read_card(tab) == card and (card.last() == "no fuel") == (new_cards == 0)
+    quote_from_screen(tab)
+  }
+
+  expect tab.is_visible("All nine steps are signed off.")
+}
