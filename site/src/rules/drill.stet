@@ -131,6 +131,17 @@ pub fn Drill.advance(edit self, seed: Int) {
     }
   }
 
+  // The last step that's left to sign off is never passed over, whichever card she was on.
+  claim every last: Step {
+    is_left = every step: Step { @progress.is_signed_off(step) == (step != last) }
+    is_free = @progress.owed.is_empty() and @focus is none
+    if old @current.reply is not :waiting and @current.number > 3 and is_left and is_free {
+      any slip: Slip {
+        slip.step == last and changes_price(@current.job.card, @current.job.lots, slip)
+      }
+    }
+  }
+
   // The first three are metric, unless she chose to convert units or has slipped in that.
   claim if old @current.reply is not :waiting and @current.number <= 3 {
     is_metric(@current.job.lots) or @focus == :units or @progress.owes(:units)

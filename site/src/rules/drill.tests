@@ -373,3 +373,21 @@ test "someone who stays on her first card is moved to one with fuel once only th
   expect later.all(case => case.is_on_same_card() and case.job.card == first.job.card)
   expect drill.progress.signed_off() == 9
 }
+
+test "someone who's always right finishes, whenever she stays and whichever weight she gives" (
+  seed: Int,
+  toggled_at: List<u8>,
+  gives_break: Bool,
+) {
+  var rng = random.new(seed), drill = Drill(seed)
+  drill.is_staying = each(true, false)
+  for number in 1..=40 {
+    right = pricing.quote(drill.current.job.card, drill.current.job.lots)
+    weight = if gives_break { right.pricing.billed.weight } else { right.weighing.chargeable }
+    drill.reply(copy drill.current, :quoted(Answer { weight, price: right.pricing.total }))
+    if toggled_at.has(u8(number)) { drill.is_staying = not drill.is_staying }
+    drill.advance(rng.below(1_000_000_000))
+  }
+
+  expect drill.progress.signed_off() == 9
+}
