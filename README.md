@@ -40,6 +40,8 @@ pages are experimental, and it has only been tried in Chromium.
 9. **A card that's marked "Same card" is the previous shipment's,** in its carrier and in every
    figure.
 10. **A quote is priced, marked and credited the same whether or not you stayed on the card.**
+11. **If you always quote rightly on "Whatever I need most", all nine steps get signed off,** whether
+    or not you stay on your card.
 
 These count as one slip under rule 5.
 
@@ -59,8 +61,9 @@ Staying on a card works like this.
   round. If no shipment is found on your card that tests the latest slip that's owed, or else your
   chosen step, you get a new card, with no mark and a note that says why. The box stays ticked, so
   you stay on that one.
-- Under "Whatever I need most", what the card can't test is passed over. So a card with no fuel,
-  such as a drill's first, never signs off Add the fuel. Choose that step, or untick the box.
+- Under "Whatever I need most", what the card can't test is passed over, until it's the only step
+  left to sign off. So once that's Add the fuel and you owe nothing, a card with no fuel, such as a
+  drill's first, gives way to one with fuel, with the same note.
 - The mark and the note are only on the desk, since the logbook shows each shipment by itself.
 - A drill that was saved before this opens unticked. An older page can still read a newer drill, but
   forgets the tick, and may name another carrier on a card that was kept.

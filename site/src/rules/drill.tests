@@ -279,14 +279,20 @@ fn Drill.quote_rightly(edit self, count: Int, start: Int) -> List<Case> {
 const no_fuel_card = Card { ..sample_card, fuel_percent: 0 }
 const whole_kg_card = Card { ..sample_card, increment: :whole_kg }
 
+// The same, but if the card has no fuel, she has already had that step signed off.
+fn staying_for_good(card: Card) -> Drill {
+  if card.fuel_percent > 0 { return staying_on(card) }
+  saved = `{"standings": [["fuel", {"run": 3, "slips": 0}]], "owed": []}`
+  Drill { ..staying_on(card), progress: json.decode<Progress>(saved) }
+}
+
 test "someone who's always right keeps her card, and meets every step that it can test" {
   card = each(sample_card, no_fuel_card, whole_kg_card)
-  var drill = staying_on(card)
+  var drill = staying_for_good(card)
   carrier = drill.current.carrier()
   cases = drill.quote_rightly(60, each(1..=20))
   expect cases.all(it => it.is_on_same_card() and it.job.card == card and it.carrier() == carrier)
-  expect Step.all.filter(step => not drill.progress.is_signed_off(step))
-    == Step.all.filter(step => step == :fuel and card.fuel_percent == 0)
+  expect drill.progress.signed_off() == 9
 
   priced = cases.map(case => pricing.quote(card, case.job.lots).pricing)
   expect priced.any(it => it.billed.amount < card.minimum)
@@ -296,7 +302,7 @@ test "someone who's always right keeps her card, and meets every step that it ca
 }
 
 test "on a card that's kept, about two messages in five still have inches or pounds" {
-  var drill = staying_on(each(sample_card, no_fuel_card, whole_kg_card))
+  var drill = staying_for_good(each(sample_card, no_fuel_card, whole_kg_card))
   cases = List.filled_by(10, start => drill.quote_rightly(100, start)).flat_map(cases => cases)
   expect 360 <= cases.count(case => not is_metric(case.job.lots)) <= 460
 }
@@ -390,4 +396,18 @@ test "someone who's always right finishes, whenever she stays and whichever weig
   }
 
   expect drill.progress.signed_off() == 9
+}
+
+test "with just the fuel left, a slip that's owed or a step that she chose still keeps her card" {
+  var drill = staying_on(no_fuel_card)
+  while drill.progress.signed_off() < 8 { _ = drill.quote_rightly(1, drill.current.number) }
+
+  drill.focus = :breaks
+  expect drill.quote_rightly(5, 1).all(case => case.is_on_same_card())
+
+  drill.advance(1)
+  drill.quote_with([:no_scale, :no_bulk])
+  drill.focus = none
+  drill.advance(2)
+  expect not drill.progress.owed.is_empty() and drill.current.is_on_same_card()
 }

@@ -208,7 +208,7 @@ pub fn Progress.next_aims(self, focus: Step?, level: Level, edit rng: Rng) -> Li
   }
 
   if @owed.first() is some(latest) { return [latest] }
-  steps: List<Step> = if focus is some(chosen) { [chosen] } else { @weakest_first(level, edit rng) }
+  steps: List<Step> = if focus is some(chosen) { [chosen] } else { @most_needed(level, edit rng) }
 
   var aims = List<Slip>()
   for step in steps {
@@ -222,9 +222,14 @@ pub fn Progress.next_aims(self, focus: Step?, level: Level, edit rng: Rng) -> Li
   aims
 }
 
-// Gentle shipments are metric, unless she asks otherwise.
-fn Progress.weakest_first(self, level: Level, edit rng: Rng) -> List<Step> {
+// The weakest step comes first. Gentle shipments are metric, unless she asks otherwise.
+fn Progress.most_needed(self, level: Level, edit rng: Rng) -> List<Step> {
   var steps = Step.all.filter(step => step != :units or level == :full)
+
+  // If a kept card could pass over the last step that's left, she would never finish.
+  left = Step.all.filter(step => not @is_signed_off(step))
+  if left is [last] and steps.has(last) { return left }
+
   rng.shuffle(edit steps)
   steps.sorted_by(step => min(@standing(step).run, credits_to_sign_off))
 }
