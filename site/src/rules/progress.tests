@@ -1,5 +1,6 @@
 import random
 import ./builder { build }
+import ./card { Card }
 import ./samples {
   answer, answers_with, bulky, dense, half_metric, imperial, in_inches, lot, near_break,
   sample_card,
@@ -91,9 +92,14 @@ test "figures that fit the bulk or one piece's volume cost neither step its cred
 
 // Records an answer when every step has two credits. Gives the step of each slip that's counted,
 // which have to be just the steps that restart, and then the slips that are owed.
-fn counted_and_owed(lots: Shipment, grams: Int, cents: Int) -> (List<Step>, List<Slip>) {
+fn counted_and_owed(
+  lots: Shipment,
+  grams: Int,
+  cents: Int,
+  card: Card = sample_card,
+) -> (List<Step>, List<Slip>) {
   var progress = with_two_credits()
-  progress.record(job(lots), answer(grams, cents))
+  progress.record(Job { card, lots }, answer(grams, cents))
   counted = Step.all.flat_map(step => List.filled(progress.standing(step).slips, step))
   expect runs(progress) == Step.all.map(step => if counted.has(step) { 0 } else { 2 })
   (counted, progress.owed)
@@ -190,4 +196,36 @@ test "so does charging the rate of the scale weight's band" {
     == ([:band], [:band_by_scale])
   expect counted_and_owed([lot(1, (200, 120, 120), 290_000)], 480_000, 2499_12)
     == ([:band, :breaks], [:no_break, :band_by_scale])
+}
+
+test "an unrounded weight is one slip, though she priced other digits than she wrote" {
+  // She priced 45.333 kg.
+  all_in = Card { ..sample_card, rates: [806, 644, 553, 442, 375], fuel_percent: 0 }
+  expect counted_and_owed([lot(4, (50, 40, 34), 8600)], 45_330, 291_94, card: all_in)
+    == ([:rounding], [:no_rounding])
+}
+
+test "an unrounded weight is one slip, though other digits change the fuel" {
+  // She priced 21.33 kg.
+  card = Card { ..sample_card, minimum: 100_00, rates: [541, 465, 362, 318, 260], fuel_percent: 19 }
+  expect counted_and_owed([lot(4, (50, 40, 16), 4700)], 21_300, 137_33, card: card)
+    == ([:rounding], [:no_rounding])
+}
+
+test "an unrounded weight is one slip beside the right price" {
+  // 35.5 kg is cheaper as 45 kg, and 35.2 kg isn't.
+  card = Card { ..sample_card, minimum: 80_00, rates: [729, 575, 500, 410, 319] }
+  expect counted_and_owed([lot(4, (60, 40, 22), 8200)], 35_200, 302_74, card: card)
+    == ([:rounding], [:no_rounding])
+}
+
+test "an unrounded weight is one slip, though cutting it to six places loses half a cent" {
+  // 46.08333 kg at $5.34 is exactly $246.085, and 46.083333 kg is just under that.
+  card = Card { ..sample_card, rates: [651, 534, 445, 390, 342], fuel_percent: 0 }
+  expect counted_and_owed([lot(1, (100, 79, 35), 9000)], 46_100, 246_08, card: card)
+    == ([:rounding], [:no_rounding])
+}
+
+test "an unrounded weight with no fuel on its price is still two slips" {
+  expect counted_and_owed(bulky(), 61_250, 328_91) == ([:rounding, :fuel], [:no_fuel, :no_rounding])
 }
