@@ -1,4 +1,7 @@
-import ./samples { answer, bulky, dense, imperial, in_pounds, lot, near_break, sample_card, small }
+import ./builder { Job, build }
+import ./samples {
+  answer, bulky, dense, imperial, in_pounds, lot, near_break, sample_card, small, unrounded_answers,
+}
 
 fn traced(lots: [Lot], grams: Int, cents: Int) -> List<List<Slip>> {
   :traced(found) = diagnose(sample_card, lots, answer(grams, cents)) else return []
@@ -97,4 +100,14 @@ test "the N rate on the whole weight is one slip, which pairs with another" {
 test "the N rate with a break to claim is two slips, and leaves no room for a third" {
   expect traced(near_break(), 88_500, 674_08) == [[:no_break, :no_band]]
   expect diagnose(sample_card, near_break(), answer(88_500, 576_14)) is :in_price
+}
+
+test "an unrounded weight is the only slip that's named, whichever digits she writes and prices" {
+  aim = each(Slip.all)
+  for seed in 0..40 {
+    Job { card, lots } = build(aim, :full, seed)
+    for given in unrounded_answers(card, lots) {
+      expect diagnose(card, lots, given).reworkings().map(it => it.slips) == [[:no_rounding]]
+    }
+  }
 }

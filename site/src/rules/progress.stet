@@ -3,7 +3,7 @@ import json { Json }
 import random { Rng }
 import ./builder { Job, Level }
 import ./diagnosis { Finding, diagnose }
-import ./habits { is_charged_in_wrong_band }
+import ./habits { is_charged_in_wrong_band, is_left_unrounded }
 import ./marking { Answer, credited_steps }
 import ./pricing
 import ./rework { changes_price, rework }
@@ -108,6 +108,14 @@ pub fn Progress.record(edit self, job: Job, answer: Answer) {
   // Nor does someone who charges a wrong band's rate, where there's no break to claim.
   claim every step: Step {
     if step != :band and is_charged_in_wrong_band(job.card, job.lots, answer) {
+      @standing(step).run >= old @standing(step).run
+        and @standing(step).slips == old @standing(step).slips
+    }
+  }
+
+  // Nor does someone who leaves the weight unrounded, whichever of its digits she prices.
+  claim every step: Step {
+    if step != :rounding and is_left_unrounded(job.card, job.lots, answer) {
       @standing(step).run >= old @standing(step).run
         and @standing(step).slips == old @standing(step).slips
     }
