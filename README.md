@@ -49,6 +49,11 @@ These count as one slip under rule 5.
   the N rate". So is going on to claim a break that the N rate made look cheaper. Where the right
   quote does claim one and you don't, you've missed that too. Choosing the band by scale weight is
   treated the same way.
+- **Giving the unrounded weight,** in full or to within 100 g, is just "Left the weight unrounded"
+  if your price is the right one, or is the card's price for that weight, even where a pair also
+  fits. You may have priced it in full, as you wrote it, or rounded or cut to between one and six
+  decimal places. The limit is that **a weight that you write on a half kilogram is read as
+  rounded.** So 61.05 kg written as 61.0 is "Rounded down", and may be paired with another slip.
 
 Staying on a card works like this.
 
@@ -104,7 +109,8 @@ The brief left these open.
   reason. Whenever several slips or pairs fit, even in one step, the working says that it shows one
   possibility, and the logbook names them all.
 - Three slips at once aren't traced, and nor is a price that was worked from another weight than the
-  one written down. An answer that isn't traced costs no credits and gets no follow-up.
+  one written down, except as above. An answer that isn't traced costs no credits and gets no
+  follow-up.
 - A follow-up is a shipment that's sized for an owed slip. There, that slip fits no other step's
   slip. On other shipments it may, so bulk is still practiced on several pieces with close weights.
 - A drill's first shipment has several pieces, so someone who always takes one piece's volume has

@@ -1,14 +1,17 @@
 // Finds the slip behind a wrong answer, by reworking the quote until it comes out the same.
 import ./card { Card, Increment, band_of }
-import ./habits { is_charged_in_wrong_band }
+import ./habits { is_charged_in_wrong_band, is_left_unrounded, is_price_to_places }
 import ./marking { Answer }
 import ./meanings { is_priced_with }
-import ./pricing { Pricing, Quote, Weighing, quote }
+import ./pricing { Pricing, Quote, Rating, Weighing, quote }
 import ./rework { reprice, rework }
 import ./shipment { Lot, is_metric }
 import ./skipping { nothing_to_convert }
 import ./steps { Slip, Step }
-import ./units { gram }
+import ./units { Weight, divide_to_nearest, gram, kilogram }
+
+// In a kilogram.
+const milligrams = 1_000_000
 
 pub data Reworking { slips: List<Slip>, quote: Quote }
 
@@ -18,7 +21,7 @@ pub fn Reworking.title(self) -> Text { @slips.map(slip => slip.title).join(" + "
 pub type Finding =
   | right
   | traced(List<Reworking>)  // These give both of the answer's figures.
-  | weight_traced(List<Reworking>)  // These give its weight, and nothing gives both.
+  | weight_traced(List<Reworking>)  // These give its weight, but not its price.
   | in_weight  // The price is the right one, or else is right for the weight that was given.
   | in_price  // The weight is right.
   | untraced
@@ -101,9 +104,12 @@ spec fn is_hers(card: Card, lots: [Lot], slips: [Slip], answer: Answer, worked: 
 
   is_as_written = worked.weighing == Weighing { ..reworked.weighing, chargeable: answer.weight }
     and is_priced_with(card, worked.weighing, slips, worked.pricing)
+  is_to_places = slips == [:no_rounding]
+    and worked.weighing == reworked.weighing
+    and is_price_to_places(card, reworked.weighing.chargeable, worked.pricing.total)
   is_cut_short(answer, reworked, slips)
     and worked.pricing.total == answer.price
-    and (worked == reworked or is_as_written)
+    and (worked == reworked or is_as_written or is_to_places)
 }
 
 // A reworking in the wrong band may also leave a break unclaimed, if the right quote claims none.
@@ -147,6 +153,12 @@ pub fn diagnose(card: Card, lots: [Lot], answer: Answer) -> Finding {
     result is :traced(found) and found.any(it => it.slips is [slip] and slip.step == :band)
   }
 
+  // An unrounded weight is found too, and is never taken for one of a pair.
+  claim if result is not :right and is_left_unrounded(card, lots, answer) {
+    result.reworkings().any(it => it.slips == [:no_rounding])
+      and every it in result.reworkings() { it.slips.size == 1 }
+  }
+
   // A working that's shown as hers comes to the price that she gave.
   claim if result is :traced(found) {
     every it in found { it.quote.pricing.total == answer.price }
@@ -159,7 +171,7 @@ pub fn diagnose(card: Card, lots: [Lot], answer: Answer) -> Finding {
       is_pair = Int(first) < Int(second)
         and not is_idle_pair(lots, [first, second])
         and answer.matches(rework(card, lots, [first, second]))
-      if result is not :right and is_pair {
+      if result is not :right and is_pair and not is_left_unrounded(card, lots, answer) {
         result is :traced(found)
           and found.any(it => it.slips == [first, second] or it.slips.size == 1)
       }
@@ -202,8 +214,13 @@ pub fn diagnose(card: Card, lots: [Lot], answer: Answer) -> Finding {
   singles = trace_one_slip(card, lots, answer)
   if not singles.is_empty() { return :traced(singles) }
 
-  doubles = trace_two_slips(card, lots, answer)
-  if not doubles.is_empty() { return :traced(doubles) }
+  // The right price beside an unrounded weight needs no second slip to explain it.
+  is_only_unrounded = answer.price == right.pricing.total
+    and reproduce_weight(card, lots, :no_rounding, answer) is not none
+  if not is_only_unrounded {
+    doubles = trace_two_slips(card, lots, answer)
+    if not doubles.is_empty() { return :traced(doubles) }
+  }
 
   if answer.has_weight_of(right) { return :in_price }
 
@@ -345,7 +362,39 @@ fn fit(card: Card, slips: [Slip], reworked: Quote, answer: Answer) -> Quote? {
   if answer.price == reworked.pricing.total { return reworked }
   weighing = Weighing { ..reworked.weighing, chargeable: answer.weight }
   as_written = Quote { weighing, pricing: reprice(card, weighing, slips) }
-  if answer.matches(as_written) { as_written } else { none }
+  if answer.matches(as_written) { return as_written }
+
+  // Or she kept some other number of places. With a second slip, too many prices would fit that.
+  if slips != [:no_rounding] { return none }
+  Quote {
+    ..reworked,
+    pricing: try price_to_places(card, reworked.weighing.chargeable, answer.price),
+  }
+}
+
+// Finds this total by pricing the weight cut or rounded to between one and six places.
+fn price_to_places(card: Card, weight: Weight, total: Int) -> Pricing? {
+  claim (result is not none) == is_price_to_places(card, weight, total)
+  claim if result is some(priced) { priced.total == total }
+
+  for place in [100_000, 10_000, 1000, 100, 10, 1] {
+    cut = weight * milligrams / (kilogram * place)
+    rounded = divide_to_nearest(weight * milligrams, kilogram * place)
+    for digits in [cut, rounded] {
+      priced = price_milligrams(card, digits * place)
+      if priced.total == total { return priced }
+    }
+  }
+
+  none
+}
+
+// Five or six places are finer than a Weight, and can still tip half a cent.
+fn price_milligrams(card: Card, fine: Size) -> Pricing {
+  weight = fine * kilogram / milligrams
+  band = band_of(weight)
+  amount = divide_to_nearest(fine * card.rate(band), milligrams)
+  pricing.price_from(card, Rating { band, weight, amount })
 }
 
 fn reproduce_weight(card: Card, lots: [Lot], slip: Slip, answer: Answer) -> Reworking? {

@@ -111,3 +111,16 @@ test "an unrounded weight is the only slip that's named, whichever digits she wr
     }
   }
 }
+
+test "an unrounded weight that's on a half kilogram may have been rounded, but is one slip" {
+  // 35.5 kg is $258.80. It goes up to 36 kg, which is cheaper as 45 kg, at $260.10.
+  card = Card { ..sample_card, increment: :whole_kg, rates: [729, 578, 500, 410, 319] }
+  finding = diagnose(card, [lot(1, (10, 10, 10), 35_500)], answer(35_500, 304_32))
+  expect finding.reworkings().map(it => it.slips) == [[:no_rounding], [:other_increment]]
+}
+
+test "a weight that's written on a half kilogram is read as rounded, whichever was priced" {
+  // 61.05 kg costs $383.57.
+  finding = diagnose(sample_card, [lot(1, (10, 10, 10), 61_050)], answer(61_000, 383_57))
+  expect finding.suspects() == [:rounded_down]
+}

@@ -72,7 +72,11 @@ pub fn price(card: Card, chargeable: Weight) -> Pricing {
   claim result.total >= card.minimum
   claim result.billed.weight == chargeable or result.billed.amount < result.own.amount
 
-  own = rate(card, band_of(chargeable), chargeable)
+  price_from(card, rate(card, band_of(chargeable), chargeable))
+}
+
+// Works the steps that come after the band.
+pub fn price_from(card: Card, own: Rating) -> Pricing {
   billed = cheapest(card, own)
   freight = max(billed.amount, card.minimum)
   fuel = fuel_on(card, freight)

@@ -72,6 +72,16 @@ test "no price is put in her mouth when only her weight was traced" {
   expect beside(tab)[4..] == ["73.5 kg", "Not traced", "Not traced", "Not traced", "Not traced"]
 }
 
+test "an unrounded weight is followed down to her price, by the digits that she priced" {
+  // Its bulk counts as 21.3333 kg, and she prices 21.33 kg.
+  card = Card { ..sample_card, minimum: 100_00, rates: [541, 465, 362, 318, 260], fuel_percent: 19 }
+  tab = open_with([lot(4, (50, 40, 16), 4700)], card)
+  send(tab, "21.3", "137.33")
+  expect tab.texts(css(".slip h4, .others, .doubt")) == ["Left the weight unrounded"]
+  expect beside(tab)[4..] == ["21.33 kg", "$115.40", "$115.40", "$115.40", "$137.33"]
+  expect tab.texts(css(".slipped")) == ["21.33 kg"]
+}
+
 test "the working follows the card that's on the desk" {
   card = Card { ..sample_card, divisor: :express, increment: :whole_kg, fuel_percent: 0 }
   (grams, rounding) = each((74_000, "It needs no rounding"), (73_600, "Up to the next whole kg"))
