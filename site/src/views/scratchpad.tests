@@ -1,6 +1,7 @@
-import test_tabs { css, open_tab }
-import ../rules/samples { bulky }
-import ../trainee { open_with, send }
+import test_tabs { BrowserTab, css, open_tab }
+import ../rules/card { Card }
+import ../rules/samples { bulky, lot, sample_card }
+import ../trainee { digits, open_with, send }
 
 test "sums are worked as they're typed, and last until the next shipment" with test_tabs {
   tab = open_with(bulky())
@@ -35,4 +36,40 @@ test "the sums stay beside the verdict in every tab, even as she clears them" wi
 
   other.type("Scratchpad", "")
   expect other.is_visible("Scratchpad")
+}
+
+// What the pad shows, to the nearest cent. Half a cent goes up.
+fn to_cent(shown: Str) -> Text {
+  (whole, decimals) = shown.cut('.')
+  cents = (digits("{whole}{(decimals else "").pad_end(6, fill: '0')}") + 5000) / 10_000
+  "{cents / 100}.{(cents % 100).zero_pad(2)}"
+}
+
+fn results(tab: BrowserTab) -> List<Text> { tab.texts(css(".results li")) }
+
+// Types the empty pad's example with her own figures, and gives the price that it leads her to. She
+// writes the product out again only if the example does, and rounds it only if the example does.
+fn follow_example(tab: BrowserTab, weight: Str, rate: Str, percent: Int) -> Text {
+  example = tab.attribute("Scratchpad", "placeholder") else panic("there's no example")
+  [_, second] = example.lines() else panic("the example has two lines")
+  carried = second.cut('+').0.trim()
+  is_rounded = carried != results(tab)[0] and carried == to_cent(results(tab)[0])
+
+  tab.type("Scratchpad", "{weight} x {rate}")
+  product = results(tab)[0]
+  start = if carried.is_empty() { "" } else if is_rounded { to_cent(product) } else { product }
+  tab.type("Scratchpad", "{weight} x {rate}\n{start} + {percent}%")
+  to_cent(results(tab)[1])
+}
+
+test "following the example gives the right price, though the pad rounds nothing" with test_tabs {
+  card = Card { ..sample_card, rates: [853, 700, 600, 500, 400], fuel_percent: 18 }
+  tab = open_with([lot(1, (40, 30, 30), 16_300)], card)
+  price = follow_example(tab, "16.5", "8.53", 18)
+  expect price == "166.09" and results(tab) == ["140.745", "166.085"]
+
+  tab.type("Scratchpad", "16.5 x 8.53\n+ 18%")
+  expect results(tab) == ["140.745", "166.0791"]
+  send(tab, "16.5", price)
+  expect tab.is_visible("Right to the cent")
 }
