@@ -1,6 +1,9 @@
+import random
 import test_tabs { BrowserTab, css, open_tab }
 import ../rules/card { Card }
+import ../rules/pricing { price }
 import ../rules/samples { bulky, lot, sample_card }
+import ../rules/units { dollars, kg_number }
 import ../trainee { digits, open_with, send }
 
 test "sums are worked as they're typed, and last until the next shipment" with test_tabs {
@@ -65,11 +68,25 @@ fn follow_example(tab: BrowserTab, weight: Str, rate: Str, percent: Int) -> Text
 test "following the example gives the right price, though the pad rounds nothing" with test_tabs {
   card = Card { ..sample_card, rates: [853, 700, 600, 500, 400], fuel_percent: 18 }
   tab = open_with([lot(1, (40, 30, 30), 16_300)], card)
-  price = follow_example(tab, "16.5", "8.53", 18)
-  expect price == "166.09" and results(tab) == ["140.745", "166.085"]
+  total = follow_example(tab, "16.5", "8.53", 18)
+  expect total == "166.09" and results(tab) == ["140.745", "166.085"]
 
   tab.type("Scratchpad", "16.5 x 8.53\n+ 18%")
   expect results(tab) == ["140.745", "166.0791"]
-  send(tab, "16.5", price)
+  send(tab, "16.5", total)
   expect tab.is_visible("Right to the cent")
+}
+
+test "the example's way of working gives the card's price, whatever the figures" with test_tabs {
+  tab = open_tab("/")
+  var rng = random.new(1)
+  for _ in 0..40 {
+    // An odd rate on an odd number of half kilograms leaves half a cent.
+    weight = 15_000 * (2 * rng.between(1, 600) + 1)
+    (rate, percent) = (2 * rng.between(100, 460) + 1, rng.between(8, 24))
+    card = Card { ..sample_card, minimum: 0, rates: [rate; 5], fuel_percent: percent }
+    tab.type("Scratchpad", "")
+    expect digits(follow_example(tab, kg_number(weight), dollars(rate), percent))
+      == price(card, weight).total
+  }
 }
