@@ -127,6 +127,8 @@ The brief left these open.
   each other.
 - A shipment can be answered once. A quote from a tab that's showing an old shipment is dropped. The
   scratchpad is cleared with each new shipment.
+- The empty scratchpad's example rounds a product to the cent before it adds a percentage, as the
+  card does. The pad itself never rounds money for you.
 - A comma before one or two last digits is a decimal mark. In a quote, "92,500" could be either
   mark, so you're asked again. The scratchpad reads it as thousands, as the card prints them.
 - The logbook and the verdict explain an old answer by today's rules, but its credits aren't counted

@@ -1,7 +1,8 @@
 import ../rules/calculator
 
-// The hint is a sum too, so that its results show how the pad works.
-const hint = "12 x 4.5\n+ 10%"
+// The hint is a sum too, so that its results show how the pad works. She may copy its method, so it
+// rounds the freight to the cent before it adds the fuel, as the card does.
+const hint = "12.5 x 4.51\n56.38 + 12%"
 
 pub view Scratchpad(notes: Str, on.write: Text) {
   live results = calculator.results(if notes.is_empty() { hint } else { notes })

@@ -90,3 +90,9 @@ test "the example's way of working gives the card's price, whatever the figures"
       == price(card, weight).total
   }
 }
+
+test "the empty pad shows its example's results" with test_tabs {
+  tab = open_tab("/")
+  expect tab.attribute("Scratchpad", "placeholder") == "12.5 x 4.51\n56.38 + 12%"
+  expect results(tab) == ["56.375", "63.1456"]
+}
