@@ -1,6 +1,6 @@
 // A trainee who knows only what's on the screen. Her sums share no code with the page's.
 import json
-import test_tabs { BrowserTab, css, open_blank_tab, open_tab, role }
+import test_tabs { BoundingBox, BrowserTab, css, open_blank_tab, open_tab, role, wait }
 import ../rules/card { Card }
 import ../rules/samples { bulky, near_break, sample_card, small }
 import ../rules/steps { Slip }
@@ -303,4 +303,41 @@ test "she can finish while staying on her card, and is told when it has to give 
   }
 
   expect tab.is_visible("All nine steps are signed off.")
+}
+
+// Presses the middle of this part of the window, whatever is there by now.
+fn press_at(tab: BrowserTab, spot: BoundingBox, is_touch: Bool = false) {
+  (page, corner) = (css("html"), tab.bounding_box(css("html")))
+  (x, y) = (spot.x + spot.width / 2.0 - corner.x, spot.y + spot.height / 2.0 - corner.y)
+  if is_touch {
+    tab.finger_down(page, x, y)
+    tab.finger_up()
+  } else {
+    tab.point_at(page, x, y)
+    tab.pointer_down()
+    tab.pointer_up()
+  }
+}
+
+// Scrolls a control into view, and says where it is.
+fn reach(tab: BrowserTab, control: Str) -> BoundingBox {
+  tab.hover(control)
+  tab.bounding_box(control)
+}
+
+test "a second press on Send quote leaves the verdict, and one after a second moves on" {
+  (width, height) = each((1360, 850), (390, 844))
+  tab = open_with(bulky())
+  tab.resize(width, height)
+  tab.type("Chargeable weight", "61.5")
+  tab.type("Total price", "330.26")
+  spot = reach(tab, "Send quote")
+  press_at(tab, spot)
+  wait(600ms)
+  press_at(tab, spot)
+  expect tab.is_visible("No. 1") and tab.is_visible("Left off the fuel")
+
+  wait(2s)
+  tab.click("Next shipment")
+  expect tab.is_visible("No. 2")
 }
