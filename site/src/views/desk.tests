@@ -341,3 +341,34 @@ test "a second press on Send quote leaves the verdict, and one after a second mo
   tab.click("Next shipment")
   expect tab.is_visible("No. 2")
 }
+
+test "however she replies, pressing that spot again within a second leaves the verdict in view" {
+  set_time_limit(3m)
+  (width, height) =
+    each((320, 568), (390, 844), (844, 390), (768, 1024), (1024, 300), (1360, 850), (1920, 1080))
+  window = BoundingBox { x: 0.0, y: 0.0, width: F64(width), height: F64(height) }
+  tab = open_with(bulky())
+  tab.resize(width, height)
+  unanswered = tab.stored(:local, "drill")
+
+  // The verdicts differ in height, and so in what falls under her finger.
+  for (control, price, is_touch) in [
+    ("Send quote", "386.40", false),
+    ("Send quote", "330.26", true),
+    ("Send quote", "1", false),
+    ("Give up and show me", "1", true),
+  ] {
+    tab.type("Chargeable weight", "61.5")
+    tab.type("Total price", price)
+    spot = reach(tab, control)
+    press_at(tab, spot, is_touch: is_touch)
+    for pause in [600ms, 390ms] {
+      wait(pause)
+      press_at(tab, spot, is_touch: is_touch)
+      expect tab.is_visible("No. 1") and tab.bounding_box(css(".stamp")).overlaps(window)
+    }
+
+    tab.store(:local, "drill", unanswered)
+    tab.reload()
+  }
+}
