@@ -127,6 +127,8 @@ The brief left these open.
   each other.
 - A shipment can be answered once. A quote from a tab that's showing an old shipment is dropped. The
   scratchpad is cleared with each new shipment.
+- "Next shipment" takes no press for a second after you send a quote, so a second tap on "Send
+  quote" leaves the verdict on screen.
 - The empty scratchpad's example rounds a product to the cent before it adds a percentage, as the
   card does. The pad itself never rounds money for you.
 - A comma before one or two last digits is a decimal mark. In a quote, "92,500" could be either

@@ -1,11 +1,11 @@
-import test_tabs { BrowserTab, css, open_tab, role }
+import test_tabs { BrowserTab, css, open_tab, role, wait }
 import ./rules/builder { Job, build }
 import ./rules/card { Card }
 import ./rules/lessons { Lesson }
 import ./rules/pricing { quote }
 import ./rules/samples { bulky, imperial, in_pounds, mixed, near_break, sample_card, small }
 import ./rules/steps { Slip }
-import ./trainee { open_with, saved_job, send, send_with }
+import ./trainee { move_on, open_with, saved_job, send, send_with }
 
 with test_tabs
 
@@ -59,7 +59,7 @@ test "a missed break is named, and the next shipment has a break to claim" {
   expect tab.texts(css(".slip h4, .follow-up b"))
     == ["Missed a cheaper break", "Missed a cheaper break"]
 
-  tab.click("Next shipment")
+  move_on(tab)
   expect tab.is_visible("No. 2") and tab.value("Total price") == ""
   Job { card, lots } = saved_job(tab)
   priced = quote(card, lots).pricing
@@ -132,6 +132,7 @@ test "a double click neither skips the verdict nor sends an empty quote" {
 
   // The second click of each lands on the other button.
   expect (tab.bounding_box("Next shipment").y - place.y).abs() < place.height / 2.0
+  wait(1s)
   tab.double_click("Next shipment")
   expect tab.is_visible("No. 2") and tab.count(role(:alert)) == 0
 }

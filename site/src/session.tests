@@ -5,7 +5,7 @@ import ./rules/rework { changes_price, rework }
 import ./rules/samples { bulky }
 import ./rules/steps { Slip }
 import ./rules/units { dollars, gram, kg }
-import ./trainee { open_with, saved_drill, saved_job, send, send_with }
+import ./trainee { move_on, open_with, saved_drill, saved_job, send, send_with }
 
 with test_tabs
 
@@ -35,7 +35,7 @@ test "however long she goes on, the page does to the drill just what she asked, 
     expect tab.count(css(".lit"))
       == Step.all.sum(step => min(3, expected.progress.standing(step).run))
 
-    tab.click("Next shipment")
+    move_on(tab)
     expected.advance(saved_drill(tab).current.seed)
   }
 
@@ -235,7 +235,7 @@ test "a drill that had every step signed off goes on to converting units" {
   expect tab.count(css(".cleared")) == 0
 
   send_with(tab, [])
-  tab.click("Next shipment")
+  move_on(tab)
   tab.reload()
   job = saved_job(tab)
   expect tab.is_visible("No. 22") and changes_price(job.card, job.lots, :no_conversion)

@@ -1,6 +1,6 @@
 // Helpers for page tests.
 import json
-import test_tabs { BrowserTab, open_blank_tab }
+import test_tabs { BrowserTab, open_blank_tab, wait }
 import ./rules/builder { Job }
 import ./rules/card { Card }
 import ./rules/drill { Drill, starting_with }
@@ -22,6 +22,12 @@ pub fn send(tab: BrowserTab, weight: Str, price: Str) {
   tab.type("Chargeable weight", weight)
   tab.type("Total price", price)
   tab.click("Send quote")
+}
+
+// A verdict stays for a second after its quote was sent.
+pub fn move_on(tab: BrowserTab) {
+  wait(1s)
+  tab.click("Next shipment")
 }
 
 pub fn saved_drill(tab: BrowserTab) -> Drill {

@@ -1,6 +1,6 @@
 // The screen on which shipments are quoted.
 import icons { Icon }
-import ../rules/drill { Case }
+import ../rules/drill { Case, Reply }
 import ../rules/steps { Step }
 import ../rules/story { tell }
 import ../session
@@ -37,10 +37,22 @@ pub view Desk() {
 }
 
 view ReplyPanel(case: Case) {
+  // "Next shipment" may come just where "Send quote" was, so a second tap mustn't press it.
+  action hold_verdict() {
+    restart if running
+
+    await sleep(1s)
+  }
+
+  fn reply(given: Reply) {
+    session.reply(case, given)
+    if given is :quoted(_) { hold_verdict() }
+  }
+
   if case.reply is :waiting {
-    <QuoteForm lots={tell(case.seed, case.job.lots).lines} on.reply={session.reply(case, value)}/>
+    <QuoteForm lots={tell(case.seed, case.job.lots).lines} on.reply={reply(value)}/>
   } else {
-    <Verdict case={case}><KeptSums/><WhatNext/></Verdict>
+    <Verdict case={case}><KeptSums/><WhatNext is_held={hold_verdict.running}/></Verdict>
   }
 }
 
@@ -57,8 +69,9 @@ view KeptSums() {
   }
 }
 
-view WhatNext() {
+view WhatNext(is_held: Bool) {
   fn advance() {
+    if is_held { return }
     session.advance()
     Window.focus("desk")
 
@@ -89,7 +102,7 @@ view WhatNext() {
     />
     "Stay on this card"
   </label>
-  <button class="primary" on.click={advance()}>
+  <button class="primary" aria-disabled={is_held} on.click={advance()}>
     "Next shipment"<Icon name={icons.arrow_right}/>
   </button>
 }

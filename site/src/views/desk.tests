@@ -4,7 +4,7 @@ import test_tabs { BoundingBox, BrowserTab, css, open_blank_tab, open_tab, role,
 import ../rules/card { Card }
 import ../rules/samples { bulky, near_break, sample_card, small }
 import ../rules/steps { Slip }
-import ../trainee { digits, open_with, read_line, saved_drill, saved_job, send, send_with }
+import ../trainee { digits, move_on, open_with, read_line, saved_drill, saved_job, send, send_with }
 
 with test_tabs
 
@@ -55,7 +55,7 @@ test "a quote that's worked from the screen alone is always marked right" {
   for _ in 0..40 {
     quote_from_screen(tab)
     expect tab.texts(css(".stamp")) == ["Right to the cent"]
-    tab.click("Next shipment")
+    move_on(tab)
   }
 }
 
@@ -86,7 +86,7 @@ test "the drill goes on when nothing can be saved" {
   tab.set_storage_full(true)
   send(tab, "61.5", "386.40")
   expect tab.is_visible("Right to the cent")
-  tab.click("Next shipment")
+  move_on(tab)
   expect tab.is_visible("No. 2") and tab.count(css(".lit")) == 5
 }
 
@@ -135,7 +135,7 @@ fn open_second_shipment() -> BrowserTab {
   tab = open_with(bulky())
   send(tab, "61.5", "386.40")
   tab.click(stay)
-  tab.click("Next shipment")
+  move_on(tab)
   tab
 }
 
@@ -173,7 +173,7 @@ test "sixty shipments stay on one card, and try all of it" {
   tab.click(stay)
   var kinds = Set<Text>(), lanes = Set<Text>(), customers = Set<Text>()
   for _ in 0..60 {
-    tab.click("Next shipment")
+    move_on(tab)
     expect read_card(tab) == first_card and is_marked(tab)
     quote_from_screen(tab)
     expect tab.texts(css(".stamp")) == ["Right to the cent"]
@@ -259,7 +259,7 @@ test "the box is there after a slip too, whose follow-up is on the same card" {
   tab = open_with(near_break())
   send(tab, "88.5", "556.04")
   tab.click(stay)
-  tab.click("Next shipment")
+  move_on(tab)
   expect is_marked(tab) and read_card(tab) == first_card
   send_with(tab, [:no_break])
   expect tab.texts(css(".slip h4")) == ["Missed a cheaper break"]
@@ -295,7 +295,7 @@ test "she can finish while staying on her card, and is told when it has to give 
     if tab.is_visible("All nine steps are signed off.") { break }
     is_due = tab.count(css(".signed")) == 8 and new_cards == 0
     expect tab.is_checked(stay)
-    tab.click("Next shipment")
+    move_on(tab)
     expect is_marked(tab) != is_due and tab.is_visible(css(".replaced")) == is_due
     if is_due { (card, new_cards) = (read_card(tab), 1) }
     expect read_card(tab) == card and (card.last() == "no fuel") == (new_cards == 0)
@@ -371,4 +371,15 @@ test "however she replies, pressing that spot again within a second leaves the v
     tab.store(:local, "drill", unanswered)
     tab.reload()
   }
+}
+
+test "Next shipment is shown as waiting for that second, and no longer" {
+  tab = open_with(bulky())
+  send(tab, "61.5", "330.26")
+  wait(999ms)
+  expect tab.attribute("Next shipment", "aria-disabled") == "true"
+  wait(1ms)
+  expect tab.attribute("Next shipment", "aria-disabled") == "false"
+  tab.click("Next shipment")
+  expect tab.is_visible("No. 2")
 }

@@ -1,7 +1,7 @@
 import test_tabs { BrowserTab, css, open_tab, role }
 import ../rules/pricing { quote }
 import ../rules/samples { bulky, near_break, small }
-import ../trainee { open_with, saved_job, send, send_with }
+import ../trainee { move_on, open_with, saved_job, send, send_with }
 
 with test_tabs
 
@@ -25,13 +25,13 @@ test "the logbook starts empty" {
 test "the logbook adds up and lists what she quoted, latest first" {
   tab = open_with(near_break())
   send(tab, "88.5", "556.04")
-  tab.click("Next shipment")
+  move_on(tab)
   second = right_price(tab)
   send_with(tab, [])
-  tab.click("Next shipment")
+  move_on(tab)
   third = right_price(tab)
   send(tab, "9000", dollars(third - 12_34))
-  tab.click("Next shipment")
+  move_on(tab)
   fourth = right_price(tab)
   tab.click("Give up and show me")
 
@@ -57,7 +57,7 @@ test "the right price with a wrong weight isn't counted as right" {
 test "an old shipment opens with its own working, and leaves a half-worked quote alone" {
   tab = open_with(near_break())
   send(tab, "88.5", "556.04")
-  tab.click("Next shipment")
+  move_on(tab)
   tab.type("Chargeable weight", "12")
 
   tab.click("Logbook")

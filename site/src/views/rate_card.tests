@@ -7,7 +7,7 @@ import ../rules/samples {
   small,
 }
 import ../rules/shipment { Lot, Shipment }
-import ../trainee { Line, digits, open_with, read_line, send }
+import ../trainee { Line, digits, move_on, open_with, read_line, send }
 
 with test_tabs
 
@@ -139,7 +139,7 @@ test "the card's words give the right quote for each shipment that's dealt" {
   tab = open_tab("/")
   for _ in 0..30 {
     expect quote_by_the_card(tab).2 == "Right to the cent"
-    tab.click("Next shipment")
+    move_on(tab)
   }
 }
 

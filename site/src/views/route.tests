@@ -1,7 +1,7 @@
 import test_tabs { BrowserTab, css, wait }
 import ../rules/samples { bulky, imperial_lot, mixed, near_break }
 import ../rules/shipment { Lot }
-import ../trainee { open_with, send, send_with }
+import ../trainee { move_on, open_with, send, send_with }
 
 with test_tabs
 
@@ -20,7 +20,7 @@ test "a neglected step comes back until it's put right" {
   for _ in 0..3 {
     send_with(tab, [:no_break])
     expect tab.has_text(css(".stamp"), "Over by") and standing(tab, :breaks) == "To be retested"
-    tab.click("Next shipment")
+    move_on(tab)
   }
 
   send_with(tab, [])
@@ -32,7 +32,7 @@ test "she can choose what to practice" {
   send_with(tab, [])
   tab.type("Next, practice", "minimum")
   for _ in 0..6 {
-    tab.click("Next shipment")
+    move_on(tab)
     send_with(tab, [])
     expect tab.texts(css(".zone-name")).has("Minimum")
   }
@@ -48,7 +48,7 @@ test "careful quoting signs off every step" {
     if tab.is_visible("All nine steps are signed off.") { break }
     expect tab.count(css(".signed")) < 9
     send_with(tab, [])
-    tab.click("Next shipment")
+    move_on(tab)
   }
 
   expect tab.is_visible("All nine steps are signed off.")
@@ -97,7 +97,7 @@ test "on a phone, moving on brings the new message's lines into view" {
   for _ in 0..6 {
     send_with(tab, [])
     expect tab.bounding_box(css(".lots")).y < 0.0
-    tab.click("Next shipment")
+    move_on(tab)
     wait(1s)
     (message, lines) = (tab.bounding_box(css(".message")), tab.bounding_box(css(".lots")))
     expect message.y >= 0.0 and lines.y + lines.height <= 664.0 and tab.is_focused(css("#desk"))

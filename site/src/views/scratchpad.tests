@@ -4,7 +4,7 @@ import ../rules/card { Card }
 import ../rules/pricing { price }
 import ../rules/samples { bulky, lot, sample_card }
 import ../rules/units { dollars, kg_number }
-import ../trainee { digits, open_with, send }
+import ../trainee { digits, move_on, open_with, send }
 
 test "sums are worked as they're typed, and last until the next shipment" with test_tabs {
   tab = open_with(bulky())
@@ -15,7 +15,7 @@ test "sums are worked as they're typed, and last until the next shipment" with t
   tab.click("Your scratchpad")
   expect tab.texts(css(".results li")) == ["367500", "61.25", "330.255"]
 
-  tab.click("Next shipment")
+  move_on(tab)
   expect tab.value("Scratchpad") == ""
 }
 
