@@ -1,17 +1,22 @@
 // Finds the slip behind a wrong answer, by reworking the quote until it comes out the same.
 import ./card { Card, Increment, band_of }
-import ./habits { is_charged_in_wrong_band, is_left_unrounded, is_price_to_places }
+import ./habits { is_charged_in_wrong_band, is_left_unrounded, is_price_to, is_price_to_places }
 import ./marking { Answer }
 import ./meanings { is_priced_with }
 import ./pricing { Pricing, Quote, Rating, Weighing, quote }
-import ./rework { reprice, rework }
+import ./rework { reprice, rework, totals_by_the_card }
 import ./shipment { Lot, is_metric }
-import ./skipping { nothing_to_convert }
+import ./skipping { nothing_to_convert, skipping_weighing }
 import ./steps { Slip, Step }
 import ./units { Weight, divide_to_nearest, gram, kilogram }
 
+part diagnosis_proofs
+
 // In a kilogram.
 const milligrams = 1_000_000
+
+// A weight's first six decimal places, in milligrams.
+const places = [100_000, 10_000, 1000, 100, 10, 1]
 
 pub data Reworking { slips: List<Slip>, quote: Quote }
 
@@ -97,9 +102,8 @@ spec fn is_cut_short(answer: Answer, reworked: Quote, slips: [Slip]) -> Bool {
     and reworked.weighing.chargeable % 15_000 != 0
 }
 
-// Whether a working is what these slips give, and comes to both of her figures.
-spec fn is_hers(card: Card, lots: [Lot], slips: [Slip], answer: Answer, worked: Quote) -> Bool {
-  reworked = rework(card, lots, slips)
+// Whether a working comes to both of her figures, and is `reworked` but for the digits priced.
+spec fn is_hers(card: Card, slips: [Slip], reworked: Quote, answer: Answer, worked: Quote) -> Bool {
   if answer.matches(reworked) { return worked == reworked }
 
   is_as_written = worked.weighing == Weighing { ..reworked.weighing, chargeable: answer.weight }
@@ -112,19 +116,53 @@ spec fn is_hers(card: Card, lots: [Lot], slips: [Slip], answer: Answer, worked: 
     and (worked == reworked or is_as_written or is_to_places)
 }
 
-// A reworking in the wrong band may also leave a break unclaimed, if the right quote claims none.
+// Whether a reworking is what its slips give, and comes to both of her figures. One in the wrong
+// band may also leave a break unclaimed, if the right quote claims none.
 spec fn gives_answer(card: Card, lots: [Lot], answer: Answer, it: Reworking) -> Bool {
-  (right, hers) = (quote(card, lots).pricing, rework(card, lots, it.slips).pricing)
-  is_excused = right.billed == right.own
+  reworked = rework(card, lots, it.slips)
+  if is_hers(card, it.slips, reworked, answer, it.quote) { return true }
+
+  (right, hers, both) = (quote(card, lots).pricing, reworked.pricing, it.slips + [:no_break])
+  it.slips.size <= 2
+    and right.billed == right.own
     and hers.billed != hers.own
     and hers.own.band != band_of(hers.own.weight)
-  is_hers(card, lots, it.slips, answer, it.quote)
-    or (is_excused and is_hers(card, lots, it.slips + [:no_break], answer, it.quote))
+    and is_hers(card, both, rework(card, lots, both), answer, it.quote)
+}
+
+// Whether this slip alone is reproduced as one of the answers in habits.stet.
+spec fn is_habit(card: Card, right: Quote, slip: Slip, answer: Answer) -> Bool {
+  (band, exact) = (habits.scale_band(right), right.weighing.greater)
+  match slip {
+    :no_band => habits.is_charged_in(card, right, 0, answer)
+    :band_by_scale => band > 0 and habits.is_charged_in(card, right, band, answer)
+    :no_rounding => habits.is_written(exact, answer) and habits.is_priced(card, exact, answer)
+    else => false
+  }
+}
+
+spec fn is_priced_short(card: Card, unrounded: Quote, answer: Answer) -> Bool {
+  is_cut_short(answer, unrounded, [:no_rounding])
+    and (answer.price == unrounded.pricing.total
+      or answer.price == habits.price_of(card, answer.weight, 30_000)
+      or is_price_to_places(card, unrounded.weighing.chargeable, answer.price))
 }
 
 spec fn gives_weight(card: Card, lots: [Lot], answer: Answer, it: Reworking) -> Bool {
   it.quote == rework(card, lots, it.slips)
     and (it.quote.weighing.chargeable == answer.weight or is_cut_short(answer, it.quote, it.slips))
+}
+
+// A weight that's on a half kilogram may also have been rounded to that.
+spec fn is_for_unrounded(slip: Slip, answer: Answer) -> Bool {
+  slip == :no_rounding or (slip == :other_increment and answer.weight % 15_000 == 0)
+}
+
+// Converting can't explain a metric message, and only rounding can explain a weight that's on none
+// of the card's increments.
+spec fn could_explain(card: Card, lots: [Lot], slip: Slip, answer: Answer) -> Bool {
+  (slip.step != :units or not is_metric(lots))
+    and (answer.weight % card.increment.weight == 0 or is_for_unrounded(slip, answer))
 }
 
 spec fn is_weight_unexplained(card: Card, lots: [Lot], answer: Answer) -> Bool {
@@ -149,14 +187,15 @@ pub fn diagnose(card: Card, lots: [Lot], answer: Answer) -> Finding {
   }
 
   // So is a wrong band's rate, charged on the whole weight where there's no break to claim.
-  claim if result is not :right and is_charged_in_wrong_band(card, lots, answer) {
-    result is :traced(found) and found.any(it => it.slips is [slip] and slip.step == :band)
+  claim if result is not :right and is_charged_in_wrong_band(card, quote(card, lots), answer) {
+    result is :traced(found)
+      and (found.any(it => it.slips == [:no_band]) or found.any(it => it.slips == [:band_by_scale]))
   }
 
-  // An unrounded weight is found too, and is never taken for one of a pair.
-  claim if result is not :right and is_left_unrounded(card, lots, answer) {
-    result.reworkings().any(it => it.slips == [:no_rounding])
-      and every it in result.reworkings() { it.slips.size == 1 }
+  // An unrounded weight is named, and nothing else is, whichever of its digits she priced.
+  claim if result is not :right and is_left_unrounded(card, quote(card, lots), answer) {
+    not result.reworkings().is_empty()
+      and every it in result.reworkings() { it.slips is [slip] and is_for_unrounded(slip, answer) }
   }
 
   // A working that's shown as hers comes to the price that she gave.
@@ -171,7 +210,9 @@ pub fn diagnose(card: Card, lots: [Lot], answer: Answer) -> Finding {
       is_pair = Int(first) < Int(second)
         and not is_idle_pair(lots, [first, second])
         and answer.matches(rework(card, lots, [first, second]))
-      if result is not :right and is_pair and not is_left_unrounded(card, lots, answer) {
+      if result is not :right
+          and is_pair
+          and not is_left_unrounded(card, quote(card, lots), answer) {
         result is :traced(found)
           and found.any(it => it.slips == [first, second] or it.slips.size == 1)
       }
@@ -211,27 +252,36 @@ pub fn diagnose(card: Card, lots: [Lot], answer: Answer) -> Finding {
   right = quote(card, lots)
   if answer.matches(right) { return :right }
 
-  singles = trace_one_slip(card, lots, answer)
-  if not singles.is_empty() { return :traced(singles) }
+  proof if is_left_unrounded(card, right, answer) { off_the_increments(card, lots, answer) }
+  singles = trace_one_slip(card, lots, right, answer)
+  if not singles.is_empty() {
+    prove singles[0].slips.size == 1
+    return :traced(singles)
+  }
+
+  prove not is_habit(card, right, :no_band, answer)
+  prove not is_habit(card, right, :band_by_scale, answer)
+  prove not is_habit(card, right, :no_rounding, answer)
 
   // The right price beside an unrounded weight needs no second slip to explain it.
-  is_only_unrounded = answer.price == right.pricing.total
-    and reproduce_weight(card, lots, :no_rounding, answer) is not none
-  if not is_only_unrounded {
-    doubles = trace_two_slips(card, lots, answer)
+  if answer.price != right.pricing.total or not has_unrounded_weight(card, lots, answer) {
+    prove not is_left_unrounded(card, right, answer)
+    doubles = trace_two_slips(card, lots, right, answer)
     if not doubles.is_empty() { return :traced(doubles) }
   }
 
   if answer.has_weight_of(right) { return :in_price }
 
-  weighed = Slip.all.filter_map(slip => reproduce_weight(card, lots, slip, answer))
+  weighed = trace_weight(card, lots, answer)
   if not weighed.is_empty() { return :weight_traced(weighed) }
 
   fair_prices = [right.pricing.total, pricing.price(card, answer.weight).total]
   if fair_prices.has(answer.price) { :in_weight } else { :untraced }
 }
 
-fn trace_one_slip(card: Card, lots: [Lot], answer: Answer) -> List<Reworking> {
+fn trace_one_slip(card: Card, lots: [Lot], right: Quote, answer: Answer) -> List<Reworking> {
+  proved require quote(card, lots) returns _ and right == quote(card, lots)
+
   claim every it in result { it.slips.size == 1 and gives_answer(card, lots, answer, it) }
   claim every slip: Slip {
     if answer.matches(rework(card, lots, [slip])) {
@@ -243,8 +293,20 @@ fn trace_one_slip(card: Card, lots: [Lot], answer: Answer) -> List<Reworking> {
     if answer.matches(rework(card, lots, [slip])) { result.any(it => it.slips == [slip]) }
   }
 
+  claim if not answer.matches(right) {
+    every it in result { could_explain(card, lots, it.slips[0], answer) }
+  }
+
+  claim every slip: Slip {
+    if is_habit(card, right, slip, answer) { result.any(it => it.slips == [slip]) }
+  }
+
   var found = List<Reworking>()
   for position, slip in Slip.all {
+    invariant if not answer.matches(right) {
+      every it in found { could_explain(card, lots, it.slips[0], answer) }
+    }
+
     invariant found.is_empty() or Int(found[0].slips[0]) < position
     invariant every tried in Slip.all[..position] {
       if answer.matches(rework(card, lots, [tried])) {
@@ -256,13 +318,19 @@ fn trace_one_slip(card: Card, lots: [Lot], answer: Answer) -> List<Reworking> {
       if answer.matches(rework(card, lots, [tried])) { found.any(it => it.slips == [tried]) }
     }
 
-    if reproduce(card, lots, [slip], answer) is some(reworking) { found.push(reworking) }
+    invariant every tried in Slip.all[..position] {
+      if is_habit(card, right, tried, answer) { found.any(it => it.slips == [tried]) }
+    }
+
+    if reproduce(card, lots, right, [slip], answer) is some(reworking) { found.push(reworking) }
   }
 
   found
 }
 
-fn trace_two_slips(card: Card, lots: [Lot], answer: Answer) -> List<Reworking> {
+fn trace_two_slips(card: Card, lots: [Lot], right: Quote, answer: Answer) -> List<Reworking> {
+  proved require quote(card, lots) returns _ and right == quote(card, lots)
+
   claim every it in result { it.slips.size == 2 and gives_answer(card, lots, answer, it) }
   claim every second: Slip {
     every first: Slip {
@@ -293,7 +361,7 @@ fn trace_two_slips(card: Card, lots: [Lot], answer: Answer) -> List<Reworking> {
       }
 
       if is_idle_pair(lots, [earlier, later]) { continue }
-      if reproduce(card, lots, [earlier, later], answer) is some(both) { found.push(both) }
+      if reproduce(card, lots, right, [earlier, later], answer) is some(both) { found.push(both) }
     }
   }
 
@@ -328,33 +396,47 @@ spec fn is_listed(
   }
 }
 
-fn reproduce(card: Card, lots: [Lot], slips: [Slip], answer: Answer) -> Reworking? {
+fn reproduce(card: Card, lots: [Lot], right: Quote, slips: [Slip], answer: Answer) -> Reworking? {
+  proved require quote(card, lots) returns _ and right == quote(card, lots) and 1 <= slips.size <= 2
+
   claim if answer.matches(rework(card, lots, slips)) { result is not none }
+  claim if slips is [slip] and is_habit(card, right, slip, answer) { result is not none }
   claim if result is some(it) { it.slips == slips and gives_answer(card, lots, answer, it) }
+  claim if result is not none and slips is [slip] and not answer.matches(right) {
+    could_explain(card, lots, slip, answer)
+  }
 
   reworked = rework(card, lots, slips)
+  proof if slips == [:no_rounding] { left_unrounded(card, lots, slips, answer) }
+  proof if slips is [:no_band | :band_by_scale] { charged_as_rated(card, lots, slips, answer) }
+  proof if not slips.has(:no_rounding) { is_rounded(card, lots, slips) }
   if fit(card, slips, reworked, answer) is some(hers) { return Reworking { slips, quote: hers } }
-  if not claims_false_break(card, lots, slips, reworked.pricing) { return none }
+  if not claims_false_break(right.pricing, slips, reworked.pricing) { return none }
 
   unclaimed = slips + [:no_break]
+  proof if slips is [:no_band | :band_by_scale] { charged_as_rated(card, lots, unclaimed, answer) }
+  proof if not slips.has(:no_rounding) { is_rounded(card, lots, unclaimed) }
   Reworking { slips, quote: try fit(card, unclaimed, rework(card, lots, unclaimed), answer) }
 }
 
 // A wrong band's rate can make a break look cheaper. If the right quote claims none, she needn't
 // have claimed that one, and it's no second slip if she didn't.
-fn claims_false_break(card: Card, lots: [Lot], slips: [Slip], reworked: Pricing) -> Bool {
+fn claims_false_break(right: Pricing, slips: [Slip], reworked: Pricing) -> Bool {
   Pricing { own, billed, .. } = reworked
-  if billed == own or own.band == band_of(own.weight) { return false }
+  if right.billed != right.own or billed == own or own.band == band_of(own.weight) { return false }
 
-  // That's named as using the N rate, even if the scale weight is in the N band too.
-  if own.band == :normal and not slips.has(:no_band) { return false }
-
-  right = quote(card, lots).pricing
-  right.billed == right.own
+  // At the N rate, that's the slip to name, even if the scale weight is in the N band too.
+  own.band != :normal or slips.has(:no_band)
 }
 
 // Her working, if she made these slips. `reworked` is what they give.
 fn fit(card: Card, slips: [Slip], reworked: Quote, answer: Answer) -> Quote? {
+  claim if answer.matches(reworked) { result is not none }
+  claim if result is some(hers) { is_hers(card, slips, reworked, answer, hers) }
+  claim if slips == [:no_rounding] and is_priced_short(card, reworked, answer) {
+    result is not none
+  }
+
   if answer.matches(reworked) { return reworked }
   if not is_shortened(answer, reworked, slips) { return none }
 
@@ -362,6 +444,10 @@ fn fit(card: Card, slips: [Slip], reworked: Quote, answer: Answer) -> Quote? {
   if answer.price == reworked.pricing.total { return reworked }
   weighing = Weighing { ..reworked.weighing, chargeable: answer.weight }
   as_written = Quote { weighing, pricing: reprice(card, weighing, slips) }
+  proof if slips == [:no_rounding] {
+    priced_by_the_card(card, weighing, slips, as_written.pricing)
+  }
+
   if answer.matches(as_written) { return as_written }
 
   // Or she kept some other number of places. With a second slip, too many prices would fit that.
@@ -377,13 +463,14 @@ fn price_to_places(card: Card, weight: Weight, total: Int) -> Pricing? {
   claim (result is not none) == is_price_to_places(card, weight, total)
   claim if result is some(priced) { priced.total == total }
 
-  for place in [100_000, 10_000, 1000, 100, 10, 1] {
-    cut = weight * milligrams / (kilogram * place)
-    rounded = divide_to_nearest(weight * milligrams, kilogram * place)
-    for digits in [cut, rounded] {
-      priced = price_milligrams(card, digits * place)
-      if priced.total == total { return priced }
-    }
+  for position, place in places {
+    invariant every tried in places[..position] { not is_price_to(card, weight, tried, total) }
+
+    (exact, unit) = (weight * milligrams, kilogram * place)
+    cut = price_milligrams(card, exact / unit * place)
+    if cut.total == total { return cut }
+    rounded = price_milligrams(card, divide_to_nearest(exact, unit) * place)
+    if rounded.total == total { return rounded }
   }
 
   none
@@ -391,17 +478,46 @@ fn price_to_places(card: Card, weight: Weight, total: Int) -> Pricing? {
 
 // Five or six places are finer than a Weight, and can still tip half a cent.
 fn price_milligrams(card: Card, fine: Size) -> Pricing {
+  claim result.total == habits.price_of(card, fine, 1_000_000)
+
   weight = fine * kilogram / milligrams
   band = band_of(weight)
   amount = divide_to_nearest(fine * card.rate(band), milligrams)
   pricing.price_from(card, Rating { band, weight, amount })
 }
 
+fn has_unrounded_weight(card: Card, lots: [Lot], answer: Answer) -> Bool {
+  claim result == habits.is_written(quote(card, lots).weighing.greater, answer)
+
+  proof skipping_weighing(card, lots, :rounding)
+  reproduce_weight(card, lots, :no_rounding, answer) is not none
+}
+
+fn trace_weight(card: Card, lots: [Lot], answer: Answer) -> List<Reworking> {
+  claim every it in result { it.slips.size == 1 and gives_weight(card, lots, answer, it) }
+  claim if not answer.has_weight_of(quote(card, lots)) {
+    every it in result { could_explain(card, lots, it.slips[0], answer) }
+  }
+
+  claim if habits.is_written(quote(card, lots).weighing.greater, answer) { not result.is_empty() }
+  claim every slip: Slip {
+    if rework(card, lots, [slip]).weighing.chargeable == answer.weight { not result.is_empty() }
+  }
+
+  proof skipping_weighing(card, lots, :rounding)
+  Slip.all.filter_map(slip => reproduce_weight(card, lots, slip, answer))
+}
+
 fn reproduce_weight(card: Card, lots: [Lot], slip: Slip, answer: Answer) -> Reworking? {
   claim if result is some(it) { it.slips == [slip] and gives_weight(card, lots, answer, it) }
   claim if answer.weight == rework(card, lots, [slip]).weighing.chargeable { result is not none }
+  claim if is_cut_short(answer, rework(card, lots, [slip]), [slip]) { result is not none }
+  claim if result is not none and not answer.has_weight_of(quote(card, lots)) {
+    could_explain(card, lots, slip, answer)
+  }
 
   reworked = rework(card, lots, [slip])
+  proof if slip != :no_rounding { is_rounded(card, lots, [slip]) }
   if answer.weight != reworked.weighing.chargeable and not is_shortened(answer, reworked, [slip]) {
     return none
   }

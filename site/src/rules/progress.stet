@@ -106,8 +106,9 @@ pub fn Progress.record(edit self, job: Job, answer: Answer) {
   }
 
   // Nor does someone who charges a wrong band's rate, where there's no break to claim.
+  spec right = pricing.quote(job.card, job.lots)
   claim every step: Step {
-    if step != :band and is_charged_in_wrong_band(job.card, job.lots, answer) {
+    if step != :band and is_charged_in_wrong_band(job.card, right, answer) {
       @standing(step).run >= old @standing(step).run
         and @standing(step).slips == old @standing(step).slips
     }
@@ -115,7 +116,7 @@ pub fn Progress.record(edit self, job: Job, answer: Answer) {
 
   // Nor does someone who leaves the weight unrounded, whichever of its digits she prices.
   claim every step: Step {
-    if step != :rounding and is_left_unrounded(job.card, job.lots, answer) {
+    if step != :rounding and is_left_unrounded(job.card, right, answer) {
       @standing(step).run >= old @standing(step).run
         and @standing(step).slips == old @standing(step).slips
     }
@@ -215,11 +216,20 @@ pub fn Progress.next_aims(self, focus: Step?, level: Level, edit rng: Rng) -> Li
     if @owed.is_empty() and focus is none and level == :gentle { aim.step != :units }
   }
 
+  claim every last: Step {
+    is_left = every step: Step { @is_signed_off(step) == (step != last) }
+    if is_left and @owed.is_empty() and focus is none and level == :full {
+      every aim in result { aim.step == last }
+    }
+  }
+
   if @owed.first() is some(latest) { return [latest] }
   steps: List<Step> = if focus is some(chosen) { [chosen] } else { @most_needed(level, edit rng) }
 
   var aims = List<Slip>()
   for step in steps {
+    invariant every aim in aims { steps.has(aim.step) }
+
     // Altered slips put some shipments on the other side of the point, where the rule doesn't
     // apply.
     altered = step.slips().filter(slip => slip != step.skipped())
@@ -232,6 +242,12 @@ pub fn Progress.next_aims(self, focus: Step?, level: Level, edit rng: Rng) -> Li
 
 // The weakest step comes first. Gentle shipments are metric, unless she asks otherwise.
 fn Progress.most_needed(self, level: Level, edit rng: Rng) -> List<Step> {
+  claim every step in result { step != :units or level == :full }
+  claim every last: Step {
+    is_left = every step: Step { @is_signed_off(step) == (step != last) }
+    if is_left and level == :full { result == [last] }
+  }
+
   var steps = Step.all.filter(step => step != :units or level == :full)
 
   // If a kept card could pass over the last step that's left, she would never finish.
