@@ -1,6 +1,6 @@
 // Finds the slip behind a wrong answer, by reworking the quote until it comes out the same.
 import ./card { Card, Increment, band_of }
-import ./habits { is_charged_in_wrong_band, is_left_unrounded, is_price_to, is_price_to_places }
+import ./habits { is_charged_in_wrong_band, is_left_unrounded, is_price_to_places }
 import ./marking { Answer }
 import ./meanings { is_priced_with }
 import ./pricing { Pricing, Quote, Rating, Weighing, quote }
@@ -12,10 +12,10 @@ import ./units { Weight, divide_to_nearest, gram, kilogram }
 
 part diagnosis_proofs
 
-// In a kilogram.
+// The milligrams in a kilogram.
 const milligrams = 1_000_000
 
-// A weight's first six decimal places, in milligrams.
+// What each of a weight's first six decimal places is worth, in milligrams.
 const places = [100_000, 10_000, 1000, 100, 10, 1]
 
 pub data Reworking { slips: List<Slip>, quote: Quote }
@@ -130,24 +130,6 @@ spec fn gives_answer(card: Card, lots: [Lot], answer: Answer, it: Reworking) -> 
     and is_hers(card, both, rework(card, lots, both), answer, it.quote)
 }
 
-// Whether this slip alone is reproduced as one of the answers in habits.stet.
-spec fn is_habit(card: Card, right: Quote, slip: Slip, answer: Answer) -> Bool {
-  (band, exact) = (habits.scale_band(right), right.weighing.greater)
-  match slip {
-    :no_band => habits.is_charged_in(card, right, 0, answer)
-    :band_by_scale => band > 0 and habits.is_charged_in(card, right, band, answer)
-    :no_rounding => habits.is_written(exact, answer) and habits.is_priced(card, exact, answer)
-    else => false
-  }
-}
-
-spec fn is_priced_short(card: Card, unrounded: Quote, answer: Answer) -> Bool {
-  is_cut_short(answer, unrounded, [:no_rounding])
-    and (answer.price == unrounded.pricing.total
-      or answer.price == habits.price_of(card, answer.weight, 30_000)
-      or is_price_to_places(card, unrounded.weighing.chargeable, answer.price))
-}
-
 spec fn gives_weight(card: Card, lots: [Lot], answer: Answer, it: Reworking) -> Bool {
   it.quote == rework(card, lots, it.slips)
     and (it.quote.weighing.chargeable == answer.weight or is_cut_short(answer, it.quote, it.slips))
@@ -156,13 +138,6 @@ spec fn gives_weight(card: Card, lots: [Lot], answer: Answer, it: Reworking) -> 
 // A weight that's on a half kilogram may also have been rounded to that.
 spec fn is_for_unrounded(slip: Slip, answer: Answer) -> Bool {
   slip == :no_rounding or (slip == :other_increment and answer.weight % 15_000 == 0)
-}
-
-// Converting can't explain a metric message, and only rounding can explain a weight that's on none
-// of the card's increments.
-spec fn could_explain(card: Card, lots: [Lot], slip: Slip, answer: Answer) -> Bool {
-  (slip.step != :units or not is_metric(lots))
-    and (answer.weight % card.increment.weight == 0 or is_for_unrounded(slip, answer))
 }
 
 spec fn is_weight_unexplained(card: Card, lots: [Lot], answer: Answer) -> Bool {
@@ -204,7 +179,7 @@ pub fn diagnose(card: Card, lots: [Lot], answer: Answer) -> Finding {
   }
 
   // If two slips together give it, they're found too, unless one slip is enough. It always is for
-  // an idle pair, as `idle_pairs_are_single` shows.
+  // an idle pair, as `idle_pairs_are_single` shows, and for a weight that was just left unrounded.
   claim every first: Slip {
     every second: Slip {
       is_pair = Int(first) < Int(second)
@@ -396,6 +371,7 @@ spec fn is_listed(
   }
 }
 
+// Finds her working, if these slips give both of her figures.
 fn reproduce(card: Card, lots: [Lot], right: Quote, slips: [Slip], answer: Answer) -> Reworking? {
   proved require quote(card, lots) returns _ and right == quote(card, lots) and 1 <= slips.size <= 2
 
@@ -429,7 +405,7 @@ fn claims_false_break(right: Pricing, slips: [Slip], reworked: Pricing) -> Bool 
   own.band != :normal or slips.has(:no_band)
 }
 
-// Her working, if she made these slips. `reworked` is what they give.
+// Fits her answer to `reworked`, which is what these slips give.
 fn fit(card: Card, slips: [Slip], reworked: Quote, answer: Answer) -> Quote? {
   claim if answer.matches(reworked) { result is not none }
   claim if result is some(hers) { is_hers(card, slips, reworked, answer, hers) }
@@ -463,9 +439,7 @@ fn price_to_places(card: Card, weight: Weight, total: Int) -> Pricing? {
   claim (result is not none) == is_price_to_places(card, weight, total)
   claim if result is some(priced) { priced.total == total }
 
-  for position, place in places {
-    invariant every tried in places[..position] { not is_price_to(card, weight, tried, total) }
-
+  for place in places {
     (exact, unit) = (weight * milligrams, kilogram * place)
     cut = price_milligrams(card, exact / unit * place)
     if cut.total == total { return cut }

@@ -1,6 +1,32 @@
 // Shows that the answers in habits.stet are among those that the diagnosis tries.
 part of diagnosis
 
+// Whether this is one of those answers for this slip, other than one that has the right price.
+spec fn is_habit(card: Card, right: Quote, slip: Slip, answer: Answer) -> Bool {
+  (band, exact) = (habits.scale_band(right), right.weighing.greater)
+  match slip {
+    :no_band => habits.is_charged_in(card, right, 0, answer)
+    :band_by_scale => band > 0 and habits.is_charged_in(card, right, band, answer)
+    :no_rounding => habits.is_written(exact, answer) and habits.is_priced(card, exact, answer)
+    else => false
+  }
+}
+
+// Whether she shortened this quote's weight, and priced any of the weights that she might have.
+spec fn is_priced_short(card: Card, unrounded: Quote, answer: Answer) -> Bool {
+  is_cut_short(answer, unrounded, [:no_rounding])
+    and (answer.price == unrounded.pricing.total
+      or answer.price == habits.price_of(card, answer.weight, 30_000)
+      or is_price_to_places(card, unrounded.weighing.chargeable, answer.price))
+}
+
+// Converting can't explain a metric message, and only rounding can explain a weight that's on none
+// of the card's increments.
+spec fn could_explain(card: Card, lots: [Lot], slip: Slip, answer: Answer) -> Bool {
+  (slip.step != :units or not is_metric(lots))
+    and (answer.weight % card.increment.weight == 0 or is_for_unrounded(slip, answer))
+}
+
 // A slip in the band changes only the rate, and leaving the break alone then bills that rating.
 proof fn charged_as_rated(card: Card, lots: [Lot], slips: [Slip], answer: Answer) {
   require slips is [:no_band | :band_by_scale] | [:no_band | :band_by_scale, :no_break]
@@ -30,6 +56,7 @@ proof fn charged_as_rated(card: Card, lots: [Lot], slips: [Slip], answer: Answer
   prove if own == right.pricing.own == right.pricing.billed { billed == own }
 }
 
+// Reworking with the weight unrounded gives the greater weight, at the card's price.
 proof fn left_unrounded(card: Card, lots: [Lot], slips: [Slip], answer: Answer) {
   require slips == [:no_rounding]
 

@@ -49,7 +49,7 @@ pub spec fn is_price_to_places(card: Card, weight: Int, total: Int) -> Bool {
 }
 
 // `place` is what the last digit that she keeps is worth, in milligrams.
-pub spec fn is_price_to(card: Card, weight: Int, place: Int, total: Int) -> Bool {
+spec fn is_price_to(card: Card, weight: Int, place: Int, total: Int) -> Bool {
   require place > 0
 
   (exact, unit) = (weight * 1_000_000, 30_000 * place)

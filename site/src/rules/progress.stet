@@ -228,8 +228,6 @@ pub fn Progress.next_aims(self, focus: Step?, level: Level, edit rng: Rng) -> Li
 
   var aims = List<Slip>()
   for step in steps {
-    invariant every aim in aims { steps.has(aim.step) }
-
     // Altered slips put some shipments on the other side of the point, where the rule doesn't
     // apply.
     altered = step.slips().filter(slip => slip != step.skipped())
