@@ -333,3 +333,27 @@ test "a drill from before she could stay on a card keeps its carriers, messages 
   send(tab, "20", "125.00")
   expect tab.is_visible("Right to the cent") and not tab.is_checked("Stay on this card")
 }
+
+// The page saved this when charging the N rate on No. 1 was counted as two slips.
+const two_slips = concat([
+  `{"progress":{"standings":[["band",{"run":0,"slips":1}],["breaks",{"run":0,"slips":1}]],`,
+  `"owed":["no_break","no_band"]},"current":{"number":1,"job":{"card":{"divisor":"standard",`,
+  `"increment":"half_kg","minimum":9000,"rates":[764,641,544,456,360],"fuel_percent":0},`,
+  `"lots":[{"stet_version":2,"count":3,"length":100,"width":80,"height":77,`,
+  `"side_unit":"centimeters","stated":{"grams":82600},"is_weight_total":false}]},"seed":1,`,
+  `"reply":{"quoted":{"weight":9240000,"price":235312}},"card_source":"drawn"},"past":[],`,
+  `"is_staying":false}`,
+]).utf8_lossy()
+
+test "an old answer is explained by today's rules, but isn't counted again" {
+  tab = open_blank_tab()
+  tab.store(:local, "drill", two_slips)
+  tab.visit("/")
+  expect tab.texts(css(".slip h4")) == ["Used the N rate"]
+  expect tab.texts(css(".owed .name")) == ["Rate the band", "Try the next break"]
+  expect tab.stored(:local, "drill") == two_slips
+
+  before = saved_drill(tab).progress
+  tab.click("Next shipment")
+  expect tab.is_visible("No. 2") and saved_drill(tab).progress == before
+}
