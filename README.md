@@ -48,12 +48,14 @@ These count as one slip under rule 5.
 - **Charging your whole weight at the N rate,** where the right quote claims no break, is just "Used
   the N rate". So is going on to claim a break that the N rate made look cheaper. Where the right
   quote does claim one and you don't, you've missed that too. Choosing the band by scale weight is
-  treated the same way.
+  treated the same way, and either can be one of a pair.
 - **Giving the unrounded weight,** in full or to within 100 g, is just "Left the weight unrounded"
   if your price is the right one, or is the card's price for that weight, even where a pair also
   fits. You may have priced it in full, as you wrote it, or rounded or cut to between one and six
   decimal places. The limit is that **a weight that you write on a half kilogram is read as
-  rounded.** So 61.05 kg written as 61.0 is "Rounded down", and may be paired with another slip.
+  rounded.** So 61.05 kg written as 61.0 is "Rounded down", and may be paired with another slip. If
+  the unrounded weight is exactly 35.5 kg on a card in whole kilograms, and you write that, it's
+  read both ways, and only Round up starts again.
 
 Staying on a card works like this.
 
@@ -156,7 +158,7 @@ These hold for every card and shipment, with three limits.
 - An answer is marked right exactly when it has that price, and either the chargeable weight or that
   of the break that's claimed.
 
-**Slips** (`conversion.stet`, `rework.stet`, `skipping.stet`, `diagnosis.stet`)
+**Slips** (`conversion.stet`, `rework.stet`, `skipping.stet`, `habits.stet`, `diagnosis.stet`)
 
 - A quote that's reworked with any of the 30 slips, alone or together, has the figures that
   `meanings.stet` defines. With none, it's the right quote. What skipping each of the nine steps
@@ -165,11 +167,17 @@ These hold for every card and shipment, with three limits.
 - On a metric message, slips in converting change no figure, and none is ever named.
 - If one slip gives exactly your wrong figures, it's found. What's named first is that slip, or a
   single one that `steps.stet` ranks as likelier.
-- If only a pair of slips gives them, the pair is found, unless your weight can be read as an
-  unrounded one with its last digits left off.
+- Where the right quote claims no break, its whole weight at the N rate, or at the scale weight's,
+  is traced to one of those two slips. That the N rate is named as that one is only tested.
+- An unrounded weight with any of the prices above is traced to leaving it unrounded, or to the
+  wrong increment if it's on a half kilogram, and to nothing else.
+- If only a pair of slips gives your figures, the pair is found, unless your weight can be read as
+  an unrounded one. That's only tested of a pair that has a wrong band's rate with no break claimed.
 - A working that's shown as yours is what its slips give, and has your figures, or just your weight
-  where the page says so. An unrounded weight may differ from yours by under 100 g. So the slips
-  that are named fit your answer, but may not be the ones that you made.
+  where the page says so. In a wrong band, it may leave a break unclaimed if the right quote claims
+  none. An unrounded weight may differ from yours by under 100 g, and if it was priced to some other
+  number of places, only the total is proved. So the slips that are named fit your answer, but may
+  not be the ones that you made.
 - You're never blamed for a slip, or a pair of them, that leaves the whole working as it was.
 
 **Credit** (`marking.stet`, `progress.stet`, `drill.stet`, `logbook.stet`)
@@ -182,9 +190,9 @@ These hold for every card and shipment, with three limits.
   would have changed the price.
 - A wrong answer restarts a step, and counts a slip against it, exactly when some slips or pairs
   were found and that step is in them all. You then owe all of those slips, the likeliest first.
-- If you make one slip, no other step loses credits or has a slip counted. That's proved only where
-  you send exactly the slip's figures. An unrounded weight with digits left off isn't covered, and
-  can cost another step if you priced other digits than you wrote (see REVIEWS.md).
+- If you make one slip, no other step loses credits or has a slip counted. That covers sending
+  exactly the slip's figures, and the wrong band's rate and the unrounded weight as they're given
+  above. It doesn't cover an unrounded weight that you shorten onto a half kilogram.
 - A metric message never changes the credits or the count of slips in Convert the units.
 - A step is signed off exactly when it has at least three credits, and you owe none of its slips.
   That doesn't mean that you've been tested on each of its slips.
@@ -213,7 +221,8 @@ test finds that at least one draw in a hundred passes, whichever the slip.
 - The latest slip that you owe changes the new shipment's price. So does skipping its step, unless
   the slip is claiming a dearer break or charging only the minimum.
 - If you make just that slip there, and send exactly its figures, its step starts again.
-- If you owe nothing and have chosen a step, a slip in that step changes the price.
+- If you owe nothing and have chosen a step, a slip in that step changes the price. From the fourth
+  shipment on, so does a slip in the last step that's left to sign off, if you've chosen none.
 - No heavier break ties with the right price.
 
 **The page** (`app.stet`) starts over only after you've agreed, unless it can't read the saved
@@ -233,8 +242,12 @@ proofs rely on Stet's experimental model of a page.
   drill's rules after each. Others send quotes from two tabs, and from a stale one, and reload or
   close the page in the middle of a quote. The browser has no lock on its storage, so if two tabs
   save within a few milliseconds, one change may be lost.
-- That an unrounded weight which was cut short is found, costs no other step its credits, and
-  restarts its own on a follow-up. That every slip is found where only the weight is traced.
+- That an unrounded weight which was cut short, or a wrong band's rate with no break claimed,
+  restarts its own step on a follow-up. That every slip is found where only the weight is traced.
+- That someone who's always right has every step signed off within 40 shipments, staying or not, and
+  keeps a card with no fuel until only the fuel is left.
+- That the scratchpad's example leads to the card's price, and that a second press within a second
+  leaves the verdict in view, at seven window sizes.
 - Which of several pairs is likeliest, which steps the verdict names as keeping their credits, and
   which step is practiced when you haven't chosen one.
 - That shipments fall near the takeover points, on both sides, that the first three are gentle, and
@@ -251,8 +264,8 @@ proofs rely on Stet's experimental model of a page.
 
 `site/src/rules/` has the rules, with no vars or views. `site/src/session.stet` saves the drill and
 what's being typed, and `site/src/views/` draws them. Tests are beside what they test.
-`meanings.stet` and `skipping.stet` are only for the proofs, and restate `rework.stet` and
-`conversion.stet` on purpose, so don't merge them with those.
+`meanings.stet`, `skipping.stet` and `habits.stet` are only for the proofs, and restate
+`rework.stet`, `conversion.stet` and the pricing on purpose, so don't merge them with those.
 
 The page uses Stet's look, icons, avatar, tabs and dialog, and `extra/data_table` for every table. It
 leaves out toasts, since a verdict has to stay while it's studied, and tooltips, since nothing is
