@@ -40,8 +40,8 @@ pages are experimental, and it has only been tried in Chromium.
 9. **A card that's marked "Same card" is the previous shipment's,** in its carrier and in every
    figure.
 10. **A quote is priced, marked and credited the same whether or not you stayed on the card.**
-11. **If you always quote rightly on "Whatever I need most", all nine steps get signed off,** whether
-    or not you stay on your card.
+11. **If you always quote rightly on "Whatever I need most", all nine steps get signed off,**
+    whether or not you stay on your card.
 
 These count as one slip under rule 5.
 
