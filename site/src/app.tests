@@ -9,6 +9,17 @@ import ./trainee { move_on, open_with, saved_job, send, send_with }
 
 with test_tabs
 
+test "the first shipment is quoted as README.md shows" {
+  tab = open_tab("/")
+  [line] = tab.texts(css(".lots li")) else panic("the message has one line")
+  expect ["3 crates", "100 × 80 × 77 cm", "82.6 kg"].all(fact => line.contains(fact))
+  tab.type("Scratchpad", "3 x 100 x 80 x 77\n/ 6000\nx 4.56")
+  expect tab.texts(css(".results li")) == ["1848000", "308", "1404.48"]
+  send(tab, "308", "1404.48")
+  expect tab.texts(css(".stamp")) == ["Right to the cent"]
+  expect tab.texts(css(".earned li")) == ["Total the pieces", "Convert the bulk", "Rate the band"]
+}
+
 test "the message gives every lot, and the card gives every rate and term" {
   tab = open_with(mixed())
   lots = tab.texts(css(".lots li"))

@@ -7,7 +7,7 @@ import ./rules/drill { Drill, starting_with }
 import ./rules/rework { rework }
 import ./rules/samples { sample_card }
 import ./rules/shipment { Shipment }
-import ./rules/steps { Slip }
+import ./rules/steps { Slip, Step }
 import ./rules/units { dollars, kg }
 
 // Opens the page on a first shipment whose quote has been worked out by hand.
@@ -36,6 +36,12 @@ pub fn saved_drill(tab: BrowserTab) -> Drill {
 }
 
 pub fn saved_job(tab: BrowserTab) -> Job { saved_drill(tab).current.job }
+
+// A step has a slip counted just when it starts again.
+pub fn restarted_steps(tab: BrowserTab) -> List<Step> {
+  progress = saved_drill(tab).progress
+  Step.all.filter(step => progress.standing(step).slips > 0)
+}
 
 // Answers the saved shipment as someone who makes these slips would.
 pub fn send_with(tab: BrowserTab, slips: [Slip]) {

@@ -383,3 +383,15 @@ test "Next shipment is shown as waiting for that second, and no longer" {
   tab.click("Next shipment")
   expect tab.is_visible("No. 2")
 }
+
+test "only Next shipment is held, and only after a quote" {
+  tab = open_with(bulky())
+  send(tab, "61.5", "330.26")
+  tab.click(stay)
+  expect tab.is_checked(stay) and tab.attribute("Next shipment", "aria-disabled") == "true"
+
+  tab.close()
+  other = open_with(bulky())
+  other.click("Give up and show me")
+  expect other.attribute("Next shipment", "aria-disabled") == "false"
+}

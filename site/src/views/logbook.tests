@@ -1,4 +1,4 @@
-import test_tabs { BrowserTab, css, open_tab, role }
+import test_tabs { BrowserTab, css, open_tab, role, wait }
 import ../rules/pricing { quote }
 import ../rules/samples { bulky, near_break, small }
 import ../trainee { move_on, open_with, saved_job, send, send_with }
@@ -44,6 +44,22 @@ test "the logbook adds up and lists what she quoted, latest first" {
     == ["Not quoted", "Wrong, with no usual slip", "Right", "Missed a cheaper break"]
   expect tab.texts(css(".standings small"))[6..8] == ["1 slip", "0 slips"]
   expect tab.texts(css(".standings .badge"))[6] == "1 of 3 credits"
+}
+
+test "a search for a slip leaves the shipments on which it was named" {
+  tab = open_tab("/")
+  send(tab, "308", "2353.12")
+  move_on(tab)
+  send_with(tab, [])
+  move_on(tab)
+  tab.click("Give up and show me")
+
+  tab.click("Logbook")
+  expect column(tab, 0) == ["No. 3", "No. 2", "No. 1"]
+  tab.type(css(`input[type="search"]`), "N rate")
+  wait(1s)
+  expect tab.texts(css(".past tbody td"))
+    == ["No. 1", "Tres Cumbres Knitwear", "$2,353.12", "$1,404.48", "Used the N rate"]
 }
 
 test "the right price with a wrong weight isn't counted as right" {

@@ -1,9 +1,9 @@
 import test_tabs { css, open_tab }
 import ../rules/builder { build }
 import ../rules/rework { rework }
-import ../rules/samples { bulky, lot, near_break, sample_card, small }
+import ../rules/samples { bulky, imperial_lot, lot, near_break, sample_card, small }
 import ../rules/steps { Slip }
-import ../trainee { open_with, saved_drill, send, send_with }
+import ../trainee { open_with, restarted_steps, saved_drill, send, send_with }
 import ../rules/card { Card }
 
 with test_tabs
@@ -128,8 +128,32 @@ test "charging the N rate is one slip where there's no break to claim" {
   expect tab.texts(css(".follow-up b")) == ["Used the N rate"]
   expect tab.texts(css(".working tr:has(.slipped) b")) == ["Rate the band"]
   expect tab.texts(css(".working .beside"))[5..] == List.filled(4, "$2,353.12")
+  expect restarted_steps(tab) == [:band] and saved_drill(tab).progress.owed == [:no_band]
+}
 
-  progress = saved_drill(tab).progress
-  expect Step.all.filter(step => progress.standing(step).slips > 0) == [:band]
-  expect progress.owed == [:no_band]
+test "the scale weight's band is one slip of a pair, though it makes a break look cheaper" {
+  // Its bulk counts as 400 kg, which she charges at the $4.45 of its 290 kg on the scale.
+  tab = open_with([lot(1, (200, 120, 100), 290_000)])
+  send(tab, "400", "1780.00")
+  expect tab.texts(css(".verdict .figure")) == ["400.0 kg", "$1,825.20"]
+  expect tab.texts(css(".slip h4, .others"))
+    == ["Left off the fuel", "Chose the band by scale weight"]
+  expect saved_drill(tab).progress.owed == [:no_fuel, :band_by_scale]
+  expect restarted_steps(tab) == [:band, :fuel]
+}
+
+test "a slip that isn't listed can be taken for one that is, in a step that she got right" {
+  card = Card {
+    ..sample_card,
+    divisor: :express,
+    rates: [705, 613, 508, 441, 388],
+    fuel_percent: 16,
+  }
+
+  // She takes a pound as 0.45 kg, and rightly rounds 74.7 kg up.
+  tab = open_with([imperial_lot(1, (36, 28, 20), 166)], card)
+  send(tab, "75", "533.31")
+  expect tab.texts(css(".verdict .figure")) == ["75.5 kg", "$536.87"]
+  expect tab.texts(css(".slip h4, .others")) == ["Rounded down"]
+  expect restarted_steps(tab) == [:rounding]
 }

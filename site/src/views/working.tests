@@ -7,7 +7,7 @@ import ../rules/samples {
 }
 import ../rules/steps { Slip }
 import ../rules/units { dollars, kg }
-import ../trainee { open_with, send, send_with }
+import ../trainee { open_with, restarted_steps, send, send_with }
 
 with test_tabs
 
@@ -80,6 +80,24 @@ test "an unrounded weight is followed down to her price, by the digits that she 
   expect tab.texts(css(".slip h4, .others, .doubt")) == ["Left the weight unrounded"]
   expect beside(tab)[4..] == ["21.33 kg", "$115.40", "$115.40", "$115.40", "$137.33"]
   expect tab.texts(css(".slipped")) == ["21.33 kg"]
+}
+
+test "a converted weight is shown in full, though she priced two places and wrote one" {
+  tab = open_with(imperial())
+  send(tab, "65.2", "409.52")
+  expect tab.texts(css(".verdict .figure")) == ["65.5 kg", "$411.54"]
+  expect tab.texts(css(".slip h4, .others")) == ["Left the weight unrounded"]
+  expect beside(tab)[4..] == ["65.178 kg", "$350.02", "$350.02", "$350.02", "$409.52"]
+  expect restarted_steps(tab) == [:rounding]
+}
+
+test "the right price beside an unrounded weight has just its weight traced" {
+  tab = open_with(bulky())
+  send(tab, "61.25", "386.40")
+  expect tab.texts(css(".stamp, .verdict h3, .slip h4, .others"))
+    == ["Wrong weight", "Your weight fits this", "Left the weight unrounded"]
+  expect beside(tab)[5..] == List.filled(4, "Not traced")
+  expect restarted_steps(tab) == [:rounding]
 }
 
 test "the working follows the card that's on the desk" {
