@@ -3,7 +3,8 @@
 import json { Json }
 import random { Rng }
 import ./card { Band, Card, Increment, Rate, band_of }
-import ./diagnosis { Finding, diagnose }
+import ./diagnosis { diagnose }
+import ./finding { Finding }
 import ./marking { Answer }
 import ./packing
 import ./pricing { card_price, quote }

@@ -1,5 +1,6 @@
 // Finds the slip behind a wrong answer, by reworking the quote until it comes out the same.
 import ./card { Card, Increment, band_of }
+import ./finding { Finding, Reworking }
 import ./habits { is_charged_in_wrong_band, is_left_unrounded, is_price_to_places }
 import ./marking { Answer }
 import ./meanings { is_priced_with }
@@ -7,7 +8,7 @@ import ./pricing { Pricing, Quote, Rating, Weighing, quote }
 import ./rework { reprice, rework, totals_by_the_card }
 import ./shipment { Lot, is_metric }
 import ./skipping { nothing_to_convert, skipping_weighing }
-import ./steps { Slip, Step }
+import ./steps { Slip }
 import ./units { Weight, divide_to_nearest, gram, kilogram }
 
 part diagnosis_proofs
@@ -17,82 +18,6 @@ const milligrams = 1_000_000
 
 // What each of a weight's first six decimal places is worth, in milligrams.
 const places = [100_000, 10_000, 1000, 100, 10, 1]
-
-pub data Reworking { slips: List<Slip>, quote: Quote }
-
-pub fn Reworking.title(self) -> Text { @slips.map(slip => slip.title).join(" + ") }
-
-// A list of reworkings has the likeliest first, and is never empty.
-pub type Finding =
-  | right
-  | traced(List<Reworking>)  // These give both of the answer's figures.
-  | weight_traced(List<Reworking>)  // These give its weight, but not its price.
-  | in_weight  // The price is the right one, or else is right for the weight that was given.
-  | in_price  // The weight is right.
-  | untraced
-
-pub fn Finding.reworkings(self) -> [Reworking] {
-  claim if self is :traced(found) | :weight_traced(found) { result == found } else { result == [] }
-
-  match self {
-    :traced(found) | :weight_traced(found) => found
-    else => []
-  }
-}
-
-pub fn Finding.likeliest(self) -> List<Slip> {
-  claim result == (if @reworkings().first() is some(first) { first.slips } else { [] })
-
-  @reworkings().first()?.slips else []
-}
-
-// How many slips she must have made in this step, whichever of the reworkings is hers.
-pub fn Finding.sure_slips(self, step: Step) -> Size {
-  claim every it in @reworkings() { result <= it.slips.count(slip => slip.step == step) }
-  claim if @reworkings().is_empty() {
-    result == 0
-  } else {
-    any it in @reworkings() { result == it.slips.count(slip => slip.step == step) }
-  }
-
-  @reworkings().map(it => it.slips.count(slip => slip.step == step)).min() else 0
-}
-
-// The steps that keep their credits only because her figures can't tell which slip was hers.
-pub fn Finding.steps_in_doubt(self) -> List<Step> {
-  suspects = @suspects()
-  Step.all.filter(step => @sure_slips(step) == 0 and suspects.any(slip => slip.step == step))
-}
-
-// Every slip that she may have made, each once, starting with the likeliest.
-pub fn Finding.suspects(self) -> List<Slip> {
-  claim if self is :right { result.is_empty() }
-  claim every slip: Slip {
-    result.has(slip) == @reworkings().any(it => it.slips.has(slip))
-  }
-
-  claim @likeliest().is_empty() or result.first() == @likeliest().first()
-
-  named = @reworkings().flat_map(reworking => reworking.slips)
-  prove every slip: Slip {
-    named.has(slip) == @reworkings().any(it => it.slips.has(slip))
-  }
-
-  prove if not @likeliest().is_empty() { named.first() == @likeliest().first() } by {
-    spec all = @reworkings()
-    prove all[..1].flat_map(reworking => reworking.slips) == all[0].slips
-  }
-
-  var suspects = List<Slip>()
-  for position, slip in named {
-    invariant every other: Slip { suspects.has(other) == named[..position].has(other) }
-    invariant suspects.first() == named[..position].first()
-
-    if not suspects.has(slip) { suspects.push(slip) }
-  }
-
-  suspects
-}
 
 // An unrounded weight may be written with fewer digits than it has, as 92.3 is of 92.3333.
 spec fn is_cut_short(answer: Answer, reworked: Quote, slips: [Slip]) -> Bool {

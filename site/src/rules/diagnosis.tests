@@ -2,6 +2,7 @@ import ./builder { Job, build }
 import ./samples {
   answer, bulky, dense, imperial, in_pounds, lot, near_break, sample_card, small, unrounded_answers,
 }
+import ./steps { Step }
 
 fn traced(lots: [Lot], grams: Int, cents: Int) -> List<List<Slip>> {
   :traced(found) = diagnose(sample_card, lots, answer(grams, cents)) else return []

@@ -2,7 +2,8 @@
 import json { Json }
 import random { Rng }
 import ./builder { Job, Level }
-import ./diagnosis { Finding, diagnose }
+import ./diagnosis { diagnose }
+import ./finding { Finding }
 import ./habits { is_charged_in_wrong_band, is_left_unrounded }
 import ./marking { Answer, credited_steps }
 import ./pricing

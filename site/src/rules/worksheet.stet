@@ -1,7 +1,7 @@
 // Writes a quote out a step at a time.
 import ./builder { Job }
 import ./card { Card }
-import ./diagnosis { Finding }
+import ./finding { Finding }
 import ./marking { Answer }
 import ./pricing { Pricing, Quote, Rating, quote }
 import ./rework { rework }
