@@ -1,11 +1,16 @@
 // Finds the slip behind a wrong answer, by reworking the quote until it comes out the same.
 import ./card { Card, Increment, band_of }
+import ./diagnosis_specs {
+  could_explain, could_explain_unrounded, gives_both_figures, gives_weight,
+  is_charged_in_wrong_band, is_habit, is_in_full_or_shortened, is_left_unrounded, is_listed,
+  is_price_fair, is_price_of_any_digits, is_price_to_places, is_same_but_for_digits,
+  is_weight_unexplained, price_of,
+}
 import ./finding { Finding, Reworking }
-import ./habits { is_charged_in_wrong_band, is_left_unrounded, is_price_to_places }
 import ./marking { Answer }
 import ./meanings { is_priced_with }
 import ./pricing { Pricing, Quote, Rating, Weighing, quote }
-import ./rework { reprice, rework, totals_by_the_card }
+import ./rework { is_idle_pair, reprice, rework, totals_by_the_card }
 import ./shipment { Lot, is_metric }
 import ./skipping { nothing_to_convert, skipping_weighing }
 import ./steps { Slip }
@@ -18,63 +23,6 @@ const milligrams = 1_000_000
 
 // What each of a weight's first six decimal places is worth, in milligrams.
 const places = [100_000, 10_000, 1000, 100, 10, 1]
-
-// An unrounded weight may be written with fewer digits than it has, as 92.3 is of 92.3333.
-spec fn is_cut_short(answer: Answer, reworked: Quote, slips: [Slip]) -> Bool {
-  slips.has(:no_rounding)
-    and (answer.weight - reworked.weighing.chargeable).abs() < 3000
-    and answer.weight % 15_000 != 0
-    and reworked.weighing.chargeable % 15_000 != 0
-}
-
-// Whether a working comes to both of her figures, and is `reworked` but for the digits priced.
-spec fn is_hers(card: Card, slips: [Slip], reworked: Quote, answer: Answer, worked: Quote) -> Bool {
-  if answer.matches(reworked) { return worked == reworked }
-
-  is_as_written = worked.weighing == Weighing { ..reworked.weighing, chargeable: answer.weight }
-    and is_priced_with(card, worked.weighing, slips, worked.pricing)
-  is_to_places = slips == [:no_rounding]
-    and worked.weighing == reworked.weighing
-    and is_price_to_places(card, reworked.weighing.chargeable, worked.pricing.total)
-  is_cut_short(answer, reworked, slips)
-    and worked.pricing.total == answer.price
-    and (worked == reworked or is_as_written or is_to_places)
-}
-
-// Whether a reworking is what its slips give, and comes to both of her figures. One in the wrong
-// band may also leave a break unclaimed, if the right quote claims none.
-spec fn gives_answer(card: Card, lots: [Lot], answer: Answer, it: Reworking) -> Bool {
-  reworked = rework(card, lots, it.slips)
-  if is_hers(card, it.slips, reworked, answer, it.quote) { return true }
-
-  (right, hers, both) = (quote(card, lots).pricing, reworked.pricing, it.slips + [:no_break])
-  it.slips.size <= 2
-    and right.billed == right.own
-    and hers.billed != hers.own
-    and hers.own.band != band_of(hers.own.weight)
-    and is_hers(card, both, rework(card, lots, both), answer, it.quote)
-}
-
-spec fn gives_weight(card: Card, lots: [Lot], answer: Answer, it: Reworking) -> Bool {
-  it.quote == rework(card, lots, it.slips)
-    and (it.quote.weighing.chargeable == answer.weight or is_cut_short(answer, it.quote, it.slips))
-}
-
-// A weight that's on a half kilogram may also have been rounded to that.
-spec fn is_for_unrounded(slip: Slip, answer: Answer) -> Bool {
-  slip == :no_rounding or (slip == :other_increment and answer.weight % 15_000 == 0)
-}
-
-spec fn is_weight_unexplained(card: Card, lots: [Lot], answer: Answer) -> Bool {
-  not answer.has_weight_of(quote(card, lots)) and every slip: Slip {
-    rework(card, lots, [slip]).weighing.chargeable != answer.weight
-  }
-}
-
-spec fn is_price_fair(card: Card, lots: [Lot], answer: Answer) -> Bool {
-  answer.price == quote(card, lots).pricing.total
-    or answer.price == pricing.price(card, answer.weight).total
-}
 
 pub fn diagnose(card: Card, lots: [Lot], answer: Answer) -> Finding {
   claim (result is :right) == answer.matches(quote(card, lots))
@@ -94,8 +42,9 @@ pub fn diagnose(card: Card, lots: [Lot], answer: Answer) -> Finding {
 
   // An unrounded weight is named, and nothing else is, whichever of its digits she priced.
   claim if result is not :right and is_left_unrounded(card, quote(card, lots), answer) {
-    not result.reworkings().is_empty()
-      and every it in result.reworkings() { it.slips is [slip] and is_for_unrounded(slip, answer) }
+    not result.reworkings().is_empty() and every it in result.reworkings() {
+      it.slips is [slip] and could_explain_unrounded(slip, answer)
+    }
   }
 
   // A working that's shown as hers comes to the price that she gave.
@@ -130,7 +79,7 @@ pub fn diagnose(card: Card, lots: [Lot], answer: Answer) -> Finding {
   claim match result {
     :right => true
     :traced(found) => not found.is_empty() and every it in found {
-      1 <= it.slips.size <= 2 and gives_answer(card, lots, answer, it)
+      1 <= it.slips.size <= 2 and gives_both_figures(card, lots, answer, it)
     }
     :weight_traced(found) => not found.is_empty()
       and every it in found { it.slips.size == 1 and gives_weight(card, lots, answer, it) }
@@ -182,7 +131,10 @@ pub fn diagnose(card: Card, lots: [Lot], answer: Answer) -> Finding {
 fn trace_one_slip(card: Card, lots: [Lot], right: Quote, answer: Answer) -> List<Reworking> {
   proved require quote(card, lots) returns _ and right == quote(card, lots)
 
-  claim every it in result { it.slips.size == 1 and gives_answer(card, lots, answer, it) }
+  claim every it in result {
+    it.slips.size == 1 and gives_both_figures(card, lots, answer, it)
+  }
+
   claim every slip: Slip {
     if answer.matches(rework(card, lots, [slip])) {
       not result.is_empty() and Int(result[0].slips[0]) <= Int(slip)
@@ -231,7 +183,10 @@ fn trace_one_slip(card: Card, lots: [Lot], right: Quote, answer: Answer) -> List
 fn trace_two_slips(card: Card, lots: [Lot], right: Quote, answer: Answer) -> List<Reworking> {
   proved require quote(card, lots) returns _ and right == quote(card, lots)
 
-  claim every it in result { it.slips.size == 2 and gives_answer(card, lots, answer, it) }
+  claim every it in result {
+    it.slips.size == 2 and gives_both_figures(card, lots, answer, it)
+  }
+
   claim every second: Slip {
     every first: Slip {
       if Int(first) < Int(second) { is_listed(card, lots, answer, [first, second], result) }
@@ -242,7 +197,10 @@ fn trace_two_slips(card: Card, lots: [Lot], right: Quote, answer: Answer) -> Lis
 
   var found = List<Reworking>()
   for position, later in Slip.all {
-    invariant every it in found { it.slips.size == 2 and gives_answer(card, lots, answer, it) }
+    invariant every it in found {
+      it.slips.size == 2 and gives_both_figures(card, lots, answer, it)
+    }
+
     invariant every second: Slip {
       every first: Slip {
         if Int(first) < Int(second) < position {
@@ -268,11 +226,6 @@ fn trace_two_slips(card: Card, lots: [Lot], right: Quote, answer: Answer) -> Lis
   found
 }
 
-// With nothing to convert, a slip in converting adds nothing to another, which was tried alone.
-fn is_idle_pair(lots: [Lot], slips: [Slip]) -> Bool {
-  slips is [first, second] and (first.step == :units or second.step == :units) and is_metric(lots)
-}
-
 // So an answer that an idle pair gives is traced, as one that a single slip gives.
 pub proof fn idle_pairs_are_single(card: Card, lots: [Lot], first: Slip, second: Slip) {
   require is_idle_pair(lots, [first, second])
@@ -283,32 +236,22 @@ pub proof fn idle_pairs_are_single(card: Card, lots: [Lot], first: Slip, second:
   nothing_to_convert(card, lots, [first, second], [other])
 }
 
-// Whether these slips are among those found, if they give the answer and aren't an idle pair.
-spec fn is_listed(
-  card: Card,
-  lots: [Lot],
-  answer: Answer,
-  slips: [Slip],
-  found: [Reworking],
-) -> Bool {
-  if not is_idle_pair(lots, slips) and answer.matches(rework(card, lots, slips)) {
-    found.any(it => it.slips == slips)
-  }
-}
-
 // Finds her working, if these slips give both of her figures.
 fn reproduce(card: Card, lots: [Lot], right: Quote, slips: [Slip], answer: Answer) -> Reworking? {
   proved require quote(card, lots) returns _ and right == quote(card, lots) and 1 <= slips.size <= 2
 
   claim if answer.matches(rework(card, lots, slips)) { result is not none }
   claim if slips is [slip] and is_habit(card, right, slip, answer) { result is not none }
-  claim if result is some(it) { it.slips == slips and gives_answer(card, lots, answer, it) }
+  claim if result is some(it) {
+    it.slips == slips and gives_both_figures(card, lots, answer, it)
+  }
+
   claim if result is not none and slips is [slip] and not answer.matches(right) {
     could_explain(card, lots, slip, answer)
   }
 
   reworked = rework(card, lots, slips)
-  proof if slips == [:no_rounding] { left_unrounded(card, lots, slips, answer) }
+  proof if slips == [:no_rounding] { left_unrounded(card, lots, slips) }
   proof if slips is [:no_band | :band_by_scale] { charged_as_rated(card, lots, slips, answer) }
   proof if not slips.has(:no_rounding) { is_rounded(card, lots, slips) }
   if fit(card, slips, reworked, answer) is some(hers) { return Reworking { slips, quote: hers } }
@@ -333,8 +276,12 @@ fn claims_false_break(right: Pricing, slips: [Slip], reworked: Pricing) -> Bool 
 // Fits her answer to `reworked`, which is what these slips give.
 fn fit(card: Card, slips: [Slip], reworked: Quote, answer: Answer) -> Quote? {
   claim if answer.matches(reworked) { result is not none }
-  claim if result is some(hers) { is_hers(card, slips, reworked, answer, hers) }
-  claim if slips == [:no_rounding] and is_priced_short(card, reworked, answer) {
+  claim if result is some(hers) { is_same_but_for_digits(card, slips, reworked, answer, hers) }
+  spec exact = reworked.weighing.chargeable
+  claim if slips == [:no_rounding]
+      and reworked.pricing.total == price_of(card, exact, 30_000)
+      and is_in_full_or_shortened(exact, answer.weight)
+      and is_price_of_any_digits(card, exact, answer) {
     result is not none
   }
 
@@ -377,7 +324,7 @@ fn price_to_places(card: Card, weight: Weight, total: Int) -> Pricing? {
 
 // Five or six places are finer than a Weight, and can still tip half a cent.
 fn price_milligrams(card: Card, fine: Size) -> Pricing {
-  claim result.total == habits.price_of(card, fine, 1_000_000)
+  claim result.total == price_of(card, fine, 1_000_000)
 
   weight = fine * kilogram / milligrams
   band = band_of(weight)
@@ -386,7 +333,7 @@ fn price_milligrams(card: Card, fine: Size) -> Pricing {
 }
 
 fn has_unrounded_weight(card: Card, lots: [Lot], answer: Answer) -> Bool {
-  claim result == habits.is_written(quote(card, lots).weighing.greater, answer)
+  claim result == is_in_full_or_shortened(quote(card, lots).weighing.greater, answer.weight)
 
   proof skipping_weighing(card, lots, :rounding)
   reproduce_weight(card, lots, :no_rounding, answer) is not none
@@ -398,7 +345,10 @@ fn trace_weight(card: Card, lots: [Lot], answer: Answer) -> List<Reworking> {
     every it in result { could_explain(card, lots, it.slips[0], answer) }
   }
 
-  claim if habits.is_written(quote(card, lots).weighing.greater, answer) { not result.is_empty() }
+  claim if is_in_full_or_shortened(quote(card, lots).weighing.greater, answer.weight) {
+    not result.is_empty()
+  }
+
   claim every slip: Slip {
     if rework(card, lots, [slip]).weighing.chargeable == answer.weight { not result.is_empty() }
   }
@@ -410,7 +360,14 @@ fn trace_weight(card: Card, lots: [Lot], answer: Answer) -> List<Reworking> {
 fn reproduce_weight(card: Card, lots: [Lot], slip: Slip, answer: Answer) -> Reworking? {
   claim if result is some(it) { it.slips == [slip] and gives_weight(card, lots, answer, it) }
   claim if answer.weight == rework(card, lots, [slip]).weighing.chargeable { result is not none }
-  claim if is_cut_short(answer, rework(card, lots, [slip]), [slip]) { result is not none }
+  claim if slip == :no_rounding
+      and diagnosis_specs.is_shortened(
+        rework(card, lots, [slip]).weighing.chargeable,
+        answer.weight,
+      ) {
+    result is not none
+  }
+
   claim if result is not none and not answer.has_weight_of(quote(card, lots)) {
     could_explain(card, lots, slip, answer)
   }
@@ -427,7 +384,9 @@ fn reproduce_weight(card: Card, lots: [Lot], slip: Slip, answer: Answer) -> Rewo
 // Whether the answer is an unrounded weight cut short, as 92.3 is of 92.3333. One that's on a half
 // kilogram was probably rounded, and one that was on a half kilogram already had no digits to cut.
 fn is_shortened(answer: Answer, reworked: Quote, slips: [Slip]) -> Bool {
-  claim result == is_cut_short(answer, reworked, slips)
+  claim result
+    == (slips.has(:no_rounding)
+      and diagnosis_specs.is_shortened(reworked.weighing.chargeable, answer.weight))
 
   slips.has(:no_rounding)
     and (answer.weight - reworked.weighing.chargeable).abs() < 100 * gram

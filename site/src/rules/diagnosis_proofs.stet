@@ -1,31 +1,5 @@
-// Shows that the answers in habits.stet are among those that the diagnosis tries.
+// Shows that the habits in diagnosis_specs.stet are among those that the diagnosis tries.
 part of diagnosis
-
-// Whether this is one of those answers for this slip, other than one that has the right price.
-spec fn is_habit(card: Card, right: Quote, slip: Slip, answer: Answer) -> Bool {
-  (band, exact) = (habits.scale_band(right), right.weighing.greater)
-  match slip {
-    :no_band => habits.is_charged_in(card, right, 0, answer)
-    :band_by_scale => band > 0 and habits.is_charged_in(card, right, band, answer)
-    :no_rounding => habits.is_written(exact, answer) and habits.is_priced(card, exact, answer)
-    else => false
-  }
-}
-
-// Whether she shortened this quote's weight, and priced any of the weights that she might have.
-spec fn is_priced_short(card: Card, unrounded: Quote, answer: Answer) -> Bool {
-  is_cut_short(answer, unrounded, [:no_rounding])
-    and (answer.price == unrounded.pricing.total
-      or answer.price == habits.price_of(card, answer.weight, 30_000)
-      or is_price_to_places(card, unrounded.weighing.chargeable, answer.price))
-}
-
-// Converting can't explain a metric message, and only rounding can explain a weight that's on none
-// of the card's increments.
-spec fn could_explain(card: Card, lots: [Lot], slip: Slip, answer: Answer) -> Bool {
-  (slip.step != :units or not is_metric(lots))
-    and (answer.weight % card.increment.weight == 0 or is_for_unrounded(slip, answer))
-}
 
 // A slip in the band changes only the rate, and leaving the break alone then bills that rating.
 proof fn charged_as_rated(card: Card, lots: [Lot], slips: [Slip], answer: Answer) {
@@ -33,7 +7,7 @@ proof fn charged_as_rated(card: Card, lots: [Lot], slips: [Slip], answer: Answer
 
   spec (right, worked) = (quote(card, lots), rework(card, lots, slips))
   spec (own, billed) = (worked.pricing.own, worked.pricing.billed)
-  spec band = if slips.has(:no_band) { 0 } else { habits.scale_band(right) }
+  spec band = if slips.has(:no_band) { 0 } else { diagnosis_specs.scale_band(right) }
   spec amount = (right.weighing.chargeable * card.rates[band] + 15_000) / 30_000
   claim if is_habit(card, right, slips[0], answer) and not answer.matches(worked) {
     slips.size == 1
@@ -51,19 +25,21 @@ proof fn charged_as_rated(card: Card, lots: [Lot], slips: [Slip], answer: Answer
   prove own.amount == amount
   prove if billed == own { worked.pricing.freight == max(amount, card.minimum) }
   prove if own.band == band_of(own.weight) { own == right.pricing.own }
-  prove if billed == own { worked.pricing.total == habits.total_for(card, amount) }
+  prove if billed == own {
+    worked.pricing.total == diagnosis_specs.total_for(card, amount)
+  }
+
   prove if slips.size == 2 { billed == own }
   prove if own == right.pricing.own == right.pricing.billed { billed == own }
 }
 
 // Reworking with the weight unrounded gives the greater weight, at the card's price.
-proof fn left_unrounded(card: Card, lots: [Lot], slips: [Slip], answer: Answer) {
+proof fn left_unrounded(card: Card, lots: [Lot], slips: [Slip]) {
   require slips == [:no_rounding]
 
   spec (right, worked) = (quote(card, lots), rework(card, lots, slips))
-  claim if is_habit(card, right, slips[0], answer) {
-    answer.matches(worked) or is_priced_short(card, worked, answer)
-  }
+  claim worked.weighing.chargeable == right.weighing.greater
+  claim worked.pricing.total == price_of(card, right.weighing.greater, 30_000)
 
   totals_by_the_card(lots, slips)
   prove worked.weighing.actual == right.weighing.actual
@@ -75,7 +51,7 @@ proof fn left_unrounded(card: Card, lots: [Lot], slips: [Slip], answer: Answer) 
 // Leaving the weight unrounded changes nothing in how it's priced.
 proof fn priced_by_the_card(card: Card, weighing: Weighing, slips: [Slip], priced: Pricing) {
   require slips == [:no_rounding] and is_priced_with(card, weighing, slips, priced)
-  claim priced.total == habits.price_of(card, weighing.chargeable, 30_000)
+  claim priced.total == price_of(card, weighing.chargeable, 30_000)
 }
 
 // A wrong answer that has the unrounded weight is on none of the card's increments.
@@ -86,7 +62,7 @@ proof fn off_the_increments(card: Card, lots: [Lot], answer: Answer) {
 
   claim answer.weight % card.increment.weight != 0 and not answer.has_weight_of(right)
 
-  prove right.pricing.total == habits.price_of(card, right.weighing.chargeable, 30_000)
+  prove right.pricing.total == price_of(card, right.weighing.chargeable, 30_000)
 }
 
 // Every other slip's weight is on one, or at least on a half kilogram.

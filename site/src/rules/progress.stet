@@ -3,8 +3,8 @@ import json { Json }
 import random { Rng }
 import ./builder { Job, Level }
 import ./diagnosis { diagnose }
+import ./diagnosis_specs { is_charged_in_wrong_band, is_left_unrounded }
 import ./finding { Finding }
-import ./habits { is_charged_in_wrong_band, is_left_unrounded }
 import ./marking { Answer, credited_steps }
 import ./pricing
 import ./rework { changes_price, rework }

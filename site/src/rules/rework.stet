@@ -65,6 +65,11 @@ pub fn changes_price(card: Card, lots: [Lot], slip: Slip) -> Bool {
   rework(card, lots, [slip]).pricing.total != pricing.quote(card, lots).pricing.total
 }
 
+// With nothing to convert, a slip in converting adds nothing to another.
+pub fn is_idle_pair(lots: [Lot], slips: [Slip]) -> Bool {
+  slips is [first, second] and (first.step == :units or second.step == :units) and is_metric(lots)
+}
+
 fn reweigh(card: Card, lots: [Lot], slips: [Slip]) -> Weighing {
   claim is_weighed_with(card, lots, slips, result)
 
