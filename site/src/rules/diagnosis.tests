@@ -1,4 +1,5 @@
 import ./builder { Job, build }
+import ./finding { Digits }
 import ./samples {
   answer, bulky, dense, imperial, in_pounds, lot, near_break, sample_card, small, unrounded_answers,
 }
@@ -101,6 +102,21 @@ test "the N rate on the whole weight is one slip, which pairs with another" {
 test "the N rate with a break to claim is two slips, and leaves no room for a third" {
   expect traced(near_break(), 88_500, 674_08) == [[:no_break, :no_band]]
   expect diagnose(sample_card, near_break(), answer(88_500, 576_14)) is :in_price
+}
+
+test "a reworking says where its quote isn't just what its slips give" {
+  // Its bulk counts as 58.3333 kg. 58.33 kg is $313.23, and 58.3 kg is $313.07.
+  (thirds, dense_75) = ([lot(1, (100, 70, 50), 40_000)], [lot(1, (10, 10, 10), 75_000)])
+  (lots, given, digits, leaves_false_break) = each(
+    (thirds, answer(58_300, 366_50), Digits.in_full, false),
+    (thirds, answer(58_300, 366_29), Digits.as_written, false),
+    (thirds, answer(58_300, 366_48), Digits.to_places, false),
+    (dense_75, answer(75_000, 571_25), Digits.in_full, true),
+  )
+  [found] = diagnose(sample_card, lots, given).reworkings() else panic("just one fits")
+  expect (found.digits, found.leaves_false_break) == (digits, leaves_false_break)
+  expect (found.quote == rework(sample_card, lots, found.slips))
+    == (digits == :in_full and not leaves_false_break)
 }
 
 test "an unrounded weight is the only slip that's named, whichever digits she writes and prices" {

@@ -1,4 +1,4 @@
-// What the claims about tracing an answer say. This restates the diagnosis and the pricing on
+// What the claims about tracing an answer say. This restates fitting.stet and the pricing on
 // purpose, so that a mistake in one can't hide in the other. Don't merge it with them.
 import ./card { Card, band_of }
 import ./finding { Reworking }
@@ -69,53 +69,52 @@ pub spec fn is_price_of_any_digits(card: Card, exact: Int, answer: Answer) -> Bo
 pub spec fn is_price_to_places(card: Card, exact: Int, total: Int) -> Bool {
   opaque
 
-  any place in [100_000, 10_000, 1000, 100, 10, 1] { is_price_to(card, exact, place, total) }
-}
-
-// `place` is what the last digit that she keeps is worth, in milligrams.
-spec fn is_price_to(card: Card, weight: Int, place: Int, total: Int) -> Bool {
-  require place > 0
-
-  (exact, unit) = (weight * 1_000_000, 30_000 * place)
-  total == price_of(card, exact / unit * place, 1_000_000)
-    or total == price_of(card, (exact + unit / 2) / unit * place, 1_000_000)
+  any parts in [10, 100, 1000, 10_000, 100_000, 1_000_000] {
+    total == price_of(card, exact * parts / 30_000, parts)
+      or total == price_of(card, (exact * parts + 15_000) / 30_000, parts)
+  }
 }
 
 // These say what each kind of finding means.
 
-// Whether a reworking is what its slips give, and comes to both of her figures. One in the wrong
-// band may also leave a break unclaimed, if the right quote claims none.
+// Whether a reworking comes to both of her figures, in the way that its fields say. It may leave a
+// break unclaimed only if it's in the wrong band, and the right quote claims none.
 pub spec fn gives_both_figures(card: Card, lots: [Lot], answer: Answer, it: Reworking) -> Bool {
   reworked = rework(card, lots, it.slips)
-  if is_same_but_for_digits(card, it.slips, reworked, answer, it.quote) { return true }
+  if not it.leaves_false_break { return is_her_working(card, it.slips, reworked, answer, it) }
 
   (right, hers, both) = (quote(card, lots).pricing, reworked.pricing, it.slips + [:no_break])
   it.slips.size <= 2
     and right.billed == right.own
     and hers.billed != hers.own
     and hers.own.band != band_of(hers.own.weight)
-    and is_same_but_for_digits(card, both, rework(card, lots, both), answer, it.quote)
+    and is_her_working(card, both, rework(card, lots, both), answer, it)
 }
 
-// Whether a working comes to both of her figures, and is `reworked` but for the digits priced.
-pub spec fn is_same_but_for_digits(
+// Whether its quote comes to both of her figures, and is `reworked` but for the digits priced.
+pub spec fn is_her_working(
   card: Card,
   slips: [Slip],
   reworked: Quote,
   answer: Answer,
-  worked: Quote,
+  it: Reworking,
 ) -> Bool {
-  if answer.matches(reworked) { return worked == reworked }
+  (hers, exact) = (it.quote, reworked.weighing.chargeable)
+  if answer.matches(reworked) { return hers == reworked and it.digits == :in_full }
 
-  is_as_written = worked.weighing == Weighing { ..reworked.weighing, chargeable: answer.weight }
-    and is_priced_with(card, worked.weighing, slips, worked.pricing)
-  is_to_places = slips == [:no_rounding]
-    and worked.weighing == reworked.weighing
-    and is_price_to_places(card, reworked.weighing.chargeable, worked.pricing.total)
+  is_as_it_says = match it.digits {
+    :in_full => hers == reworked
+    :as_written => hers.weighing == Weighing { ..reworked.weighing, chargeable: answer.weight }
+      and is_priced_with(card, hers.weighing, slips, hers.pricing)
+    :to_places => slips == [:no_rounding]
+      and hers.weighing == reworked.weighing
+      and is_price_to_places(card, exact, hers.pricing.total)
+  }
+
   slips.has(:no_rounding)
-    and is_shortened(reworked.weighing.chargeable, answer.weight)
-    and worked.pricing.total == answer.price
-    and (worked == reworked or is_as_written or is_to_places)
+    and is_shortened(exact, answer.weight)
+    and hers.pricing.total == answer.price
+    and is_as_it_says
 }
 
 // Whether a reworking is just what its slips give, and comes to her weight.

@@ -2,7 +2,20 @@
 import ./pricing { Quote }
 import ./steps { Slip, Step }
 
-pub data Reworking { slips: List<Slip>, quote: Quote }
+// Which digits of an unrounded weight she priced: all that her calculator showed, just those that
+// she wrote down, or some other number of places. They're tried in this order.
+pub type Digits = in_full | as_written | to_places
+
+// The slips that she's told of, and her working. That's just what those slips give, unless one of
+// the last two fields says otherwise.
+pub data Reworking {
+  slips: List<Slip>,
+  quote: Quote,
+  digits: Digits = :in_full,
+
+  // The slips would claim a break, but only as they have the wrong band, and she didn't claim it.
+  leaves_false_break: Bool = false,
+}
 
 pub fn Reworking.title(self) -> Text { @slips.map(slip => slip.title).join(" + ") }
 

@@ -1,5 +1,5 @@
-// Shows that the habits in diagnosis_specs.stet are among those that the diagnosis tries.
-part of diagnosis
+// Shows that the habits in diagnosis_specs.stet are among the answers that are fitted.
+part of fitting
 
 // A slip in the band changes only the rate, and leaving the break alone then bills that rating.
 proof fn charged_as_rated(card: Card, lots: [Lot], slips: [Slip], answer: Answer) {
@@ -55,7 +55,7 @@ proof fn priced_by_the_card(card: Card, weighing: Weighing, slips: [Slip], price
 }
 
 // A wrong answer that has the unrounded weight is on none of the card's increments.
-proof fn off_the_increments(card: Card, lots: [Lot], answer: Answer) {
+pub proof fn off_the_increments(card: Card, lots: [Lot], answer: Answer) {
   spec right = quote(card, lots)
 
   require is_left_unrounded(card, right, answer) and not answer.matches(right)
