@@ -1,6 +1,7 @@
 import test_tabs { BrowserTab, css, open_tab, role, wait }
-import ./rules/builder { Job, build }
+import ./rules/builder { build }
 import ./rules/card { Card }
+import ./rules/job { Job }
 import ./rules/lessons { Lesson }
 import ./rules/pricing { quote }
 import ./rules/samples { bulky, imperial, in_pounds, mixed, near_break, sample_card, small }

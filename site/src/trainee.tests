@@ -1,9 +1,9 @@
 // Helpers for page tests.
 import json
 import test_tabs { BrowserTab, open_blank_tab, wait }
-import ./rules/builder { Job }
 import ./rules/card { Card }
 import ./rules/drill { Drill, starting_with }
+import ./rules/job { Job }
 import ./rules/rework { rework }
 import ./rules/samples { sample_card }
 import ./rules/shipment { Shipment }

@@ -1,5 +1,6 @@
-import ./builder { Job, build }
+import ./builder { build }
 import ./diagnosis { diagnose }
+import ./job { Job }
 import ./marking { Answer }
 import ./rework { changes_price, rework }
 import ./samples {

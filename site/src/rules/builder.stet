@@ -1,10 +1,10 @@
 // Builds a card and a shipment on which one slip changes the price. Random code proposes them near
 // a point where one rule takes over from another, and a small check decides.
-import json { Json }
 import random { Rng }
 import ./card { Band, Card, Increment, Rate, band_of }
 import ./diagnosis { diagnose }
 import ./finding { Finding }
+import ./job { Job }
 import ./marking { Answer }
 import ./packing
 import ./pricing { card_price, quote }
@@ -12,9 +12,6 @@ import ./rework { changes_price, rework, totals_by_the_card }
 import ./shipment { Shipment, is_metric }
 import ./steps { Slip }
 import ./units { Weight, gram, kilogram }
-
-pub data Job { card: Card, lots: Shipment }
-pub Job is Json
 
 // A gentle job is metric, and has one lot and no fuel, unless its slip needs more. A card that's
 // kept keeps its fuel.

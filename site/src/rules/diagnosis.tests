@@ -1,5 +1,6 @@
-import ./builder { Job, build }
+import ./builder { build }
 import ./finding { Digits }
+import ./job { Job }
 import ./samples {
   answer, bulky, dense, imperial, in_pounds, lot, near_break, sample_card, small, unrounded_answers,
 }

@@ -30,8 +30,8 @@ pub spec fn is_habit(card: Card, right: Quote, slip: Slip, answer: Answer) -> Bo
   match slip {
     :no_band => is_charged_in(card, right, 0, answer)
     :band_by_scale => band > 0 and is_charged_in(card, right, band, answer)
-    :no_rounding => is_in_full_or_shortened(exact, answer.weight)
-      and is_price_of_any_digits(card, exact, answer)
+    :no_rounding =>
+      is_in_full_or_shortened(exact, answer.weight) and is_price_of_any_digits(card, exact, answer)
     else => false
   }
 }

@@ -30,7 +30,10 @@ pub fn fit_both_figures(
 
   claim if answer.matches(rework(card, lots, slips)) { result is not none }
   claim if slips is [slip] and is_habit(card, right, slip, answer) { result is not none }
-  claim if result is some(it) { it.slips == slips and gives_both_figures(card, lots, answer, it) }
+  claim if result is some(it) {
+    it.slips == slips and gives_both_figures(card, lots, answer, it)
+  }
+
   claim if result is not none and slips is [slip] and not answer.matches(right) {
     could_explain(card, lots, slip, answer)
   }
@@ -95,8 +98,8 @@ pub fn fit_weight_alone(card: Card, lots: [Lot], slip: Slip, answer: Answer) -> 
 
   reworked = rework(card, lots, [slip])
   proof if slip != :no_rounding { is_rounded(card, lots, [slip]) }
-  is_hers = answer.weight == reworked.weighing.chargeable
-    or has_shortened_weight(answer, [slip], reworked)
+  is_hers =
+    answer.weight == reworked.weighing.chargeable or has_shortened_weight(answer, [slip], reworked)
   if is_hers { Reworking { slips: [slip], quote: reworked } } else { none }
 }
 

@@ -1,7 +1,7 @@
 // Writes a quote out a step at a time.
-import ./builder { Job }
 import ./card { Card }
 import ./finding { Finding }
+import ./job { Job }
 import ./marking { Answer }
 import ./pricing { Pricing, Quote, Rating, quote }
 import ./rework { rework }

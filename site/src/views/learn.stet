@@ -1,6 +1,6 @@
 // The screen that teaches the rules, on a shipment that she can resize. Nothing here is marked.
-import ../rules/builder { Job }
 import ../rules/curve { points_around }
+import ../rules/job { Job }
 import ../rules/lessons { Lesson, lesson_card, summary }
 import ../rules/pricing { quote }
 import ../rules/shipment { Lot, Side, SideUnit }

@@ -1,9 +1,9 @@
 import icons { Icon }
 import ../rules/advice { explain }
-import ../rules/builder { Job }
 import ../rules/diagnosis { diagnose }
 import ../rules/drill { Case }
 import ../rules/finding { Reworking }
+import ../rules/job { Job }
 import ../rules/marking { Answer, credited_steps }
 import ../rules/pricing { Quote, quote }
 import ../rules/steps { Step }

@@ -1,6 +1,6 @@
 // Shows where a shipment falls on its card, and lets her try the weights around it.
-import ../rules/builder { Job }
 import ../rules/curve { Rule }
+import ../rules/job { Job }
 import ../rules/marking { Answer }
 import ../rules/pricing { quote }
 import ../rules/units { dollars, kg }

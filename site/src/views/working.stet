@@ -1,8 +1,8 @@
 import fields
 import extra/data_table
-import ../rules/builder { Job }
 import ../rules/diagnosis { diagnose }
 import ../rules/finding { Finding }
+import ../rules/job { Job }
 import ../rules/marking { Answer }
 import ../rules/pricing { quote }
 import ../rules/steps { Step }
