@@ -1,9 +1,9 @@
 // One trainee's run of shipments. This is all that the page saves.
 import json { Json }
 import random
-import ./builder { Level, Purpose, build, build_on }
+import ./builder { build, build_on }
 import ./diagnosis { diagnose }
-import ./job { Job }
+import ./job { Job, Level, Purpose }
 import ./marking { Answer }
 import ./progress { Progress, is_recorded }
 import ./rework { changes_price, rework }

@@ -1,11 +1,10 @@
 // What a trainee has shown that she can do, and what she should be asked next.
 import json { Json }
 import random { Rng }
-import ./builder { Level }
 import ./diagnosis { diagnose }
 import ./diagnosis_specs { is_charged_in_wrong_band, is_left_unrounded }
 import ./finding { Finding }
-import ./job { Job }
+import ./job { Job, Level }
 import ./marking { Answer, credited_steps }
 import ./pricing
 import ./rework { changes_price, rework }
