@@ -8,6 +8,7 @@ import ./judging { every_heavier_break_costs_more, suits }
 import ./marking { Answer }
 import ./pricing { quote }
 import ./proposals { propose }
+import ./recipes { recipe_for }
 import ./rework { changes_price, rework, totals_by_the_card }
 import ./shipment { Shipment, is_metric }
 import ./steps { Slip }
@@ -72,8 +73,8 @@ pub fn build_on(card: Card, aim: Slip, level: Level, seed: Int, purpose: Purpose
 // No shipment could show the slip on such a card, and a search would be slow to find that out.
 fn rules_out(card: Card, slip: Slip) -> Bool {
   has_half_cents = card.increment == :half_kg and card.rates.any(rate => rate % 2 == 1)
-  (slip.step == :fuel and card.fuel_percent == 0)
-    or (slip is :freight_chopped | :rounded_at_end and not has_half_cents)
+  recipe = recipe_for(slip)
+  (recipe.needs_fuel and card.fuel_percent == 0) or (recipe.needs_half_cents and not has_half_cents)
 }
 
 // Unless a card is kept, each proposal has one of its own.
@@ -84,8 +85,9 @@ fn search(kept: Card?, aim: Slip, level: Level, seed: Int, purpose: Purpose) -> 
   // This is settled first, or the shipments that suit more often would crowd out the others.
   var rng = random.new(seed)
   is_imperial = aim.step == :units or (level == :full and rng.below(3) == 0)
+  recipe = recipe_for(aim)
   for _ in 0..most_proposals {
-    job = propose(edit rng, kept, aim, level, is_imperial) else continue
+    job = propose(edit rng, kept, recipe, level, is_imperial) else continue
     if suits(job, aim, purpose) { return job }
   }
 

@@ -20,7 +20,8 @@ test "a job is found for every slip, and that slip is then caught" (seed: Int, l
 
 fn thousand_proposals(aim: Slip, level: Level, is_imperial: Bool) -> List<Job> {
   var rng = random.new(1)
-  List.filled_by(1000, _ => propose(edit rng, none, aim, level, is_imperial)).filter_map(job => job)
+  drawn = List.filled_by(1000, _ => propose(edit rng, none, recipe_for(aim), level, is_imperial))
+  drawn.filter_map(job => job)
 }
 
 test "every slip suits enough proposals that the search can't run out" {

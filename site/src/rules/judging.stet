@@ -5,6 +5,7 @@ import ./finding { Finding }
 import ./job { Job, Purpose }
 import ./marking { Answer }
 import ./pricing { Pricing, Weighing, card_price, quote }
+import ./recipes { recipe_for }
 import ./rework { changes_price, rework }
 import ./shipment { is_metric }
 import ./steps { Slip }
@@ -18,13 +19,9 @@ pub fn suits(job: Job, aim: Slip, purpose: Purpose) -> Bool {
   }
 }
 
-// These two slips apply a rule where it doesn't belong, so they show only on the side where leaving
-// the rule out would be harmless.
-fn is_overdone(slip: Slip) -> Bool { slip is :dearer_break | :flat_minimum }
-
 fn shows(job: Job, aim: Slip) -> Bool {
   changes_price(job.card, job.lots, aim)
-    and (is_overdone(aim) or changes_price(job.card, job.lots, aim.step.skipped()))
+    and (recipe_for(aim).is_overdone or changes_price(job.card, job.lots, aim.step.skipped()))
 }
 
 // What she would be told if she made the slip, with either weight that she might give.
@@ -36,7 +33,8 @@ fn findings(job: Job, aim: Slip) -> List<Finding> {
 }
 
 fn is_likeliest(job: Job, aim: Slip) -> Bool {
-  findings(job, aim).all(finding => finding.likeliest() == [stand_in(aim)])
+  named = recipe_for(aim).stand_in else aim
+  findings(job, aim).all(finding => finding.likeliest() == [named])
 }
 
 // Whether making the slip would restart its step. An unrounded weight also has to look unrounded
@@ -57,17 +55,6 @@ fn settles(job: Job, aim: Slip) -> Bool {
 fn opens_well(job: Job, aim: Slip) -> Bool {
   job.lots.all(lot => lot.count > 1)
     and findings(job, aim).all(finding => finding.suspects().size <= 2)
-}
-
-// These slips give a likelier slip's figures on every shipment. Each can at least be taken for one
-// in its own step.
-table stand_in(slip: Slip) -> Slip {
-  :pounds_as_kg       => :no_conversion
-  :one_volume         => :no_count
-  :one_weight         => :no_count
-  :fuel_under_minimum => :no_fuel
-  :rounded_at_end     => :fuel_chopped
-  else                => slip
 }
 
 // Whether there's just one right answer, and someone who works to one place would reach it.
