@@ -16,8 +16,8 @@ const gentle_cases = 3
 
 pub type Reply = waiting | quoted(Answer) | gave_up
 
-// A card is `replaced` if she asked to stay on the last one, but that couldn't test what she owed
-// or had chosen.
+// A card is `replaced` if she asked to stay on the last one, but that couldn't test the slip that
+// she owed, the step that she had chosen, or the last step that was left to sign off.
 pub type CardSource = drawn | kept(carrier: Text) | replaced
 
 // `seed` picks the customer, the wording of their message, and the carrier of a new card.
@@ -65,7 +65,7 @@ pub type Drill {
       @current == old @current or @current.number == old @current.number + 1
     }
   }
-  // A card that's marked as the same is the previous case's, in its carrier and in every figure.
+  // A card that's shown as "Same card" is the previous case's, in its carrier and every figure.
   claim every method {
     if @current.number != old @current.number and @current.is_on_same_card() {
       @current.job.card == old @current.job.card and @current.carrier() == old @current.carrier()
@@ -101,65 +101,17 @@ pub fn Drill.reply(edit self, seen: Case, reply: Reply) {
 pub fn Drill.advance(edit self, seed: Int) {
   claim identical(@progress, old @progress)
   claim @current.reply is :waiting
-  claim if old @current.reply is :waiting { identical(self, old self) }
-
-  // While a slip is owed, every new shipment is one on which the latest would change the price.
-  claim if old @current.reply is not :waiting and @progress.owed.first() is some(latest) {
-    changes_price(@current.job.card, @current.job.lots, latest)
-  }
-
-  // So would leaving its step out, unless the slip was to apply that step where it doesn't belong.
-  claim if old @current.reply is not :waiting and @progress.owed.first() is some(latest) {
-    latest is :dearer_break | :flat_minimum
-      or changes_price(@current.job.card, @current.job.lots, latest.step.skipped())
-  }
-
-  // Making that slip there leaves no doubt about its step, which therefore starts again.
-  claim if old @current.reply is not :waiting and @progress.owed.first() is some(latest) {
-    every answer: Answer {
-      if answer.matches(rework(@current.job.card, @current.job.lots, [latest])) {
-        diagnose(@current.job.card, @current.job.lots, answer).sure_slips(latest.step) > 0
-      }
-    }
-  }
-
-  // With nothing owed, it's one on which a slip in the step that she chose would.
-  claim if old @current.reply is not :waiting
-      and @progress.owed.is_empty()
-      and @focus is some(step) {
-    any slip: Slip {
-      slip.step == step and changes_price(@current.job.card, @current.job.lots, slip)
-    }
-  }
-
-  // The last step that's left to sign off is never passed over, whichever card she was on.
-  claim every last: Step {
-    is_left = every step: Step { @progress.is_signed_off(step) == (step != last) }
-    is_free = @progress.owed.is_empty() and @focus is none
-    if old @current.reply is not :waiting and @current.number > 3 and is_left and is_free {
-      any slip: Slip {
-        slip.step == last and changes_price(@current.job.card, @current.job.lots, slip)
-      }
-    }
-  }
-
-  // The first three are metric, unless she chose to convert units or has slipped in that.
-  claim if old @current.reply is not :waiting and @current.number <= 3 {
-    is_metric(@current.job.lots) or @focus == :units or @progress.owes(:units)
-  }
-
-  // The case that she leaves joins the logbook, which drops only its oldest, and only when full.
-  spec dropped = if old @past.size >= 200 { 1 } else { 0 }
-  claim if old @current.reply is not :waiting {
-    @current.number == old @current.number + 1 and @past == (old @past)[dropped..] + [old @current]
-  }
-
-  // If she asked to stay, the card is either kept or said to be replaced. If not, it's neither.
-  claim if old @current.reply is not :waiting {
-    @is_staying == (@current.card_source is not :drawn)
-  }
-
   claim @focus == old @focus and @is_staying == old @is_staying
+  claim if old @current.reply is :waiting {
+    identical(self, old self)
+  } else {
+    @has_logged_case_of(old self)
+      and @tests_owed_slip()
+      and @tests_chosen_step()
+      and @tests_last_step()
+      and @starts_metric()
+      and @heeds_staying()
+  }
 
   if @current.reply is :waiting { return }
 
@@ -167,6 +119,61 @@ pub fn Drill.advance(edit self, seed: Int) {
   @past.push(replace(edit @current, next))
   if @past.size > cases_kept { @past.remove(0) }
 }
+
+// The case that she leaves joins the logbook, which drops only its oldest, and only when full.
+spec fn Drill.has_logged_case_of(self, before: Drill) -> Bool {
+  dropped = if before.past.size >= 200 { 1 } else { 0 }
+  @current.number == before.current.number + 1
+    and @past == before.past[dropped..] + [before.current]
+}
+
+// While a slip is owed, every new shipment is one on which the latest would change the price.
+spec fn Drill.tests_owed_slip(self) -> Bool {
+  latest = @progress.owed.first() else return true
+  Job { card, lots } = @current.job
+
+  // So would leaving its step out, unless the slip was to apply that step where it doesn't belong.
+  needs_step =
+    latest is :dearer_break | :flat_minimum or changes_price(card, lots, latest.step.skipped())
+
+  // Making that slip there leaves no doubt about its step, which therefore starts again.
+  is_settled = every answer: Answer {
+    if answer.matches(rework(card, lots, [latest])) {
+      diagnose(card, lots, answer).sure_slips(latest.step) > 0
+    }
+  }
+
+  changes_price(card, lots, latest) and needs_step and is_settled
+}
+
+// With nothing owed, a new shipment tests the step that she chose.
+spec fn Drill.tests_chosen_step(self) -> Bool {
+  if @progress.owed.is_empty() and @focus is some(chosen) { tests_step(@current.job, chosen) }
+}
+
+// The last step that's left to sign off is never passed over, whichever card she was on.
+spec fn Drill.tests_last_step(self) -> Bool {
+  is_free = @progress.owed.is_empty() and @focus is none and @current.number > 3
+  every last: Step {
+    if is_free and @progress.has_only_left(last) { tests_step(@current.job, last) }
+  }
+}
+
+spec fn tests_step(job: Job, step: Step) -> Bool {
+  any slip: Slip {
+    slip.step == step and changes_price(job.card, job.lots, slip)
+  }
+}
+
+// The first three are metric, unless she chose to convert units or has slipped in that.
+spec fn Drill.starts_metric(self) -> Bool {
+  if @current.number <= 3 {
+    is_metric(@current.job.lots) or @focus == :units or @progress.owes(:units)
+  }
+}
+
+// If she asked to stay, the card is either kept or said to be replaced. If not, it's neither.
+spec fn Drill.heeds_staying(self) -> Bool { @is_staying == (@current.card_source is not :drawn) }
 
 fn Drill.next_case(self, seed: Int) -> Case {
   var rng = random.stream(seed, 1)

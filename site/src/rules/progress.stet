@@ -49,6 +49,11 @@ pub fn Progress.is_signed_off(self, step: Step) -> Bool {
   @standing(step).run >= credits_to_sign_off and not @owes(step)
 }
 
+// Whether this is the only step that's left to sign off.
+pub spec fn Progress.has_only_left(self, last: Step) -> Bool {
+  every step: Step { @is_signed_off(step) == (step != last) }
+}
+
 pub fn Progress.signed_off(self) -> Int {
   claim result == Step.all.count(step => @standing(step).run >= 3 and not @owes(step))
 
@@ -84,6 +89,14 @@ spec fn is_blamed(before: Progress, after: Progress, finding: Finding) -> Bool {
   }
 }
 
+// Whether every step but this one keeps its credits, and has no slip counted.
+spec fn costs_only(slipped: Step, before: Progress, after: Progress) -> Bool {
+  every step: Step {
+    (was, now) = (before.standing(step), after.standing(step))
+    if step != slipped { now.run >= was.run and now.slips == was.slips }
+  }
+}
+
 pub fn Progress.record(edit self, job: Job, answer: Answer) {
   claim is_recorded(old self, self, job, answer)
 
@@ -98,30 +111,15 @@ pub fn Progress.record(edit self, job: Job, answer: Answer) {
 
   // Someone who makes just one slip loses nothing in any other step.
   claim every made: Slip {
-    every step: Step {
-      if step != made.step and answer.matches(rework(job.card, job.lots, [made])) {
-        @standing(step).run >= old @standing(step).run
-          and @standing(step).slips == old @standing(step).slips
-      }
-    }
+    if answer.matches(rework(job.card, job.lots, [made])) { costs_only(made.step, old self, self) }
   }
 
   // Nor does someone who charges a wrong band's rate, where there's no break to claim.
   spec right = pricing.quote(job.card, job.lots)
-  claim every step: Step {
-    if step != :band and is_charged_in_wrong_band(job.card, right, answer) {
-      @standing(step).run >= old @standing(step).run
-        and @standing(step).slips == old @standing(step).slips
-    }
-  }
+  claim if is_charged_in_wrong_band(job.card, right, answer) { costs_only(:band, old self, self) }
 
   // Nor does someone who leaves the weight unrounded, whichever of its digits she prices.
-  claim every step: Step {
-    if step != :rounding and is_left_unrounded(job.card, right, answer) {
-      @standing(step).run >= old @standing(step).run
-        and @standing(step).slips == old @standing(step).slips
-    }
-  }
+  claim if is_left_unrounded(job.card, right, answer) { costs_only(:rounding, old self, self) }
 
   // A message in centimeters and kilograms never earns or costs a credit in converting units.
   claim if is_metric(job.lots) { @standing(:units) == old @standing(:units) }
@@ -129,9 +127,7 @@ pub fn Progress.record(edit self, job: Job, answer: Answer) {
   // A slip is put right only by a right answer, on a shipment where it would have changed the
   // price.
   claim every slip in old @owed {
-    @owed.has(slip)
-      or answer.matches(pricing.quote(job.card, job.lots))
-        and changes_price(job.card, job.lots, slip)
+    @owed.has(slip) or (answer.matches(right) and changes_price(job.card, job.lots, slip))
   }
 
   // The likeliest slip behind a wrong answer is the next to be tested.
@@ -198,8 +194,6 @@ fn Progress.blame(edit self, finding: Finding) {
 // Her figures can't say which of several slips was hers, so all of them are tested again.
 fn Progress.owe(edit self, suspects: [Slip]) {
   claim identical(@standings, old @standings)
-  claim every slip in old @owed { @owed.has(slip) }
-  claim suspects.is_empty() or @owed.first() == suspects.first()
   claim @owed == suspects + (old @owed).filter(slip => not suspects.has(slip))
 
   @owed = suspects + @owed.filter(slip => not suspects.has(slip))
@@ -218,8 +212,7 @@ pub fn Progress.next_aims(self, focus: Step?, level: Level, edit rng: Rng) -> Li
   }
 
   claim every last: Step {
-    is_left = every step: Step { @is_signed_off(step) == (step != last) }
-    if is_left and @owed.is_empty() and focus is none and level == :full {
+    if @has_only_left(last) and @owed.is_empty() and focus is none and level == :full {
       every aim in result { aim.step == last }
     }
   }
@@ -239,12 +232,12 @@ pub fn Progress.next_aims(self, focus: Step?, level: Level, edit rng: Rng) -> Li
   aims
 }
 
-// The weakest step comes first. Gentle shipments are metric, unless she asks otherwise.
+// The weakest step comes first, and the last one that's left to sign off comes alone. Gentle
+// shipments are metric, so they leave out converting.
 fn Progress.most_needed(self, level: Level, edit rng: Rng) -> List<Step> {
   claim every step in result { step != :units or level == :full }
   claim every last: Step {
-    is_left = every step: Step { @is_signed_off(step) == (step != last) }
-    if is_left and level == :full { result == [last] }
+    if @has_only_left(last) and level == :full { result == [last] }
   }
 
   var steps = Step.all.filter(step => step != :units or level == :full)
