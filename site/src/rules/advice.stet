@@ -1,6 +1,6 @@
 // Says what a slip was, with the figures of the quote in which it was made.
 import ./card { Card, band_of }
-import ./conversion { Conversion }
+import ./conversion_wording { Conversion, all_conversions, size_conversions, weight_conversions }
 import ./pricing { Quote, Rating, volumetric_weight }
 import ./rework { divisor_used }
 import ./shipment { Lot }
@@ -16,15 +16,15 @@ pub fn explain(slip: Slip, card: Card, lots: [Lot], hers: Quote) -> Text {
 
   match slip {
     :no_conversion => "The card is in centimeters and kilograms, so convert first: "
-      + "{listed(conversion.of_all(lots, [slip]))}."
-    :inches_as_cm => "An inch is 2.54\u{a0}cm, so {listed(conversion.of_sizes(lots, [slip]))}."
-    :pounds_as_kg => "A pound is 0.4536\u{a0}kg, so {listed(conversion.of_weights(lots, [slip]))}."
+      + "{listed(all_conversions(lots, [slip]))}."
+    :inches_as_cm => "An inch is 2.54\u{a0}cm, so {listed(size_conversions(lots, [slip]))}."
+    :pounds_as_kg => "A pound is 0.4536\u{a0}kg, so {listed(weight_conversions(lots, [slip]))}."
     :unrounded_sides => "Round each converted side to the nearest centimeter before you multiply: "
-      + "{corrected(conversion.of_sizes(lots, [slip]))}."
+      + "{corrected(size_conversions(lots, [slip]))}."
     :sides_rounded_up => "A converted side goes to the nearest centimeter, even when that's down: "
-      + "{corrected(conversion.of_sizes(lots, [slip]))}."
+      + "{corrected(size_conversions(lots, [slip]))}."
     :pounds_divided => "This card says that a pound is 0.4536\u{a0}kg, so "
-      + "{corrected(conversion.of_weights(lots, [slip]))}."
+      + "{corrected(weight_conversions(lots, [slip]))}."
     :no_count => "Every piece flies, so multiply by the number of pieces before anything else."
     :one_volume => "The dimensions are of one piece. Multiply its volume by the number of pieces."
     :one_weight =>

@@ -1,5 +1,6 @@
 // Writes a quote out a step at a time.
 import ./card { Card }
+import ./conversion_wording { all_conversions }
 import ./finding { Finding }
 import ./job { Job }
 import ./marking { Answer }
@@ -8,7 +9,6 @@ import ./rework { rework }
 import ./shipment { Dimensions, Lot, is_metric }
 import ./steps { Slip, Step }
 import ./units { Weight, dollars, kg }
-import ./conversion
 
 // Where a quote that has these slips stands once this step has been worked.
 pub fn figure(step: Step, lots: [Lot], slips: [Slip], worked: Quote) -> Text {
@@ -17,7 +17,7 @@ pub fn figure(step: Step, lots: [Lot], slips: [Slip], worked: Quote) -> Text {
     :units => if is_metric(lots) {
       "As written"
     } else {
-      compact(conversion.of_all(lots, slips).map(it => it.hers))
+      compact(all_conversions(lots, slips).map(it => it.hers))
     }
     :pieces => "{shown(weighing.actual, lots)}\n{weighing.volume.with_commas()} cm³"
     :bulk => if weighing.volumetric == 0 { "Left out" } else { shown(weighing.volumetric, lots) }
@@ -38,7 +38,7 @@ pub fn method(step: Step, job: Job) -> Text {
     :units => if is_metric(job.lots) {
       "There was nothing to convert"
     } else {
-      compact(conversion.of_all(job.lots, []).map(it => it.text()))
+      compact(all_conversions(job.lots, []).map(it => it.text()))
     }
     :pieces => "{job.lots.map(weight_sum).join(" + ")}\n{job.lots.map(volume_sum).join(" + ")}"
     :bulk => "{weighing.volume.with_commas()} ÷ {card.divisor.cm3_per_kg.with_commas()}"

@@ -28,7 +28,7 @@ pub view Desk() {
       </p>
     }
     <Message case={case}/>
-    <RateCard case={case} is_marked={case.is_on_same_card()}/>
+    <RateCard case={case} is_same_card={case.is_on_same_card()}/>
     <ReplyPanel key={case.seed} case={case}/>
   </div>
   if case.reply is not :waiting {
@@ -50,7 +50,7 @@ view ReplyPanel(case: Case) {
   }
 
   if case.reply is :waiting {
-    <QuoteForm lots={tell(case.seed, case.job.lots).lines} on.reply={reply(value)}/>
+    <QuoteForm message_lines={tell(case.seed, case.job.lots).lines} on.reply={reply(value)}/>
   } else {
     <Verdict case={case}><KeptSums/><WhatNext is_held={hold_verdict.running}/></Verdict>
   }

@@ -123,7 +123,7 @@ const first_card: List<Text> = [
   "6,000 cm³/kg", "up to the next 0.5 kg", "17% fuel",
 ]
 
-fn is_marked(tab: BrowserTab) -> Bool { tab.has_text(css("#desk .rate-card header"), "Same card") }
+fn says_same_card(tab: BrowserTab) -> Bool { tab.has_text(css("#desk .rate-card header"), "Same card") }
 
 // All that's shown of the shipment, its marking and her credits.
 fn read_desk(tab: BrowserTab) -> List<Text> {
@@ -141,7 +141,7 @@ fn open_second_shipment() -> BrowserTab {
 
 test "the box comes unticked with her reply, and ticking it changes nothing on the desk" {
   tab = open_with(bulky())
-  expect not tab.is_visible(stay) and not is_marked(tab) and read_card(tab) == first_card
+  expect not tab.is_visible(stay) and not says_same_card(tab) and read_card(tab) == first_card
   send(tab, "61.5", "386.40")
   expect tab.is_visible("Right to the cent") and not tab.is_checked(stay)
   expect tab.texts(css(".earned li"))
@@ -151,16 +151,16 @@ test "the box comes unticked with her reply, and ticking it changes nothing on t
   for is_ticked in [true, false] {
     tab.click(stay)
     expect tab.is_checked(stay) == is_ticked and read_desk(tab) == before
-    expect not is_marked(tab) and read_card(tab) == first_card
+    expect not says_same_card(tab) and read_card(tab) == first_card
   }
 }
 
 test "the next message comes on the same card, and a reload keeps it, the mark and the tick" {
   tab = open_second_shipment()
-  expect tab.is_visible("No. 2") and read_card(tab) == first_card and is_marked(tab)
+  expect tab.is_visible("No. 2") and read_card(tab) == first_card and says_same_card(tab)
   before = read_desk(tab)
   tab.reload()
-  expect read_desk(tab) == before and read_card(tab) == first_card and is_marked(tab)
+  expect read_desk(tab) == before and read_card(tab) == first_card and says_same_card(tab)
   expect not tab.is_visible(stay)
   tab.click("Give up and show me")
   expect tab.is_checked(stay)
@@ -174,7 +174,7 @@ test "sixty shipments stay on one card, and try all of it" {
   var kinds = Set<Text>(), lanes = Set<Text>(), customers = Set<Text>()
   for _ in 0..60 {
     move_on(tab)
-    expect read_card(tab) == first_card and is_marked(tab)
+    expect read_card(tab) == first_card and says_same_card(tab)
     quote_from_screen(tab)
     expect tab.texts(css(".stamp")) == ["Right to the cent"]
 
@@ -195,9 +195,9 @@ test "unticking brings a new card, and the logbook keeps the old one" {
   tab = open_second_shipment()
   tab.click("Give up and show me")
   tab.click(stay)
-  expect is_marked(tab) and read_card(tab) == first_card
+  expect says_same_card(tab) and read_card(tab) == first_card
   tab.click("Next shipment")
-  expect tab.is_visible("No. 3") and not is_marked(tab) and tab.count(css(".replaced")) == 0
+  expect tab.is_visible("No. 3") and not says_same_card(tab) and tab.count(css(".replaced")) == 0
   expect read_card(tab)[1..] != first_card[1..]
 
   tab.click("Logbook")
@@ -212,7 +212,7 @@ test "unticking brings a new card, and the logbook keeps the old one" {
 test "starting over clears the mark and the tick" {
   tab = open_second_shipment()
   for control in ["Logbook", "Start over", "Clear it all", "Quote desk"] { tab.click(control) }
-  expect tab.is_visible("No. 1") and not is_marked(tab)
+  expect tab.is_visible("No. 1") and not says_same_card(tab)
   tab.click("Give up and show me")
   expect not tab.is_checked(stay)
 }
@@ -228,7 +228,7 @@ test "a quote is priced, marked and credited the same whether or not she stayed"
       .replace(`{"kept":"Godwit Air Cargo"}`, `"drawn"`)
       .replace(`"is_staying":true`, `"is_staying":false`),
   )
-  expect is_marked(stayed) and not is_marked(other)
+  expect says_same_card(stayed) and not says_same_card(other)
 
   slips = each(List<Slip>(), [Slip.no_fuel].list(), [Slip.no_count, :no_fuel].list())
   send_with(stayed, slips)
@@ -246,13 +246,13 @@ test "she's told when her card can't test the step that she chose, and stays on 
   tab.reload()
   expect tab.texts(css(".replaced"))
     == ["This is a new card, so read it afresh. The last one couldn't test what you're practicing."]
-  expect not is_marked(tab) and saved_job(tab).card.fuel_percent > 0
+  expect not says_same_card(tab) and saved_job(tab).card.fuel_percent > 0
 
   with_fuel = read_card(tab)
   tab.click("Give up and show me")
   expect tab.is_checked(stay)
   tab.click("Next shipment")
-  expect is_marked(tab) and read_card(tab) == with_fuel and tab.count(css(".replaced")) == 0
+  expect says_same_card(tab) and read_card(tab) == with_fuel and tab.count(css(".replaced")) == 0
 }
 
 test "the box is there after a slip too, whose follow-up is on the same card" {
@@ -260,7 +260,7 @@ test "the box is there after a slip too, whose follow-up is on the same card" {
   send(tab, "88.5", "556.04")
   tab.click(stay)
   move_on(tab)
-  expect is_marked(tab) and read_card(tab) == first_card
+  expect says_same_card(tab) and read_card(tab) == first_card
   send_with(tab, [:no_break])
   expect tab.texts(css(".slip h4")) == ["Missed a cheaper break"]
 }
@@ -296,7 +296,7 @@ test "she can finish while staying on her card, and is told when it has to give 
     is_due = tab.count(css(".signed")) == 8 and new_cards == 0
     expect tab.is_checked(stay)
     move_on(tab)
-    expect is_marked(tab) != is_due and tab.is_visible(css(".replaced")) == is_due
+    expect says_same_card(tab) != is_due and tab.is_visible(css(".replaced")) == is_due
     if is_due { (card, new_cards) = (read_card(tab), 1) }
     expect read_card(tab) == card and (card.last() == "no fuel") == (new_cards == 0)
     quote_from_screen(tab)

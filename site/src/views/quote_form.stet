@@ -4,8 +4,8 @@ import ../rules/marking { Answer }
 import ../session
 import ./scratchpad { Scratchpad }
 
-// `lots` repeats the message's figures on a phone, where the message is a long scroll away.
-pub view QuoteForm(lots: [Text], on.reply: Reply) {
+// The form repeats the message's lines on a phone, where the message is a long scroll away.
+pub view QuoteForm(message_lines: [Text], on.reply: Reply) {
   // Nothing is called a mistake until she has tried to send it.
   var has_tried = false
   live is_weight_bad = @has_tried and read_weight(session.draft.weight) is none
@@ -27,7 +27,7 @@ pub view QuoteForm(lots: [Text], on.reply: Reply) {
     </header>
     <p class="muted">"Find the cheapest price that the card permits."</p>
     <ul class="reminder">
-      for i, line in lots key i { <li>{line}</li> }
+      for i, line in message_lines key i { <li>{line}</li> }
     </ul>
     <h3 class="eyebrow">"Scratchpad: a sum on each line"</h3>
     <Scratchpad notes={session.draft.notes} on.write={session.write_notes(value)}/>

@@ -15,24 +15,24 @@ const columns: List<data_table.Column> = [
   data_table.column("charge", "Rate", sortable: false, numeric: true),
 ]
 
-pub view RateCard(case: Case, is_marked: Bool = false) {
+pub view RateCard(case: Case, is_same_card: Bool = false) {
   story = tell(case.seed, case.job.lots)
   (origin, destination) = (story.customer.origin, story.customer.destination)
 
-  <Tariff carrier={case.carrier()} card={case.job.card} is_marked={is_marked}>
+  <Tariff carrier={case.carrier()} card={case.job.card} is_same_card={is_same_card}>
     <p class="lane">
       {origin.code()}<Icon name={icons.plane} aria-label="to"/>{destination.code()}
     </p>
   </Tariff>
 }
 
-// `children` go beside the carrier's name. A card is marked if it's the last shipment's too.
-pub view Tariff(carrier: Str, card: Card, is_marked: Bool = false, children: view()) {
+// `children` go beside the carrier's name.
+pub view Tariff(carrier: Str, card: Card, is_same_card: Bool = false, children: view()) {
   <article class="paper rate-card" aria-label="Rate card">
     <header>
       <div class="carrier">
         <h2>{carrier}</h2>
-        if is_marked { <span class="same-card">"Same card"</span> }
+        if is_same_card { <span class="same-card">"Same card"</span> }
       </div>
       children()
     </header>
