@@ -46,6 +46,10 @@ pub fn Finding.likeliest(self) -> List<Slip> {
 // How many slips she must have made in this step, whichever of the reworkings is hers.
 pub fn Finding.sure_slips(self, step: Step) -> Size {
   claim every it in @reworkings() { result <= it.slips.count(slip => slip.step == step) }
+  claim every it in @reworkings() {
+    if it.slips is [slip] and slip.step != step { result == 0 }
+  }
+
   claim if @reworkings().is_empty() {
     result == 0
   } else {
