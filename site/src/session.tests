@@ -1,7 +1,8 @@
 import json
 import test_tabs { BrowserTab, css, open_blank_tab, open_tab, role }
+import ./rules/answers { answer_with }
 import ./rules/marking { Answer }
-import ./rules/rework { changes_price, rework }
+import ./rules/rework { changes_price }
 import ./rules/samples { bulky }
 import ./rules/steps { Slip }
 import ./rules/units { dollars, gram, kg }
@@ -18,8 +19,10 @@ fn reply_to(tab: BrowserTab, drill: Drill) -> Reply {
   }
 
   slips: List<Slip> = if number % 3 == 0 { [Slip.all[number / 3 % Slip.all.size]] } else { [] }
-  worked = rework(job.card, job.lots, slips)
-  answer = Answer { weight: worked.weighing.chargeable / gram * gram, price: worked.pricing.total }
+  exact = answer_with(job, slips)
+
+  // The form takes nothing finer than a gram.
+  answer = Answer { ..exact, weight: exact.weight / gram * gram }
   send(tab, kg(answer.weight, places: 3), dollars(answer.price))
   :quoted(answer)
 }

@@ -1,10 +1,10 @@
 // Helpers for page tests.
 import json
 import test_tabs { BrowserTab, open_blank_tab, wait }
+import ./rules/answers { answer_with }
 import ./rules/card { Card }
 import ./rules/drill { Drill, starting_with }
 import ./rules/job { Job }
-import ./rules/rework { rework }
 import ./rules/samples { sample_card }
 import ./rules/shipment { Shipment }
 import ./rules/steps { Slip, Step }
@@ -45,9 +45,8 @@ pub fn restarted_steps(tab: BrowserTab) -> List<Step> {
 
 // Answers the saved shipment as someone who makes these slips would.
 pub fn send_with(tab: BrowserTab, slips: [Slip]) {
-  Job { card, lots } = saved_job(tab)
-  worked = rework(card, lots, slips)
-  send(tab, kg(worked.weighing.chargeable), dollars(worked.pricing.total))
+  answer = answer_with(saved_job(tab), slips)
+  send(tab, kg(answer.weight), dollars(answer.price))
 }
 
 // The digits in a text, so that "$6.51/kg" is 651 and "18.2" is 182.

@@ -1,14 +1,15 @@
+import ./answers { answer_with }
 import ./builder { build }
 import ./diagnosis { diagnose }
 import ./job { Job }
-import ./marking { Answer }
 import ./rework { changes_price, rework }
 import ./samples {
-  as_read, bulky, dense, half_metric, imperial, imperial_lot, in_pounds, lot, mixed, near_break,
-  sample_card, small,
+  bulky, dense, half_metric, imperial, imperial_lot, in_pounds, lot, mixed, near_break, sample_card,
+  small,
 }
 import ./shipment { Lot }
 import ./steps { Step }
+import ./units { as_read }
 
 fn advice(slip: Slip, lots: [Lot]) -> Text {
   as_read(explain(slip, sample_card, lots, rework(sample_card, lots, [slip])))
@@ -145,8 +146,7 @@ test "the figures in her advice bear it out, whichever two slips she makes" (see
   Job { card, lots } = build(aim, :full, seed)
   for position, second in Slip.all {
     for first in Slip.all[..position] {
-      hers = rework(card, lots, [first, second])
-      answer = Answer { weight: hers.weighing.chargeable, price: hers.pricing.total }
+      answer = answer_with(Job { card, lots }, [first, second])
       for it in diagnose(card, lots, answer).reworkings() {
         for slip in it.slips {
           expect is_borne_out(slip, card, explain(slip, card, lots, it.quote))

@@ -1,7 +1,8 @@
+import ./answers { answer_with, possible_answers }
 import ./card { Band }
 import ./pricing { Pricing }
 import ./proposals { draw_card }
-import ./samples { answers_with, sample_card }
+import ./samples { sample_card }
 import ./shipment { Lot }
 import ./units { gram, kilogram }
 
@@ -11,10 +12,9 @@ fn many_jobs(aim: Slip, level: Level) -> List<Job> {
 
 test "a job is found for every slip, and that slip is then caught" (seed: Int, level: Level) {
   for aim in Slip.all {
-    Job { card, lots } = build(aim, level, seed)
-    slipped = rework(card, lots, [aim])
-    answer = Answer { weight: slipped.weighing.chargeable, price: slipped.pricing.total }
-    expect diagnose(card, lots, answer).reworkings().any(found => found.slips == [aim])
+    job = build(aim, level, seed)
+    finding = diagnose(job.card, job.lots, answer_with(job, [aim]))
+    expect finding.reworkings().any(found => found.slips == [aim])
   }
 }
 
@@ -124,11 +124,9 @@ test "whatever it's sized for, a shipment is near a point where another rule tak
 }
 
 test "taking one piece's volume, on a shipment sized for that, isn't blamed on the bulk" {
-  Job { card, lots } = build(:one_volume, :full, 0)
-  slipped = rework(card, lots, [:one_volume])
-  answer = Answer { weight: slipped.weighing.chargeable, price: slipped.pricing.total }
-  expect diagnose(card, lots, answer).reworkings().map(it => it.slips)
-    == [[:no_count], [:one_volume]]
+  job = build(:one_volume, :full, 0)
+  finding = diagnose(job.card, job.lots, answer_with(job, [:one_volume]))
+  expect finding.reworkings().map(it => it.slips) == [[:no_count], [:one_volume]]
 }
 
 test "bulk is still practiced on several pieces whose two weights are close" {
@@ -188,7 +186,7 @@ test "pieces in inches and pounds have believable sizes and weights" {
 
 test "a converted weight that's left unrounded is traced, however it's written" {
   for Job { card, lots } in imperial_jobs(each(Slip.no_fuel, :no_conversion, :pounds_divided)) {
-    for given in answers_with(card, lots, :no_rounding) {
+    for given in possible_answers(card, lots, :no_rounding) {
       finding = diagnose(card, lots, given)
       expect finding is :right or finding.suspects().has(:no_rounding)
     }

@@ -1,6 +1,6 @@
-import ./samples { as_read, bulky, near_break, sample_card, small }
+import ./samples { bulky, near_break, sample_card, small }
 import ./shipment { Lot }
-import ./units { kg }
+import ./units { as_read, kg }
 
 fn described(lots: [Lot]) -> List<Text> {
   points = points_around(sample_card, pricing.quote(sample_card, lots))

@@ -1,9 +1,8 @@
+import ./answers { answer, unrounded_answers }
 import ./builder { build }
 import ./finding { Digits }
 import ./job { Job }
-import ./samples {
-  answer, bulky, dense, imperial, in_pounds, lot, near_break, sample_card, small, unrounded_answers,
-}
+import ./samples { bulky, dense, imperial, in_pounds, lot, near_break, sample_card, small }
 import ./steps { Step }
 
 fn traced(lots: [Lot], grams: Int, cents: Int) -> List<List<Slip>> {

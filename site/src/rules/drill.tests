@@ -1,17 +1,13 @@
 import random { Rng }
+import ./answers { answer_with, possible_answers }
 import ./card { Card }
 import ./pricing
-import ./samples { answers_with, bulky, imperial, sample_card }
+import ./samples { bulky, imperial, sample_card }
 
 // A new drill whose first shipment is this one.
 pub fn starting_with(job: Job) -> Drill {
   fresh = Drill(1)
   Drill { ..fresh, current: Case { ..fresh.current, job } }
-}
-
-fn answer_with(job: Job, slips: [Slip]) -> Answer {
-  worked = rework(job.card, job.lots, slips)
-  Answer { weight: worked.weighing.chargeable, price: worked.pricing.total }
 }
 
 fn Drill.quote_with(edit self, slips: [Slip]) {
@@ -83,7 +79,7 @@ test "making the slip that a follow-up was sized for starts its step again" (
 ) {
   for slip in Slip.all {
     dealt = following_up(slip, if is_gentle { 1 } else { 3 }, seed)
-    for answer in answers_with(dealt.current.job.card, dealt.current.job.lots, slip) {
+    for answer in possible_answers(dealt.current.job.card, dealt.current.job.lots, slip) {
       var drill = copy dealt
       drill.reply(dealt.current, :quoted(answer))
       expect drill.progress.standing(slip.step) == progress.Standing { run: 0, slips: 1 }
@@ -311,7 +307,7 @@ test "a follow-up stays on a card that can test its slip, and still settles it" 
   for slip in Slip.all {
     dealt = following_up(slip, 3, seed, kept: sample_card)
     expect dealt.current.is_on_same_card() and dealt.current.job.card == sample_card
-    for answer in answers_with(sample_card, dealt.current.job.lots, slip) {
+    for answer in possible_answers(sample_card, dealt.current.job.lots, slip) {
       var drill = copy dealt
       drill.reply(dealt.current, :quoted(answer))
       expect drill.progress.standing(slip.step) == progress.Standing { run: 0, slips: 1 }

@@ -1,4 +1,5 @@
-import ./samples { answer, bulky, dense, imperial, in_inches, lot, near_break, sample_card, small }
+import ./answers { answer }
+import ./samples { bulky, dense, imperial, in_inches, lot, near_break, sample_card, small }
 
 test "only the steps that mattered earn credit" {
   expect credited_steps(sample_card, bulky(), answer(61_500, 386_40))

@@ -1,6 +1,8 @@
-import ./samples { as_read, bulky, dense, lot, mixed, near_break, sample_card, small }
-import ./samples { half_metric, imperial, imperial_lot, in_inches, in_pounds }
-import ./units { dollars, gram, kg }
+import ./samples {
+  bulky, dense, half_metric, imperial, imperial_lot, in_inches, in_pounds, lot, mixed, near_break,
+  sample_card, small,
+}
+import ./units { as_read, dollars, gram, kg }
 
 fn summary(card: Card, lots: [Lot]) -> Text {
   Quote { weighing, pricing } = quote(card, lots)

@@ -1,10 +1,8 @@
 import random
+import ./answers { answer, answer_with, possible_answers }
 import ./builder { build }
 import ./card { Card }
-import ./samples {
-  answer, answers_with, bulky, dense, half_metric, imperial, in_inches, lot, near_break,
-  sample_card,
-}
+import ./samples { bulky, dense, half_metric, imperial, lot, near_break, sample_card }
 import ./shipment { Shipment }
 
 fn job(lots: Shipment) -> Job { Job { card: sample_card, lots } }
@@ -144,7 +142,7 @@ test "one slip never costs another step, whatever the shipment was sized for" (
 ) {
   dealt = build(aim, :full, seed)
   for made in Slip.all {
-    for given in answers_with(dealt.card, dealt.lots, made) {
+    for given in possible_answers(dealt.card, dealt.lots, made) {
       var progress = with_two_credits()
       progress.record(dealt, given)
       for step in Step.all.filter(step => step != made.step) {
@@ -172,13 +170,8 @@ test "whatever two slips she makes on a metric message, converting is neither cr
   lots = each(bulky(), dense(), near_break())
   for first in Slip.all {
     for second in Slip.all {
-      hers = rework(sample_card, lots, [first, second])
       var progress = with_two_credits()
-      progress.record(job(lots), Answer {
-        weight: hers.weighing.chargeable,
-        price: hers.pricing.total,
-      })
-
+      progress.record(job(lots), answer_with(job(lots), [first, second]))
       expect progress.standing(:units) == Standing { run: 2 } and not progress.owes(:units)
     }
   }

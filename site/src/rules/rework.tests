@@ -1,9 +1,9 @@
 import ./samples {
-  as_read, bulky, dense, imperial, imperial_lot, lot, mixed, near_break, sample_card, small,
+  bulky, dense, imperial, imperial_lot, lot, mixed, near_break, sample_card, small,
 }
 import ./shipment { Shipment }
 import ./steps { Step }
-import ./units { dollars, kg }
+import ./units { as_read, dollars, kg }
 
 fn with_slips(lots: [Lot], slips: [Slip]) -> Text {
   reworked = rework(sample_card, lots, slips)

@@ -1,6 +1,7 @@
 import ./samples {
-  as_read, bulky, dense, imperial, imperial_lot, in_inches, in_pounds, lot, mixed, near_break,
+  bulky, dense, imperial, imperial_lot, in_inches, in_pounds, lot, mixed, near_break,
 }
+import ./units { as_read }
 
 test "every wording says whether the weight is of each piece or of them all" {
   expect descriptions(bulky()[0]).map(it => as_read(it)) == [

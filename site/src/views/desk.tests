@@ -123,7 +123,9 @@ const first_card: List<Text> = [
   "6,000 cm³/kg", "up to the next 0.5 kg", "17% fuel",
 ]
 
-fn says_same_card(tab: BrowserTab) -> Bool { tab.has_text(css("#desk .rate-card header"), "Same card") }
+fn says_same_card(tab: BrowserTab) -> Bool {
+  tab.has_text(css("#desk .rate-card header"), "Same card")
+}
 
 // All that's shown of the shipment, its marking and her credits.
 fn read_desk(tab: BrowserTab) -> List<Text> {
