@@ -2,6 +2,7 @@ import random { Rng }
 import ./answers { answer_with, possible_answers }
 import ./card { Card }
 import ./pricing
+import ./progress { progress_with }
 import ./samples { bulky, imperial, sample_card }
 
 // A new drill whose first shipment is this one.
@@ -12,6 +13,18 @@ pub fn starting_with(job: Job) -> Drill {
 
 fn Drill.quote_with(edit self, slips: [Slip]) {
   @reply(copy @current, :quoted(answer_with(@current.job, slips)))
+}
+
+// Quotes this many cases rightly, starting with the one that's open, if any. `start` picks them.
+fn Drill.quote_rightly(edit self, count: Int, start: Int) -> List<Case> {
+  var cases = List<Case>()
+  for number in 1..=count {
+    @advance(1000 * start + number)
+    @quote_with([])
+    cases.push(@current)
+  }
+
+  cases
 }
 
 test "a careful trainee has every step signed off within 30 shipments" {
@@ -64,8 +77,7 @@ test "someone who always takes one piece's weight is caught, and only in that st
 // A drill that owes just this slip, with two credits in its step, and has moved on from `number`.
 // She asks to stay if a card is given.
 fn following_up(slip: Slip, number: Int, seed: Int, kept: Card? = none) -> Drill {
-  saved = `{"standings": [["STEP", {"run": 2, "slips": 0}]], "owed": ["SLIP"]}`
-  progress = json.decode<Progress>(saved.replace("STEP", slip.step.name).replace("SLIP", slip.name))
+  progress = progress_with(slip.step, 2, owed: [slip])
   var current = Case { ..Drill(1).current, number, reply: :gave_up }
   if kept is some(card) { current.job.card = card }
   var drill = Drill { progress, current, past: [], focus: none, is_staying: kept is not none }
@@ -217,29 +229,18 @@ test "the first three shipments are gentle, and later ones never stop mixing lot
   }
 }
 
-// The messages that someone who's always right is sent.
-fn dealt_to_careful(start: Int, count: Int, focus: Step?) -> List<Job> {
-  var drill = Drill(start), jobs = List<Job>()
-  drill.focus = focus
-  for number in 1..=count {
-    jobs.push(drill.current.job)
-    drill.quote_with([])
-    drill.advance(1000 * start + number)
-  }
-
-  jobs
-}
-
 test "the first three shipments are metric, unless she has chosen to convert units" {
   start = each(1..=40)
-  expect dealt_to_careful(start, 3, none).all(job => is_metric(job.lots))
-  expect dealt_to_careful(start, 3, :units)[1..]
-    .all(job => changes_price(job.card, job.lots, :no_conversion))
+  var free = Drill(start), converting = Drill { ..Drill(start), focus: :units }
+  expect free.quote_rightly(3, start).all(case => is_metric(case.job.lots))
+  expect converting.quote_rightly(3, start)[1..]
+    .all(case => changes_price(case.job.card, case.job.lots, :no_conversion))
 }
 
 test "over a long run, a quarter to a half of messages have inches or pounds" {
-  jobs = dealt_to_careful(each(1..=3), 400, each(none, some(Step.band)))
-  expect 100 <= jobs.count(job => not is_metric(job.lots)) <= 200
+  start = each(1..=3)
+  var drill = Drill { ..Drill(start), focus: each(none, some(Step.band)) }
+  expect 100 <= drill.quote_rightly(400, start).count(case => not is_metric(case.job.lots)) <= 200
 }
 
 test "inches that were taken for centimeters are settled by the next shipment" {
@@ -254,6 +255,9 @@ test "inches that were taken for centimeters are settled by the next shipment" {
   expect Step.all.filter(step => drill.progress.standing(step).slips > 0) == [:units]
 }
 
+const no_fuel_card = Card { ..sample_card, fuel_percent: 0 }
+const whole_kg_card = Card { ..sample_card, increment: :whole_kg }
+
 // A drill that has given up on its first shipment, and asks to stay on this card.
 fn staying_on(card: Card) -> Drill {
   var drill = starting_with(Job { card, lots: bulky() })
@@ -262,24 +266,10 @@ fn staying_on(card: Card) -> Drill {
   drill
 }
 
-// The cases that follow, for someone who's always right.
-fn Drill.quote_rightly(edit self, count: Int, start: Int) -> List<Case> {
-  for number in 1..=count {
-    @advance(1000 * start + number)
-    @quote_with([])
-  }
-
-  @finished()[@past.size + 1 - count..].list()
-}
-
-const no_fuel_card = Card { ..sample_card, fuel_percent: 0 }
-const whole_kg_card = Card { ..sample_card, increment: :whole_kg }
-
 // The same, but if the card has no fuel, she has already had that step signed off.
 fn staying_for_good(card: Card) -> Drill {
   if card.fuel_percent > 0 { return staying_on(card) }
-  saved = `{"standings": [["fuel", {"run": 3, "slips": 0}]], "owed": []}`
-  Drill { ..staying_on(card), progress: json.decode<Progress>(saved) }
+  Drill { ..staying_on(card), progress: progress_with(:fuel, 3) }
 }
 
 test "someone who's always right keeps her card, and meets every step that it can test" {

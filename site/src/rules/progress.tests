@@ -7,6 +7,11 @@ import ./shipment { Shipment }
 
 fn job(lots: Shipment) -> Job { Job { card: sample_card, lots } }
 
+// Progress that has credits in just this step, and owes these slips.
+pub fn progress_with(step: Step, credits: Size, owed: [Slip] = []) -> Progress {
+  Progress { standings: Map.of([step], it => (it, Standing { run: credits })), owed }
+}
+
 fn runs(progress: Progress) -> List<Int> { Step.all.map(step => Int(progress.standing(step).run)) }
 
 fn some_aims(progress: Progress, focus: Step?) -> List<Slip> {
