@@ -10,12 +10,17 @@ import ./rules/shipment { Shipment }
 import ./rules/steps { Slip, Step }
 import ./rules/units { dollars, kg }
 
-// Opens the page on a first shipment whose quote has been worked out by hand.
-pub fn open_with(lots: Shipment, card: Card = sample_card) -> BrowserTab {
+// Opens the page in a browser that has this text saved as its drill.
+pub fn open_saved(saved: Str) -> BrowserTab {
   tab = open_blank_tab()
-  tab.store(:local, "drill", json.encode(starting_with(Job { card, lots })))
+  tab.store(:local, "drill", saved)
   tab.visit("/")
   tab
+}
+
+// Opens the page on a first shipment whose quote has been worked out by hand.
+pub fn open_with(lots: Shipment, card: Card = sample_card) -> BrowserTab {
+  open_saved(json.encode(starting_with(Job { card, lots })))
 }
 
 pub fn send(tab: BrowserTab, weight: Str, price: Str) {

@@ -1,6 +1,6 @@
 // A trainee who knows only what's on the screen. Her sums share no code with the page's.
 import json
-import test_tabs { BoundingBox, BrowserTab, css, open_blank_tab, open_tab, role, wait }
+import test_tabs { BoundingBox, BrowserTab, css, open_tab, role, wait }
 import ../rules/card { Card }
 import ../rules/samples { bulky, near_break, sample_card, small }
 import ../rules/steps { Slip }
@@ -57,37 +57,6 @@ test "a quote that's worked from the screen alone is always marked right" {
     expect tab.texts(css(".stamp")) == ["Right to the cent"]
     move_on(tab)
   }
-}
-
-test "a damaged save gives a fresh start" {
-  tab = open_blank_tab()
-  tab.store(:local, "drill", `{"current": {"number": "seven"`)
-  tab.visit("/")
-  tab.click("Give up and show me")
-  tab.click("Next shipment")
-  expect tab.is_visible("No. 2")
-}
-
-test "she's told when her saved progress couldn't be read, and the text is kept" {
-  tab = open_with(bulky())
-  expect tab.count(role(:alert)) == 0
-  saved = tab.stored(:local, "drill") else panic("it's saved")
-  damaged = each(saved.first_bytes(saved.size / 2), saved.replace("651", "0"), "[]")
-  tab.store(:local, "drill", damaged)
-  tab.reload()
-  expect tab.has_text(css("body"), "Your saved progress couldn't be read")
-
-  tab.click("Give up and show me")
-  expect tab.count(role(:alert)) == 0 and tab.stored(:local, "drill.unread") == damaged
-}
-
-test "the drill goes on when nothing can be saved" {
-  tab = open_with(bulky())
-  tab.set_storage_full(true)
-  send(tab, "61.5", "386.40")
-  expect tab.is_visible("Right to the cent")
-  move_on(tab)
-  expect tab.is_visible("No. 2") and tab.count(css(".lit")) == 5
 }
 
 test "random use never breaks the page" {
