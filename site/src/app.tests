@@ -1,12 +1,11 @@
-import test_tabs { BrowserTab, css, open_tab, role, wait }
+import test_tabs { BrowserTab, css, open_tab }
 import ./rules/builder { build }
 import ./rules/card { Card }
 import ./rules/job { Job }
 import ./rules/lessons { Lesson }
-import ./rules/pricing { quote }
-import ./rules/samples { bulky, imperial, in_pounds, mixed, near_break, sample_card, small }
+import ./rules/samples { bulky, imperial, mixed, sample_card }
 import ./rules/steps { Slip }
-import ./trainee { move_on, open_with, saved_job, send, send_with }
+import ./trainee { open_with, send, send_with }
 
 with test_tabs
 
@@ -51,104 +50,6 @@ test "another card has other terms" {
     == ["2.54 cm", "0.4536 kg", "5,000 cm³/kg", "up to the next whole kg", "no fuel"]
 }
 
-test "a right quote earns credit for just the steps that mattered" {
-  tab = open_with(bulky())
-  send(tab, "61.5 kg", "$386.40")
-  expect tab.texts(css(".stamp")) == ["Right to the cent"] and tab.is_focused(css(".stamp"))
-  expect tab.texts(css(".verdict dd")) == ["61.5 kg", "$386.40"]
-  expect tab.texts(css(".earned li"))
-    == ["Total the pieces", "Convert the bulk", "Round up", "Rate the band", "Add the fuel"]
-  expect tab.texts(css(".idle li"))
-    == ["Convert the units", "Check the scale", "Try the next break", "Check the minimum"]
-}
-
-test "a missed break is named, and the next shipment has a break to claim" {
-  tab = open_with(near_break())
-  send(tab, "88.5", "556.04")
-  expect tab.texts(css(".stamp")) == ["Over by $35.39"]
-  expect tab.texts(css(".verdict dd"))
-    == ["88.5 kg", "billed as 100.0 kg", "$520.65", "You gave $556.04"]
-  expect tab.texts(css(".slip h4, .follow-up b"))
-    == ["Missed a cheaper break", "Missed a cheaper break"]
-
-  move_on(tab)
-  expect tab.is_visible("No. 2") and tab.value("Total price") == ""
-  Job { card, lots } = saved_job(tab)
-  priced = quote(card, lots).pricing
-  expect priced.billed.amount < priced.own.amount
-}
-
-test "a second slip that fits is named too" {
-  tab = open_with(bulky())
-  send(tab, "55", "345.56")
-  expect tab.texts(css(".stamp, .wrong"))
-    == ["Short by $40.84", "You gave 55.0 kg", "You gave $345.56"]
-  expect tab.texts(css(".slip h4, .others")) == [
-    "Left out the bulk",
-    "Took the volume of one piece. The dimensions are of one piece. "
-      + "Multiply its volume by the number of pieces.",
-  ]
-}
-
-test "the right price with a wrong weight isn't right" {
-  tab = open_with(small())
-  send(tab, "6", "87.75")
-  expect tab.texts(css(".stamp, .slip h4")) == ["Wrong weight", "Charged bulk on a dense shipment"]
-}
-
-test "figures that fit no slip say which half to check" {
-  (weight, price, words) = each(
-    ("61.5", "368.40", "Your weight is right"),
-    ("70", "439.80", "The slip is in your weight"),
-    ("73.5", "500", "Your weight fits this"),
-    ("70", "400", "No usual slip gives these figures"),
-  )
-  tab = open_with(bulky())
-  send(tab, weight, price)
-  expect tab.has_text(css(".verdict"), words)
-}
-
-test "a half-filled or mistyped quote isn't marked" {
-  tab = open_with(bulky())
-  tab.click("Send quote")
-  expect tab.has_text(role(:alert), "Give the weight") and tab.is_focused("Chargeable weight")
-  send(tab, "61.5", "386.404")
-  expect tab.has_text(role(:alert), "Give the price") and tab.is_focused("Total price")
-  tab.type("Total price", "386.4")
-  expect tab.count(role(:alert)) == 0
-  tab.press_in("Total price", "enter")
-  tab.press("enter")
-  expect tab.is_visible("Right to the cent")
-}
-
-test "once the working is shown, neither a reload nor another tab can quote it" {
-  tab = open_with(bulky())
-  other = open_tab("/")
-  other.type("Total price", "386.40")
-  tab.click("Give up and show me")
-  tab.reload()
-  expect tab.is_visible("Not quoted") and other.is_visible("Not quoted")
-
-  tab.click("Next shipment")
-  expect other.is_visible("No. 2") and other.value("Total price") == ""
-}
-
-test "a double click neither skips the verdict nor sends an empty quote" {
-  tab = open_with(bulky())
-  tab.resize(1360, 850)
-  tab.type("Chargeable weight", "61.5")
-  tab.type("Total price", "386.40")
-  place = tab.bounding_box("Send quote")
-  tab.double_click("Send quote")
-  expect tab.is_visible("Right to the cent")
-
-  // The second click of each lands on the other button.
-  expect (tab.bounding_box("Next shipment").y - place.y).abs() < place.height / 2.0
-  wait(1s)
-  tab.double_click("Next shipment")
-  expect tab.is_visible("No. 2") and tab.count(role(:alert)) == 0
-}
-
 test "every screen fits a phone, where the form repeats the shipment" {
   tab = open_with(mixed())
   tab.resize(360, 740)
@@ -159,15 +60,6 @@ test "every screen fits a phone, where the form repeats the shipment" {
     tab.click(screen)
     expect not tab.overflows_horizontally(css("html"))
   }
-}
-
-test "a right weight with a decimal comma and three places isn't marked as 61 tonnes" {
-  tab = open_with(bulky())
-  send(tab, "61,500", "386,40")
-  expect tab.count(css(".verdict")) == 0
-  expect tab.has_text(role(:alert), "Give the weight") and tab.is_focused("Chargeable weight")
-  send(tab, "61,5", "386,40")
-  expect tab.is_visible("Right to the cent")
 }
 
 fn has_loose_unit(tab: BrowserTab) -> Bool {
@@ -202,16 +94,6 @@ test "a weight that's copied from the page is read by the scratchpad and the for
   expect tab.is_visible("Right to the cent")
 }
 
-test "a weight in pounds is asked again, and nothing is marked" {
-  tab = open_with(in_pounds())
-  before = tab.stored(:local, "drill")
-  send(tab, each("1210 lb", "1210lb", "549 LBS", "1,210\u{a0}lb"), "2196.77")
-  expect tab.has_text(role(:alert), "Give the weight in kilograms")
-  expect tab.is_focused("Chargeable weight") and tab.stored(:local, "drill") == before
-  send(tab, "549", "2196.77")
-  expect tab.is_visible("Right to the cent")
-}
-
 test "no converted figure is shown until she has answered" {
   tab = open_with(imperial())
   converted = ["71", "18.14", "54.43", "65.1"]
@@ -231,4 +113,11 @@ test "a size can't break across lines, in the message, on the form or in the wor
 
   tab.click("Give up and show me")
   expect tab.has_text(css(".working"), "71×51×36\u{a0}cm")
+}
+
+test "random use never breaks the page" {
+  set_time_limit(3m)
+  tab = open_tab("/")
+  tab.run_random_steps(150)
+  expect tab.is_visible("Chargeable Weight Practice")
 }

@@ -48,6 +48,18 @@ test "however long she goes on, the page does to the drill just what she asked, 
   expect Set.of(expected.past.map(case => case.seed)).size == 200
 }
 
+test "once the working is shown, neither a reload nor another tab can quote it" {
+  tab = open_with(bulky())
+  other = open_tab("/")
+  other.type("Total price", "386.40")
+  tab.click("Give up and show me")
+  tab.reload()
+  expect tab.is_visible("Not quoted") and other.is_visible("Not quoted")
+
+  tab.click("Next shipment")
+  expect other.is_visible("No. 2") and other.value("Total price") == ""
+}
+
 test "two tabs that both send the right quote earn its credit once" {
   tab = open_with(bulky())
   before = tab.stored(:local, "drill")

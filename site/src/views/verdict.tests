@@ -1,12 +1,69 @@
 import test_tabs { css, open_tab }
 import ../rules/builder { build }
+import ../rules/card { Card }
 import ../rules/rework { rework }
 import ../rules/samples { bulky, imperial_lot, lot, near_break, sample_card, small }
 import ../rules/steps { Slip }
-import ../trainee { open_with, restarted_steps, saved_drill, send, send_with }
-import ../rules/card { Card }
+import ../trainee { move_on, open_with, restarted_steps, saved_drill, saved_job, send, send_with }
 
 with test_tabs
+
+test "a right quote earns credit for just the steps that mattered" {
+  tab = open_with(bulky())
+  send(tab, "61.5 kg", "$386.40")
+  expect tab.texts(css(".stamp")) == ["Right to the cent"] and tab.is_focused(css(".stamp"))
+  expect tab.texts(css(".verdict dd")) == ["61.5 kg", "$386.40"]
+  expect tab.texts(css(".earned li"))
+    == ["Total the pieces", "Convert the bulk", "Round up", "Rate the band", "Add the fuel"]
+  expect tab.texts(css(".idle li"))
+    == ["Convert the units", "Check the scale", "Try the next break", "Check the minimum"]
+}
+
+test "a missed break is named, and the next shipment has a break to claim" {
+  tab = open_with(near_break())
+  send(tab, "88.5", "556.04")
+  expect tab.texts(css(".stamp")) == ["Over by $35.39"]
+  expect tab.texts(css(".verdict dd"))
+    == ["88.5 kg", "billed as 100.0 kg", "$520.65", "You gave $556.04"]
+  expect tab.texts(css(".slip h4, .follow-up b"))
+    == ["Missed a cheaper break", "Missed a cheaper break"]
+
+  move_on(tab)
+  expect tab.is_visible("No. 2") and tab.value("Total price") == ""
+  Job { card, lots } = saved_job(tab)
+  priced = quote(card, lots).pricing
+  expect priced.billed.amount < priced.own.amount
+}
+
+test "a second slip that fits is named too" {
+  tab = open_with(bulky())
+  send(tab, "55", "345.56")
+  expect tab.texts(css(".stamp, .wrong"))
+    == ["Short by $40.84", "You gave 55.0 kg", "You gave $345.56"]
+  expect tab.texts(css(".slip h4, .others")) == [
+    "Left out the bulk",
+    "Took the volume of one piece. The dimensions are of one piece. "
+      + "Multiply its volume by the number of pieces.",
+  ]
+}
+
+test "the right price with a wrong weight isn't right" {
+  tab = open_with(small())
+  send(tab, "6", "87.75")
+  expect tab.texts(css(".stamp, .slip h4")) == ["Wrong weight", "Charged bulk on a dense shipment"]
+}
+
+test "figures that fit no slip say which half to check" {
+  (weight, price, words) = each(
+    ("61.5", "368.40", "Your weight is right"),
+    ("70", "439.80", "The slip is in your weight"),
+    ("73.5", "500", "Your weight fits this"),
+    ("70", "400", "No usual slip gives these figures"),
+  )
+  tab = open_with(bulky())
+  send(tab, weight, price)
+  expect tab.has_text(css(".verdict"), words)
+}
 
 test "a cent either way is wrong, and shows no credit" {
   (price, stamp) = each(("386.39", "Short by $0.01"), ("386.41", "Over by $0.01"))
@@ -124,7 +181,8 @@ test "charging the N rate is one slip where there's no break to claim" {
   // The first shipment is 308 kg, and the N rate is $7.64.
   tab = open_tab("/")
   send(tab, "308", "2353.12")
-  expect tab.texts(css(".slip h4, .others, .doubt")) == ["Used the N rate"]
+  expect tab.texts(css(".stamp, .slip h4, .others, .doubt"))
+    == ["Over by $948.64", "Used the N rate"]
   expect tab.texts(css(".follow-up b")) == ["Used the N rate"]
   expect tab.texts(css(".working tr:has(.slipped) b")) == ["Rate the band"]
   expect tab.texts(css(".working .beside"))[5..] == List.filled(4, "$2,353.12")
