@@ -34,5 +34,6 @@ proof fn whole_cents(weight: Weight, increment: Increment, rate: Rate, amount: I
   require amount == (weight * rate + 15_000) / 30_000
   claim weight * rate == 30_000 * amount
 
+  // Half a kilogram at an even rate is a whole number of cents.
   prove if rate % 2 == 0 { weight * rate == 30_000 * (weight / 15_000 * (rate / 2)) }
 }

@@ -194,14 +194,6 @@ fn trace_two_slips(card: Card, lots: [Lot], right: Quote, answer: Answer) -> Lis
       it.slips.size == 2 and gives_both_figures(card, lots, answer, it)
     }
 
-    invariant every second: Slip {
-      every first: Slip {
-        if Int(first) < Int(second) < position {
-          is_listed(card, lots, answer, [first, second], found)
-        }
-      }
-    }
-
     for at, earlier in Slip.all[..position] {
       invariant every second: Slip {
         every first: Slip {
