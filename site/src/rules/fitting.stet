@@ -48,7 +48,13 @@ pub fn fit_both_figures(
 }
 
 // She has the figures of `reworked`, which is what these slips give, or has shortened its weight.
-fn fit_as_reworked(card: Card, slips: [Slip], reworked: Quote, answer: Answer) -> Reworking? {
+// It's inline as it runs for every pair of slips, and nearly always returns at once.
+inline fn fit_as_reworked(
+  card: Card,
+  slips: [Slip],
+  reworked: Quote,
+  answer: Answer,
+) -> Reworking? {
   claim if answer.matches(reworked) { result is not none }
   claim if result is some(it) {
     it.slips == slips
@@ -66,6 +72,11 @@ fn fit_as_reworked(card: Card, slips: [Slip], reworked: Quote, answer: Answer) -
 
   if answer.matches(reworked) { return Reworking { slips, quote: reworked } }
   if not has_shortened_weight(answer, slips, reworked) { return none }
+  fit_shortened_weight(card, slips, reworked, answer)
+}
+
+// She wrote the unrounded weight with fewer digits, and may have priced those or others.
+fn fit_shortened_weight(card: Card, slips: [Slip], reworked: Quote, answer: Answer) -> Reworking? {
   for digits in Digits.all {
     hers = price_digits(card, slips, reworked, answer, digits) else continue
     if hers.pricing.total == answer.price { return Reworking { slips, quote: hers, digits } }
